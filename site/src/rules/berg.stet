@@ -1,4 +1,4 @@
-// One iceberg: its shape, and how it moves.
+// One iceberg: its shape, and how it moves, melts, splits and rolls.
 import ./currents { Draft, column_at }
 import ./fjord { depth_at, is_water, sounding }
 import ./point { Point, meter }
@@ -13,7 +13,8 @@ pub table Posture | draft_percent: Int | radius_percent: Int {
   upright         | 120                | 54
 }
 
-pub data Berg { key id: Int, ice: Units, posture: Posture, place: Point }
+// It splits or rolls over once it has melted down to `gives_way_at` units.
+pub data Berg { key id: Int, ice: Units, posture: Posture, place: Point, gives_way_at: Int = 0 }
 
 // The side of a cube of this much ice, in meters.
 pub fn Berg.side(self) -> Int { (F64(@ice).cbrt() * 10.0).round().to_int_clamped(10, 800) }
@@ -50,4 +51,50 @@ pub fn Berg.move(edit self, minute: Int, pull: Point) {
   next = @place.plus(@velocity(minute)).plus(pull)
   is_held = @is_aground() and sounding(next) <= sounding(@place)
   if is_water(next) and not is_held { @place = next }
+}
+
+// Melting goes by surface area.
+fn Berg.hourly_melt(self) -> Int { max(1, @side() * @side() / 800) }
+
+// Returns the units that melt in this minute. Each berg has its own minute of the hour, so that
+// they don't all give way together.
+pub fn Berg.melt(edit self, minute: Int) -> Int {
+  claim result >= 0 and @ice + result == old @ice
+
+  if (minute + @id * 17) % 60 != 0 { return 0 }
+  lost = min(@hourly_melt(), @ice - 1)
+  @ice -= lost
+  lost
+}
+
+// Whether it will give way within about three hours.
+pub fn Berg.is_cracking(self) -> Bool { @ice - 3 * @hourly_melt() <= @gives_way_at }
+
+// Breaks off about `percent` of it, and returns that piece, which lies alongside if there's room.
+pub fn Berg.split(edit self, percent: Int, piece_id: Int, toward: Point) -> Berg {
+  require @ice >= 2 and 0 <= percent <= 50
+  claim @ice + result.ice == old @ice
+  claim 1 <= result.ice <= @ice
+  claim if is_water(old @place) { is_water(@place) and is_water(result.place) }
+
+  share = max(1, @ice * percent / 100)
+  beside = @place.plus(@place.step_toward(toward, @radius() * 3 / 2))
+  @ice -= share
+
+  var piece = Berg { id: piece_id, ice: share, posture: :flat, place: @place }
+  if depth_at(beside) >= piece.draft() { piece.place = beside }
+  piece
+}
+
+// Returns false if the water is too shallow for it to turn that way up.
+pub fn Berg.roll(edit self, posture: Posture) -> Bool {
+  claim self == if result { Berg { ..old self, posture } } else { old self }
+
+  // Rolling never drives a keel further into the bottom.
+  claim @draft() <= max(old @draft(), depth_at(@place))
+
+  rolled = Berg { ..self, posture }
+  if rolled.draft() > @draft() and rolled.is_aground() { return false }
+  @posture = posture
+  true
 }

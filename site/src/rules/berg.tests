@@ -36,3 +36,35 @@ test "a grounded berg can be hauled off, but not further on" {
   expect after(60, stranded, pull: Point { y: -300 }).place == stranded.place
   expect not after(60, stranded, pull: Point { y: 300 }).is_aground()
 }
+
+test "a berg melts once an hour, and cracks before it gives way" {
+  var berg = Berg { ..berg_at(2300.0, 1000.0, :flat), gives_way_at: 960 }
+  expect not berg.is_cracking()
+  for minute in 0..60 { _ = berg.melt(minute) }
+  expect berg.ice == 988 and berg.is_cracking()
+}
+
+test "an odd amount splits into whole units, and the piece lies alongside" {
+  var berg = Berg { ..berg_at(2300.0, 1000.0, :upright), ice: 1001 }
+  piece = berg.split(50, 2, Point.from_meters(2300.0, 0.0))
+  expect (berg.ice, piece.ice) == (501, 500)
+  expect piece.place == Point.from_meters(2300.0, 919.0)
+}
+
+test "a piece doesn't land on the shore" {
+  var berg = berg_at(2300.0, 520.0, :flat)
+  expect berg.split(30, 2, Point.from_meters(2300.0, 0.0)).place == berg.place
+}
+
+test "rolling over turns a berg round" {
+  var berg = berg_at(2300.0, 1000.0, :flat)
+  expect berg.velocity(0).x > 0
+  expect berg.roll(:upright)
+  expect berg.velocity(0).x < 0
+}
+
+test "a berg can't stand up in shallow water, but it can lie down there" {
+  var lying = berg_at(2300.0, 600.0, :flat), standing = berg_at(2300.0, 600.0, :upright)
+  expect not lying.roll(:upright)
+  expect standing.roll(:flat) and not standing.is_aground()
+}
