@@ -18,12 +18,16 @@ pub fn Point.distance_to(self, other: Point) -> Int {
   (across * across + down * down).sqrt().to_int_clamped()
 }
 
+// Returns the same direction at another length. Zero has no direction, and stays zero.
+pub fn Point.with_length(self, length: Int) -> Point {
+  own_length = max(1, @distance_to(Point {}))
+  Point { x: @x * length / own_length, y: @y * length / own_length }
+}
+
 // Returns a step toward `goal` that's no longer than `reach`, and doesn't overshoot.
 pub fn Point.step_toward(self, goal: Point, reach: Size) -> Point {
   gap = goal.minus(self)
-  distance = @distance_to(goal)
-  if distance <= reach { return gap }
-  Point { x: gap.x * reach / distance, y: gap.y * reach / distance }
+  if @distance_to(goal) <= reach { gap } else { gap.with_length(reach) }
 }
 
 expect Point {}.step_toward(Point { x: 300, y: -400 }, 50) == Point { x: 30, y: -40 }

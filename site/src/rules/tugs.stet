@@ -1,0 +1,122 @@
+// The two tugs, and the tows that they've been ordered to make.
+import ./berg { Berg }
+import ./fjord
+import ./ice { Ice }
+import ./point { Point, meter }
+
+const free_speed = 17 * meter
+const rope_length = 60 * meter
+const near_enough = 12 * meter
+pub const roping_minutes = 15
+
+pub table Name | label: Str {
+  puffin       | "Puffin"
+  walrus       | "Walrus"
+}
+
+pub type Duty = standing_by | fetching | roping | towing
+
+// `berg` is the id of the one that it's working on, and `last_step` is how it last moved.
+pub data Tug {
+  key name: Name,
+  place: Point,
+  last_step: Point = Point { y: -1 },
+  berg: Int? = none,
+  minutes_alongside: Int = 0,
+}
+
+pub fn Tug.duty(self) -> Duty {
+  if @berg is none { return :standing_by }
+  if @minutes_alongside == 0 { return :fetching }
+  if @minutes_alongside < roping_minutes { :roping } else { :towing }
+}
+
+// A heavy berg is slower to tow.
+pub fn pull_on(berg: Berg, goal: Point) -> Point {
+  berg.place.step_toward(goal, 900 * meter / (60 + berg.side()))
+}
+
+// A tow is over when the berg has arrived, or when the bottom holds it against the pull.
+pub fn is_tow_over(berg: Berg, goal: Point, minute: Int) -> Bool {
+  var tried = copy berg
+  tried.move(minute, pull_on(berg, goal))
+  berg.place.distance_to(goal) <= near_enough or tried.place == berg.place
+}
+
+// Heads for the end of the rope, on the side of the berg that faces the goal.
+fn Tug.work(edit self, berg: Berg, goal: Point) {
+  rope_end = berg.radius() + rope_length
+  station = fjord.off_the_rocks(berg.place.plus(goal.minus(berg.place).with_length(rope_end)))
+  step = @place.step_toward(station, free_speed)
+  @place = fjord.off_the_rocks(@place.plus(step))
+  if step != Point {} { @last_step = step }
+  if @minutes_alongside > 0 or @place.distance_to(berg.place) <= rope_end + near_enough {
+    @minutes_alongside += 1
+  }
+}
+
+// `orders` has the goal for each berg by its id, with the oldest order first.
+pub type Fleet { pub readonly tugs: [Tug; 2], pub readonly orders: Map<Int, Point> = Map() }
+  // The two tugs never work on the same berg.
+  claim @tugs[0].berg is none or @tugs[0].berg != @tugs[1].berg
+
+pub fn Fleet.new() -> Fleet {
+  Fleet {
+    tugs: [
+      Tug { name: :puffin, place: Point.from_meters(2100.0, 1520.0) },
+      Tug { name: :walrus, place: Point.from_meters(2500.0, 1520.0) },
+    ],
+  }
+}
+
+pub fn Fleet.tug_on(self, berg: Int) -> Tug? { @tugs.first_where(tug => tug.berg == berg) }
+
+// Returns the ids of the bergs that no tug has been free to take yet.
+pub fn Fleet.waiting(self) -> List<Int> { @orders.keys().filter(id => @tug_on(id) is none) }
+
+// A second order for the same berg only changes its goal.
+pub fn Fleet.order(edit self, berg: Int, goal: Point, ice: Ice) {
+  @orders[berg] = goal
+  @dispatch(ice)
+}
+
+pub fn Fleet.cast_off(edit self, berg: Int, ice: Ice) {
+  @orders.retain((id, _) => id != berg)
+  for at in 0..2 {
+    if @tugs[at].berg == berg {
+      @tugs[at] = Tug { ..@tugs[at], berg: none, minutes_alongside: 0 }
+    }
+  }
+
+  @dispatch(ice)
+}
+
+// Gives each waiting order in turn to the nearest free tug.
+fn Fleet.dispatch(edit self, ice: Ice) {
+  for id in @orders.keys() {
+    if @tugs.any(tug => tug.berg == id) { continue }
+    berg = ice.find(id) else continue
+    free = [0, 1].filter(at => @tugs[at].berg is none)
+    nearest = free.min_by(at => @tugs[at].place.distance_to(berg.place)) else return
+    @tugs[nearest].berg = id
+  }
+}
+
+// Moves the tugs, and returns the pull on each berg that's in tow, by its id.
+pub fn Fleet.pass_minute(edit self, minute: Int, ice: Ice) -> Map<Int, Point> {
+  var pulls = Map<Int, Point>()
+  for at in 0..2 {
+    id = @tugs[at].berg else continue
+    berg = ice.find(id) else panic("a berg that has gone is always cast off")
+    goal = @orders.get(id) else panic("a working tug always has an order")
+    @tugs[at].work(berg, goal)
+    if @tugs[at].duty() != :towing { continue }
+    if is_tow_over(berg, goal, minute) {
+      @cast_off(id, ice)
+    } else {
+      pulls[id] = pull_on(berg, goal)
+    }
+  }
+
+  pulls
+}

@@ -1,0 +1,62 @@
+import random
+
+fn at(x: F64, y: F64) -> Point { Point.from_meters(x, y) }
+
+// Each berg draws 70 m, and they're numbered from 1.
+fn bergs_at(places: [Point]) -> Ice {
+  var ice = Ice(), rng = random.new(1)
+  for place in places { _ = ice.add(1000, :tilted, place, edit rng) }
+  ice
+}
+
+// Runs until every order has been carried out, and returns how many minutes that took.
+fn finish(edit fleet: Fleet, edit ice: Ice) -> Int {
+  var rng = random.new(1)
+  for minute in 0..2000 {
+    if fleet.orders.is_empty() { return minute }
+    _ = ice.pass_minute(minute, fleet.pass_minute(minute, ice), edit rng)
+    expect fleet.tugs.all(tug => fjord.is_water(tug.place))
+  }
+
+  panic("the tugs never finished")
+}
+
+test "the nearer tug fetches a berg, ropes it and tows it to its goal" {
+  var fleet = Fleet(), ice = bergs_at([at(2500.0, 1000.0)])
+  fleet.order(1, at(2500.0, 750.0), ice)
+  expect fleet.tugs.map(tug => tug.duty()) == [:standing_by, :fetching]
+
+  // That's 23 minutes to get there, 14 more to rope it, and 238 m at about 5.6 m a minute.
+  expect 77 <= finish(edit fleet, edit ice) <= 85
+
+  // It's let go within 12 m, and then drifts less than half a meter in the rest of that minute.
+  expect ice.bergs[0].place.distance_to(at(2500.0, 750.0)) <= 1250
+}
+
+test "a tow onto a shoal ends where the berg grounds" {
+  var fleet = Fleet(), ice = bergs_at([at(1700.0, 1000.0)])
+  fleet.order(1, at(1700.0, 700.0), ice)
+  _ = finish(edit fleet, edit ice)
+  expect ice.bergs[0].is_aground() and ice.bergs[0].place.y > 800 * meter
+}
+
+test "a third order waits for a tug, and a repeated order doesn't take a second one" {
+  var fleet = Fleet(), ice = bergs_at([at(2000.0, 1000.0), at(2100.0, 900.0), at(2600.0, 1000.0)])
+  for id in [1, 1, 2, 3] { fleet.order(id, at(1500.0, 1000.0), ice) }
+  expect fleet.tugs.map(tug => tug.berg) == [1, 2] and fleet.waiting() == [3]
+  fleet.cast_off(1, ice)
+  expect fleet.tugs.map(tug => tug.berg) == [3, 2] and fleet.waiting().is_empty()
+}
+
+test "a heavy berg is slower to tow" {
+  light = Berg { id: 1, ice: 64, posture: :flat, place: Point {} }
+  expect pull_on(light, at(500.0, 0.0)).x == 900
+  expect pull_on(Berg { ..light, ice: 1728 }, at(500.0, 0.0)).x == 500
+}
+
+test "a tow between any two places comes to an end" (from: (u8, u8), to: (u8, u8)) {
+  start = fjord.off_the_rocks(at(F64(from.0) * 14.0, F64(from.1) * 8.0))
+  var fleet = Fleet(), ice = bergs_at([start])
+  fleet.order(1, at(F64(to.0) * 15.0, F64(to.1) * 8.0), ice)
+  _ = finish(edit fleet, edit ice)
+}
