@@ -1,0 +1,84 @@
+import ./fjord
+import ./point { meter }
+
+fn Season.run_until(edit self, minute: Int) {
+  while @minute < minute and not @is_over() { @pass_minute() }
+}
+
+test "left alone, the opening ice lets the first sailing go and cancels the second" {
+  var season = Season(each(Level.thaw, Level.surge), each(1..6))
+  season.run_until(12 * hour)
+  expect season.ferry.log.map(it => it.verdict()) == [:on_time, :canceled]
+}
+
+test "putting the two nearest bergs aground saves the second sailing" {
+  var season = Season(:thaw, 1)
+  season.order_tow(1, Point.from_meters(1700.0, 700.0))
+  season.order_tow(2, Point.from_meters(2950.0, 1340.0))
+  season.run_until(11 * hour)
+  expect season.ferry.count(:on_time) == 2
+  expect season.ice.bergs[0].is_aground() and season.ice.bergs[1].is_aground()
+  expect season.logbook.tracks.count((_, track) => track.any(fix => fix.is_towed)) == 2
+}
+
+test "a season ends with every sailing settled, and then nothing moves" {
+  var season = Season(:thaw, 1)
+  season.run_until(9 * day)
+  expect season.minute == 3 * day and season.ferry.log.size == 12 and season.next_due() is none
+  ended = copy season
+  season.order_tow(season.ice.bergs[0].id, Point {})
+  season.pass_minute()
+  expect (season.minute, season.ice, season.fleet) == (ended.minute, ended.ice, ended.fleet)
+}
+
+test "every berg has an unbroken track, to where it is or was last seen" {
+  var season = Season(:thaw, 2)
+  season.run_until(3 * day)
+  var last_seen = Map.of(season.ice.bergs, berg => (berg.id, berg.place))
+  for entry in season.logbook.entries {
+    if entry.event is :sighting(seen) and seen.change is :melted | :went_to_sea {
+      last_seen[seen.berg.id] = seen.berg.place
+    }
+  }
+
+  expect season.logbook.tracks.size == last_seen.size
+  for id, track in season.logbook.tracks {
+    expect track.last()?.place == last_seen.get(id)
+    for i in 1..track.size { expect track[i].minute - track[i - 1].minute <= 20 }
+  }
+}
+
+type Move = tow(berg: u8, x: u8, y: u8) | cast_off(berg: u8) | wait(minutes: u8)
+
+test "whatever is ordered, the ice stays on the water and no order outlives its berg" (
+  seed: u8,
+  moves: List<Move>,
+) {
+  var season = Season(:surge, seed)
+  for move in moves {
+    match move {
+      :tow(berg, x, y) =>
+        season.order_tow(berg % 12, Point { x: Int(x) * 16 * meter, y: Int(y) * 8 * meter })
+      :cast_off(berg) => season.cast_off(berg % 12)
+      :wait(minutes) => season.run_until(season.minute + minutes)
+    }
+
+    expect season.ice.bergs.all(berg => fjord.is_water(berg.place))
+    expect season.fleet.orders.all((id, _) => season.ice.find(id) is not none)
+    expect season.fleet.tugs.count(tug => tug.berg is not none) == min(2, season.fleet.orders.size)
+  }
+}
+
+test "a berg that gives way under tow throws off its rope" {
+  var season = Season(:thaw, 1)
+  while not season.logbook.entries.any(entry => entry.event == :tow_lost(2)) {
+    expect not season.is_over()
+    season.order_tow(
+      2,
+      Point.from_meters(if season.minute / 100 % 2 == 0 { 1000.0 } else { 3900.0 }, 1000.0),
+    )
+    season.pass_minute()
+  }
+
+  expect season.fleet.orders.is_empty() and season.ice.find(2) is not none
+}
