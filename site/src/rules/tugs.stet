@@ -7,7 +7,8 @@ import ./point { Point, meter }
 const free_speed = 17 * meter
 const rope_length = 60 * meter
 const near_enough = 12 * meter
-pub const roping_minutes = 15
+const roping_minutes = 15
+const usual_wait_for_a_tug = 150
 
 pub table Name | label: Str {
   puffin       | "Puffin"
@@ -29,6 +30,11 @@ pub fn Tug.duty(self) -> Duty {
   if @berg is none { return :standing_by }
   if @minutes_alongside == 0 { return :fetching }
   if @minutes_alongside < roping_minutes { :roping } else { :towing }
+}
+
+fn Tug.minutes_to_rope(self, berg: Berg) -> Int {
+  if @minutes_alongside > 0 { return max(0, roping_minutes - @minutes_alongside) }
+  max(0, @place.distance_to(berg.place) - berg.radius() - rope_length) / free_speed + roping_minutes
 }
 
 // A heavy berg is slower to tow.
@@ -73,6 +79,13 @@ pub fn Fleet.tug_on(self, berg: Int) -> Tug? { @tugs.first_where(tug => tug.berg
 
 // Returns the ids of the bergs that no tug has been free to take yet.
 pub fn Fleet.waiting(self) -> List<Int> { @orders.keys().filter(id => @tug_on(id) is none) }
+
+// Estimates the minutes until a tug would have this berg in tow.
+pub fn Fleet.minutes_to_rope(self, berg: Berg) -> Int {
+  if @tug_on(berg.id) is some(tug) { return tug.minutes_to_rope(berg) }
+  free = @tugs.filter(tug => tug.berg is none)
+  free.map(tug => tug.minutes_to_rope(berg)).min() else usual_wait_for_a_tug
+}
 
 // A second order for the same berg only changes its goal.
 pub fn Fleet.order(edit self, berg: Int, goal: Point, ice: Ice) {

@@ -1,0 +1,74 @@
+import ./fjord
+import ./supply { Level }
+
+fn berg_in(season: Season, id: Int) -> Berg { season.ice.find(id) else panic("it has gone") }
+
+test "the outlook names the sailing that each opening berg will block" {
+  season = Season(:thaw, 1)
+  lookout = Lookout(season)
+  expect [1, 2, 4, 6].map(id => lookout.on(id)?.threat(season)) == [660, 660, none, none]
+}
+
+test "a berg that doesn't give way goes exactly where its outlook said" {
+  var season = Season(:thaw, 1)
+  id = each(1, 2, 4)
+  expected = outlook(season, berg_in(season, id), none)
+  for _ in 0..horizon { season.pass_minute() }
+  expect expected.drift.last() == berg_in(season, id).place
+}
+
+test "an order changes the outlook at once, and the tow ends about where that says" {
+  var season = Season(:thaw, 1), lookout = Lookout(season)
+  season.order_tow(1, Point.from_meters(1700.0, 700.0))
+  lookout.refresh(season)
+  planned = lookout.on(1) else panic("berg 1 has no outlook")
+  expect planned.is_left_aground and planned.threat(season) is none
+  while not season.fleet.orders.is_empty() { season.pass_minute() }
+  expect planned.tow.last() is some(end) and end.distance_to(berg_in(season, 1).place) < 1000
+}
+
+// A plain strategy: send a free tug to the most urgent berg, on the shortest tow that does any
+// good.
+fn give_an_order(edit season: Season) {
+  threats = season.ice.bergs.filter_map(berg => {
+    if season.fleet.orders.has(berg.id) { return none }
+    some((try outlook(season, berg, none).threat(season), berg))
+  })
+
+  (_, berg) = threats.min_by(it => it.0) else return
+  (x, y) = berg.place.in_meters()
+  goals = [
+    (x, fjord.across(x, 0.0)),
+    (x, fjord.across(x, 1.0)),
+    (2650.0, y),
+    (1950.0, y),
+    (2950.0, 1340.0),
+    (1700.0, 700.0),
+  ]
+  best = goals.map(goal => Point.from_meters(goal.0, goal.1)).min_by(goal => {
+    planned = outlook(season, berg, goal)
+    (planned.blocked_sailings.size, planned.tow.size)
+  })
+
+  season.order_tow(berg.id, best else return)
+}
+
+fn cancellations(level: Level, seed: Int, uses_tugs: Bool) -> Int {
+  var season = Season(level, seed)
+  while not season.is_over() {
+    if uses_tugs and season.minute % hour == 0 and season.fleet.orders.size < 2 {
+      give_an_order(edit season)
+    }
+
+    season.pass_minute()
+  }
+
+  season.ferry.count(:canceled)
+}
+
+test "the first season goes badly if it's left alone, and can be won by heeding the outlooks" {
+  set_time_limit(120s)
+  seed = each(1, 2)
+  expect cancellations(:thaw, seed, false) >= 6
+  expect cancellations(:thaw, seed, true) == 0
+}
