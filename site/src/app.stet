@@ -1,8 +1,43 @@
+import icons { Icon }
+import ./game
 import ./map { FjordMap }
+import ./rules/calendar { day_number, time_of_day }
 
 view Page() {
   <div class="game dark">
-    <header><h1>"Tugboats " <i>"and"</i> " Icebergs"</h1></header>
+    <header>
+      <h1>"Tugboats " <i>"and"</i> " Icebergs"</h1>
+      <TimeControls/>
+    </header>
     <main><FjordMap/></main>
+  </div>
+}
+
+view TimeControls() {
+  <div class="time">
+    <p class="clock">
+      if game.season.is_over() {
+        "Season over"
+      } else {
+        "Day {day_number(game.season.minute)} of {game.season.level.days} "
+        <b>{time_of_day(game.season.minute)}</b>
+      }
+    </p>
+    <button
+      class="ghost icon"
+      aria-label="Pause"
+      aria-pressed={game.is_paused}
+      on.click={game.toggle_pause()}
+    >
+      <Icon name={icons.pause}/>
+    </button>
+    <button
+      class="ghost icon"
+      aria-label="Fast forward"
+      aria-pressed={game.is_fast}
+      on.click={game.toggle_speed()}
+    >
+      <Icon name={icons.fast_forward}/>
+    </button>
   </div>
 }

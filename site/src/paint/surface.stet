@@ -152,3 +152,34 @@ pub fn Surface.label(self, text: Str, center: Spot, color: Str, font: Str = plai
     @pen.fill_text(text, 0, 0)
   })
 }
+
+// A label with a dark edge, which can be read over anything.
+pub fn Surface.caption(self, text: Str, center: Spot, color: Str) {
+  @upright(center, () => {
+    @pen.font = plain_font
+    @pen.line_width = 3
+    @pen.stroke_style = "#0b2638cc"
+    @pen.stroke_text(text, 0, 0)
+  })
+
+  @label(text, center, color)
+}
+
+// Dark text on a colored pill.
+pub fn Surface.tag(self, text: Str, center: Spot, color: Str) {
+  @upright(center, () => {
+    @pen.font = plain_font
+    width = @pen.measure_text(text).width + 12.0
+    @pen.begin_path()
+    @pen.round_rect(-width / 2.0, -8.5, width, 16, 8)
+    @pen.fill_style = color
+    @pen.fill()
+  })
+
+  @label(text, center, "#14202a")
+}
+
+// Returns the spot that's this much further down the screen.
+pub fn Surface.below(self, spot: Spot, distance: F64) -> Spot {
+  spot + if @is_turned { Spot(distance, 0.0) } else { Spot(0.0, distance) }
+}

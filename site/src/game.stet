@@ -1,0 +1,52 @@
+// The season that's being played, and the clock that drives it.
+import router
+import ./rules/forecast { Lookout }
+import ./rules/season { Season }
+import ./rules/supply { Level }
+
+const minutes_a_second = 20.0
+const fast_forward = 3.0
+
+pub var season = first_season()
+pub var lookout = Lookout(@season)
+pub var is_paused = false
+pub var is_fast = false
+
+// How much of the next minute has passed.
+var part_minute = 0.0
+
+pub live now = F64(@season.minute) + @part_minute
+
+// An address such as ?season=surge&ice=42 always brings the same ice.
+fn first_season() -> Season {
+  level = Level.from_name(router.query("season") else "") else Level.thaw
+  Season(level, (router.query("ice") else "").to_int() else new_seed())
+}
+
+fn new_seed() -> Int { 1 + Random.below(99_999) }
+
+pub fn toggle_pause() { @is_paused = not @is_paused }
+pub fn toggle_speed() { @is_fast = not @is_fast }
+
+task keep_time {
+  run while not @is_paused and not @season.is_over()
+
+  var last_frame = await Window.next_frame()
+  loop {
+    frame = await Window.next_frame()
+
+    // A hidden tab gets no frames, so a long gap counts as a short one.
+    pass(min(frame - last_frame, 250.0) / 1000.0)
+    last_frame = frame
+  }
+}
+
+fn pass(seconds: F64) {
+  @part_minute += seconds * minutes_a_second * (if @is_fast { fast_forward } else { 1.0 })
+  while @part_minute >= 1.0 {
+    @part_minute -= 1.0
+    @season.pass_minute()
+  }
+
+  @lookout.refresh(@season)
+}

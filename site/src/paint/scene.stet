@@ -1,0 +1,76 @@
+// Everything on the map that moves. `now` is the season's minute, with the part of it that has
+// passed, so that things glide from one minute to the next.
+import ../rules/berg { Berg }
+import ../rules/calendar { time_of_day }
+import ../rules/ferry { Quay, blocks_lane, lane_east, lane_west }
+import ../rules/forecast { Lookout }
+import ../rules/point { Point }
+import ../rules/season { Season }
+import ../rules/tugs { Tug, pull_on }
+import ./bergs
+import ./boats
+import ./scenery { off_shore }
+import ./surface { Spot, Surface, on_map, polar }
+
+pub const danger_color = "#ff6b5e"
+pub const warning_color = "#ffc247"
+
+pub fn paint(surface: Surface, season: Season, lookout: Lookout, now: F64) {
+  paint_lane(surface, season.ice.bergs.any(blocks_lane))
+  centers = season.ice.bergs.map(berg => center_of(berg, season, now))
+  for i, berg in season.ice.bergs { bergs.paint(surface, berg, centers[i]) }
+  for tug in season.fleet.tugs { paint_tug(surface, tug, season, now) }
+  boats.paint_ferry(surface, season.ferry, now)
+  for i, berg in season.ice.bergs {
+    bergs.paint_marks(surface, berg, centers[i], berg.velocity(season.minute))
+    paint_alarm(surface, berg, centers[i], lookout.on(berg.id)?.threat(season))
+  }
+}
+
+fn center_of(berg: Berg, season: Season, now: F64) -> Spot {
+  var step = berg.velocity(season.minute)
+  if season.fleet.tug_on(berg.id)?.duty() == :towing
+      and season.fleet.orders.get(berg.id) is some(goal) {
+    step = step.plus(pull_on(berg, goal))
+  }
+
+  on_map(berg.place) + on_map(step) * (now - F64(season.minute))
+}
+
+fn paint_lane(surface: Surface, is_blocked: Bool) {
+  color = if is_blocked { danger_color } else { "#d9fff0" }
+  edges =
+    [lane_west, lane_east].map(x => Quay.all.map(quay => off_shore(quay, F64(x) / 100.0, 0.0)))
+  surface.fill(edges[0] + edges[1].reversed(), if is_blocked { "{color}40" } else { "{color}1a" })
+  for edge in edges { surface.line(edge, "{color}bb", width: 1.5, dash: 7.0) }
+}
+
+fn paint_tug(surface: Surface, tug: Tug, season: Season, now: F64) {
+  step = on_map(if tug.duty() == :standing_by { Point {} } else { tug.last_step })
+  center = on_map(tug.place) + step * (now - F64(season.minute))
+  if tug.duty() is :roping | :towing
+      and tug.berg is some(id)
+      and season.ice.find(id) is some(berg) {
+    rope = rope_round(center_of(berg, season, now), F64(berg.radius()) / 100.0, center)
+    surface.line(rope, boats.color_of(tug.name), width: 1.6)
+  }
+
+  boats.paint_tug(surface, tug.name, center, on_map(tug.last_step), step.x.hypot(step.y))
+}
+
+// The rope leaves the tug, goes round the back of the berg and returns.
+fn rope_round(berg: Spot, radius: F64, tug: Spot) -> List<Spot> {
+  back = (berg.y - tug.y).atan2(berg.x - tug.x)
+  [tug] + List.filled_by(13, i => berg + polar(back + F64(i - 6) / 3.0, radius * 0.88)) + [tug]
+}
+
+// Rings a berg that's in the lane, or tags it with the sailing that it's going to block.
+fn paint_alarm(surface: Surface, berg: Berg, center: Spot, threat: Int?) {
+  if threat is none and not blocks_lane(berg) { return }
+  color = if blocks_lane(berg) { danger_color } else { warning_color }
+  edge = F64(berg.radius()) / 100.0 + 2.0 * surface.pixel
+  surface.ring(center, edge, color, width: 2.0)
+  if threat is some(due) {
+    surface.tag(time_of_day(due), surface.below(center, -edge - 10.0 * surface.pixel), color)
+  }
+}
