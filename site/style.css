@@ -47,3 +47,31 @@ h1 i { color: #8fd3e8; font-weight: 400; }
   width: 100%;
   height: 100%;
 }
+
+#scene { touch-action: none; }
+.over-berg { cursor: grab; }
+.aiming { cursor: crosshair; }
+
+/* The stage is as wide as it can be with both of its pictures in the window. */
+.board {
+  display: grid;
+  grid-template-columns: minmax(0, max(560px, (100dvh - 76px) * 1.42)) minmax(270px, 1fr);
+  align-items: start;
+  gap: 14px;
+}
+
+.stage { overflow: hidden; border-radius: var(--radius); }
+
+aside { display: flex; flex-direction: column; gap: 10px; }
+aside section { padding: 10px 14px; border-radius: var(--radius); background: #112635; }
+aside :is(ul, ol, p, dl, dd) { margin: 0; padding: 0; list-style: none; }
+
+aside h2 {
+  margin: 0 0 4px;
+  color: #8fd3e8;
+  font-size: 1rem;
+}
+
+.tugs li { display: flex; align-items: center; gap: 8px; min-height: 26px; }
+.tugs b { width: 3.4em; }
+.tugs button { margin-inline-start: auto; }

@@ -1,6 +1,7 @@
 import icons { Icon }
 import ./game
 import ./map { FjordMap }
+import ./panels
 import ./rules/calendar { day_number, time_of_day }
 
 view Page() {
@@ -9,7 +10,10 @@ view Page() {
       <h1>"Tugboats " <i>"and"</i> " Icebergs"</h1>
       <TimeControls/>
     </header>
-    <main><FjordMap/></main>
+    <main class="board">
+      <div class="stage"><FjordMap/></div>
+      <aside><panels.Tugs/></aside>
+    </main>
   </div>
 }
 

@@ -1,11 +1,12 @@
 // The season that's being played, and the clock that drives it.
 import router
+import ./helm
 import ./rules/forecast { Lookout }
+import ./rules/point { Point }
 import ./rules/season { Season }
 import ./rules/supply { Level }
 
 const minutes_a_second = 20.0
-const fast_forward = 3.0
 
 pub var season = first_season()
 pub var lookout = Lookout(@season)
@@ -17,6 +18,9 @@ var part_minute = 0.0
 
 pub live now = F64(@season.minute) + @part_minute
 
+// Time slows while a tow is being aimed.
+live pace = if helm.aim is not none { 0.25 } else if @is_fast { 3.0 } else { 1.0 }
+
 // An address such as ?season=surge&ice=42 always brings the same ice.
 fn first_season() -> Season {
   level = Level.from_name(router.query("season") else "") else Level.thaw
@@ -27,6 +31,16 @@ fn new_seed() -> Int { 1 + Random.below(99_999) }
 
 pub fn toggle_pause() { @is_paused = not @is_paused }
 pub fn toggle_speed() { @is_fast = not @is_fast }
+
+pub fn order_tow(berg: Int, goal: Point) {
+  @season.order_tow(berg, goal)
+  @lookout.refresh(@season)
+}
+
+pub fn cast_off(berg: Int) {
+  @season.cast_off(berg)
+  @lookout.refresh(@season)
+}
 
 task keep_time {
   run while not @is_paused and not @season.is_over()
@@ -42,7 +56,7 @@ task keep_time {
 }
 
 fn pass(seconds: F64) {
-  @part_minute += seconds * minutes_a_second * (if @is_fast { fast_forward } else { 1.0 })
+  @part_minute += seconds * minutes_a_second * @pace
   while @part_minute >= 1.0 {
     @part_minute -= 1.0
     @season.pass_minute()

@@ -27,3 +27,29 @@ pub fn start_season(width: Int = 1280) -> BrowserTab {
 }
 
 pub fn clock(tab: BrowserTab) -> Text { tab.texts(css(".clock"))[0] }
+
+pub fn point_at(tab: BrowserTab, x: F64, y: F64) {
+  (across, down) = pixel_of(tab, "#scene", x, y)
+  tab.point_at(css("#scene"), across, down)
+}
+
+pub fn click_at(tab: BrowserTab, x: F64, y: F64) {
+  point_at(tab, x, y)
+  tab.pointer_down()
+  tab.pointer_up()
+}
+
+pub fn drag(tab: BrowserTab, from: (F64, F64), to: (F64, F64)) {
+  point_at(tab, from.0, from.1)
+  tab.pointer_down()
+  point_at(tab, to.0, to.1)
+  tab.pointer_up()
+}
+
+// Where the first two bergs are as a season opens, and shoals that they'll ground on.
+pub const shallow_berg = (1080.0, 930.0)
+pub const deep_berg = (2980.0, 930.0)
+pub const seal_bank = (1700.0, 700.0)
+pub const anvil = (2950.0, 1340.0)
+
+pub fn duties(tab: BrowserTab) -> List<Text> { tab.texts(css(".tugs span")) }

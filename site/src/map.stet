@@ -1,10 +1,13 @@
 // The fjord from above.
 import browser
 import ./game
+import ./helm { Pointer }
+import ./paint/plans
 import ./paint/scene
 import ./paint/scenery
-import ./paint/surface { Surface }
+import ./paint/surface { Surface, is_turned }
 import ./rules/fjord
+import ./rules/point { Point, centimeters }
 
 // Worked out as the page opens, since it would be a large constant to download.
 pub live ledges = scenery.ledge_outlines()
@@ -16,17 +19,44 @@ fn paint_scenery(canvas: HTMLCanvasElement) {
 fn animate(canvas: HTMLCanvasElement) {
   loop {
     _ = await Window.next_frame()
-    scene.paint(
-      Surface.fit(canvas, fjord.length) else continue,
-      game.season,
-      game.lookout,
-      game.now,
-    )
+    paint_frame(Surface.fit(canvas, fjord.length) else continue)
   }
 }
 
+fn paint_frame(surface: Surface) {
+  if helm.chosen is some(berg) and helm.plan is some(plan) {
+    plans.paint_shallows(surface, @ledges, berg)
+    plans.paint_drift(surface, berg, plan)
+    plans.paint_choice(surface, berg)
+  }
+
+  if helm.hovered is some(berg)
+      and berg != helm.chosen
+      and game.lookout.on(berg.id) is some(outlook) {
+    plans.paint_drift(surface, berg, outlook)
+  }
+
+  plans.paint_orders(surface, game.season, game.lookout)
+  scene.paint(surface, game.season, game.lookout, game.now)
+  if helm.chosen is some(berg) and helm.aim is some(aim) and helm.plan is some(plan) {
+    plans.paint_aim(surface, game.season, berg, aim, plan)
+  }
+}
+
+fn pointer_of(event: PointerEvent) -> Pointer {
+  pixel = fjord.length / max(event.width, event.height)
+  (along, across) = if is_turned(event.width, event.height) {
+    (event.y, event.width - event.x)
+  } else {
+    (event.x, event.y)
+  }
+
+  slack = centimeters(pixel * if event.touch { 16.0 } else { 7.0 })
+  Pointer { id: event.id, place: Point.from_meters(along * pixel, across * pixel), slack }
+}
+
 pub view FjordMap() {
-  <div class="map">
+  <div class="map" class.over-berg={helm.hovered is not none} class.aiming={helm.aim is not none}>
     <canvas
       id="scenery"
       aria-hidden="true"
@@ -37,6 +67,12 @@ pub view FjordMap() {
       role="img"
       aria-label="The fjord from above, with {game.season.ice.bergs.size.with_noun("iceberg")}"
       on.mount={await animate(element)}
+      on.pointerdown={if event.button == 0 { helm.pointer_down(pointer_of(event)) }}
+      on.pointermove={helm.pointer_move(pointer_of(event))}
+      on.pointerup={helm.pointer_up(pointer_of(event))}
+      on.pointercancel={helm.pointer_lost(event.id)}
+      on.pointerleave={helm.pointer_lost(event.id)}
+      on.contextmenu.prevent={helm.let_go()}
     ></canvas>
   </div>
 }

@@ -15,15 +15,17 @@ const roof_colors: List<Text> = ["#c8452f", "#e5b33f", "#f1ebdc", "#b23a2b", "#3
 
 pub const lane_middle = F64(lane_west + lane_east) / 200.0
 
-// Returns the outline of the water over each ledge or anything deeper.
-pub fn ledge_outlines() -> List<List<List<Spot>>> {
+// For each ledge, the loops round all the water that's at least that deep.
+pub type Ledges = List<List<List<Spot>>>
+
+pub fn ledge_outlines() -> Ledges {
   soundings = Field(spot => F64(fjord.sounding(Point.from_meters(spot.x, spot.y))) / 100.0)
   fjord.ledges.map(
     ledge => soundings.loops(if ledge == fjord.ledges[0] { 0.0 } else { F64(ledge) })
   )
 }
 
-pub fn paint(surface: Surface, ledges: [List<List<Spot>>]) {
+pub fn paint(surface: Surface, ledges: Ledges) {
   surface.box(0.0, 0.0, fjord.length, fjord.breadth, "#8d8f78")
   paint_hills(surface)
   for i, loops in ledges {

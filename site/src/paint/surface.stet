@@ -65,6 +65,12 @@ pub fn Surface.fill(self, corners: [Spot], color: Str) {
   @pen.fill()
 }
 
+pub fn Surface.erase(self, corners: [Spot]) {
+  @pen.global_composite_operation = :destination_out
+  @fill(corners, "black")
+  @pen.global_composite_operation = :source_over
+}
+
 // A loop that's inside another one is a hole in it.
 pub fn Surface.fill_loops(self, loops: [List<Spot>], color: Str) {
   @pen.begin_path()

@@ -1,0 +1,95 @@
+// What the player is doing: which berg is chosen, and where a tow is being aimed.
+import ./game
+import ./rules/berg { Berg }
+import ./rules/fjord
+import ./rules/forecast { outlook }
+import ./rules/point { Point }
+
+// A pointer over the map. It hits a berg if it's within `slack` centimeters of its edge.
+pub data Pointer { id: Int, place: Point, slack: Int }
+
+// `was_chosen` says that the press began on the berg that was already chosen.
+data Press { pointer: Pointer, was_chosen: Bool, is_drag: Bool }
+
+var chosen_id: Int? = none
+var target: Point? = none
+var press: Press? = none
+var hover: Pointer? = none
+
+// A chosen berg may melt or go to sea at any time, and its aim then goes with it.
+pub live chosen: Berg? = if game.season.is_over() { none } else { find(@chosen_id) }
+pub live aim: Point? = if @chosen is none { none } else { @target }
+pub live hovered: Berg? = if @hover is some(pointer) { berg_under(pointer) } else { none }
+
+// What would become of the chosen berg, if the tow that's being aimed were ordered.
+pub live plan = @chosen.map(berg => {
+  outlook(
+    game.season,
+    berg,
+    if @aim is none { game.season.fleet.orders.get(berg.id) } else { @aim },
+  )
+})
+
+fn find(id: Int?) -> Berg? { game.season.ice.find(try id) }
+
+fn hits(pointer: Pointer, berg: Berg) -> Bool {
+  berg.place.distance_to(pointer.place) <= berg.radius() + pointer.slack
+}
+
+fn berg_under(pointer: Pointer) -> Berg? {
+  near = game.season.ice.bergs.filter(berg => hits(pointer, berg))
+  near.min_by(berg => berg.place.distance_to(pointer.place))
+}
+
+fn is_on_map(place: Point) -> Bool {
+  (x, y) = place.in_meters()
+  0.0 <= x <= fjord.length and 0.0 <= y <= fjord.breadth
+}
+
+// A press on a berg chooses it, and a press anywhere else aims the one that's chosen.
+pub fn pointer_down(pointer: Pointer) {
+  if @press is some(held) and held.pointer.id != pointer.id { return }
+  hit = berg_under(pointer)?.id
+  @press = Press { pointer, was_chosen: hit == @chosen_id, is_drag: hit is none }
+  if hit is not none { @chosen_id = hit }
+  pointer_move(pointer)
+}
+
+pub fn pointer_move(pointer: Pointer) {
+  if @press is some(held) {
+    if held.pointer.id != pointer.id { return }
+    is_drag = held.is_drag or held.pointer.place.distance_to(pointer.place) > pointer.slack
+    is_back_on_berg = @chosen is some(berg) and hits(Pointer { ..pointer, slack: 0 }, berg)
+    @press = Press { ..held, is_drag }
+    @hover = none
+    @target = if is_drag and is_on_map(pointer.place) and not is_back_on_berg {
+      pointer.place
+    } else {
+      none
+    }
+  } else {
+    @hover = pointer
+    @target = if berg_under(pointer) is none { pointer.place } else { none }
+  }
+}
+
+pub fn pointer_up(pointer: Pointer) {
+  pointer_move(pointer)
+  held = @press else return
+  if held.pointer.id != pointer.id { return }
+  @press = none
+  if @aim is not none { order_tow() } else if held.is_drag or held.was_chosen { let_go() }
+}
+
+// The pointer has left the map, or the browser has taken it over.
+pub fn pointer_lost(id: Int) {
+  if @press is some(held) and held.pointer.id != id { return }
+  (@press, @hover, @target) = (none, none, none)
+}
+
+pub fn order_tow() {
+  game.order_tow(@chosen?.id else return, @aim else return)
+  let_go()
+}
+
+pub fn let_go() { (@chosen_id, @press, @target) = (none, none, none) }

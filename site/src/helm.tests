@@ -1,0 +1,102 @@
+import test_tabs { BrowserTab, css, wait }
+import ./helpers {
+  anvil, click_at, clock, color_on, deep_berg, drag, duties, pixel_of, point_at, seal_bank,
+  shallow_berg, start_season,
+}
+
+with test_tabs
+
+const idle: List<Text> = ["Standing by", "Standing by"]
+
+test "dragging a berg sends the nearer tug, which ropes it, tows it and stands by" {
+  tab = start_season()
+  drag(tab, deep_berg, anvil)
+  expect duties(tab) == ["Standing by", "Fetching berg 2"]
+  wait(2250ms)
+  expect duties(tab) == ["Standing by", "Roping berg 2"]
+  wait(1s)
+  expect duties(tab) == ["Standing by", "Towing berg 2"]
+  wait(3s)
+  expect duties(tab) == idle
+}
+
+test "a click on a berg and one on the water do the same, and a further click does nothing" {
+  tab = start_season()
+  click_at(tab, 1080.0, 930.0)
+  expect duties(tab) == idle
+  click_at(tab, 1700.0, 700.0)
+  expect duties(tab) == ["Fetching berg 1", "Standing by"]
+  tab.click("Cast off berg 1")
+  click_at(tab, 1700.0, 700.0)
+  expect duties(tab) == idle
+}
+
+test "a third order waits its turn, and casting off frees a tug for it" {
+  tab = start_season()
+  tab.click("Pause")
+  for berg in [shallow_berg, shallow_berg, deep_berg, (3620.0, 1180.0)] {
+    drag(tab, berg, seal_bank)
+  }
+
+  expect duties(tab) == ["Fetching berg 1", "Fetching berg 2", "Berg 4"]
+  tab.click("Cast off berg 1")
+  expect duties(tab) == ["Fetching berg 4", "Fetching berg 2"]
+}
+
+test "a drag that ends off the map, or back on its berg, orders nothing" {
+  tab = start_season()
+  point_at(tab, 1080.0, 930.0)
+  tab.pointer_down()
+  point_at(tab, 1700.0, 700.0)
+  point_at(tab, 1080.0, each(-100.0, 930.0))
+  tab.pointer_up()
+  click_at(tab, 1700.0, 700.0)
+  expect duties(tab) == idle
+}
+
+test "a press that's held still orders nothing, though the berg drifts out from under it" {
+  tab = start_season()
+  point_at(tab, 1080.0, 930.0)
+  tab.pointer_down()
+  wait(4s)
+  tab.pointer_up()
+  expect duties(tab) == idle
+}
+
+test "choosing a berg shades just the water that's too shallow for it, until it's clicked again" {
+  tab = start_season()
+  tab.click("Pause")
+  click_at(tab, 2980.0, 930.0)
+  wait(500ms)
+
+  // It draws 142 m, and these are on the ledges of 110 m and 160 m.
+  expect color_on(tab, "#scene", 2440.0, 700.0).a > 0
+    and color_on(tab, "#scene", 2440.0, 775.0).a == 0
+  click_at(tab, 2980.0, 930.0)
+  wait(500ms)
+  expect color_on(tab, "#scene", 2440.0, 700.0).a == 0
+}
+
+test "time runs at a quarter speed while a tow is aimed" {
+  tab = start_season()
+  click_at(tab, 1080.0, 930.0)
+  point_at(tab, 1700.0, 700.0)
+  wait(4s)
+  expect clock(tab) == "Day 1 of 3 02:20"
+}
+
+fn touch(tab: BrowserTab, place: (F64, F64), finger: Int) {
+  (across, down) = pixel_of(tab, "#scene", place.0, place.1)
+  tab.finger_down(css("#scene"), across, down, finger: finger)
+}
+
+test "a second finger doesn't disturb a drag" {
+  tab = start_season()
+  touch(tab, shallow_berg, 1)
+  touch(tab, deep_berg, 2)
+  tab.finger_up(finger: 2)
+  (across, down) = pixel_of(tab, "#scene", 1700.0, 700.0)
+  tab.finger_move(css("#scene"), across, down)
+  tab.finger_up()
+  expect duties(tab) == ["Fetching berg 1", "Standing by"]
+}

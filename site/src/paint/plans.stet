@@ -1,0 +1,70 @@
+// What the map shows of the future: tows that are ordered or being aimed, and the drift after them.
+import ../rules/berg { Berg }
+import ../rules/calendar { time_of_day }
+import ../rules/fjord
+import ../rules/forecast { Lookout, Outlook }
+import ../rules/point { Point }
+import ../rules/season { Season }
+import ./bergs { aground_color, reach_of }
+import ./boats
+import ./scene { warning_color }
+import ./scenery { Ledges }
+import ./surface { Surface, on_map }
+
+// Shades all the water that's too shallow for this berg.
+pub fn paint_shallows(surface: Surface, ledges: Ledges, berg: Berg) {
+  deep_enough = fjord.ledges.find_where(ledge => ledge >= berg.draft())
+  surface.fill_loops(ledges[0] + (deep_enough.map(at => ledges[at]) else []), "#f0cf7d59")
+  surface.outline("{aground_color}aa")
+  surface.erase(scenery.glacier_outline())
+}
+
+pub fn paint_orders(surface: Surface, season: Season, lookout: Lookout) {
+  for id, _ in season.fleet.orders {
+    berg = season.ice.find(id) else continue
+    tug = season.fleet.tug_on(id)
+    color = tug.map(it => boats.color_of(it.name)) else "#c4d3e0"
+    paint_tow(surface, berg, lookout.on(id) else continue, color)
+    if tug is some(it) and it.duty() == :fetching {
+      surface.line([on_map(it.place), on_map(berg.place)], "{color}99", width: 1.5, dash: 0.5)
+    }
+  }
+}
+
+fn paint_tow(surface: Surface, berg: Berg, outlook: Outlook, color: Str) {
+  end = outlook.tow.last() else return
+  surface.line(outlook.tow.map(on_map), color, width: 2.0, dash: 6.0)
+  surface.disc(on_map(end), F64(berg.radius()) / 100.0, "{color}33")
+  surface.outline(color, width: 1.5)
+}
+
+pub fn paint_drift(surface: Surface, berg: Berg, outlook: Outlook) {
+  end = outlook.drift.last() else return
+  color = reach_of(berg.draft()).color
+  surface.line(outlook.drift.map(on_map), color, width: 2.5, dash: 0.5)
+  surface.disc(
+    on_map(end),
+    4.0 * surface.pixel,
+    if outlook.ends_aground { aground_color } else { color },
+  )
+}
+
+pub fn paint_choice(surface: Surface, berg: Berg) {
+  edge = F64(berg.radius()) / 100.0 + 6.0 * surface.pixel
+  surface.ring(on_map(berg.place), edge, "#ffffff", width: 2.0, dash: 9.0)
+}
+
+// Shows where the tow would end, and says what would come of it.
+pub fn paint_aim(surface: Surface, season: Season, berg: Berg, aim: Point, plan: Outlook) {
+  paint_tow(surface, berg, plan, "#ffffff")
+  surface.ring(on_map(aim), 3.0 * surface.pixel, "#ffffff", width: 2.0)
+  above = surface.below(on_map(aim), -F64(berg.radius()) / 100.0 - 22.0 * surface.pixel)
+  if plan.threat(season) is some(due) {
+    surface.tag("Blocks the {time_of_day(due)}", above, warning_color)
+  } else if plan.is_left_aground {
+    is_stuck = plan.tow.last() == berg.place
+    surface.tag(if is_stuck { "Stuck that way" } else { "Runs aground" }, above, aground_color)
+  } else {
+    surface.tag("Misses the ferry", above, "#8ff0d8")
+  }
+}
