@@ -48,6 +48,7 @@ h1 i { color: #8fd3e8; font-weight: 400; }
   height: 100%;
 }
 
+#section { display: block; width: 100%; aspect-ratio: 4000 / 820; }
 #scene { touch-action: none; }
 .over-berg { cursor: grab; }
 .aiming { cursor: crosshair; }

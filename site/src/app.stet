@@ -3,6 +3,7 @@ import ./game
 import ./map { FjordMap }
 import ./panels
 import ./rules/calendar { day_number, time_of_day }
+import ./side_view { SideView }
 
 view Page() {
   <div class="game dark">
@@ -11,7 +12,7 @@ view Page() {
       <TimeControls/>
     </header>
     <main class="board">
-      <div class="stage"><FjordMap/></div>
+      <div class="stage"><FjordMap/><SideView/></div>
       <aside><panels.Tugs/></aside>
     </main>
   </div>

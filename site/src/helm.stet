@@ -20,6 +20,7 @@ var hover: Pointer? = none
 pub live chosen: Berg? = if game.season.is_over() { none } else { find(@chosen_id) }
 pub live aim: Point? = if @chosen is none { none } else { @target }
 pub live hovered: Berg? = if @hover is some(pointer) { berg_under(pointer) } else { none }
+pub live in_focus: Berg? = if @chosen is none { @hovered } else { @chosen }
 
 // What would become of the chosen berg, if the tow that's being aimed were ordered.
 pub live plan = @chosen.map(berg => {

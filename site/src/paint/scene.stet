@@ -22,7 +22,11 @@ pub fn paint(surface: Surface, season: Season, lookout: Lookout, now: F64) {
   for tug in season.fleet.tugs { paint_tug(surface, tug, season, now) }
   boats.paint_ferry(surface, season.ferry, now)
   for i, berg in season.ice.bergs {
-    bergs.paint_marks(surface, berg, centers[i], berg.velocity(season.minute))
+    // A roped berg's marks would cover its tug.
+    if not (season.fleet.tug_on(berg.id)?.is_alongside() else false) {
+      bergs.paint_marks(surface, berg, centers[i], berg.velocity(season.minute))
+    }
+
     paint_alarm(surface, berg, centers[i], lookout.on(berg.id)?.threat(season))
   }
 }
@@ -48,9 +52,7 @@ fn paint_lane(surface: Surface, is_blocked: Bool) {
 fn paint_tug(surface: Surface, tug: Tug, season: Season, now: F64) {
   step = on_map(if tug.duty() == :standing_by { Point {} } else { tug.last_step })
   center = on_map(tug.place) + step * (now - F64(season.minute))
-  if tug.duty() is :roping | :towing
-      and tug.berg is some(id)
-      and season.ice.find(id) is some(berg) {
+  if tug.is_alongside() and tug.berg is some(id) and season.ice.find(id) is some(berg) {
     rope = rope_round(center_of(berg, season, now), F64(berg.radius()) / 100.0, center)
     surface.line(rope, boats.color_of(tug.name), width: 1.6)
   }

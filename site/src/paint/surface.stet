@@ -25,8 +25,8 @@ pub fn scatter(a: Int, b: Int) -> F64 {
 // clockwise, with the glacier at the top.
 pub fn is_turned(width: F64, height: F64) -> Bool { height > width }
 
-// `pixel` is the size of one CSS pixel, in the picture's units.
-pub data Surface { pen: CanvasRenderingContext2D, pixel: F64, is_turned: Bool }
+// `pixel` is the size of one CSS pixel, and `breadth` that of the shorter side, in those units.
+pub data Surface { pen: CanvasRenderingContext2D, pixel: F64, breadth: F64, is_turned: Bool }
 
 // Wipes the canvas, and makes its longer side `span` units. Returns none if it has no size.
 pub fn Surface.fit(canvas: HTMLCanvasElement, span: F64, detail: F64 = 1.0) -> Surface? {
@@ -49,7 +49,8 @@ pub fn Surface.fit(canvas: HTMLCanvasElement, span: F64, detail: F64 = 1.0) -> S
   pen.scale(scale, scale)
   pen.line_cap = :round
   pen.line_join = :round
-  Surface { pen, pixel: span / max(width, height), is_turned: is_turned(width, height) }
+  pixel = span / max(width, height)
+  Surface { pen, pixel, breadth: min(width, height) * pixel, is_turned: is_turned(width, height) }
 }
 
 pub fn Surface.trace(self, spots: [Spot]) {
@@ -82,6 +83,15 @@ pub fn Surface.fill_loops(self, loops: [List<Spot>], color: Str) {
 pub fn Surface.box(self, x: F64, y: F64, width: F64, height: F64, color: Str) {
   @pen.fill_style = color
   @pen.fill_rect(x, y, width, height)
+}
+
+// Fills the whole width between two heights, fading from one color to another.
+pub fn Surface.wash(self, top: F64, bottom: F64, top_color: Str, bottom_color: Str) {
+  colors = @pen.create_linear_gradient(0, top, 0, bottom)
+  colors.add_color_stop(0, top_color)
+  colors.add_color_stop(1, bottom_color)
+  @pen.fill_style = colors
+  @pen.fill_rect(0, top, F64(@pen.canvas.client_width) * @pixel, bottom - top)
 }
 
 pub fn Surface.disc(self, center: Spot, radius: F64, color: Str) {
@@ -136,6 +146,12 @@ pub fn Surface.upright(self, center: Spot, draw: fn()) {
     @pen.text_baseline = :middle
     draw()
   })
+}
+
+pub fn Surface.faded(self, opacity: F64, draw: fn()) {
+  @pen.global_alpha = opacity.clamp(0.0, 1.0)
+  draw()
+  @pen.global_alpha = 1
 }
 
 pub fn Surface.with_shadow(self, draw: fn()) {

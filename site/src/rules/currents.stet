@@ -53,10 +53,10 @@ pub fn column_at(place: Point, minute: Int) -> Column {
   // The tide and the shores change how fast the layers flow, but never turn them round.
   claim result.surface.x > 0 and result.deep.x < 0
 
-  (x, y) = place.in_meters()
+  (x, _) = place.in_meters()
   north = fjord.north_shore(x)
   width = fjord.south_shore(x) - north
-  share = ((y - north) / width).clamp(0.0, 1.0)
+  share = fjord.share_across(place)
   openness = (share * pi).sin()
 
   // Water is quickest in the narrows and away from the banks.

@@ -43,6 +43,13 @@ pub fn south_shore(x: F64) -> F64 { curve_through(south_survey, x) }
 // Returns the y that's this share of the way from the north shore to the south.
 pub fn across(x: F64, share: F64) -> F64 { north_shore(x) * (1.0 - share) + south_shore(x) * share }
 
+// Returns how far across a place is, from 0 at the north shore to 1 at the south.
+pub fn share_across(place: Point) -> F64 {
+  (x, y) = place.in_meters()
+  north = north_shore(x)
+  ((y - north) / (south_shore(x) - north)).clamp(0.0, 1.0)
+}
+
 // A Catmull-Rom spline through the surveyed points.
 fn curve_through(survey: [F64], x: F64) -> F64 {
   along = x.clamp(0.0, length) / survey_gap

@@ -26,14 +26,16 @@ pub data Tug {
   minutes_alongside: Int = 0,
 }
 
+pub fn Tug.is_alongside(self) -> Bool { @minutes_alongside > 0 }
+
 pub fn Tug.duty(self) -> Duty {
   if @berg is none { return :standing_by }
-  if @minutes_alongside == 0 { return :fetching }
+  if not @is_alongside() { return :fetching }
   if @minutes_alongside < roping_minutes { :roping } else { :towing }
 }
 
 fn Tug.minutes_to_rope(self, berg: Berg) -> Int {
-  if @minutes_alongside > 0 { return max(0, roping_minutes - @minutes_alongside) }
+  if @is_alongside() { return max(0, roping_minutes - @minutes_alongside) }
   max(0, @place.distance_to(berg.place) - berg.radius() - rope_length) / free_speed + roping_minutes
 }
 
@@ -56,7 +58,7 @@ fn Tug.work(edit self, berg: Berg, goal: Point) {
   step = @place.step_toward(station, free_speed)
   @place = fjord.off_the_rocks(@place.plus(step))
   if step != Point {} { @last_step = step }
-  if @minutes_alongside > 0 or @place.distance_to(berg.place) <= rope_end + near_enough {
+  if @is_alongside() or @place.distance_to(berg.place) <= rope_end + near_enough {
     @minutes_alongside += 1
   }
 }
