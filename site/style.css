@@ -57,11 +57,10 @@ h1 i { color: #8fd3e8; font-weight: 400; }
 .board {
   display: grid;
   grid-template-columns: minmax(0, max(560px, (100dvh - 76px) * 1.42)) minmax(270px, 1fr);
-  align-items: start;
   gap: 14px;
 }
 
-.stage { overflow: hidden; border-radius: var(--radius); }
+.stage { align-self: start; overflow: hidden; border-radius: var(--radius); }
 
 aside { display: flex; flex-direction: column; gap: 10px; }
 aside section { padding: 10px 14px; border-radius: var(--radius); background: #112635; }
@@ -76,3 +75,29 @@ aside h2 {
 .tugs li { display: flex; align-items: center; gap: 8px; min-height: 26px; }
 .tugs b { width: 3.4em; }
 .tugs button { margin-inline-start: auto; }
+
+[data-verdict="on_time"] { --verdict: #6fe0b5; }
+[data-verdict="late"] { --verdict: #ffc247; }
+[data-verdict="canceled"] { --verdict: #ff8175; }
+
+.ferry p { min-height: 2.6em; line-height: 1.3; }
+.ferry.held { background: #46222a; }
+.tally { display: flex; align-items: center; justify-content: space-between; }
+.tally b { color: var(--verdict); }
+
+/* A column for each day, and a row for each of its sailings. */
+.pips { display: grid; grid: repeat(4, 12px) / auto-flow 16px; gap: 4px; }
+.pips i { border-radius: 4px; background: var(--verdict, #ffffff1f); }
+
+mark { padding: 0 6px; border-radius: 9px; background: #ffc247; color: #14202a; font-weight: 700; }
+
+.berg { min-height: 142px; }
+.berg small { color: var(--foreground); font: 0.85rem var(--font-sans); margin-inline-start: 4px; }
+.berg dl { display: flex; gap: 22px; margin-block-end: 4px; }
+.berg dl div { display: block; }
+.berg dd { font-weight: 700; font-variant-numeric: tabular-nums; }
+
+/* It takes whatever height the stage leaves, and old calls fade out at the bottom. */
+.radio { flex: 1 1 120px; overflow: hidden; contain: size; mask: linear-gradient(#000 75%, #0000); }
+.radio li { display: flex; gap: 8px; margin-block-end: 5px; color: var(--verdict); font-size: 0.8rem; line-height: 1.3; }
+.radio time { color: var(--muted-foreground); font-variant-numeric: tabular-nums; }

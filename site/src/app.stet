@@ -13,7 +13,7 @@ view Page() {
     </header>
     <main class="board">
       <div class="stage"><FjordMap/><SideView/></div>
-      <aside><panels.Tugs/></aside>
+      <aside><panels.Ferry/><panels.Tugs/><panels.BergInFocus/><panels.Radio/></aside>
     </main>
   </div>
 }

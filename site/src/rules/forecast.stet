@@ -2,7 +2,7 @@
 // know how a berg will split or roll.
 import ./berg { Berg }
 import ./calendar { hour }
-import ./ferry { blocks_lane, timetable }
+import ./ferry { blocks_lane, patience, timetable }
 import ./ice { is_gone }
 import ./point { Point }
 import ./season { Season }
@@ -20,10 +20,19 @@ pub data Outlook {
   blocked_sailings: List<Int> = [],  // The departure times at which it would be in the lane.
 }
 
+// Returns each coming sailing's departure time, by the minute at which it needs the lane. For one
+// that's already waiting, that's its last chance.
+fn lane_checks(season: Season) -> Map<Int, Int> {
+  coming = List.filled_by(season.sailings_in_all(), timetable)
+  Map.of(
+    coming[season.ferry.log.size..],
+    due => (if due > season.minute { due } else { due + patience }, due),
+  )
+}
+
 pub fn outlook(season: Season, take berg: Berg, goal: Point?) -> Outlook {
   tow_starts = season.minute + season.fleet.minutes_to_rope(berg)
-  departures =
-    List.filled_by(season.sailings_in_all(), timetable).filter(due => due > season.minute)
+  checks = lane_checks(season)
   var ahead = Outlook {}, path: List<Point> = [berg.place], towing_to = goal
   for minute in season.minute + 1..=season.minute + horizon {
     var pull = Point {}
@@ -41,7 +50,7 @@ pub fn outlook(season: Season, take berg: Berg, goal: Point?) -> Outlook {
     _ = berg.melt(minute)
     if is_gone(berg) { break }
     if minute % minutes_between_points == 0 { path.push(berg.place) }
-    if departures.has(minute) and blocks_lane(berg) { ahead.blocked_sailings.push(minute) }
+    if checks.get(minute) is some(due) and blocks_lane(berg) { ahead.blocked_sailings.push(due) }
   }
 
   path.push(berg.place)

@@ -9,6 +9,12 @@ test "the outlook names the sailing that each opening berg will block" {
   expect [1, 2, 4, 6].map(id => lookout.on(id)?.threat(season)) == [660, 660, none, none]
 }
 
+test "a berg is still a threat to a sailing that's waiting for it" {
+  var season = Season(:thaw, 1)
+  while season.minute < 670 { season.pass_minute() }
+  expect Lookout(season).on(2)?.threat(season) == 660
+}
+
 test "a berg that doesn't give way goes exactly where its outlook said" {
   var season = Season(:thaw, 1)
   id = each(1, 2, 4)

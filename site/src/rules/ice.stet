@@ -9,7 +9,8 @@ const smallest_berg = 25
 const smallest_to_split = 200
 
 pub type Change =
-  | arrived
+  | calved
+  | strayed_in
   | grounded
   | refloated
   | rolled(old_draft: Int)
@@ -36,14 +37,14 @@ pub fn Ice.find(self, id: Int) -> Berg? { @bergs.first_where(berg => berg.id == 
 
 pub fn Ice.in_fjord(self) -> Int { @bergs.sum(berg => berg.ice) }
 
-pub fn Ice.add(edit self, ice: Units, posture: Posture, place: Point, edit rng: Rng) -> Sighting {
+pub fn Ice.add(edit self, ice: Units, posture: Posture, place: Point, edit rng: Rng) -> Berg {
   claim @received == old @received + ice
 
   berg = Berg { id: @next_id, ice, posture, place, gives_way_at: weak_point(ice, edit rng) }
   @next_id += 1
   @received += ice
   @bergs.push(berg)
-  Sighting { berg, change: :arrived }
+  berg
 }
 
 fn weak_point(ice: Units, edit rng: Rng) -> Int { ice * rng.between(66, 86) / 100 }

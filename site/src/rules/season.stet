@@ -24,7 +24,7 @@ pub type Season {
 
 pub fn Season.new(level: Level, seed: Int) -> Season {
   var ice = Ice(), logbook = Logbook(), supply = Supply(level, seed, first_minute)
-  for sighting in supply.open_season(edit ice) { logbook.fix(first_minute, sighting.berg, false) }
+  for berg in supply.open_season(edit ice) { logbook.fix(first_minute, berg, false) }
   Season { level, seed, ice, logbook, supply, rng: random.stream(seed, 1) }
 }
 
@@ -79,5 +79,5 @@ fn Season.move_ice(edit self) {
 // A berg that splits or rolls throws off its rope, and needs a fresh look.
 table ends_tow(change: Change) -> Bool {
   :rolled(_) or :split(_) or :melted or :went_to_sea => true
-  :arrived or :grounded or :refloated                => false
+  :calved or :strayed_in or :grounded or :refloated  => false
 }

@@ -1,7 +1,7 @@
 // Where new ice comes from. The glacier calves most of it, and the deep current brings in a few
 // tall strays from the sea.
 import random { Rng }
-import ./berg { Posture }
+import ./berg { Berg, Posture }
 import ./calendar { hour }
 import ./fjord
 import ./ice { Ice, Sighting }
@@ -28,7 +28,7 @@ pub fn Supply.new(level: Level, seed: Int, minute: Int) -> Supply {
 
 // Every season opens with these. A shallow berg and a deep one are closing on the lane from
 // opposite sides, in time to block the second sailing.
-pub fn Supply.open_season(edit self, edit ice: Ice) -> List<Sighting> {
+pub fn Supply.open_season(edit self, edit ice: Ice) -> List<Berg> {
   [
     ice.add(620, :flat, Point.from_meters(1080.0, 930.0), edit @rng),
     ice.add(1700, :upright, Point.from_meters(2980.0, 930.0), edit @rng),
@@ -42,13 +42,14 @@ pub fn Supply.open_season(edit self, edit ice: Ice) -> List<Sighting> {
 pub fn Supply.pass_minute(edit self, minute: Int, edit ice: Ice) -> List<Sighting> {
   var seen = List<Sighting>()
   if minute >= @next_calving {
-    seen.push(@calve(edit ice))
+    seen.push(Sighting { berg: @calve(edit ice), change: :calved })
     @next_calving += @level.calving_gap * @rng.between(40, 160) / 100
   }
 
   if minute >= @next_stray {
     place = Point.from_meters(fjord.length - 5.0, F64(@rng.between(800, 1300)))
-    seen.push(ice.add(@rng.between(1100, 2300), :upright, place, edit @rng))
+    berg = ice.add(@rng.between(1100, 2300), :upright, place, edit @rng)
+    seen.push(Sighting { berg, change: :strayed_in })
     @next_stray += @level.stray_gap * @rng.between(60, 140) / 100
   }
 
@@ -56,7 +57,7 @@ pub fn Supply.pass_minute(edit self, minute: Int, edit ice: Ice) -> List<Sightin
 }
 
 // Most bergs are small, and most lie flat.
-fn Supply.calve(edit self, edit ice: Ice) -> Sighting {
+fn Supply.calve(edit self, edit ice: Ice) -> Berg {
   units = 120 + @rng.between(0, 38).pow(2)
   posture = Posture.all[@rng.weighted([0.6, 0.28, 0.12]) else panic("the weights are positive")]
   y = F64(@rng.between(740, 1260))

@@ -1,0 +1,44 @@
+import test_tabs { css, wait }
+import ./helpers { anvil, deep_berg, drag, point_at, seal_bank, shallow_berg, start_season }
+
+with test_tabs
+
+test "the ferry's card follows it through a sailing, a wait and a cancellation" {
+  tab = start_season()
+  expect tab.is_visible("Next sailing 06:00, from Isvik.") and tab.is_visible("All quiet so far.")
+  tab.click("Fast forward")
+  wait(4500ms)
+  expect tab.is_visible("Crossing to Nordnes.") and tab.is_visible("The 06:00 left on time.")
+  wait(4500ms)
+  expect tab.is_visible("Held by bergs 1 and 2. It waits until 12:00.")
+  wait(1s)
+  expect tab.is_visible("Next sailing 16:00, from Nordnes.")
+  expect tab.is_visible("The 11:00 is canceled, with berg 2 in the lane.")
+  expect tab.texts(css(".tally li")) == ["1 on time", "0 late", "1 canceled"]
+  expect tab.count(css(".pips i")) == 12 and tab.count(css(".pips i[data-verdict]")) == 2
+  expect tab.attribute(css(".pips i:nth-child(2)"), "data-verdict") == "canceled"
+}
+
+test "putting the two tagged bergs aground, as the page advises, saves that sailing" {
+  tab = start_season()
+  drag(tab, shallow_berg, seal_bank)
+  drag(tab, deep_berg, anvil)
+  tab.click("Fast forward")
+  wait(9500ms)
+  expect tab.is_visible("Berg 1 ran aground.") and tab.is_visible("Berg 2 ran aground.")
+  expect tab.texts(css(".tally li")) == ["2 on time", "0 late", "0 canceled"]
+}
+
+test "pointing at a berg gives its figures" {
+  tab = start_season()
+  point_at(tab, 2980.0, 930.0)
+
+  // 1700 units make a cube of 119 m, and an upright berg draws 1.2 times that.
+  expect tab.texts(css(".berg dd")) == ["142 m", "220 m", "1700 units"]
+  expect tab.has_text(css(".berg h2"), "m an hour inland")
+  expect tab.texts(css(".berg p")) == ["On course to block the 11:00"]
+  point_at(tab, 1090.0, 1300.0)
+  expect tab.texts(css(".berg h2")) == ["Berg 5 aground"]
+  expect tab.texts(css(".berg dd")) == ["67 m", "40 m", "900 units"]
+  expect tab.texts(css(".berg p")) == ["On course to miss the ferry."]
+}

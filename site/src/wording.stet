@@ -1,0 +1,59 @@
+// What the page says about the ferry, a berg or an event.
+import ./rules/berg { Berg }
+import ./rules/calendar { time_of_day }
+import ./rules/ferry { Sailing, blocks_lane, patience }
+import ./rules/ice { Sighting }
+import ./rules/logbook { Event }
+import ./rules/season { Season }
+
+// Returns a phrase such as "berg 4" or "bergs 1, 2 and 7".
+pub fn names_of(bergs: [Berg]) -> Text {
+  ids = bergs.map(berg => "{berg.id}")
+  last = ids.last() else return "no ice"
+  if ids.size == 1 { "berg {last}" } else { "bergs {ids[..ids.size - 1].join(", ")} and {last}" }
+}
+
+pub fn ferry_status(season: Season) -> Text {
+  quay = season.ferry.quay().label
+  if season.ferry.under_way_since(season.minute) is not none { return "Crossing to {quay}." }
+  due = season.next_due() else return "Tied up at {quay} for the season."
+  if season.minute < due { return "Next sailing {time_of_day(due)}, from {quay}." }
+  "Held by {names_of(season.ice.bergs.filter(blocks_lane))}. It waits until {time_of_day(due + patience)}."
+}
+
+pub fn course(berg: Berg, minute: Int) -> Text {
+  if berg.is_aground() { return "aground" }
+  meters_an_hour = berg.velocity(minute).x * 60 / 100
+  if meters_an_hour.abs() < 10 { return "barely drifting" }
+  "{meters_an_hour.abs()} m an hour {if meters_an_hour > 0 { "seaward" } else { "inland" }}"
+}
+
+// Returns none for an event that isn't worth a call on the radio.
+pub fn report(event: Event) -> Text? {
+  match event {
+    :sighting(sighting) => ice_report(sighting)
+    :sailing(sailing) => "The {time_of_day(sailing.due)} {fate(sailing)}."
+    :tow_lost(berg) => "The tow of berg {berg} is off."
+  }
+}
+
+fn fate(sailing: Sailing) -> Text {
+  match sailing.outcome {
+    :sailed(minute) if minute == sailing.due => "left on time"
+    :sailed(minute) => "left {(minute - sailing.due).with_noun("minute")} late"
+    :canceled(blockers) => "is canceled, with {names_of(blockers)} in the lane"
+  }
+}
+
+fn ice_report(sighting: Sighting) -> Text? {
+  (id, draft) = (sighting.berg.id, sighting.berg.draft())
+  match sighting.change {
+    :calved => "The glacier calved berg {id}, {draft} m deep."
+    :strayed_in => "Berg {id} came in from the sea, {draft} m deep."
+    :grounded => "Berg {id} ran aground."
+    :refloated => "Berg {id} is afloat again."
+    :rolled(old_draft) => "Berg {id} rolled, from {old_draft} m deep to {draft} m."
+    :split(piece) => "Berg {id} split into {sighting.berg.ice} and {piece.ice} units."
+    :melted | :went_to_sea => none
+  }
+}

@@ -1,0 +1,18 @@
+import ./rules/point { Point }
+
+fn numbered(id: Int) -> Berg { Berg { id, ice: 1000, posture: :tilted, place: Point {} } }
+
+test "bergs are listed as in a sentence" {
+  expect names_of([numbered(4)]) == "berg 4"
+  expect names_of([1, 2, 7].map(numbered)) == "bergs 1, 2 and 7"
+}
+
+test "reports give the figures from before and after" {
+  berg = numbered(3)
+  expect ice_report(Sighting { berg, change: :rolled(120) })
+    == "Berg 3 rolled, from 120 m deep to 70 m."
+  expect ice_report(Sighting { berg, change: :split(Berg { ..berg, ice: 401 }) })
+    == "Berg 3 split into 1000 and 401 units."
+  expect report(:sailing(Sailing { due: 1800, from: :south, outcome: :sailed(1801) }))
+    == "The 06:00 left 1 minute late."
+}
