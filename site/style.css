@@ -5,9 +5,14 @@
 :root {
   --font-heading: Georgia, serif;
   --radius: 10px;
+  --background: #0a1822;
+  --card: #112635;
+  --popover: #112635;
+  --accent: #1c384b;
+  --muted: #1c384b;
+  --border: #274458;
+  --muted-foreground: #a3b7c4;
 }
-
-html, body, .game { background: #0a1822; }
 
 .game {
   max-width: 1900px;
@@ -24,7 +29,7 @@ html, body, .game { background: #0a1822; }
 }
 
 .time { display: flex; align-items: center; gap: 4px; margin-inline-start: auto; }
-.time [aria-pressed="true"] { background: #ffc247; color: #14202a; }
+.time button.ghost[aria-pressed="true"] { background: #ffc247; color: #14202a; }
 .clock { margin: 0 8px 0 0; color: var(--muted-foreground); white-space: nowrap; }
 
 .clock b {
@@ -63,7 +68,7 @@ h1 i { color: #8fd3e8; font-weight: 400; }
 .stage { align-self: start; overflow: hidden; border-radius: var(--radius); }
 
 aside { display: flex; flex-direction: column; gap: 10px; }
-aside section { padding: 10px 14px; border-radius: var(--radius); background: #112635; }
+aside section { padding: 10px 14px; border-radius: var(--radius); background: var(--card); }
 aside :is(ul, ol, p, dl, dd) { margin: 0; padding: 0; list-style: none; }
 
 aside h2 {
@@ -101,3 +106,32 @@ mark { padding: 0 6px; border-radius: 9px; background: #ffc247; color: #14202a; 
 .radio { flex: 1 1 120px; overflow: hidden; contain: size; mask: linear-gradient(#000 75%, #0000); }
 .radio li { display: flex; gap: 8px; margin-block-end: 5px; color: var(--verdict); font-size: 0.8rem; line-height: 1.3; }
 .radio time { color: var(--muted-foreground); font-variant-numeric: tabular-nums; }
+
+.chart { background: var(--card); }
+#chart { display: block; width: 100%; aspect-ratio: 2; }
+
+.legend {
+  display: flex;
+  flex-wrap: wrap;
+  justify-content: center;
+  gap: 2px 18px;
+  margin: 0;
+  padding: 8px 14px;
+  background: #fbf7ea;
+  color: #3d3a32;
+  font-size: 0.8rem;
+  list-style: none;
+}
+
+.legend b { margin-inline-end: 5px; }
+.replay { display: flex; align-items: center; gap: 12px; padding: 14px 16px 0; }
+.replay span { flex: 0 0 10em; font-variant-numeric: tabular-nums; }
+.replay input { flex: 1; min-width: 0; }
+.account { display: grid; grid-template-columns: repeat(auto-fit, minmax(150px, 1fr)); gap: 10px; margin: 0; padding: 16px; }
+.account div { display: block; }
+.account dd { margin: 0; font-size: 1.5rem; font-weight: 700; }
+
+aside .sailings { --background: var(--card); overflow: hidden; display: grid; flex: 1 1 300px; grid-template: minmax(0, 1fr) / minmax(0, 1fr); padding: 0; contain: size; }
+.sailings span[data-verdict] { color: var(--verdict); }
+.sailings .link { margin-inline-start: 8px; }
+.sailings .link[aria-pressed="true"] { color: #ffc247; font-weight: 700; }

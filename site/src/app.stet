@@ -1,5 +1,7 @@
 import icons { Icon }
-import ./game
+import widgets/tabs
+import ./chart_room { ChartRoom }
+import ./game { Screen }
 import ./map { FjordMap }
 import ./panels
 import ./rules/calendar { day_number, time_of_day }
@@ -9,13 +11,31 @@ view Page() {
   <div class="game dark">
     <header>
       <h1>"Tugboats " <i>"and"</i> " Icebergs"</h1>
+      <tabs.Tabs
+        id="screens"
+        aria-label="Screens"
+        items={Screen.all}
+        selected={game.screen}
+        on.select={game.show(value)}
+      >
+        view label(screen) { {screen.label} }
+      </tabs.Tabs>
       <TimeControls/>
     </header>
-    <main class="board">
-      <div class="stage"><FjordMap/><SideView/></div>
-      <aside><panels.Ferry/><panels.Tugs/><panels.BergInFocus/><panels.Radio/></aside>
+    <main>
+      <tabs.Panel id="screens" class="board">
+        match game.screen {
+          :fjord => <Bridge/>
+          :chart => <ChartRoom/>
+        }
+      </tabs.Panel>
     </main>
   </div>
+}
+
+view Bridge() {
+  <div class="stage"><FjordMap/><SideView/></div>
+  <aside><panels.Ferry/><panels.Tugs/><panels.BergInFocus/><panels.Radio/></aside>
 }
 
 view TimeControls() {

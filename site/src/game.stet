@@ -8,6 +8,12 @@ import ./rules/supply { Level }
 
 const minutes_a_second = 20.0
 
+pub table Screen | label: Str {
+  fjord          | "Fjord"
+  chart          | "Chart"
+}
+
+pub var screen = Screen.fjord
 pub var season = first_season()
 pub var lookout = Lookout(@season)
 pub var is_paused = false
@@ -29,6 +35,11 @@ fn first_season() -> Season {
 
 fn new_seed() -> Int { 1 + Random.below(99_999) }
 
+pub fn show(next: Screen) {
+  @screen = next
+  helm.let_go()
+}
+
 pub fn toggle_pause() { @is_paused = not @is_paused }
 pub fn toggle_speed() { @is_fast = not @is_fast }
 
@@ -43,7 +54,7 @@ pub fn cast_off(berg: Int) {
 }
 
 task keep_time {
-  run while not @is_paused and not @season.is_over()
+  run while @screen == :fjord and not @is_paused and not @season.is_over()
 
   var last_frame = await Window.next_frame()
   loop {
@@ -63,4 +74,5 @@ fn pass(seconds: F64) {
   }
 
   @lookout.refresh(@season)
+  if @season.is_over() { show(:chart) }
 }

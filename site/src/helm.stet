@@ -93,4 +93,6 @@ pub fn order_tow() {
   let_go()
 }
 
-pub fn let_go() { (@chosen_id, @press, @target) = (none, none, none) }
+pub fn let_go() {
+  (@chosen_id, @press, @hover, @target) = (none, none, none, none)
+}

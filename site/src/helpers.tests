@@ -1,4 +1,4 @@
-import test_tabs { BrowserTab, TestColor, css, open_blank_tab }
+import test_tabs { BrowserTab, TestColor, css, open_blank_tab, wait }
 
 // Returns the pixel of a map at which this place is drawn, given in meters.
 pub fn pixel_of(tab: BrowserTab, canvas: Str, x: F64, y: F64) -> (F64, F64) {
@@ -53,3 +53,10 @@ pub const seal_bank = (1700.0, 700.0)
 pub const anvil = (2950.0, 1340.0)
 
 pub fn duties(tab: BrowserTab) -> List<Text> { tab.texts(css(".tugs span")) }
+
+// Leaves the ice alone for this many hours.
+pub fn idle_for(tab: BrowserTab, hours: Int) {
+  tab.click("Fast forward")
+  wait(1s * hours)
+  tab.click("Fast forward")
+}

@@ -5,7 +5,7 @@ import ./helm { Pointer }
 import ./paint/plans
 import ./paint/scene
 import ./paint/scenery
-import ./paint/surface { Surface, is_turned }
+import ./paint/surface { Surface, is_tall }
 import ./rules/fjord
 import ./rules/point { Point, centimeters }
 
@@ -45,7 +45,7 @@ fn paint_frame(surface: Surface) {
 
 fn pointer_of(event: PointerEvent) -> Pointer {
   pixel = fjord.length / max(event.width, event.height)
-  (along, across) = if is_turned(event.width, event.height) {
+  (along, across) = if is_tall(event.width, event.height) {
     (event.y, event.width - event.x)
   } else {
     (event.x, event.y)

@@ -21,6 +21,14 @@ pub fn ferry_status(season: Season) -> Text {
   "Held by {names_of(season.ice.bergs.filter(blocks_lane))}. It waits until {time_of_day(due + patience)}."
 }
 
+pub fn outcome(sailing: Sailing) -> Text {
+  if sailing.outcome is :sailed(minute) and minute > sailing.due {
+    return "Late by {minute - sailing.due} min"
+  }
+
+  sailing.verdict().label
+}
+
 pub fn course(berg: Berg, minute: Int) -> Text {
   if berg.is_aground() { return "aground" }
   meters_an_hour = berg.velocity(minute).x * 60 / 100

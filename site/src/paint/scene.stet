@@ -2,14 +2,14 @@
 // passed, so that things glide from one minute to the next.
 import ../rules/berg { Berg }
 import ../rules/calendar { time_of_day }
-import ../rules/ferry { Quay, blocks_lane, lane_east, lane_west }
+import ../rules/ferry { blocks_lane }
 import ../rules/forecast { Lookout }
 import ../rules/point { Point }
 import ../rules/season { Season }
 import ../rules/tugs { Tug, pull_on }
 import ./bergs
 import ./boats
-import ./scenery { off_shore }
+import ./scenery
 import ./surface { Spot, Surface, on_map, polar }
 
 pub const danger_color = "#ff6b5e"
@@ -43,8 +43,7 @@ fn center_of(berg: Berg, season: Season, now: F64) -> Spot {
 
 fn paint_lane(surface: Surface, is_blocked: Bool) {
   color = if is_blocked { danger_color } else { "#d9fff0" }
-  edges =
-    [lane_west, lane_east].map(x => Quay.all.map(quay => off_shore(quay, F64(x) / 100.0, 0.0)))
+  edges = scenery.lane_edges()
   surface.fill(edges[0] + edges[1].reversed(), if is_blocked { "{color}40" } else { "{color}1a" })
   for edge in edges { surface.line(edge, "{color}bb", width: 1.5, dash: 7.0) }
 }

@@ -91,6 +91,11 @@ pub fn off_shore(quay: Quay, x: F64, distance: F64) -> Spot {
   }
 }
 
+// Returns the two sides of the ferry's lane, each from shore to shore.
+pub fn lane_edges() -> List<List<Spot>> {
+  [lane_west, lane_east].map(x => Quay.all.map(quay => off_shore(quay, F64(x) / 100.0, 0.0)))
+}
+
 pub fn houses(quay: Quay) -> List<Spot> {
   (streets, plots) = if quay == :south { (4, 7) } else { (2, 4) }
   var found = List<Spot>()

@@ -23,7 +23,7 @@ pub fn scatter(a: Int, b: Int) -> F64 {
 
 // On a phone the style sheet makes a map taller than it's wide. It's then drawn a quarter turn
 // clockwise, with the glacier at the top.
-pub fn is_turned(width: F64, height: F64) -> Bool { height > width }
+pub fn is_tall(width: F64, height: F64) -> Bool { height > width }
 
 // `pixel` is the size of one CSS pixel, and `breadth` that of the shorter side, in those units.
 pub data Surface { pen: CanvasRenderingContext2D, pixel: F64, breadth: F64, is_turned: Bool }
@@ -40,7 +40,7 @@ pub fn Surface.fit(canvas: HTMLCanvasElement, span: F64, detail: F64 = 1.0) -> S
   pen = try canvas.get_context("2d")
   pen.reset_transform()
   pen.clear_rect(0, 0, columns, rows)
-  if is_turned(width, height) {
+  if is_tall(width, height) {
     pen.translate(columns, 0)
     pen.rotate(pi / 2.0)
   }
@@ -50,7 +50,7 @@ pub fn Surface.fit(canvas: HTMLCanvasElement, span: F64, detail: F64 = 1.0) -> S
   pen.line_cap = :round
   pen.line_join = :round
   pixel = span / max(width, height)
-  Surface { pen, pixel, breadth: min(width, height) * pixel, is_turned: is_turned(width, height) }
+  Surface { pen, pixel, breadth: min(width, height) * pixel, is_turned: is_tall(width, height) }
 }
 
 pub fn Surface.trace(self, spots: [Spot]) {

@@ -39,6 +39,10 @@ pub fn Sailing.verdict(self) -> Verdict {
   }
 }
 
+pub fn Sailing.blockers(self) -> List<Berg> {
+  if @outcome is :canceled(bergs) { bergs } else { [] }
+}
+
 // Returns when the season's sailing with this index is due: at 06:00, 11:00, 16:00 or 21:00.
 pub fn timetable(index: Size) -> Int {
   index / sailings_a_day * day + (6 + 5 * (index % sailings_a_day)) * hour

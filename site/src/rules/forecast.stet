@@ -30,7 +30,8 @@ fn lane_checks(season: Season) -> Map<Int, Int> {
   )
 }
 
-pub fn outlook(season: Season, take berg: Berg, goal: Point?) -> Outlook {
+pub fn outlook(season: Season, start: Berg, goal: Point?) -> Outlook {
+  var berg = copy start
   tow_starts = season.minute + season.fleet.minutes_to_rope(berg)
   checks = lane_checks(season)
   var ahead = Outlook {}, path: List<Point> = [berg.place], towing_to = goal

@@ -9,7 +9,7 @@ const minutes_between_fixes = 20
 pub type Event = sighting(Sighting) | sailing(Sailing) | tow_lost(berg: Int)
 pub data Entry { minute: Int, event: Event }
 
-// Where a berg was, and whether it had just been towed there.
+// Where a berg was, with its draft on the way there, and whether it was towed.
 pub data Fix { minute: Int, place: Point, draft: Int, is_towed: Bool }
 
 // `tracks` has every berg that there has been, by its id.
@@ -24,13 +24,17 @@ pub fn Logbook.note(edit self, minute: Int, take event: Event) {
   @entries.push(Entry { minute, event })
 }
 
-pub fn Logbook.fix(edit self, minute: Int, berg: Berg, is_towed: Bool) {
-  @tracks.get_or_insert(berg.id, [])
-    .push(Fix { minute, place: berg.place, draft: berg.draft(), is_towed })
-}
-
-// Takes a fix if one is due, or if a tow has just begun or ended.
+// Brings a track up to the minute. Its last fix moves along with the berg, unless that's worth
+// keeping: it's the first, or it's a regular one, or a tow or the draft has changed since.
 pub fn Logbook.follow(edit self, minute: Int, berg: Berg, is_towed: Bool) {
-  was_towed = @tracks.get(berg.id)?.last()?.is_towed else false
-  if minute % minutes_between_fixes == 0 or is_towed != was_towed { @fix(minute, berg, is_towed) }
+  fix = Fix { minute, place: berg.place, draft: berg.draft(), is_towed }
+  edit track = @tracks.get_or_insert(berg.id, [])
+  if track.size > 1
+      and track.last() is some(last)
+      and last.minute % minutes_between_fixes != 0
+      and (last.draft, last.is_towed) == (fix.draft, is_towed) {
+    track[track.size - 1] = fix
+  } else {
+    track.push(fix)
+  }
 }

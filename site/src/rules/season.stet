@@ -24,11 +24,12 @@ pub type Season {
 
 pub fn Season.new(level: Level, seed: Int) -> Season {
   var ice = Ice(), logbook = Logbook(), supply = Supply(level, seed, first_minute)
-  for berg in supply.open_season(edit ice) { logbook.fix(first_minute, berg, false) }
+  for berg in supply.open_season(edit ice) { logbook.follow(first_minute, berg, false) }
   Season { level, seed, ice, logbook, supply, rng: random.stream(seed, 1) }
 }
 
-pub fn Season.is_over(self) -> Bool { @minute >= @level.days * day }
+// It ends at 23:59 on its last day.
+pub fn Season.is_over(self) -> Bool { @minute >= @level.days * day - 1 }
 
 pub fn Season.sailings_in_all(self) -> Int { @level.days * sailings_a_day }
 
@@ -64,8 +65,7 @@ fn Season.move_ice(edit self) {
   seen.append(@supply.pass_minute(@minute, edit @ice))
   for sighting in seen {
     id = sighting.berg.id
-    @logbook.fix(@minute, sighting.berg, pulls.has(id))
-    if sighting.change is :split(piece) { @logbook.fix(@minute, piece, false) }
+    @logbook.follow(@minute, sighting.berg, pulls.has(id))
     @logbook.note(@minute, :sighting(sighting))
     if ends_tow(sighting.change) {
       if @fleet.orders.has(id) { @logbook.note(@minute, :tow_lost(id)) }

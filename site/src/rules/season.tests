@@ -24,7 +24,7 @@ test "putting the two nearest bergs aground saves the second sailing" {
 test "a season ends with every sailing settled, and then nothing moves" {
   var season = Season(:thaw, 1)
   season.run_until(9 * day)
-  expect season.minute == 3 * day and season.ferry.log.size == 12 and season.next_due() is none
+  expect season.minute == 3 * day - 1 and season.ferry.log.size == 12 and season.next_due() is none
   ended = copy season
   season.order_tow(season.ice.bergs[0].id, Point {})
   season.pass_minute()
