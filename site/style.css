@@ -135,3 +135,18 @@ aside .sailings { --background: var(--card); overflow: hidden; display: grid; fl
 .sailings span[data-verdict] { color: var(--verdict); }
 .sailings .link { margin-inline-start: 8px; }
 .sailings .link[aria-pressed="true"] { color: #ffc247; font-weight: 700; }
+
+.stars { color: #ffc247; letter-spacing: 2px; }
+.primary .stars { color: inherit; }
+.result .stars { font-size: 1.7rem; }
+.result h2 { font-size: 1.25rem; }
+.result .row { margin-block: 10px 8px; }
+
+.menu { width: min(570px, 100vw - 24px); max-width: none; }
+.menu::backdrop { background: #06121a66; backdrop-filter: none; }
+.menu svg { flex: none; width: 100%; height: auto; border-radius: 8px; font-size: 14px; font-weight: 600; }
+.menu h2 { font-size: 1.6rem; }
+.menu ul { padding-inline-start: 1.1em; }
+.levels { display: grid; grid-template-columns: repeat(auto-fit, minmax(150px, 1fr)); gap: 8px; }
+.levels button { display: flex; flex-direction: column; gap: 2px; height: auto; padding-block: 10px; }
+.levels b { font: 700 1.05rem var(--font-heading); }

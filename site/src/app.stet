@@ -3,6 +3,7 @@ import widgets/tabs
 import ./chart_room { ChartRoom }
 import ./game { Screen }
 import ./map { FjordMap }
+import ./menu { Menu }
 import ./panels
 import ./rules/calendar { day_number, time_of_day }
 import ./side_view { SideView }
@@ -21,6 +22,7 @@ view Page() {
         view label(screen) { {screen.label} }
       </tabs.Tabs>
       <TimeControls/>
+      <button class="ghost" on.click={game.open_menu()}>"Menu"</button>
     </header>
     <main>
       <tabs.Panel id="screens" class="board">
@@ -30,6 +32,7 @@ view Page() {
         }
       </tabs.Panel>
     </main>
+    if game.is_menu_open { <Menu/> }
   </div>
 }
 

@@ -5,6 +5,7 @@ import extra/data_table
 import extra/zoomable { Zoomable }
 import ./game
 import ./map
+import ./menu
 import ./paint/bergs { Reach }
 import ./paint/chart
 import ./paint/surface { Surface }
@@ -57,6 +58,7 @@ pub view ChartRoom() {
     <IceAccount/>
   </div>
   <aside>
+    if game.season.is_over() { <menu.Result/> }
     <Sailings traced={edit @traced}/>
   </aside>
 }

@@ -1,9 +1,11 @@
 // The season that's being played, and the clock that drives it.
 import router
 import ./helm
+import ./records
 import ./rules/forecast { Lookout }
 import ./rules/point { Point }
-import ./rules/season { Season }
+import ./rules/score { Score }
+import ./rules/season { Season, first_minute }
 import ./rules/supply { Level }
 
 const minutes_a_second = 20.0
@@ -16,12 +18,14 @@ pub table Screen | label: Str {
 pub var screen = Screen.fjord
 pub var season = first_season()
 pub var lookout = Lookout(@season)
+pub var is_menu_open = true
 pub var is_paused = false
 pub var is_fast = false
 
 // How much of the next minute has passed.
 var part_minute = 0.0
 
+pub live has_begun = @season.minute > first_minute
 pub live now = F64(@season.minute) + @part_minute
 
 // Time slows while a tow is being aimed.
@@ -34,6 +38,28 @@ fn first_season() -> Season {
 }
 
 fn new_seed() -> Int { 1 + Random.below(99_999) }
+
+// A season that hasn't begun keeps its ice, since the address may have asked for it.
+pub fn start(level: Level) {
+  begin(level, if level == @season.level and not @has_begun { @season.seed } else { new_seed() })
+}
+
+pub fn play_again() { begin(@season.level, @season.seed) }
+
+fn begin(level: Level, seed: Int) {
+  @season = Season(level, seed)
+  @lookout = Lookout(@season)
+  @part_minute = 0.0
+  (@is_menu_open, @is_paused, @is_fast) = (false, false, false)
+  show(:fjord)
+}
+
+pub fn open_menu() {
+  @is_menu_open = true
+  helm.let_go()
+}
+
+pub fn close_menu() { @is_menu_open = false }
 
 pub fn show(next: Screen) {
   @screen = next
@@ -54,7 +80,7 @@ pub fn cast_off(berg: Int) {
 }
 
 task keep_time {
-  run while @screen == :fjord and not @is_paused and not @season.is_over()
+  run while @screen == :fjord and not @is_menu_open and not @is_paused and not @season.is_over()
 
   var last_frame = await Window.next_frame()
   loop {
@@ -74,5 +100,8 @@ fn pass(seconds: F64) {
   }
 
   @lookout.refresh(@season)
-  if @season.is_over() { show(:chart) }
+  if @season.is_over() {
+    records.offer(@season.level, Score.of(@season.ferry))
+    show(:chart)
+  }
 }

@@ -23,6 +23,7 @@ pub fn start_season(width: Int = 1280) -> BrowserTab {
   tab.resize(width, 800)
   tab.set_frame_rate(4)
   tab.visit("/?ice=1")
+  tab.click("Start Spring thaw")
   tab
 }
 

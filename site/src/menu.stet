@@ -1,0 +1,96 @@
+// The dialog that explains the game and starts a season, and the card that ends one.
+import widgets/dialog
+import ./game
+import ./records
+import ./rules/ferry { sailings_a_day }
+import ./rules/score { Rating, Score }
+import ./rules/supply { Level }
+
+pub view Menu() {
+  <dialog.Dialog class="menu" aria-label="Seasons" on.close={game.close_menu()}>
+    <Diagram/>
+    <h2>"Keep the ferry running"</h2>
+    <p>
+      "The Isvik ferry sails four times a day, but only if there's no ice in its lane. You have two tugs."
+    </p>
+    <ul>
+      <li><b>"Drag a berg"</b> " to where you want it, and a tug will tow it there."</li>
+      <li><b>"Put it aground"</b> " where the bottom is shallower than its keel."</li>
+      <li><b>"Keep watch."</b> " As it melts it may float off, split, or roll and turn round."</li>
+    </ul>
+    <div class="levels">
+      for level in Level.all { <LevelButton level={level}/> }
+    </div>
+    if game.has_begun {
+      <button class="ghost" autofocus on.click={game.close_menu()}>"Back to this season"</button>
+    }
+  </dialog.Dialog>
+}
+
+view LevelButton(level: Level) {
+  live is_suggested = level == game.season.level and not game.has_begun
+  live sailings = level.days * sailings_a_day
+
+  <button
+    class.primary={@is_suggested}
+    autofocus={@is_suggested}
+    aria-label="Start {level.label}"
+    aria-describedby="about-{level.name}"
+    on.click={game.start(level)}
+  >
+    <b>{level.label}</b>
+    <span id="about-{level.name}">
+      "{level.days} days"
+      if records.best(level) is some(best) { ", best {best.sailed} of {@sailings}" }
+    </span>
+    if records.best(level) is some(best) { <Stars rating={best.rating(@sailings)}/> }
+  </button>
+}
+
+view Stars(rating: Rating) {
+  <span class="stars" role="img" aria-label="{rating.stars} of 3 stars">
+    {"★".repeat(rating.stars) + "☆".repeat(3 - rating.stars)}
+  </span>
+}
+
+view Diagram() {
+  <svg
+    viewBox="0 0 520 170"
+    role="img"
+    aria-label="Shallow ice drifts out to sea, and deep ice creeps inland."
+  >
+    <rect width="520" height="44" fill="#2f506b"/>
+    <path d="M0 44 40 14 75 32 120 10 180 38 230 24 290 44Z" fill="#223e55"/>
+    <rect y="44" width="520" height="32" fill="#237f93"/>
+    <rect y="76" width="520" height="94" fill="#1c2f60"/>
+    <path d="M40 44 34 55 50 69 100 70 114 56 108 44Z" fill="#a5dcee"/>
+    <path d="M40 44 46 35 98 34 108 44Z" fill="#f8fdff"/>
+    <path d="M424 44 412 78 426 138 446 160 470 152 488 90 478 44Z" fill="#a5dcee"/>
+    <path d="M456 44 464 96 446 160 470 152 488 90 478 44Z" fill="#7cbcdb"/>
+    <path d="M424 44 432 24 448 10 458 24 468 19 478 44Z" fill="#f8fdff"/>
+    <path d="M378 39Q400 44 426 40H477" fill="none" stroke="#ff7a45" stroke-width="1.5"/>
+    <path d="M352 37V26H363V37Z" fill="#fffaf0"/>
+    <path d="M365 38V23H370V38Z" fill="#14202a"/>
+    <path d="M340 35 382 39 379 48H346Z" fill="#ff7a45"/>
+    <text x="126" y="65" fill="#d5fff4">"Shallow ice drifts out to sea →"</text>
+    <text x="402" y="126" text-anchor="end" fill="#d3beff">"← Deep ice creeps inland"</text>
+  </svg>
+}
+
+pub view Result() {
+  live score = Score.of(game.season.ferry)
+  live rating = @score.rating(game.season.sailings_in_all())
+
+  <section class="result">
+    <Stars rating={@rating}/>
+    <h2>{@rating.verdict}</h2>
+    <p role="status">
+      "{@score.sailed} of {game.season.sailings_in_all()} sailings ran, {@score.on_time} of them on time."
+    </p>
+    <div class="row">
+      <button class="primary" autofocus on.click={game.open_menu()}>"New season"</button>
+      <button on.click={game.play_again()}>"Try again"</button>
+    </div>
+    <a href="?season={game.season.level.name}&ice={game.season.seed}">"A link to the same ice"</a>
+  </section>
+}

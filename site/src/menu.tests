@@ -1,0 +1,58 @@
+import test_tabs { css, open_tab, wait }
+import ./helpers { anvil, clock, deep_berg, drag, duties, idle_for, start_season }
+import ./rules/season
+
+with test_tabs
+
+test "nothing moves until a season is started, and Enter starts the one in the address" {
+  tab = open_tab("/?season=surge&ice=7")
+  wait(500ms)
+  tab.press("enter")
+  expect clock(tab) == "Day 1 of 7 02:00" and not tab.is_visible("Keep the ferry running")
+}
+
+test "an address that makes no sense gives the first season" {
+  tab = open_tab(each("/?season=winter&ice=lots", "/?ice=-9223372036854775808"))
+  expect tab.is_visible("Keep the ferry running")
+  tab.press("escape")
+  expect clock(tab) == "Day 1 of 3 02:00"
+}
+
+test "the menu holds a season, which can be gone back to or replaced" {
+  tab = start_season()
+  drag(tab, deep_berg, anvil)
+  wait(1s)
+  tab.click("Menu")
+  wait(2s)
+  tab.click("Back to this season")
+  expect clock(tab) == "Day 1 of 3 02:20" and duties(tab)[1] == "Fetching berg 2"
+
+  tab.click("Pause")
+  tab.click("Menu")
+  tab.click("Start Midsummer")
+  wait(3s)
+  expect clock(tab) == "Day 1 of 5 03:00" and duties(tab)[1] == "Standing by"
+}
+
+test "a season ends on its chart, and its score is kept if it's the best" {
+  set_time_limit(180s)
+  tab = start_season()
+  tab.store(:local, "records", `{"best":{"thaw":{"sailed":2,"on_time":2}}}`)
+  idle_for(tab, 71)
+
+  var model = season.Season(:thaw, 1)
+  while not model.is_over() { model.pass_minute() }
+  ran = model.ferry.log.count(it => it.outcome is :sailed(_))
+  on_time = model.ferry.log.count(it => it.outcome == :sailed(it.due))
+  expect 2 < on_time < ran < 8
+  expect tab.is_visible("{ran} of 12 sailings ran, {on_time} of them on time.")
+  expect clock(tab) == "Season over" and tab.is_visible("The ice had its way")
+  account = [model.ice.received, model.ice.melted, model.ice.gone_to_sea, model.ice.in_fjord()]
+  expect tab.texts(css(".account dd")) == account.map(units => units.with_commas())
+  expect tab.attribute("A link to the same ice", "href") == "?season=thaw&ice=1"
+
+  tab.click("Try again")
+  expect clock(tab) == "Day 1 of 3 02:00" and tab.is_visible("All quiet so far.")
+  tab.reload()
+  expect tab.texts(css(".levels span[id]")) == ["3 days, best {ran} of 12", "5 days", "7 days"]
+}
