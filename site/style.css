@@ -10,6 +10,7 @@
   --popover: #112635;
   --accent: #1c384b;
   --muted: #1c384b;
+  --secondary: #1c384b;
   --border: #274458;
   --muted-foreground: #a3b7c4;
 }
@@ -143,10 +144,10 @@ aside .sailings { --background: var(--card); overflow: hidden; display: grid; fl
 .result .row { margin-block: 10px 8px; }
 
 .menu { width: min(570px, 100vw - 24px); max-width: none; }
-.menu::backdrop { background: #06121a66; backdrop-filter: none; }
+.menu::backdrop { background: #06121a33; backdrop-filter: none; }
 .menu svg { flex: none; width: 100%; height: auto; border-radius: 8px; font-size: 14px; font-weight: 600; }
-.menu h2 { font-size: 1.6rem; }
+.menu h2 { font: 700 1.6rem var(--font-heading); }
 .menu ul { padding-inline-start: 1.1em; }
-.levels { display: grid; grid-template-columns: repeat(auto-fit, minmax(150px, 1fr)); gap: 8px; }
+.levels { margin-block: 18px 10px; display: grid; grid-template-columns: repeat(auto-fit, minmax(150px, 1fr)); gap: 8px; }
 .levels button { display: flex; flex-direction: column; gap: 2px; height: auto; padding-block: 10px; }
 .levels b { font: 700 1.05rem var(--font-heading); }

@@ -66,15 +66,18 @@ test "a press that's held still orders nothing, though the berg drifts out from 
 test "choosing a berg shades just the water that's too shallow for it, until it's clicked again" {
   tab = start_season()
   tab.click("Pause")
+  wait(500ms)
+  (shallower, deeper) =
+    (color_on(tab, "#scene", 2440.0, 700.0), color_on(tab, "#scene", 2440.0, 775.0))
   click_at(tab, 2980.0, 930.0)
   wait(500ms)
 
   // It draws 142 m, and these are on the ledges of 110 m and 160 m.
-  expect color_on(tab, "#scene", 2440.0, 700.0).a > 0
-    and color_on(tab, "#scene", 2440.0, 775.0).a == 0
+  expect color_on(tab, "#scene", 2440.0, 700.0) != shallower
+    and color_on(tab, "#scene", 2440.0, 775.0) == deeper
   click_at(tab, 2980.0, 930.0)
   wait(500ms)
-  expect color_on(tab, "#scene", 2440.0, 700.0).a == 0
+  expect color_on(tab, "#scene", 2440.0, 700.0) == shallower
 }
 
 test "time runs at a quarter speed while a tow is aimed" {

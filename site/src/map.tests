@@ -25,9 +25,9 @@ test "a shallow berg is drawn drifting out to sea" {
 
 test "the ferry is drawn crossing at six, and the lane turns red when ice enters it" {
   tab = start_season()
-  expect shown(tab, 2300.0, 1548.0) == funnel and color_on(tab, "#scene", 2230.0, 1300.0).g > 240
+  expect shown(tab, 2300.0, 1548.0) == funnel
   wait(13250ms)
-  expect shown(tab, 2300.0, 1025.0) == funnel
+  expect shown(tab, 2300.0, 1025.0) == funnel and color_on(tab, "#scene", 2230.0, 1300.0).g > 240
   wait(14s)
   expect shown(tab, 2300.0, 502.0) == funnel and color_on(tab, "#scene", 2230.0, 1300.0).g < 120
 }

@@ -34,6 +34,14 @@ pub fn paint(surface: Surface, berg: Berg, center: Spot) {
   surface.fill(above_water.map(corner => corner + shadow), "#06203355")
   surface.fill(above_water, "#e4f2f8")
   paint_facets(surface, berg, center, above_water)
+  if berg.is_cracking() {
+    jag = (above_water[2] - center) * 0.3
+    surface.line(
+      [above_water[0], center + jag, center - jag, above_water[5]],
+      "#14507a",
+      width: 1.6,
+    )
+  }
 }
 
 // Returns its corners, which are within a circle of radius 1. It gets a new shape when it rolls.
@@ -66,12 +74,16 @@ fn paint_facets(surface: Surface, berg: Berg, center: Spot, corners: [Spot]) {
   surface.fill(top, "#f8fdff")
 }
 
-// Writes its draft beside it, with a chevron for each meter a minute that it drifts.
+// Writes its draft beside it, with a chevron for each meter a minute that it drifts. A
+// grounded berg just gets a dotted ring.
 pub fn paint_marks(surface: Surface, berg: Berg, center: Spot, velocity: Point) {
   edge = F64(berg.radius()) / 100.0 + 3.0 * surface.pixel
-  color = if berg.is_aground() { aground_color } else { reach_of(berg.draft()).color }
+  if berg.is_aground() {
+    return surface.ring(center, edge, aground_color, width: 1.8, dash: 0.5)
+  }
+
+  color = reach_of(berg.draft()).color
   drift = on_map(velocity)
-  if berg.is_aground() { surface.ring(center, edge, color, width: 1.5, dash: 0.5) }
   surface.placed(center, drift.y.atan2(drift.x), () => {
     for i in 0..drift.x.hypot(drift.y).ceil().to_int_clamped(0, 3) {
       tip = Spot(edge + (5.0 + 5.0 * F64(i)) * surface.pixel, 0.0)
@@ -80,5 +92,5 @@ pub fn paint_marks(surface: Surface, berg: Berg, center: Spot, velocity: Point) 
     }
   })
 
-  surface.caption("{berg.draft()}", surface.below(center, edge + 7.0 * surface.pixel), color)
+  surface.caption("{berg.draft()} m", surface.below(center, edge + 7.0 * surface.pixel), color)
 }

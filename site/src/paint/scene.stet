@@ -7,6 +7,7 @@ import ../rules/forecast { Lookout }
 import ../rules/point { Point }
 import ../rules/season { Season }
 import ../rules/tugs { Tug, pull_on }
+import ./atmosphere
 import ./bergs
 import ./boats
 import ./scenery
@@ -16,11 +17,14 @@ pub const danger_color = "#ff6b5e"
 pub const warning_color = "#ffc247"
 
 pub fn paint(surface: Surface, season: Season, lookout: Lookout, now: F64) {
+  atmosphere.paint_night(surface, now)
+  atmosphere.paint_currents(surface, now)
   paint_lane(surface, season.ice.bergs.any(blocks_lane))
   centers = season.ice.bergs.map(berg => center_of(berg, season, now))
   for i, berg in season.ice.bergs { bergs.paint(surface, berg, centers[i]) }
   for tug in season.fleet.tugs { paint_tug(surface, tug, season, now) }
   boats.paint_ferry(surface, season.ferry, now)
+  atmosphere.paint_splashes(surface, season.logbook.entries, now)
   for i, berg in season.ice.bergs {
     // A roped berg's marks would cover its tug.
     if not (season.fleet.tug_on(berg.id)?.is_alongside() else false) {

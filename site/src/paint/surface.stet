@@ -164,7 +164,7 @@ pub fn Surface.with_shadow(self, draw: fn()) {
   @pen.restore()
 }
 
-pub const plain_font = "600 11px system-ui, sans-serif"
+pub const plain_font = "bold 11px Arial, sans-serif"
 pub const place_font = "italic 13px Georgia, serif"
 
 pub fn Surface.label(self, text: Str, center: Spot, color: Str, font: Str = plain_font) {
