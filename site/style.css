@@ -55,9 +55,21 @@ h1 i { color: #8fd3e8; font-weight: 400; }
 }
 
 #section { display: block; width: 100%; aspect-ratio: 4000 / 820; }
-#scene { touch-action: none; }
+#scene { outline: none; touch-action: none; }
 .over-berg { cursor: grab; }
 .aiming { cursor: crosshair; }
+
+.paused {
+  position: absolute;
+  inset: 10px auto auto 50%;
+  margin: 0;
+  padding: 2px 12px;
+  translate: -50%;
+  border-radius: 14px;
+  background: #0a1822cc;
+  white-space: nowrap;
+  pointer-events: none;
+}
 
 /* The stage is as wide as it can be with both of its pictures in the window. */
 .board {

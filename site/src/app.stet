@@ -1,7 +1,9 @@
 import icons { Icon }
 import widgets/tabs
+import widgets/tooltips
 import ./chart_room { ChartRoom }
 import ./game { Screen }
+import ./keys
 import ./map { FjordMap }
 import ./menu { Menu }
 import ./panels
@@ -9,7 +11,7 @@ import ./rules/calendar { day_number, time_of_day }
 import ./side_view { SideView }
 
 view Page() {
-  <div class="game dark">
+  <div class="game dark" on.keydown={keys.press(event)}>
     <header>
       <h1>"Tugboats " <i>"and"</i> " Icebergs"</h1>
       <tabs.Tabs
@@ -33,6 +35,7 @@ view Page() {
       </tabs.Panel>
     </main>
     if game.is_menu_open { <Menu/> }
+    <tooltips.Tooltips/>
   </div>
 }
 
@@ -54,6 +57,8 @@ view TimeControls() {
     <button
       class="ghost icon"
       aria-label="Pause"
+      data-tip="Pause"
+      data-tip-keys="P"
       aria-pressed={game.is_paused}
       on.click={game.toggle_pause()}
     >
@@ -62,6 +67,8 @@ view TimeControls() {
     <button
       class="ghost icon"
       aria-label="Fast forward"
+      data-tip="Fast forward"
+      data-tip-keys="F"
       aria-pressed={game.is_fast}
       on.click={game.toggle_speed()}
     >

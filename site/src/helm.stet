@@ -88,6 +88,22 @@ pub fn pointer_lost(id: Int) {
   (@press, @hover, @target) = (none, none, none)
 }
 
+// Goes round the bergs in the order of the sailings that they threaten.
+pub fn choose_next() {
+  ids = game.season.ice.bergs
+    .map(berg => berg.id)
+    .sorted_by(id => game.lookout.on(id)?.threat(game.season) else Int.max_value())
+  next = (ids.find_where(id => id == @chosen_id) else -1) + 1
+  let_go()
+  @chosen_id = if next < ids.size { ids[next] } else { ids.first() }
+}
+
+pub fn nudge_aim(step: Point) {
+  berg = @chosen else return
+  nudged = (@target else berg.place).plus(step)
+  if is_on_map(nudged) { @target = nudged }
+}
+
 pub fn order_tow() {
   game.order_tow(@chosen?.id else return, @aim else return)
   let_go()

@@ -64,6 +64,7 @@ pub view FjordMap() {
     ></canvas>
     <canvas
       id="scene"
+      tabindex="-1"
       role="img"
       aria-label="The fjord from above, with {game.season.ice.bergs.size.with_noun("iceberg")}"
       on.mount={await animate(element)}
@@ -74,5 +75,6 @@ pub view FjordMap() {
       on.pointerleave={helm.pointer_lost(event.id)}
       on.contextmenu.prevent={helm.let_go()}
     ></canvas>
+    if game.is_paused { <p class="paused">"Paused. You can still give orders."</p> }
   </div>
 }

@@ -1,6 +1,8 @@
 // The dialog that explains the game and starts a season, and the card that ends one.
 import widgets/dialog
+import widgets/shortcuts
 import ./game
+import ./keys
 import ./records
 import ./rules/ferry { sailings_a_day }
 import ./rules/score { Rating, Score }
@@ -21,6 +23,9 @@ pub view Menu() {
     <div class="levels">
       for level in Level.all { <LevelButton level={level}/> }
     </div>
+    <details class="wide-only">
+      <summary>"Keys"</summary><shortcuts.Sheet commands={keys.all}/>
+    </details>
     if game.has_begun {
       <button class="ghost" autofocus on.click={game.close_menu()}>"Back to this season"</button>
     }

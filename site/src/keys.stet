@@ -1,0 +1,55 @@
+// The whole game can be played from the keyboard.
+import widgets/shortcuts { Command }
+import ./game
+import ./helm
+import ./rules/point { Point, meter }
+
+const aim_step = 60 * meter
+
+pub type Key =
+  | pause
+  | fast_forward
+  | next_berg
+  | aim(east: Int, south: Int)
+  | tow
+  | cast_off
+  | let_go
+
+const general: List<Command<Key>> = [
+  Command { id: :pause, label: "Pause", keys: "p" },
+  Command { id: :fast_forward, label: "Fast forward", keys: "f" },
+  Command { id: :next_berg, label: "Choose the next berg, most urgent first", keys: "n" },
+]
+
+const for_chosen_berg: List<Command<Key>> = [
+  Command { id: :aim(-1, 0), label: "Aim inland", keys: "left" },
+  Command { id: :aim(1, 0), label: "Aim seaward", keys: "right" },
+  Command { id: :aim(0, -1), label: "Aim north", keys: "up" },
+  Command { id: :aim(0, 1), label: "Aim south", keys: "down" },
+  Command { id: :tow, label: "Tow it there", keys: "t" },
+  Command { id: :cast_off, label: "Cast it off", keys: "c" },
+  Command { id: :let_go, label: "Leave it", keys: "escape" },
+]
+
+pub const all: List<Command<Key>> = general + for_chosen_berg
+
+var listener = shortcuts.Listener()
+
+pub fn press(event: KeyEvent) {
+  if game.screen != :fjord { return }
+  key = @listener.press(event, if helm.chosen is none { general } else { all }) else return
+  match key {
+    :pause => game.toggle_pause()
+    :fast_forward => game.toggle_speed()
+    :next_berg => {
+      helm.choose_next()
+
+      // If the tabs kept the focus, they would take the arrow keys.
+      Window.focus("scene")
+    }
+    :aim(east, south) => helm.nudge_aim(Point { x: east * aim_step, y: south * aim_step })
+    :tow => helm.order_tow()
+    :cast_off => game.cast_off(helm.chosen?.id else return)
+    :let_go => helm.let_go()
+  }
+}
