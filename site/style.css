@@ -16,7 +16,10 @@
 }
 
 .game {
-  max-width: 1900px;
+  /* The stage is as wide as it can be with both of its pictures in the window. */
+  --stage-width: max(560px, (100dvh - 76px) * 1.42);
+
+  max-width: calc(var(--stage-width) + 380px);
   margin-inline: auto;
   padding: 0 16px 16px;
 }
@@ -61,20 +64,18 @@ h1 i { color: #8fd3e8; font-weight: 400; }
 
 .paused {
   position: absolute;
-  inset: 10px auto auto 50%;
+  inset: 10px auto auto 10px;
   margin: 0;
   padding: 2px 12px;
-  translate: -50%;
   border-radius: 14px;
   background: #0a1822cc;
   white-space: nowrap;
   pointer-events: none;
 }
 
-/* The stage is as wide as it can be with both of its pictures in the window. */
 .board {
   display: grid;
-  grid-template-columns: minmax(0, max(560px, (100dvh - 76px) * 1.42)) minmax(270px, 1fr);
+  grid-template-columns: minmax(0, var(--stage-width)) minmax(270px, 1fr);
   gap: 14px;
 }
 
@@ -117,7 +118,16 @@ mark { padding: 0 6px; border-radius: 9px; background: #ffc247; color: #14202a; 
 
 /* It takes whatever height the stage leaves, and old calls fade out at the bottom. */
 .radio { flex: 1 1 120px; overflow: hidden; contain: size; mask: linear-gradient(#000 75%, #0000); }
-.radio li { display: flex; gap: 8px; margin-block-end: 5px; color: var(--verdict); font-size: 0.8rem; line-height: 1.3; }
+
+.radio li {
+  display: flex;
+  gap: 8px;
+  margin-block-end: 5px;
+  color: var(--verdict);
+  font-size: 0.8rem;
+  line-height: 1.3;
+}
+
 .radio time { color: var(--muted-foreground); font-variant-numeric: tabular-nums; }
 
 .chart { background: var(--card); }
@@ -140,16 +150,33 @@ mark { padding: 0 6px; border-radius: 9px; background: #ffc247; color: #14202a; 
 .replay { display: flex; align-items: center; gap: 12px; padding: 14px 16px 0; }
 .replay span { flex: 0 0 10em; font-variant-numeric: tabular-nums; }
 .replay input { flex: 1; min-width: 0; }
-.account { display: grid; grid-template-columns: repeat(auto-fit, minmax(150px, 1fr)); gap: 10px; margin: 0; padding: 16px; }
+
+.account {
+  display: grid;
+  grid-template-columns: repeat(auto-fit, minmax(150px, 1fr));
+  gap: 10px;
+  margin: 0;
+  padding: 16px;
+}
+
 .account div { display: block; }
 .account dd { margin: 0; font-size: 1.5rem; font-weight: 700; }
 
-aside .sailings { --background: var(--card); overflow: hidden; display: grid; flex: 1 1 300px; grid-template: minmax(0, 1fr) / minmax(0, 1fr); padding: 0; contain: size; }
+aside .sailings {
+  background: none;
+  display: grid;
+  flex: 1 1 300px;
+  grid-template: minmax(0, 1fr) / minmax(0, 1fr);
+  padding: 0;
+  contain: size;
+}
+
 .sailings span[data-verdict] { color: var(--verdict); }
 .sailings .link { margin-inline-start: 8px; }
 .sailings .link[aria-pressed="true"] { color: #ffc247; font-weight: 700; }
 
 .stars { color: #ffc247; letter-spacing: 2px; }
+.stars .unearned { opacity: 0.22; }
 .primary .stars { color: inherit; }
 .result .stars { font-size: 1.7rem; }
 .result h2 { font-size: 1.25rem; }
@@ -157,9 +184,50 @@ aside .sailings { --background: var(--card); overflow: hidden; display: grid; fl
 
 .menu { width: min(570px, 100vw - 24px); max-width: none; }
 .menu::backdrop { background: #06121a33; backdrop-filter: none; }
-.menu svg { flex: none; width: 100%; height: auto; border-radius: 8px; font-size: 14px; font-weight: 600; }
+
+.menu svg {
+  flex: none;
+  width: 100%;
+  height: auto;
+  border-radius: 8px;
+  font-size: 14px;
+  font-weight: 600;
+}
+
 .menu h2 { font: 700 1.6rem var(--font-heading); }
+.menu dl.shortcuts { display: block; columns: 2; column-gap: 28px; }
 .menu ul { padding-inline-start: 1.1em; }
-.levels { margin-block: 18px 10px; display: grid; grid-template-columns: repeat(auto-fit, minmax(150px, 1fr)); gap: 8px; }
-.levels button { display: flex; flex-direction: column; gap: 2px; height: auto; padding-block: 10px; }
+.levels { margin-block: 18px 10px; display: grid; grid-template-columns: repeat(3, 1fr); gap: 8px; }
+
+.levels button {
+  display: flex;
+  flex-direction: column;
+  gap: 2px;
+  height: auto;
+  padding: 10px 4px;
+  white-space: normal;
+}
+
 .levels b { font: 700 1.05rem var(--font-heading); }
+
+@media (width < 900px) {
+  .board { grid-template-columns: minmax(0, 1fr); }
+  .radio { flex-basis: 220px; }
+  aside .sailings { min-height: 430px; }
+
+  /* At the end of a season, its result comes before the chart. */
+  aside:has(.result) { display: contents; }
+  .result { order: -1; }
+}
+
+/* On a phone the maps stand on end, and leave a margin by which to scroll the page. */
+@media (width < 600px) and (orientation: portrait) {
+  .game > header { gap: 0 8px; padding-block: 4px; }
+  .game > header h1 { flex: 1 1 60%; order: -2; font-size: 1.15rem; }
+  .game > header > button { order: -1; }
+  .map { width: min(100% - 32px, (100svh - 110px) / 2); margin: 0 auto 10px; aspect-ratio: 1 / 2; }
+  .map canvas, #section { border-radius: var(--radius); }
+  #section { aspect-ratio: 2.4; }
+  #chart { aspect-ratio: 1 / 2; }
+  .levels b { font-size: 0.9rem; }
+}

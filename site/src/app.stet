@@ -59,6 +59,7 @@ view TimeControls() {
       aria-label="Pause"
       data-tip="Pause"
       data-tip-keys="P"
+      disabled={game.screen == :chart or game.season.is_over()}
       aria-pressed={game.is_paused}
       on.click={game.toggle_pause()}
     >
@@ -69,6 +70,7 @@ view TimeControls() {
       aria-label="Fast forward"
       data-tip="Fast forward"
       data-tip-keys="F"
+      disabled={game.screen == :chart or game.season.is_over()}
       aria-pressed={game.is_fast}
       on.click={game.toggle_speed()}
     >

@@ -1,5 +1,5 @@
-import test_tabs { wait }
-import ./helpers { clock, start_season }
+import test_tabs { css, wait }
+import ./helpers { clock, color_on, duties, hex, pixel_of, start_season }
 
 with test_tabs
 
@@ -13,4 +13,21 @@ test "an hour takes three seconds, or one at speed, and none passes in a pause" 
   tab.click("Pause")
   wait(3s)
   expect clock(tab) == "Day 1 of 3 04:00"
+}
+
+test "on a phone the map stands on end, and two taps order a tow" {
+  tab = start_season(width: 390)
+  box = tab.bounding_box(css("#scene"))
+  expect box.height > box.width and box.y + box.height <= 800.0
+  expect not tab.overflows_horizontally(css("html"))
+  expect hex(color_on(tab, "#scene", 1080.0, 930.0)) == "#f8fdff"
+  for (x, y) in [(1080.0, 930.0), (1700.0, 700.0)] {
+    (across, down) = pixel_of(tab, "#scene", x, y)
+    tab.finger_down(css("#scene"), across, down)
+    tab.finger_up()
+  }
+
+  expect duties(tab) == ["Fetching berg 1", "Standing by"]
+  tab.click("Chart")
+  expect not tab.overflows_horizontally(css("html"))
 }

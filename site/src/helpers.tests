@@ -57,7 +57,7 @@ pub fn duties(tab: BrowserTab) -> List<Text> { tab.texts(css(".tugs span")) }
 
 // Leaves the ice alone for this many hours.
 pub fn idle_for(tab: BrowserTab, hours: Int) {
-  tab.click("Fast forward")
+  tab.press("f")
   wait(1s * hours)
-  tab.click("Fast forward")
+  tab.press("f")
 }

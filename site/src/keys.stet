@@ -18,7 +18,7 @@ pub type Key =
 const general: List<Command<Key>> = [
   Command { id: :pause, label: "Pause", keys: "p" },
   Command { id: :fast_forward, label: "Fast forward", keys: "f" },
-  Command { id: :next_berg, label: "Choose the next berg, most urgent first", keys: "n" },
+  Command { id: :next_berg, label: "Next berg, most urgent first", keys: "n" },
 ]
 
 const for_chosen_berg: List<Command<Key>> = [

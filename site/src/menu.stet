@@ -54,7 +54,7 @@ view LevelButton(level: Level) {
 
 view Stars(rating: Rating) {
   <span class="stars" role="img" aria-label="{rating.stars} of 3 stars">
-    {"★".repeat(rating.stars) + "☆".repeat(3 - rating.stars)}
+    for star in 1..=3 { <span class.unearned={star > rating.stars}>"★"</span> }
   </span>
 }
 
@@ -96,6 +96,8 @@ pub view Result() {
       <button class="primary" autofocus on.click={game.open_menu()}>"New season"</button>
       <button on.click={game.play_again()}>"Try again"</button>
     </div>
-    <a href="?season={game.season.level.name}&ice={game.season.seed}">"A link to the same ice"</a>
+    <a target="_blank" href="?season={game.season.level.name}&ice={game.season.seed}">
+      "A link to the same ice"
+    </a>
   </section>
 }

@@ -51,6 +51,11 @@ test "a season ends on its chart, and its score is kept if it's the best" {
   expect tab.texts(css(".account dd")) == account.map(units => units.with_commas())
   expect tab.attribute("A link to the same ice", "href") == "?season=thaw&ice=1"
 
+  tab.resize(390, 800)
+  tab.scroll_by(css("td", text: "Day 1, 06:00"), 0, 2000)
+  wait(500ms)
+  expect tab.is_visible("Day 3, 21:00") and tab.bounding_box(css(".sailings")).height > 400.0
+
   tab.click("Try again")
   expect clock(tab) == "Day 1 of 3 02:00" and tab.is_visible("All quiet so far.")
   tab.reload()

@@ -92,5 +92,7 @@ pub fn paint_marks(surface: Surface, berg: Berg, center: Spot, velocity: Point) 
     }
   })
 
-  surface.caption("{berg.draft()} m", surface.below(center, edge + 7.0 * surface.pixel), color)
+  // It goes on the south side, clear of the chevrons.
+  gap = (if surface.is_turned { 16.0 } else { 7.0 }) * surface.pixel
+  surface.caption("{berg.draft()} m", center + Spot(0.0, edge + gap), color)
 }
