@@ -31,3 +31,8 @@ test "on a phone the map stands on end, and two taps order a tow" {
   tab.click("Chart")
   expect not tab.overflows_horizontally(css("html"))
 }
+
+test "clicking about at random breaks nothing" {
+  set_time_limit(120s)
+  start_season().run_random_steps(40)
+}

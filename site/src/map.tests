@@ -1,5 +1,5 @@
 import test_tabs { BrowserTab, wait }
-import ./helpers { color_on, hex, start_season }
+import ./helpers { click_at, color_on, hex, point_at, start_season }
 
 with test_tabs
 
@@ -30,4 +30,36 @@ test "the ferry is drawn crossing at six, and the lane turns red when ice enters
   expect shown(tab, 2300.0, 1025.0) == funnel and color_on(tab, "#scene", 2230.0, 1300.0).g > 240
   wait(14s)
   expect shown(tab, 2300.0, 502.0) == funnel and color_on(tab, "#scene", 2230.0, 1300.0).g < 120
+}
+
+// At this size of window a pixel is 4.15 m. A tag is 16 pixels high, and this looks at the strip
+// above its words.
+fn tag_color(tab: BrowserTab, x: F64, y: F64, pixels_above: F64) -> Text {
+  wait(250ms)
+  shown(tab, x, y - (pixels_above + 7.0) * 4.15)
+}
+
+test "a berg is tagged if it will block a sailing, until a tow that prevents it is ordered" {
+  tab = start_season()
+  tab.press("p")
+
+  // These are the north edges of bergs 1, 2 and 4.
+  expect tag_color(tab, 1080.0, 848.0, 12.0) == scene.warning_color
+  expect tag_color(tab, 2980.0, 866.0, 12.0) == scene.warning_color
+  expect tag_color(tab, 3620.0, 1124.0, 12.0) != scene.warning_color
+  click_at(tab, 2980.0, 930.0)
+  click_at(tab, 2950.0, 1340.0)
+  expect tag_color(tab, 2980.0, 866.0, 12.0) != scene.warning_color
+}
+
+test "the tag on an aim tells a tow that blocks a sailing from one that grounds or misses" {
+  tab = start_season()
+  tab.press("p")
+  click_at(tab, 2980.0, 930.0)
+  for (x, y, color) in [
+    (2650.0, 1000.0, "#ffc247"), (2950.0, 1400.0, "#f3dfa8"), (3600.0, 950.0, "#8ff0d8"),
+  ] {
+    point_at(tab, x, y)
+    expect tag_color(tab, x, y - 64.0, 22.0) == color
+  }
 }

@@ -86,7 +86,7 @@ pub view BergInFocus() {
 }
 
 view Particulars(berg: Berg) {
-  <h2>"Berg {berg.id} " <small>{wording.course(berg, game.season.minute)}</small></h2>
+  <h2>"Berg {berg.id} " <small>{wording.course(berg, game.season)}</small></h2>
   <dl>
     <div><dt>"Keel"</dt><dd>"{berg.draft()} m"</dd></div>
     <div><dt>"Bottom"</dt><dd>"{fjord.depth_at(berg.place)} m"</dd></div>

@@ -29,9 +29,10 @@ pub fn outcome(sailing: Sailing) -> Text {
   sailing.verdict().label
 }
 
-pub fn course(berg: Berg, minute: Int) -> Text {
+pub fn course(berg: Berg, season: Season) -> Text {
+  if season.fleet.tug_on(berg.id)?.duty() == :towing { return "in tow" }
   if berg.is_aground() { return "aground" }
-  meters_an_hour = berg.velocity(minute).x * 60 / 100
+  meters_an_hour = berg.velocity(season.minute).x * 60 / 100
   if meters_an_hour.abs() < 10 { return "barely drifting" }
   "{meters_an_hour.abs()} m an hour {if meters_an_hour > 0 { "seaward" } else { "inland" }}"
 }

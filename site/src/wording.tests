@@ -16,3 +16,12 @@ test "reports give the figures from before and after" {
   expect report(:sailing(Sailing { due: 1800, from: :south, outcome: :sailed(1801) }))
     == "The 06:00 left 1 minute late."
 }
+
+test "a berg's course is about how far it then goes in an hour, unless it's in tow" {
+  var season = Season(:thaw, 1)
+  expect course(season.ice.bergs[0], season) == "159 m an hour seaward"
+  season.order_tow(2, Point.from_meters(3500.0, 1000.0))
+  for _ in 0..60 { season.pass_minute() }
+  expect season.ice.bergs[0].place.in_meters().0.is_near(1080.0 + 159.0, 6.0)
+  expect course(season.ice.bergs[1], season) == "in tow"
+}

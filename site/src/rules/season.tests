@@ -1,3 +1,4 @@
+import ./currents { column_at }
 import ./fjord
 import ./point { meter }
 
@@ -45,6 +46,26 @@ test "every berg has an unbroken track, to where it is or was last seen" {
   for id, track in season.logbook.tracks {
     expect track.last()?.place == last_seen.get(id)
     for i in 1..track.size { expect track[i].minute - track[i - 1].minute <= 20 }
+  }
+}
+
+test "in each minute of two days, each berg lies aground or moves with the water that it reaches" {
+  set_time_limit(60s)
+  var season = Season(:thaw, 3)
+  while season.minute < 2 * day {
+    before = copy season.ice.bergs
+    season.pass_minute()
+    for berg in before {
+      moved = (season.ice.find(berg.id) else continue).place.minus(berg.place)
+      (column, draft) = (column_at(berg.place, season.minute), berg.draft())
+      var total = Point {}
+      for depth in 1..=draft {
+        total = total.plus(if depth <= 25 { column.surface } else { column.deep })
+      }
+
+      average = Point { x: total.x / draft, y: total.y / draft }
+      expect moved == if fjord.depth_at(berg.place) < draft { Point {} } else { average }
+    }
   }
 }
 
