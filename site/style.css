@@ -5,14 +5,16 @@
 :root {
   --font-heading: Georgia, serif;
   --radius: 10px;
-  --background: #0a1822;
-  --card: #112635;
-  --popover: #112635;
-  --accent: #1c384b;
-  --muted: #1c384b;
-  --secondary: #1c384b;
-  --border: #274458;
-  --muted-foreground: #a3b7c4;
+
+  /* The page is always dark on a screen. The light colors are for a printout. */
+  --background: light-dark(#fff, #0a1822);
+  --card: light-dark(#fff, #112635);
+  --popover: light-dark(#fff, #112635);
+  --accent: light-dark(#eee, #1c384b);
+  --muted: light-dark(#eee, #1c384b);
+  --secondary: light-dark(#eee, #1c384b);
+  --border: light-dark(#ccc, #274458);
+  --muted-foreground: light-dark(#555, #a3b7c4);
 }
 
 .game {

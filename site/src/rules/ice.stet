@@ -64,6 +64,7 @@ pub fn Ice.pass_minute(
   // Going backward, a berg that's removed or added doesn't disturb the rest of the loop.
   for at in reverse 0..@bergs.size {
     invariant @melted + @gone_to_sea >= old @melted + old @gone_to_sea
+
     was_aground = @bergs[at].is_aground()
     @move_and_melt(at, minute, pulls.get(@bergs[at].id) else Point {})
     if @remove_if_gone(at) is some(last_seen) {
