@@ -65,4 +65,7 @@ test "a canceled sailing is listed, and marked where its berg was, which can be 
   expect not has_ink(tab, bystander.0, bystander.1, Reach.shallow.ink)
   tab.click("Trace the ice that canceled Day 1, 11:00")
   expect has_ink(tab, bystander.0, bystander.1, Reach.shallow.ink)
+
+  tab.type("Replay the season", "719")
+  expect not has_ink(tab, culprit.0, culprit.1, chart.red_ink)
 }

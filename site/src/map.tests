@@ -63,3 +63,16 @@ test "the tag on an aim tells a tow that blocks a sailing from one that grounds 
     expect tag_color(tab, x, y - 64.0, 22.0) == color
   }
 }
+
+// Whether there's a solid stroke on this side of a berg, beyond its edge and its ring.
+fn has_chevron(tab: BrowserTab, x: F64, y: F64, radius: F64, side: F64) -> Bool {
+  [24.0, 28.0, 32.0].any(gap => color_on(tab, "#scene", x + side * (radius + gap), y).a > 200)
+}
+
+test "chevrons point seaward from a shallow berg, and inland from a deep one" {
+  tab = start_season()
+  expect has_chevron(tab, 1080.0, 930.0, 82.0, 1.0)
+    and not has_chevron(tab, 1080.0, 930.0, 82.0, -1.0)
+  expect has_chevron(tab, 2980.0, 930.0, 64.0, -1.0)
+    and not has_chevron(tab, 2980.0, 930.0, 64.0, 1.0)
+}

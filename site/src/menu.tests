@@ -1,6 +1,7 @@
 import test_tabs { css, open_tab, wait }
 import ./helpers { anvil, clock, deep_berg, drag, duties, idle_for, start_season }
 import ./rules/season
+import ./wording
 
 with test_tabs
 
@@ -58,6 +59,8 @@ test "a season ends on its chart, and its score is kept if it's the best" {
 
   tab.click("Try again")
   expect clock(tab) == "Day 1 of 3 02:00" and tab.is_visible("All quiet so far.")
+  wait(3s)
+  expect tab.texts(css(".radio span")).first() == wording.report(model.logbook.entries[0].event)
   tab.reload()
   expect tab.texts(css(".levels span[id]")) == ["3 days, best {ran} of 12", "5 days", "7 days"]
 }

@@ -25,3 +25,8 @@ test "a berg's course is about how far it then goes in an hour, unless it's in t
   expect season.ice.bergs[0].place.in_meters().0.is_near(1080.0 + 159.0, 6.0)
   expect course(season.ice.bergs[1], season) == "in tow"
 }
+
+test "a sailing's outcome says how late it was" {
+  expect outcome(Sailing { due: 660, from: :north, outcome: :sailed(682) }) == "Late by 22 min"
+  expect outcome(Sailing { due: 660, from: :north, outcome: :sailed(660) }) == "On time"
+}
