@@ -10,9 +10,9 @@
   --background: light-dark(#fff, #0a1822);
   --card: light-dark(#fff, #112635);
   --popover: light-dark(#fff, #112635);
-  --accent: light-dark(#eee, #1c384b);
-  --muted: light-dark(#eee, #1c384b);
-  --secondary: light-dark(#eee, #1c384b);
+  --accent: light-dark(#eee, #183142);
+  --muted: light-dark(#eee, #183142);
+  --secondary: light-dark(#eee, #183142);
   --border: light-dark(#ccc, #274458);
   --muted-foreground: light-dark(#555, #a3b7c4);
 }
