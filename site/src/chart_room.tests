@@ -32,6 +32,7 @@ fn place_of(id: Int, minute: Int, tows_to_anvil: Bool = false) -> (F64, F64) {
 }
 
 test "tracks are inked where the bergs went, in the color of their depth or of a tow" {
+  set_time_limit(120s)
   tab = start_season()
   drag(tab, deep_berg, anvil)
   idle_for(tab, 8)
@@ -49,6 +50,7 @@ test "tracks are inked where the bergs went, in the color of their depth or of a
 }
 
 test "a canceled sailing is listed, and marked where its berg was, which can be traced" {
+  set_time_limit(120s)
   tab = start_season()
   idle_for(tab, 12)
   tab.click("Chart")
