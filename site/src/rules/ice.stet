@@ -26,19 +26,33 @@ pub type Ice {
   pub readonly received: Int = 0,
   pub readonly melted: Int = 0,
   pub readonly gone_to_sea: Int = 0,
-  next_id: Int = 1,
+  pub readonly next_id: Int = 1,
 }
   // No unit of ice is ever made or lost.
   claim @received == @bergs.sum(berg => berg.ice) + @melted + @gone_to_sea
 
+  // No two bergs share a number, and `next_id` is one that no berg has.
+  claim @bergs.all_distinct(berg => berg.id)
+  claim @next_id >= 1 and every berg in @bergs { 1 <= berg.id < @next_id }
+
 pub fn Ice.new() -> Ice { Ice {} }
 
-pub fn Ice.find(self, id: Int) -> Berg? { @bergs.first_where(berg => berg.id == id) }
+pub fn Ice.find(self, id: Int) -> Berg? {
+  claim every berg in @bergs {
+    if berg.id == id { result == berg }
+  }
+
+  claim if result is some(berg) { berg.id == id and @bergs.has(berg) }
+
+  @bergs.first_where(berg => berg.id == id)
+}
 
 pub fn Ice.in_fjord(self) -> Int { @bergs.sum(berg => berg.ice) }
 
 pub fn Ice.add(edit self, ice: Units, posture: Posture, place: Point, edit rng: Rng) -> Berg {
   claim @received == old @received + ice
+  claim @bergs == old @bergs + [result]
+  claim result.id == old @next_id and @next_id == result.id + 1
 
   berg = Berg { id: @next_id, ice, posture, place, gives_way_at: weak_point(ice, edit rng) }
   @next_id += 1
@@ -49,6 +63,13 @@ pub fn Ice.add(edit self, ice: Units, posture: Posture, place: Point, edit rng: 
 
 fn weak_point(ice: Units, edit rng: Rng) -> Int { ice * rng.between(66, 86) / 100 }
 
+// A berg has the number of one that was there before, or else one that has never been used.
+pub spec fn keeps_numbers(before: Ice, after: Ice) -> Bool {
+  after.next_id >= before.next_id and every berg in after.bergs {
+    berg.id >= before.next_id or any earlier in before.bergs { earlier.id == berg.id }
+  }
+}
+
 // `pulls` has what the tugs add to each towed berg's drift, by its id.
 pub fn Ice.pass_minute(
   edit self,
@@ -58,12 +79,14 @@ pub fn Ice.pass_minute(
 ) -> List<Sighting> {
   // Splitting can't hide new ice by counting it as received, or by taking back what has gone.
   claim @received == old @received and @in_fjord() <= old @in_fjord()
+  claim keeps_numbers(old self, self)
 
   var seen = List<Sighting>()
 
   // Going backward, a berg that's removed or added doesn't disturb the rest of the loop.
   for at in reverse 0..@bergs.size {
     invariant @melted + @gone_to_sea >= old @melted + old @gone_to_sea
+    invariant keeps_numbers(old self, self)
 
     was_aground = @bergs[at].is_aground()
     @move_and_melt(at, minute, pulls.get(@bergs[at].id) else Point {})
