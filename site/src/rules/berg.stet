@@ -16,10 +16,40 @@ pub table Posture | draft_percent: Int | radius_percent: Int {
 // It splits or rolls over once it has melted down to `gives_way_at` units.
 pub data Berg { key id: Int, ice: Units, posture: Posture, place: Point, gives_way_at: Int = 0 }
 
-// The side of a cube of this much ice, in meters.
-pub fn Berg.side(self) -> Int { (F64(@ice).cbrt() * 10.0).round().to_int_clamped(10, 800) }
+pub type Side = Int where 10 <= it <= 800
+
+// Returns the most ice whose cube has a side that rounds to this many meters.
+fn most_ice_for(side: Side) -> Int {
+  half_meters = 2 * side + 1
+  half_meters * half_meters * half_meters / 8000
+}
+
+// The side of a cube of this much ice, to the nearest meter.
+pub fn Berg.side(self) -> Side {
+  claim result == 10 or most_ice_for(result - 1) < @ice
+  claim result == 800 or @ice <= most_ice_for(result)
+
+  // Nothing can be proved of a cube root, so it's only a guess, which whole numbers then settle.
+  var side: Side = (F64(@ice).cbrt() * 10.0).round().to_int_clamped(10, 800)
+  while side > 10 and @ice <= most_ice_for(side - 1) { side -= 1 }
+  while side < 800 and @ice > most_ice_for(side) { side += 1 }
+  side
+}
 
 pub fn Berg.draft(self) -> Draft { @side() * @posture.draft_percent / 100 }
+
+proof fn less_ice_draws_less(small: Berg, large: Berg) {
+  require small.ice <= large.ice
+  require small.posture == large.posture or small.posture == :flat
+  claim small.draft() <= large.draft()
+
+  if small.side() > large.side() { longer_sides_hold_more(large.side(), small.side() - 1) }
+}
+
+proof fn longer_sides_hold_more(short: Side, long: Side) {
+  require short <= long
+  claim most_ice_for(short) <= most_ice_for(long)
+}
 
 // In centimeters, like a place.
 pub fn Berg.radius(self) -> Int { @side() * meter * @posture.radius_percent / 100 }
@@ -60,6 +90,8 @@ fn Berg.hourly_melt(self) -> Int { max(1, @side() * @side() / 800) }
 // they don't all give way together.
 pub fn Berg.melt(edit self, minute: Int) -> Int {
   claim result >= 0 and @ice + result == old @ice
+  claim self == Berg { ..old self, ice: @ice }
+  claim @draft() <= old @draft() by { less_ice_draws_less(self, old self) }
 
   if (minute + @id * 17) % 60 != 0 { return 0 }
   lost = min(@hourly_melt(), @ice - 1)
@@ -76,6 +108,12 @@ pub fn Berg.split(edit self, percent: Int, piece_id: Int, toward: Point) -> Berg
   claim @ice + result.ice == old @ice
   claim 1 <= result.ice <= @ice
   claim if is_water(old @place) { is_water(@place) and is_water(result.place) }
+  claim self == Berg { ..old self, ice: @ice } and result.id == piece_id
+
+  // Neither keel is driven further into the bottom.
+  claim @draft() <= old @draft() by { less_ice_draws_less(self, old self) }
+  claim result.draft() <= old @draft() by { less_ice_draws_less(result, old self) }
+  claim result.place == @place or result.draft() <= depth_at(result.place)
 
   share = max(1, @ice * percent / 100)
   beside = @place.plus(@place.step_toward(toward, @radius() * 3 / 2))

@@ -13,6 +13,13 @@ test "the same ice reaches deeper when it stands on end" {
   expect berg_at(0.0, 0.0, :flat).radius() == 96 * meter
 }
 
+test "a berg's side is the cube root of its ice, at every size that a season has" {
+  for ice in 1..=2500 {
+    berg = Berg { ..berg_at(0.0, 0.0, :flat), ice }
+    expect F64(berg.side()) == (F64(ice) * 1000.0).cbrt().round()
+  }
+}
+
 test "a shallow berg and a deep one leave the same place in opposite directions" {
   expect after(300, berg_at(2300.0, 1000.0, :flat)).place.x > 2700 * meter
   expect after(300, berg_at(2300.0, 1000.0, :upright)).place.x < 2200 * meter

@@ -122,9 +122,30 @@ fn Ice.remove_if_gone(edit self, at: Size) -> Sighting? {
   Sighting { berg, change: if is_slush { :melted } else { :went_to_sea } }
 }
 
+// `after` floats, or else it lies just where `before` did, and reaches no deeper.
+pub spec fn spares_keel(before: Berg, after: Berg) -> Bool {
+  after.draft() <= fjord.depth_at(after.place)
+    or (after.place == before.place and after.draft() <= before.draft())
+}
+
+spec fn stays_put(before: Berg, after: Berg) -> Bool {
+  after.id == before.id and after.place == before.place and spares_keel(before, after)
+}
+
 // Splits or rolls a berg that has melted far enough.
 fn Ice.give_way(edit self, at: Size, edit rng: Rng) -> Change? {
+  spec before = (old @bergs)[at]
+
   claim @in_fjord() == old @in_fjord()
+  claim stays_put(before, @bergs[at])
+  claim if result is some(:split(piece)) {
+    @bergs == (old @bergs).with_item_at(at, @bergs[at]) + [piece]
+      and spares_keel(before, piece)
+      and piece.id == old @next_id
+      and @next_id == piece.id + 1
+  } else {
+    @bergs == (old @bergs).with_item_at(at, @bergs[at]) and @next_id == old @next_id
+  }
 
   if @bergs[at].ice > @bergs[at].gives_way_at { return none }
   var berg = @bergs[at], change: Change? = none

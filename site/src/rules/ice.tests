@@ -41,3 +41,24 @@ test "melting makes a large berg both split and roll, and each piece has its own
   expect Set.of(ice.bergs.map(berg => berg.id)).size == ice.bergs.size
   expect ice.in_fjord() + ice.melted + ice.gone_to_sea == 2500
 }
+
+test "a berg that breaks up on a shoal never reaches deeper there, and nor do its pieces" {
+  var ice = Ice(), rng = random.new(each(1..4)), splits = 0
+  var berg =
+    ice.add(2000, each(Posture.flat, Posture.tilted), Point.from_meters(1700.0, 700.0), edit rng)
+  for minute in 0..72 * 60 {
+    seen = ice.pass_minute(minute, Map(), edit rng)
+    for sighting in seen.filter(it => it.berg.id == berg.id) {
+      :split(piece) = sighting.change else continue
+      expect sighting.berg.draft() < berg.draft() and piece.draft() < berg.draft()
+      expect piece.place == berg.place or not piece.is_aground()
+      splits += 1
+    }
+
+    later = ice.find(berg.id) else panic("it has gone")
+    expect later.place == berg.place and later.draft() <= berg.draft()
+    berg = later
+  }
+
+  expect splits > 0
+}
