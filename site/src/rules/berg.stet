@@ -61,6 +61,25 @@ pub fn Berg.velocity(self, minute: Int) -> Point {
   if @is_aground() { Point {} } else { column_at(@place, minute).drift(@draft()) }
 }
 
+// The rule for a minute's move, which only claims use. Afloat, a berg goes by the currents over its
+// own draft, and any pull. Aground, it goes by the pull alone, and only downhill.
+fn Berg.destination(self, minute: Int, pull: Point) -> Point {
+  if depth_at(@place) >= @draft() {
+    carried = @place.plus(column_at(@place, minute).drift(@draft())).plus(pull)
+    if is_water(carried) { carried } else { @place }
+  } else {
+    hauled = @place.plus(pull)
+    if is_water(hauled) and sounding(hauled) > sounding(@place) { hauled } else { @place }
+  }
+}
+
+// It's false if the sums overflow, so that a claim can ask it of any berg.
+pub spec fn Berg.goes_to(self, place: Point, minute: Int, pull: Point) -> Bool {
+  opaque
+
+  @destination(minute, pull) returns _ and place == @destination(minute, pull)
+}
+
 // Moves it on by a minute. `pull` is what a tug adds, and is zero without one.
 pub fn Berg.move(edit self, minute: Int, pull: Point) {
   spec start = old @place
@@ -68,6 +87,7 @@ pub fn Berg.move(edit self, minute: Int, pull: Point) {
   spec floats = depth_at(start) >= old @draft()
 
   claim self == Berg { ..old self, place: @place }
+  claim (old self).goes_to(@place, minute, pull)
   claim if floats {
     @place == if is_water(carried) { carried } else { start }
   }

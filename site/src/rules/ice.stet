@@ -70,6 +70,69 @@ pub spec fn keeps_numbers(before: Ice, after: Ice) -> Bool {
   }
 }
 
+// Whether a minute can make `after` of `before`. It has moved just once, and if it has come to
+// reach deeper, it has the water for that.
+pub spec fn becomes(before: Berg, after: Berg, minute: Int, pull: Point) -> Bool {
+  opaque
+
+  before.goes_to(after.place, minute, pull)
+    and after.draft() <= max(before.draft(), fjord.depth_at(after.place))
+}
+
+// Whether a minute can break `piece` off `parent`. It reaches no deeper, and either floats or lies
+// where its parent does.
+pub spec fn sheds(parent: Berg, piece: Berg, minute: Int, pull: Point) -> Bool {
+  opaque
+
+  piece.draft() <= parent.draft()
+    and (piece.draft() <= fjord.depth_at(piece.place) or parent.goes_to(piece.place, minute, pull))
+}
+
+// Whether this is the last of a berg, and gives the true reason.
+pub spec fn Sighting.is_last(self) -> Bool {
+  (@change == :melted and @berg.ice < smallest_berg)
+    or (@change == :went_to_sea and @berg.place.x > fjord.mouth)
+}
+
+pub spec fn pull_in(pulls: Map<Int, Point>, berg: Berg) -> Point {
+  pulls.get(berg.id) else Point {}
+}
+
+// Whether what became of a berg is among these, or else was seen to go.
+pub spec fn is_followed(
+  berg: Berg,
+  bergs: [Berg],
+  seen: [Sighting],
+  minute: Int,
+  pull: Point,
+) -> Bool {
+  opaque
+
+  (any after in bergs { after.id == berg.id and becomes(berg, after, minute, pull) })
+    or any last in seen {
+      last.is_last() and last.berg.id == berg.id and becomes(berg, last.berg, minute, pull)
+    }
+}
+
+pub spec fn are_followed(
+  start: [Berg],
+  bergs: [Berg],
+  seen: [Sighting],
+  minute: Int,
+  pulls: Map<Int, Point>,
+) -> Bool {
+  opaque
+
+  every berg in start { is_followed(berg, bergs, seen, minute, pull_in(pulls, berg)) }
+}
+
+spec fn adds_only_pieces(before: Ice, after: Ice, minute: Int, pulls: Map<Int, Point>) -> Bool {
+  every piece in after.bergs {
+    piece.id < before.next_id
+      or any parent in before.bergs { sheds(parent, piece, minute, pull_in(pulls, parent)) }
+  }
+}
+
 // `pulls` has what the tugs add to each towed berg's drift, by its id.
 pub fn Ice.pass_minute(
   edit self,
@@ -81,33 +144,117 @@ pub fn Ice.pass_minute(
   claim @received == old @received and @in_fjord() <= old @in_fjord()
   claim keeps_numbers(old self, self)
 
+  // Each berg moves once, by its own pull, and any other berg is a piece of one of those.
+  claim are_followed(old @bergs, @bergs, result, minute, pulls)
+  claim adds_only_pieces(old self, self, minute, pulls)
+
   var seen = List<Sighting>()
 
   // Going backward, a berg that's removed or added doesn't disturb the rest of the loop.
   for at in reverse 0..@bergs.size {
     invariant @melted + @gone_to_sea >= old @melted + old @gone_to_sea
+    invariant at <= @bergs.size and @bergs[..at] == (old @bergs)[..at]
     invariant keeps_numbers(old self, self)
+    invariant are_followed((old @bergs)[at..], @bergs, seen, minute, pulls)
+    invariant adds_only_pieces(old self, self, minute, pulls)
 
-    was_aground = @bergs[at].is_aground()
-    @move_and_melt(at, minute, pulls.get(@bergs[at].id) else Point {})
-    if @remove_if_gone(at) is some(last_seen) {
-      seen.push(last_seen)
-      continue
-    }
-
-    if @give_way(at, edit rng) is some(change) { seen.push(Sighting { berg: @bergs[at], change }) }
-    if @bergs[at].is_aground() != was_aground {
-      seen.push(Sighting {
-        berg: @bergs[at],
-        change: if was_aground { :refloated } else { :grounded },
-      })
+    spec (earlier, seen_earlier, mover) = (@bergs, seen, (old @bergs)[at])
+    prove @bergs[at] == mover and mover.id < old @next_id
+    pull = pulls.get(@bergs[at].id) else Point {}
+    prove pull == pull_in(pulls, mover)
+    @take_turn(at, minute, pull, edit seen, edit rng)
+    prove is_followed(earlier[at], @bergs, seen, minute, pull)
+    prove is_followed(mover, @bergs, seen, minute, pull)
+    prove is_followed(mover, @bergs, seen, minute, pull_in(pulls, mover))
+    proof one_more_is_followed(old @bergs, at, earlier, @bergs, seen_earlier, seen, minute, pulls)
+    prove every piece in @bergs {
+      earlier.has(piece)
+        or piece.id < old @next_id
+        or sheds(mover, piece, minute, pull_in(pulls, mover))
     }
   }
 
   seen
 }
 
+proof fn one_more_is_followed(
+  start: [Berg],
+  at: Int,
+  bergs: [Berg],
+  later_bergs: [Berg],
+  seen: [Sighting],
+  later_seen: [Sighting],
+  minute: Int,
+  pulls: Map<Int, Point>,
+) {
+  require 0 <= at < start.size and start.all_distinct(berg => berg.id)
+  require are_followed(start[at + 1..], bergs, seen, minute, pulls)
+  require is_followed(start[at], later_bergs, later_seen, minute, pull_in(pulls, start[at]))
+  require every other in bergs { other.id == start[at].id or later_bergs.has(other) }
+  require every sighting in seen { later_seen.has(sighting) }
+  claim are_followed(start[at..], later_bergs, later_seen, minute, pulls)
+
+  prove every i in at + 1..start.size {
+    is_followed(start[i], later_bergs, later_seen, minute, pull_in(pulls, start[i]))
+  } by {
+    prove start[at + 1..][i - at - 1] == start[i] and start[i].id != start[at].id
+    prove is_followed(start[i], bergs, seen, minute, pull_in(pulls, start[i]))
+  }
+}
+
+// One berg's part of the minute.
+fn Ice.take_turn(
+  edit self,
+  at: Size,
+  minute: Int,
+  pull: Point,
+  edit seen: List<Sighting>,
+  edit rng: Rng,
+) {
+  spec before = (old @bergs)[at]
+
+  claim @received == old @received and @melted + @gone_to_sea >= old @melted + old @gone_to_sea
+  claim @next_id >= old @next_id
+  claim at <= @bergs.size and @bergs[..at] == (old @bergs)[..at]
+  claim every other in old @bergs { other.id == before.id or @bergs.has(other) }
+  claim every sighting in old seen { seen.has(sighting) }
+  claim is_followed(before, @bergs, seen, minute, pull)
+  claim every berg in @bergs {
+    (old @bergs).has(berg)
+      or berg.id == before.id
+      or (berg.id == old @next_id and sheds(before, berg, minute, pull))
+  }
+
+  was_aground = @bergs[at].is_aground()
+  @move_and_melt(at, minute, pull)
+  if @remove_if_gone(at) is some(last_seen) {
+    prove last_seen.is_last() and becomes(before, last_seen.berg, minute, pull)
+    seen.push(last_seen)
+    return
+  }
+
+  if @give_way(at, edit rng) is some(change) {
+    prove if change is :split(piece) { sheds(before, piece, minute, pull) }
+    seen.push(Sighting { berg: @bergs[at], change })
+  }
+
+  prove becomes(before, @bergs[at], minute, pull)
+  if @bergs[at].is_aground() != was_aground {
+    seen.push(Sighting {
+      berg: @bergs[at],
+      change: if was_aground { :refloated } else { :grounded },
+    })
+  }
+}
+
 fn Ice.move_and_melt(edit self, at: Size, minute: Int, pull: Point) {
+  spec before = (old @bergs)[at]
+
+  claim @bergs == (old @bergs).with_item_at(at, @bergs[at])
+  claim @bergs[at].id == before.id and before.goes_to(@bergs[at].place, minute, pull)
+  claim @bergs[at].draft() <= before.draft()
+  claim @melted >= old @melted
+
   @bergs[at].move(minute, pull)
   @melted += @bergs[at].melt(minute)
 }
@@ -115,6 +262,15 @@ fn Ice.move_and_melt(edit self, at: Size, minute: Int, pull: Point) {
 pub fn is_gone(berg: Berg) -> Bool { berg.ice < smallest_berg or berg.place.x > fjord.mouth }
 
 fn Ice.remove_if_gone(edit self, at: Size) -> Sighting? {
+  claim @next_id == old @next_id
+    and @received == old @received
+    and @melted + @gone_to_sea >= old @melted + old @gone_to_sea
+  claim if result is some(last) {
+    last.is_last() and last.berg == (old @bergs)[at] and @bergs == (old @bergs).without(at)
+  } else {
+    @bergs == old @bergs
+  }
+
   if not is_gone(@bergs[at]) { return none }
   berg = @bergs.remove(at)
   is_slush = berg.ice < smallest_berg
@@ -141,6 +297,7 @@ fn Ice.give_way(edit self, at: Size, edit rng: Rng) -> Change? {
   claim if result is some(:split(piece)) {
     @bergs == (old @bergs).with_item_at(at, @bergs[at]) + [piece]
       and spares_keel(before, piece)
+      and piece.draft() <= before.draft()
       and piece.id == old @next_id
       and @next_id == piece.id + 1
   } else {
