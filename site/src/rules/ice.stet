@@ -63,10 +63,14 @@ pub fn Ice.add(edit self, ice: Units, posture: Posture, place: Point, edit rng: 
 
 fn weak_point(ice: Units, edit rng: Rng) -> Int { ice * rng.between(66, 86) / 100 }
 
+pub spec fn has_number(bergs: [Berg], id: Int) -> Bool {
+  any berg in bergs { berg.id == id }
+}
+
 // A berg has the number of one that was there before, or else one that has never been used.
 pub spec fn keeps_numbers(before: Ice, after: Ice) -> Bool {
   after.next_id >= before.next_id and every berg in after.bergs {
-    berg.id >= before.next_id or any earlier in before.bergs { earlier.id == berg.id }
+    berg.id >= before.next_id or has_number(before.bergs, berg.id)
   }
 }
 
@@ -108,10 +112,13 @@ pub spec fn is_followed(
 ) -> Bool {
   opaque
 
-  (any after in bergs { after.id == berg.id and becomes(berg, after, minute, pull) })
-    or any last in seen {
+  if has_number(bergs, berg.id) {
+    any after in bergs { after.id == berg.id and becomes(berg, after, minute, pull) }
+  } else {
+    any last in seen {
       last.is_last() and last.berg.id == berg.id and becomes(berg, last.berg, minute, pull)
     }
+  }
 }
 
 pub spec fn are_followed(
@@ -191,6 +198,10 @@ proof fn one_more_is_followed(
   require are_followed(start[at + 1..], bergs, seen, minute, pulls)
   require is_followed(start[at], later_bergs, later_seen, minute, pull_in(pulls, start[at]))
   require every other in bergs { other.id == start[at].id or later_bergs.has(other) }
+  require every later in later_bergs {
+    bergs.has(later) or later.id == start[at].id or not has_number(start, later.id)
+  }
+
   require every sighting in seen { later_seen.has(sighting) }
   claim are_followed(start[at..], later_bergs, later_seen, minute, pulls)
 
@@ -198,6 +209,7 @@ proof fn one_more_is_followed(
     is_followed(start[i], later_bergs, later_seen, minute, pull_in(pulls, start[i]))
   } by {
     prove start[at + 1..][i - at - 1] == start[i] and start[i].id != start[at].id
+    prove has_number(bergs, start[i].id) == has_number(later_bergs, start[i].id)
     prove is_followed(start[i], bergs, seen, minute, pull_in(pulls, start[i]))
   }
 }
@@ -229,6 +241,7 @@ fn Ice.take_turn(
   @move_and_melt(at, minute, pull)
   if @remove_if_gone(at) is some(last_seen) {
     prove last_seen.is_last() and becomes(before, last_seen.berg, minute, pull)
+    prove not has_number(@bergs, before.id)
     seen.push(last_seen)
     return
   }

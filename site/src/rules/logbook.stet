@@ -20,6 +20,12 @@ pub type Logbook {
 
 pub fn Logbook.new() -> Logbook { Logbook {} }
 
+pub spec fn Logbook.saw(self, minute: Int, sighting: Sighting) -> Bool {
+  any entry in @entries {
+    entry.minute == minute and entry.event == :sighting(sighting)
+  }
+}
+
 pub fn Logbook.note(edit self, minute: Int, take event: Event) {
   @entries.push(Entry { minute, event })
 }

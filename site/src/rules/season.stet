@@ -2,11 +2,13 @@
 import random { Rng }
 import ./calendar { day, hour }
 import ./ferry { Ferry, is_clear, sailings_a_day }
-import ./ice { Change, Ice }
+import ./ice {
+  Change, Ice, Sighting, becomes, has_number, is_followed, keeps_numbers, pull_in, sheds,
+}
 import ./logbook { Logbook }
 import ./point { Point }
 import ./supply { Level, Supply }
-import ./tugs { Fleet }
+import ./tugs { Fleet, ropes_nothing }
 
 pub const first_minute = 2 * hour
 
@@ -38,12 +40,81 @@ pub fn Season.next_due(self) -> Int? {
   if @ferry.log.size < @sailings_in_all() { @ferry.next_due() } else { none }
 }
 
+// An order changes only the fleet, and doesn't put a rope on anything.
+spec fn only_directs_tugs(before: Season, after: Season) -> Bool {
+  identical(after, Season { ..before, fleet: after.fleet })
+    and ropes_nothing(before.fleet, after.fleet)
+}
+
 // An order for a berg that has gone is ignored.
 pub fn Season.order_tow(edit self, berg: Int, goal: Point) {
+  claim only_directs_tugs(old self, self)
+
   if @ice.find(berg) is not none and not @is_over() { @fleet.order(berg, goal, @ice) }
 }
 
-pub fn Season.cast_off(edit self, berg: Int) { @fleet.cast_off(berg, @ice) }
+pub fn Season.cast_off(edit self, berg: Int) {
+  claim only_directs_tugs(old self, self)
+
+  @fleet.cast_off(berg, @ice)
+}
+
+// Each berg has moved once, by the currents and the pull of its own rope. It's still there, unless
+// the logbook says that it has melted or gone to sea.
+spec fn moves_each_berg(before: Season, after: Season, minute: Int) -> Bool {
+  opaque
+
+  every berg in before.ice.bergs {
+    pull = before.fleet.pull_for(berg, minute)
+    if has_number(after.ice.bergs, berg.id) {
+      any moved in after.ice.bergs { moved.id == berg.id and becomes(berg, moved, minute, pull) }
+    } else {
+      any last: Sighting {
+        after.logbook.saw(minute, last)
+          and last.is_last()
+          and last.berg.id == berg.id
+          and becomes(berg, last.berg, minute, pull)
+      }
+    }
+  }
+}
+
+// Each new berg is a piece of an old one, unless the logbook says that it has just arrived.
+spec fn explains_each_new_berg(before: Season, after: Season, minute: Int) -> Bool {
+  opaque
+
+  every berg in after.ice.bergs {
+    berg.id < before.ice.next_id
+      or (any parent in before.ice.bergs {
+        sheds(parent, berg, minute, before.fleet.pull_for(parent, minute))
+      })
+      or after.logbook.saw(minute, Sighting { berg, change: :calved })
+      or after.logbook.saw(minute, Sighting { berg, change: :strayed_in })
+  }
+}
+
+// What's aground never slips away while no tug is alongside it.
+spec fn leaves_grounded_bergs(before: Season, after: Season) -> Bool {
+  opaque
+
+  every berg in before.ice.bergs {
+    if berg.is_aground()
+        and not before.fleet.tugs.any(tug => tug.berg == berg.id and tug.is_alongside()) {
+      every later in after.ice.bergs { later.id != berg.id or later.place == berg.place }
+    }
+  }
+}
+
+proof fn grounded_bergs_stay(before: Season, after: Season, minute: Int) {
+  require moves_each_berg(before, after, minute)
+  claim leaves_grounded_bergs(before, after)
+
+  prove every berg in before.ice.bergs {
+    every later in after.ice.bergs {
+      later.id != berg.id or berg.goes_to(later.place, minute, before.fleet.pull_for(berg, minute))
+    }
+  }
+}
 
 pub fn Season.pass_minute(edit self) {
   // The ferry goes by all the ice, where it lies at the end of the very minute that it leaves.
@@ -51,29 +122,77 @@ pub fn Season.pass_minute(edit self) {
     if @ferry.log[i].outcome is :sailed(left) { left == @minute and is_clear(@ice.bergs) }
   }
 
+  claim keeps_numbers(old @ice, @ice)
+  claim if old @is_over() {
+    identical(self, old self)
+  } else {
+    @minute == old @minute + 1
+      and moves_each_berg(old self, self, @minute)
+      and explains_each_new_berg(old self, self, @minute)
+  }
+
+  claim leaves_grounded_bergs(old self, self)
+
   if @is_over() { return }
   @minute += 1
   @move_ice()
   if @ferry.pass_minute(@minute, @ice.bergs) is some(sailing) {
     @logbook.note(@minute, :sailing(sailing))
   }
+
+  proof grounded_bergs_stay(old self, self, @minute)
 }
 
 fn Season.move_ice(edit self) {
+  claim keeps_numbers(old @ice, @ice)
+  claim moves_each_berg(old self, self, @minute) and explains_each_new_berg(old self, self, @minute)
+
   pulls = @fleet.pass_minute(@minute, @ice)
   var seen = @ice.pass_minute(@minute, pulls, edit @rng)
+  spec drifted = @ice
+  prove every berg in old @ice.bergs {
+    is_followed(berg, @ice.bergs, seen, @minute, pull_in(pulls, berg))
+  }
+
   seen.append(@supply.pass_minute(@minute, edit @ice))
-  for sighting in seen {
+  prove every berg in old @ice.bergs {
+    is_followed(berg, @ice.bergs, seen, @minute, pull_in(pulls, berg))
+  }
+
+  prove every berg in @ice.bergs {
+    drifted.bergs.has(berg)
+      or (berg.id >= drifted.next_id
+        and (seen.has(Sighting { berg, change: :calved })
+          or seen.has(Sighting { berg, change: :strayed_in })))
+  }
+
+  report(edit @logbook, edit @fleet, @minute, @ice, seen, pulls)
+}
+
+// Logs what was seen, casts off the tows that it has ended, and brings the tracks up to date.
+fn report(
+  edit logbook: Logbook,
+  edit fleet: Fleet,
+  minute: Int,
+  ice: Ice,
+  seen: [Sighting],
+  pulls: Map<Int, Point>,
+) {
+  claim every sighting in seen { logbook.saw(minute, sighting) }
+
+  for done, sighting in seen {
+    invariant every i in 0..done { logbook.saw(minute, seen[i]) }
+
     id = sighting.berg.id
-    @logbook.follow(@minute, sighting.berg, pulls.has(id))
-    @logbook.note(@minute, :sighting(sighting))
+    logbook.follow(minute, sighting.berg, pulls.has(id))
+    logbook.note(minute, :sighting(sighting))
     if ends_tow(sighting.change) {
-      if @fleet.orders.has(id) { @logbook.note(@minute, :tow_lost(id)) }
-      @cast_off(id)
+      if fleet.orders.has(id) { logbook.note(minute, :tow_lost(id)) }
+      fleet.cast_off(id, ice)
     }
   }
 
-  for berg in @ice.bergs { @logbook.follow(@minute, berg, pulls.has(berg.id)) }
+  for berg in ice.bergs { logbook.follow(minute, berg, pulls.has(berg.id)) }
 }
 
 // A berg that splits or rolls throws off its rope, and needs a fresh look.

@@ -1,3 +1,4 @@
+import ./berg { Berg }
 import ./currents { column_at }
 import ./fjord
 import ./point { meter }
@@ -49,6 +50,17 @@ test "every berg has an unbroken track, to where it is or was last seen" {
   }
 }
 
+fn plain_drift(berg: Berg, minute: Int) -> Point {
+  (column, draft) = (column_at(berg.place, minute), berg.draft())
+  if fjord.depth_at(berg.place) < draft { return Point {} }
+  var total = Point {}
+  for depth in 1..=draft {
+    total = total.plus(if depth <= 25 { column.surface } else { column.deep })
+  }
+
+  Point { x: total.x / draft, y: total.y / draft }
+}
+
 test "in each minute of two days, each berg lies aground or moves with the water that it reaches" {
   set_time_limit(60s)
   var season = Season(:thaw, 3)
@@ -57,16 +69,51 @@ test "in each minute of two days, each berg lies aground or moves with the water
     season.pass_minute()
     for berg in before {
       moved = (season.ice.find(berg.id) else continue).place.minus(berg.place)
-      (column, draft) = (column_at(berg.place, season.minute), berg.draft())
-      var total = Point {}
-      for depth in 1..=draft {
-        total = total.plus(if depth <= 25 { column.surface } else { column.deep })
-      }
-
-      average = Point { x: total.x / draft, y: total.y / draft }
-      expect moved == if fjord.depth_at(berg.place) < draft { Point {} } else { average }
+      expect moved == plain_drift(berg, season.minute)
     }
   }
+}
+
+// Returns how far a tug should move a berg in a minute, in centimeters east and south.
+fn plain_pull(berg: Berg, goal: Point) -> (F64, F64) {
+  (east, south) = (F64(goal.x - berg.place.x), F64(goal.y - berg.place.y))
+  share = 90_000.0 / F64(60 + berg.side()) / east.hypot(south)
+  (east * share, south * share)
+}
+
+test "in each minute of a day of orders, only a berg on a rope is pulled, and toward its own goal" {
+  set_time_limit(60s)
+  seed = each(1..4)
+  var season = Season(:surge, seed), rng = random.new(seed)
+  var minutes_towed = 0, minutes_waiting = 0
+  while season.minute < day {
+    if season.minute % 45 == 0 and rng.choice(season.ice.bergs) is some(berg) {
+      x = F64(rng.between(700, 3800))
+      goal = Point.from_meters(x, fjord.across(x, rng.float()))
+      if rng.chance(0.2) { season.cast_off(berg.id) } else { season.order_tow(berg.id, goal) }
+    }
+
+    (before, fleet) = (copy season.ice.bergs, copy season.fleet)
+    season.pass_minute()
+    for berg in before {
+      moved = (season.ice.find(berg.id) else continue).place.minus(berg.place)
+      pulled = moved.minus(plain_drift(berg, season.minute))
+
+      // The rope is on in the tug's fifteenth minute alongside.
+      if fleet.tug_on(berg.id) is some(tug) and tug.minutes_alongside >= 14 {
+        expect tug.place.distance_to(berg.place) <= berg.radius() + 100 * meter
+        if pulled == Point {} and not season.fleet.orders.has(berg.id) { continue }
+        (east, south) = plain_pull(berg, fleet.orders[berg.id])
+        expect (F64(pulled.x) - east).abs() < 2.0 and (F64(pulled.y) - south).abs() < 2.0
+        minutes_towed += 1
+      } else {
+        expect pulled == Point {}
+        if fleet.orders.has(berg.id) { minutes_waiting += 1 }
+      }
+    }
+  }
+
+  expect minutes_towed > 300 and minutes_waiting > 300
 }
 
 type Move = tow(berg: u8, x: u8, y: u8) | cast_off(berg: u8) | wait(minutes: u8)

@@ -40,6 +40,13 @@ pub fn Supply.open_season(edit self, edit ice: Ice) -> List<Berg> {
 }
 
 pub fn Supply.pass_minute(edit self, minute: Int, edit ice: Ice) -> List<Sighting> {
+  // It only adds bergs, and reports each one.
+  claim ice.bergs == old ice.bergs + result.map(sighting => sighting.berg)
+  claim ice.next_id == old ice.next_id + result.size
+  claim every i, sighting in result {
+    sighting.berg.id == old ice.next_id + i and sighting.change is :calved | :strayed_in
+  }
+
   var seen = List<Sighting>()
   if minute >= @next_calving {
     seen.push(Sighting { berg: @calve(edit ice), change: :calved })

@@ -1,7 +1,7 @@
 // The two tugs, and the tows that they've been ordered to make.
 import ./berg { Berg }
 import ./fjord
-import ./ice { Ice }
+import ./ice { Ice, pull_in }
 import ./point { Point, meter }
 
 const free_speed = 17 * meter
@@ -23,7 +23,7 @@ pub data Tug {
   place: Point,
   last_step: Point = Point { y: -1 },
   berg: Int? = none,
-  minutes_alongside: Int = 0,
+  minutes_alongside: Size = 0,
 }
 
 pub fn Tug.is_alongside(self) -> Bool { @minutes_alongside > 0 }
@@ -51,8 +51,17 @@ pub fn is_tow_over(berg: Berg, goal: Point, minute: Int) -> Bool {
   berg.place.distance_to(goal) <= near_enough or tried.place == berg.place
 }
 
+spec fn Tug.can_reach(self, berg: Berg) -> Bool {
+  @place.distance_to(berg.place) <= berg.radius() + rope_length + near_enough
+}
+
 // Heads for the end of the rope, on the side of the berg that faces the goal.
 fn Tug.work(edit self, berg: Berg, goal: Point) {
+  // Its time alongside starts only once it has got there.
+  claim @berg == old @berg
+  claim @minutes_alongside
+    == old @minutes_alongside + if old @is_alongside() or @can_reach(berg) { 1 } else { 0 }
+
   rope_end = berg.radius() + rope_length
   station = fjord.off_the_rocks(berg.place.plus(goal.minus(berg.place).with_length(rope_end)))
   step = @place.step_toward(station, free_speed)
@@ -67,6 +76,11 @@ fn Tug.work(edit self, berg: Berg, goal: Point) {
 pub type Fleet { pub readonly tugs: [Tug; 2], pub readonly orders: Map<Int, Point> = Map() }
   // The two tugs never work on the same berg.
   claim @tugs[0].berg is none or @tugs[0].berg != @tugs[1].berg
+
+  // A tug works only to an order, and has to rope each berg afresh.
+  claim every tug in @tugs {
+    if tug.berg is some(id) { @orders.has(id) } else { tug.minutes_alongside == 0 }
+  }
 
 pub fn Fleet.new() -> Fleet {
   Fleet {
@@ -89,13 +103,32 @@ pub fn Fleet.minutes_to_rope(self, berg: Berg) -> Int {
   free.map(tug => tug.minutes_to_rope(berg)).min() else usual_wait_for_a_tug
 }
 
+// Every tug that's alongside a berg is just as it was.
+pub spec fn ropes_nothing(before: Fleet, after: Fleet) -> Bool {
+  every at in 0..2 {
+    not after.tugs[at].is_alongside() or after.tugs[at] == before.tugs[at]
+  }
+}
+
 // A second order for the same berg only changes its goal.
 pub fn Fleet.order(edit self, berg: Int, goal: Point, ice: Ice) {
+  claim ropes_nothing(old self, self)
+  claim every id: Int {
+    @orders.get(id) == if id == berg { goal } else { (old @orders).get(id) }
+  }
+
   @orders[berg] = goal
   @dispatch(ice)
 }
 
 pub fn Fleet.cast_off(edit self, berg: Int, ice: Ice) {
+  claim ropes_nothing(old self, self)
+  claim every id: Int {
+    @orders.get(id) == if id == berg { none } else { (old @orders).get(id) }
+  }
+
+  claim every at, tug in old @tugs { tug.berg is none or tug.berg == berg or @tugs[at] == tug }
+
   @orders.retain((id, _) => id != berg)
   for at in 0..2 {
     if @tugs[at].berg == berg {
@@ -108,6 +141,11 @@ pub fn Fleet.cast_off(edit self, berg: Int, ice: Ice) {
 
 // Gives each waiting order in turn to the nearest free tug.
 fn Fleet.dispatch(edit self, ice: Ice) {
+  claim identical(@orders, old @orders)
+  claim every at, tug in old @tugs {
+    @tugs[at].minutes_alongside == tug.minutes_alongside and (tug.berg is none or @tugs[at] == tug)
+  }
+
   for id in @orders.keys() {
     if @tugs.any(tug => tug.berg == id) { continue }
     berg = ice.find(id) else continue
@@ -117,14 +155,62 @@ fn Fleet.dispatch(edit self, ice: Ice) {
   }
 }
 
+// Whether a tug will have its rope on this berg in the coming minute.
+pub spec fn Fleet.has_roped(self, berg: Int) -> Bool {
+  any tug in @tugs {
+    tug.berg == berg and tug.minutes_alongside + 1 >= roping_minutes
+  }
+}
+
+// A berg is pulled toward its own goal while it's roped and its tow isn't over, and not otherwise.
+pub spec fn Fleet.pull_for(self, berg: Berg, minute: Int) -> Point {
+  opaque
+
+  goal = @orders.get(berg.id) else return Point {}
+  if @has_roped(berg.id) and tow(berg, goal, minute) returns _ {
+    tow(berg, goal, minute)
+  } else {
+    Point {}
+  }
+}
+
+// Only claims use this.
+fn tow(berg: Berg, goal: Point, minute: Int) -> Point {
+  if is_tow_over(berg, goal, minute) { Point {} } else { pull_on(berg, goal) }
+}
+
 // Moves the tugs, and returns the pull on each berg that's in tow, by its id.
 pub fn Fleet.pass_minute(edit self, minute: Int, ice: Ice) -> Map<Int, Point> {
+  claim every berg in ice.bergs { pull_in(result, berg) == (old self).pull_for(berg, minute) }
+  claim every id, _ in @orders { (old @orders).has(id) }
+
   var pulls = Map<Int, Point>()
   for at in 0..2 {
+    invariant every id, _ in @orders { (old @orders).has(id) }
+
+    // A tug that's yet to move is as it was, unless it has just been given a berg.
+    invariant every later in at..2 {
+      if (old @tugs)[later].berg is some(id) {
+        @tugs[later] == (old @tugs)[later] and @orders.get(id) == (old @orders).get(id)
+      } else {
+        @tugs[later].minutes_alongside == 0
+      }
+    }
+
+    invariant every berg in ice.bergs {
+      if any done in 0..at { (old @tugs)[done].berg == berg.id } {
+        pull_in(pulls, berg) == (old self).pull_for(berg, minute)
+      } else {
+        not pulls.has(berg.id)
+      }
+    }
+
     id = @tugs[at].berg else continue
     berg = ice.find(id) else panic("a berg that has gone is always cast off")
     goal = @orders.get(id) else panic("a working tug always has an order")
     @tugs[at].work(berg, goal)
+    prove (@tugs[at].duty() == :towing) == ((old @tugs)[at].berg == id and (old self).has_roped(id))
+    prove every other in ice.bergs { other.id != id or other == berg }
     if @tugs[at].duty() != :towing { continue }
     if is_tow_over(berg, goal, minute) {
       @cast_off(id, ice)
