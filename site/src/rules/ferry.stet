@@ -45,6 +45,8 @@ pub fn Sailing.blockers(self) -> List<Berg> {
 
 // Returns when the season's sailing with this index is due: at 06:00, 11:00, 16:00 or 21:00.
 pub fn timetable(index: Size) -> Int {
+  claim result == index / 4 * 1440 + [360, 660, 960, 1260][index % 4]
+
   index / sailings_a_day * day + (6 + 5 * (index % sailings_a_day)) * hour
 }
 
@@ -58,6 +60,12 @@ pub spec fn is_clear(bergs: [Berg]) -> Bool {
   every berg in bergs {
     berg.place.x + berg.radius() < lane_west or berg.place.x - berg.radius() > lane_east
   }
+}
+
+// `blamed` has just those of the bergs that reach into the lane.
+pub spec fn are_to_blame(blamed: [Berg], bergs: [Berg]) -> Bool {
+  (every berg in blamed { bergs.has(berg) and not is_clear([berg]) })
+    and every berg in bergs { is_clear([berg]) or blamed.has(berg) }
 }
 
 // The log is all that there is to a ferry, so it can't be under way unless the log says it sailed.
@@ -99,6 +107,10 @@ pub fn Ferry.pass_minute(edit self, minute: Int, bergs: [Berg]) -> Sailing? {
 
   claim (result is some(sailing) and sailing.outcome is :canceled(_))
     == (not may_sail and minute >= next + patience)
+
+  claim if result is some(sailing) and sailing.outcome is :canceled(blamed) {
+    are_to_blame(blamed, bergs)
+  }
 
   due = @next_due()
   if minute < due { return none }

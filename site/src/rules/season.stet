@@ -1,7 +1,8 @@
 // One season's play. Everything in it follows from its level, its seed and the orders given.
 import random { Rng }
+import ./berg { Berg }
 import ./calendar { day, hour }
-import ./ferry { Ferry, is_clear, sailings_a_day }
+import ./ferry { Ferry, Sailing, are_to_blame, is_clear, patience, sailings_a_day, timetable }
 import ./ice {
   Change, Ice, Sighting, becomes, has_number, is_followed, keeps_numbers, pull_in, sheds,
 }
@@ -23,6 +24,16 @@ pub type Season {
   supply: Supply,
   rng: Rng,
 }
+  claim first_minute <= @minute < @level.days * day
+
+  // No sailing is left waiting for over an hour, so a season ends with all of them settled.
+  claim @ferry.log.size <= @level.days * sailings_a_day
+    and @minute < timetable(@ferry.log.size) + patience
+
+  // No sailing is ever canceled over a clear lane.
+  claim every sailing in @ferry.log {
+    if sailing.outcome is :canceled(blamed) { not is_clear(blamed) }
+  }
 
 pub fn Season.new(level: Level, seed: Int) -> Season {
   var ice = Ice(), logbook = Logbook(), supply = Supply(level, seed, first_minute)
@@ -31,7 +42,11 @@ pub fn Season.new(level: Level, seed: Int) -> Season {
 }
 
 // It ends at 23:59 on its last day.
-pub fn Season.is_over(self) -> Bool { @minute >= @level.days * day - 1 }
+pub fn Season.is_over(self) -> Bool {
+  claim if result { @ferry.log.size == @sailings_in_all() }
+
+  @minute >= @level.days * day - 1
+}
 
 pub fn Season.sailings_in_all(self) -> Int { @level.days * sailings_a_day }
 
@@ -116,17 +131,39 @@ proof fn grounded_bergs_stay(before: Season, after: Season, minute: Int) {
   }
 }
 
+// The next sailing leaves if it's due and the lane is clear, and is canceled if its hour is up.
+// Otherwise it waits.
+spec fn runs_the_ferry(before: Ferry, after: Ferry, minute: Int, bergs: [Berg]) -> Bool {
+  due = timetable(before.log.size)
+  if minute >= due and is_clear(bergs) {
+    added_sailing(before, after)?.outcome == :sailed(minute)
+  } else if minute == due + patience {
+    added_sailing(before, after)?.outcome is some(:canceled(blamed)) and are_to_blame(blamed, bergs)
+  } else {
+    after.log == before.log
+  }
+}
+
+spec fn added_sailing(before: Ferry, after: Ferry) -> Sailing? {
+  last = try after.log.last()
+  if after.log == before.log + [last] { last } else { none }
+}
+
 pub fn Season.pass_minute(edit self) {
   // The ferry goes by all the ice, where it lies at the end of the very minute that it leaves.
   claim every i in old @ferry.log.size..@ferry.log.size {
     if @ferry.log[i].outcome is :sailed(left) { left == @minute and is_clear(@ice.bergs) }
   }
 
+  // It never sets out while it's still on its way across.
+  claim if (old @ferry).under_way_since(@minute) is not none { @ferry.log == old @ferry.log }
+
   claim keeps_numbers(old @ice, @ice)
   claim if old @is_over() {
     identical(self, old self)
   } else {
     @minute == old @minute + 1
+      and runs_the_ferry(old @ferry, @ferry, @minute, @ice.bergs)
       and moves_each_berg(old self, self, @minute)
       and explains_each_new_berg(old self, self, @minute)
   }
@@ -134,8 +171,8 @@ pub fn Season.pass_minute(edit self) {
   claim leaves_grounded_bergs(old self, self)
 
   if @is_over() { return }
+  @move_ice(@minute + 1)
   @minute += 1
-  @move_ice()
   if @ferry.pass_minute(@minute, @ice.bergs) is some(sailing) {
     @logbook.note(@minute, :sailing(sailing))
   }
@@ -143,20 +180,20 @@ pub fn Season.pass_minute(edit self) {
   proof grounded_bergs_stay(old self, self, @minute)
 }
 
-fn Season.move_ice(edit self) {
+fn Season.move_ice(edit self, minute: Int) {
   claim keeps_numbers(old @ice, @ice)
-  claim moves_each_berg(old self, self, @minute) and explains_each_new_berg(old self, self, @minute)
+  claim moves_each_berg(old self, self, minute) and explains_each_new_berg(old self, self, minute)
 
-  pulls = @fleet.pass_minute(@minute, @ice)
-  var seen = @ice.pass_minute(@minute, pulls, edit @rng)
+  pulls = @fleet.pass_minute(minute, @ice)
+  var seen = @ice.pass_minute(minute, pulls, edit @rng)
   spec drifted = @ice
   prove every berg in old @ice.bergs {
-    is_followed(berg, @ice.bergs, seen, @minute, pull_in(pulls, berg))
+    is_followed(berg, @ice.bergs, seen, minute, pull_in(pulls, berg))
   }
 
-  seen.append(@supply.pass_minute(@minute, edit @ice))
+  seen.append(@supply.pass_minute(minute, edit @ice))
   prove every berg in old @ice.bergs {
-    is_followed(berg, @ice.bergs, seen, @minute, pull_in(pulls, berg))
+    is_followed(berg, @ice.bergs, seen, minute, pull_in(pulls, berg))
   }
 
   prove every berg in @ice.bergs {
@@ -166,7 +203,7 @@ fn Season.move_ice(edit self) {
           or seen.has(Sighting { berg, change: :strayed_in })))
   }
 
-  report(edit @logbook, edit @fleet, @minute, @ice, seen, pulls)
+  report(edit @logbook, edit @fleet, minute, @ice, seen, pulls)
 }
 
 // Logs what was seen, casts off the tows that it has ended, and brings the tracks up to date.

@@ -1,5 +1,6 @@
 import ./berg { Berg }
 import ./currents { column_at }
+import ./ferry { Verdict }
 import ./fjord
 import ./point { meter }
 
@@ -21,6 +22,34 @@ test "putting the two nearest bergs aground saves the second sailing" {
   expect season.ferry.count(:on_time) == 2
   expect season.ice.bergs[0].is_aground() and season.ice.bergs[1].is_aground()
   expect season.logbook.tracks.count((_, track) => track.any(fix => fix.is_towed)) == 2
+}
+
+// The lane is from 2190 to 2410 m.
+fn is_in_lane(berg: Berg) -> Bool {
+  (berg.place.x - 2300 * meter).abs() <= 110 * meter + berg.radius()
+}
+
+test "each sailing leaves in the first clear minute of its hour, or is canceled in the last" {
+  set_time_limit(60s)
+  var season = Season(:midsummer, 2), settled = 0
+  for midnight in 0..5 * day by day {
+    for due in [6, 11, 16, 21].map(hours => midnight + hours * hour) {
+      season.run_until(due - 1)
+      for minute in due..=due + 60 {
+        expect season.ferry.log.size == settled
+        season.pass_minute()
+        in_lane = season.ice.bergs.filter(is_in_lane)
+        if not in_lane.is_empty() and minute < due + 60 { continue }
+        expect season.ferry.log[settled].outcome
+          == if in_lane.is_empty() { :sailed(minute) } else { :canceled(in_lane) }
+        break
+      }
+
+      settled += 1
+    }
+  }
+
+  expect Verdict.all.all(verdict => season.ferry.count(verdict) > 0)
 }
 
 test "a season ends with every sailing settled, and then nothing moves" {
