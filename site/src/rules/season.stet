@@ -6,7 +6,7 @@ import ./ferry { Ferry, Sailing, are_to_blame, is_clear, patience, sailings_a_da
 import ./ice {
   Change, Ice, Sighting, becomes, has_number, is_followed, keeps_numbers, pull_in, sheds,
 }
-import ./logbook { Logbook }
+import ./logbook { Logbook, keeps_tracks, tracks_stay_kept }
 import ./point { Point }
 import ./supply { Level, Supply }
 import ./tugs { Fleet, ropes_nothing }
@@ -35,7 +35,12 @@ pub type Season {
     if sailing.outcome is :canceled(blamed) { not is_clear(blamed) }
   }
 
+  // The chart is drawn from the logbook, so that has to have every sailing.
+  claim @logbook.sailings() == @ferry.log
+
 pub fn Season.new(level: Level, seed: Int) -> Season {
+  claim every berg in result.ice.bergs { result.logbook.has_fix(result.minute, berg) }
+
   var ice = Ice(), logbook = Logbook(), supply = Supply(level, seed, first_minute)
   for berg in supply.open_season(edit ice) { logbook.follow(first_minute, berg, false) }
   Season { level, seed, ice, logbook, supply, rng: random.stream(seed, 1) }
@@ -169,6 +174,8 @@ pub fn Season.pass_minute(edit self) {
   }
 
   claim leaves_grounded_bergs(old self, self)
+  claim keeps_tracks(old @logbook.tracks, @logbook.tracks)
+  claim old @is_over() or every berg in @ice.bergs { @logbook.has_fix(@minute, berg) }
 
   if @is_over() { return }
   @move_ice(@minute + 1)
@@ -183,6 +190,8 @@ pub fn Season.pass_minute(edit self) {
 fn Season.move_ice(edit self, minute: Int) {
   claim keeps_numbers(old @ice, @ice)
   claim moves_each_berg(old self, self, minute) and explains_each_new_berg(old self, self, minute)
+  claim keeps_tracks(old @logbook.tracks, @logbook.tracks)
+  claim every berg in @ice.bergs { @logbook.has_fix(minute, berg) }
 
   pulls = @fleet.pass_minute(minute, @ice)
   var seen = @ice.pass_minute(minute, pulls, edit @rng)
@@ -216,12 +225,19 @@ fn report(
   pulls: Map<Int, Point>,
 ) {
   claim every sighting in seen { logbook.saw(minute, sighting) }
+  claim logbook.sailings() == old logbook.sailings()
+  claim keeps_tracks(old logbook.tracks, logbook.tracks)
+  claim every berg in ice.bergs { logbook.has_fix(minute, berg) }
 
   for done, sighting in seen {
     invariant every i in 0..done { logbook.saw(minute, seen[i]) }
+    invariant logbook.sailings() == old logbook.sailings()
+    invariant keeps_tracks(old logbook.tracks, logbook.tracks)
 
     id = sighting.berg.id
+    spec tracks = logbook.tracks
     logbook.follow(minute, sighting.berg, pulls.has(id))
+    proof tracks_stay_kept(old logbook.tracks, tracks, logbook.tracks)
     logbook.note(minute, :sighting(sighting))
     if ends_tow(sighting.change) {
       if fleet.orders.has(id) { logbook.note(minute, :tow_lost(id)) }
@@ -229,7 +245,14 @@ fn report(
     }
   }
 
-  for berg in ice.bergs { logbook.follow(minute, berg, pulls.has(berg.id)) }
+  for done, berg in ice.bergs {
+    invariant every i in 0..done { logbook.has_fix(minute, ice.bergs[i]) }
+    invariant keeps_tracks(old logbook.tracks, logbook.tracks)
+
+    spec tracks = logbook.tracks
+    logbook.follow(minute, berg, pulls.has(berg.id))
+    proof tracks_stay_kept(old logbook.tracks, tracks, logbook.tracks)
+  }
 }
 
 // A berg that splits or rolls throws off its rope, and needs a fresh look.
