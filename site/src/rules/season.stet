@@ -35,6 +35,9 @@ pub type Season {
     if sailing.outcome is :canceled(blamed) { not is_clear(blamed) }
   }
 
+  // No order outlives its berg.
+  claim every id, _ in @fleet.orders { has_number(@ice.bergs, id) }
+
   // The chart is drawn from the logbook, so that has to have every sailing.
   claim @logbook.sailings() == @ferry.log
 
@@ -69,12 +72,14 @@ spec fn only_directs_tugs(before: Season, after: Season) -> Bool {
 // An order for a berg that has gone is ignored.
 pub fn Season.order_tow(edit self, berg: Int, goal: Point) {
   claim only_directs_tugs(old self, self)
+  claim if has_number(@ice.bergs, berg) and not @is_over() { @fleet.orders.get(berg) == goal }
 
   if @ice.find(berg) is not none and not @is_over() { @fleet.order(berg, goal, @ice) }
 }
 
 pub fn Season.cast_off(edit self, berg: Int) {
   claim only_directs_tugs(old self, self)
+  claim not @fleet.orders.has(berg)
 
   @fleet.cast_off(berg, @ice)
 }
@@ -228,8 +233,17 @@ fn report(
   claim logbook.sailings() == old logbook.sailings()
   claim keeps_tracks(old logbook.tracks, logbook.tracks)
   claim every berg in ice.bergs { logbook.has_fix(minute, berg) }
+  claim every id, _ in fleet.orders { (old fleet.orders).has(id) }
+  claim every sighting in seen {
+    not (sighting.is_last() and fleet.orders.has(sighting.berg.id))
+  }
 
   for done, sighting in seen {
+    invariant every id, _ in fleet.orders { (old fleet.orders).has(id) }
+    invariant every i in 0..done {
+      not (seen[i].is_last() and fleet.orders.has(seen[i].berg.id))
+    }
+
     invariant every i in 0..done { logbook.saw(minute, seen[i]) }
     invariant logbook.sailings() == old logbook.sailings()
     invariant keeps_tracks(old logbook.tracks, logbook.tracks)
