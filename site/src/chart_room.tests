@@ -1,6 +1,8 @@
 import test_tabs { BrowserTab, css, wait }
 import ./helpers { anvil, clock, color_on, deep_berg, drag, hex, idle_for, start_season }
-import ./rules/point { Point }
+import ./rules/berg { Berg }
+import ./rules/ice { Change }
+import ./rules/point { Point, meter }
 
 with test_tabs
 
@@ -15,12 +17,16 @@ test "the chart stops the clock, and says so when there are no sailings yet" {
 }
 
 // A line is thin, so this looks for its ink in a small cross round the place.
-fn has_ink(tab: BrowserTab, x: F64, y: F64, ink: Str) -> Bool {
-  wait(500ms)
+fn has_ink_now(tab: BrowserTab, x: F64, y: F64, ink: Str) -> Bool {
   [0.0, 2.0, -2.0, 4.0, -4.0].any(nudge => {
     hex(color_on(tab, "#chart", x + nudge, y)) == ink
       or hex(color_on(tab, "#chart", x, y + nudge)) == ink
   })
+}
+
+fn has_ink(tab: BrowserTab, x: F64, y: F64, ink: Str) -> Bool {
+  wait(500ms)
+  has_ink_now(tab, x, y, ink)
 }
 
 // Returns where a berg is at this minute, from a season that's played without the page.
@@ -70,4 +76,117 @@ test "a canceled sailing is listed, and marked where its berg was, which can be 
 
   tab.type("Replay the season", "719")
   expect not has_ink(tab, culprit.0, culprit.1, chart.red_ink)
+}
+
+// A season that's left alone, watched without the page and without the logbook's tracks. `paths`
+// has each berg every 20 minutes, and `visitors` has the bergs that passed in or beside each
+// square.
+data Survey {
+  season: season.Season,
+  paths: Map<Int, List<Berg>> = Map(),
+  visitors: Map<(Int, Int), Set<Int>> = Map(),
+}
+
+// The visitor that stands for a symbol, which may hide a track.
+const symbol = 0
+
+fn square_of(place: Point) -> (Int, Int) { (place.x / (15 * meter), place.y / (15 * meter)) }
+
+fn Survey.visit(edit self, visitor: Int, place: Point, reach: Int) {
+  (column, row) = square_of(place)
+  for x in column - reach..=column + reach {
+    for y in row - reach..=row + reach { _ = @visitors.get_or_insert((x, y), Set()).add(visitor) }
+  }
+}
+
+fn Survey.new(seed: Int) -> Survey {
+  var survey = Survey { season: season.Season(:thaw, seed) }
+  while not survey.season.is_over() {
+    survey.season.pass_minute()
+    for berg in copy survey.season.ice.bergs {
+      survey.visit(berg.id, berg.place, 1)
+      edit path = survey.paths.get_or_insert(berg.id, [])
+      if survey.season.minute % 20 == 0 { path.push(berg) }
+    }
+  }
+
+  for entry in copy survey.season.logbook.entries {
+    match entry.event {
+      :sighting(seen) if seen.change is :grounded | :split(_) | :rolled(_) =>
+        survey.visit(symbol, seen.berg.place, 2)
+      :sailing(sailing) => for berg in sailing.blockers() { survey.visit(symbol, berg.place, 2) }
+      else => {}
+    }
+  }
+
+  survey
+}
+
+// Returns the parts of a path where any ink has to be that berg's own.
+fn Survey.lonely_parts(self, path: [Berg]) -> List<Berg> {
+  path.filter(berg => @visitors[square_of(berg.place)].size == 1)
+}
+
+fn Survey.bergs_that(self, change: Change) -> List<Int> {
+  @season.logbook.entries.filter_map(entry => {
+    if entry.event is :sighting(seen) and seen.change == change { some(seen.berg.id) } else { none }
+  })
+}
+
+fn is_inked(tab: BrowserTab, berg: Berg, ink: Str) -> Bool {
+  (x, y) = berg.place.in_meters()
+  has_ink_now(tab, x, y, ink)
+}
+
+// Returns the bergs whose tracks are on the chart. Each is looked for where it first runs alone,
+// where it last does, and halfway between.
+fn charted_bergs(tab: BrowserTab, survey: Survey) -> List<Int> {
+  survey.paths.keys().filter(id => {
+    parts = survey.lonely_parts(survey.paths[id])
+    not parts.is_empty() and [0, parts.size / 2, parts.size - 1].all(at => {
+      draft = parts[at].draft()
+      reach: Reach = if draft < 50 { :shallow } else if draft <= 75 { :middling } else { :deep }
+      is_inked(tab, parts[at], reach.ink)
+    })
+  })
+}
+
+fn final_chart(seed: Int) -> BrowserTab {
+  tab = start_season(seed: seed)
+  idle_for(tab, 71)
+  tab
+}
+
+test "a whole season's chart has the track of every berg, however it came and went" {
+  set_time_limit(300s)
+  (tab, survey) = (final_chart(20), Survey(20))
+  expect [Change.calved, :strayed_in, :went_to_sea].all(
+    change => survey.bergs_that(change).size > 1
+  )
+  expect charted_bergs(tab, survey) == List.filled_by(32, i => i + 1)
+}
+
+test "it keeps the track of a berg that has melted, and marks every sailing and every culprit" {
+  set_time_limit(300s)
+  (tab, survey) = (final_chart(6), Survey(6))
+
+  // Eight of this season's 39 bergs never get clear of other tracks and symbols.
+  charted = charted_bergs(tab, survey)
+  expect charted.size == 31
+  expect survey.bergs_that(:melted) is [melted] and charted.has(melted)
+
+  log = survey.season.ferry.log
+  expect log.size == 12
+    and survey.season.ferry.count(:late) > 0
+    and log.any(it => it.blockers().size > 1)
+  for sailing in log {
+    ink = match sailing.verdict() {
+      :on_time => "#2b8a57"
+      :late => "#d9a012"
+      :canceled => chart.red_ink
+    }
+
+    expect has_ink_now(tab, 100.0 + 3400.0 * F64(sailing.due) / 4320.0, 1860.0, ink)
+    for berg in sailing.blockers() { expect is_inked(tab, berg, chart.red_ink) }
+  }
 }

@@ -27,8 +27,25 @@ const water_tints: List<Text> = [
 
 // Shows the season up to the minute `until`. If `picked` has any bergs' ids, the rest are faint.
 pub fn paint(surface: Surface, ledges: Ledges, season: Season, until: Int, picked: [Int]) {
+  // Nothing in the logbook is skipped, once the replay has reached it.
+  claim every _, track in season.logbook.tracks {
+    if track.all(fix => fix.minute <= until) { paint_track(track: track) called }
+  }
+
+  claim every entry in season.logbook.entries {
+    if entry.minute <= until and entry.event is :sailing(sailing) {
+      paint_sailing(sailing: sailing) called
+    }
+  }
+
   paint_sheet(surface, ledges, season)
   for id, track in season.logbook.tracks {
+    invariant every other, fixes in season.logbook.tracks {
+      if not _rest.has(other) and fixes.all(fix => fix.minute <= until) {
+        paint_track(track: fixes) called
+      }
+    }
+
     so_far = track[..track.partition_point(fix => fix.minute <= until)]
     surface.faded(
       opacity(id, picked),
@@ -43,7 +60,11 @@ pub fn paint(surface: Surface, ledges: Ledges, season: Season, until: Int, picke
   }
 
   paint_timetable(surface, season)
-  for entry in entries {
+  for done, entry in entries {
+    invariant every i in 0..done {
+      if entries[i].event is :sailing(sailing) { paint_sailing(sailing: sailing) called }
+    }
+
     if entry.event is :sailing(sailing) { paint_sailing(surface, season, sailing, picked) }
   }
 }
