@@ -147,6 +147,7 @@ pub fn Berg.split(edit self, percent: Int, piece_id: Int, toward: Point) -> Berg
 // Returns false if the water is too shallow for it to turn that way up.
 pub fn Berg.roll(edit self, posture: Posture) -> Bool {
   claim self == if result { Berg { ..old self, posture } } else { old self }
+  claim result == (Berg { ..old self, posture }.draft() <= max(old @draft(), depth_at(@place)))
 
   // Rolling never drives a keel further into the bottom.
   claim @draft() <= max(old @draft(), depth_at(@place))

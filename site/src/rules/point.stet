@@ -10,7 +10,13 @@ pub fn centimeters(meters: F64) -> Int { (meters * 100.0).round().to_int_clamped
 
 pub fn Point.in_meters(self) -> (F64, F64) { (F64(@x) / 100.0, F64(@y) / 100.0) }
 
-pub fn Point.plus(self, other: Point) -> Point { Point { x: @x + other.x, y: @y + other.y } }
+pub fn Point.plus(self, other: Point) -> Point {
+  // The claims about a move use this too, so they wouldn't notice a slip in it.
+  claim result.x - @x == other.x and result.y - @y == other.y
+
+  Point { x: @x + other.x, y: @y + other.y }
+}
+
 pub fn Point.minus(self, other: Point) -> Point { Point { x: @x - other.x, y: @y - other.y } }
 
 pub fn Point.distance_to(self, other: Point) -> Int {

@@ -179,3 +179,30 @@ test "a berg that gives way under tow throws off its rope" {
 
   expect season.fleet.orders.is_empty() and season.ice.find(2) is not none
 }
+
+test "a roll ends a berg's order, and so does a split, but grounding doesn't" {
+  var season = Season(:thaw, 1), rolls = 0, splits = 0, groundings = 0
+  while season.minute < 2 * day {
+    // The orders are given afresh each minute, so that no tow ever starts or ends by itself.
+    for berg in copy season.ice.bergs {
+      season.cast_off(berg.id)
+      season.order_tow(berg.id, Point {})
+    }
+
+    logged = season.logbook.entries.size
+    season.pass_minute()
+    for entry in season.logbook.entries[logged..] {
+      :sighting(seen) = entry.event else continue
+      match seen.change {
+        :rolled(_) => rolls += 1
+        :split(_) => splits += 1
+        :grounded => groundings += 1
+        else => continue
+      }
+
+      expect season.fleet.orders.has(seen.berg.id) == (seen.change == :grounded)
+    }
+  }
+
+  expect rolls > 0 and splits > 0 and groundings > 0
+}
