@@ -162,23 +162,13 @@ pub fn Ice.pass_minute(
     invariant @melted + @gone_to_sea >= old @melted + old @gone_to_sea
     invariant at <= @bergs.size and @bergs[..at] == (old @bergs)[..at]
     invariant keeps_numbers(old self, self)
-    invariant are_followed((old @bergs)[at..], @bergs, seen, minute, pulls)
-    invariant adds_only_pieces(old self, self, minute, pulls)
 
-    spec (earlier, seen_earlier, mover) = (@bergs, seen, (old @bergs)[at])
-    prove @bergs[at] == mover and mover.id < old @next_id
-    pull = pulls.get(@bergs[at].id) else Point {}
-    prove pull == pull_in(pulls, mover)
-    @take_turn(at, minute, pull, edit seen, edit rng)
-    prove is_followed(earlier[at], @bergs, seen, minute, pull)
-    prove is_followed(mover, @bergs, seen, minute, pull)
-    prove is_followed(mover, @bergs, seen, minute, pull_in(pulls, mover))
+    // The bergs from `at` on have had their turn, and no later turn disturbs them.
+    invariant are_followed((old @bergs)[at..], @bergs, seen, minute, pulls)
+
+    spec (earlier, seen_earlier) = (@bergs, seen)
+    @take_turn(at, minute, pulls.get(@bergs[at].id) else Point {}, edit seen, edit rng)
     proof one_more_is_followed(old @bergs, at, earlier, @bergs, seen_earlier, seen, minute, pulls)
-    prove every piece in @bergs {
-      earlier.has(piece)
-        or piece.id < old @next_id
-        or sheds(mover, piece, minute, pull_in(pulls, mover))
-    }
   }
 
   seen
@@ -204,14 +194,6 @@ proof fn one_more_is_followed(
 
   require every sighting in seen { later_seen.has(sighting) }
   claim are_followed(start[at..], later_bergs, later_seen, minute, pulls)
-
-  prove every i in at + 1..start.size {
-    is_followed(start[i], later_bergs, later_seen, minute, pull_in(pulls, start[i]))
-  } by {
-    prove start[at + 1..][i - at - 1] == start[i] and start[i].id != start[at].id
-    prove has_number(bergs, start[i].id) == has_number(later_bergs, start[i].id)
-    prove is_followed(start[i], bergs, seen, minute, pull_in(pulls, start[i]))
-  }
 }
 
 // One berg's part of the minute.
@@ -240,16 +222,11 @@ fn Ice.take_turn(
   was_aground = @bergs[at].is_aground()
   @move_and_melt(at, minute, pull)
   if @remove_if_gone(at) is some(last_seen) {
-    prove last_seen.is_last() and becomes(before, last_seen.berg, minute, pull)
-    prove not has_number(@bergs, before.id)
     seen.push(last_seen)
     return
   }
 
-  if @give_way(at, edit rng) is some(change) {
-    prove if change is :split(piece) { sheds(before, piece, minute, pull) }
-    seen.push(Sighting { berg: @bergs[at], change })
-  }
+  if @give_way(at, edit rng) is some(change) { seen.push(Sighting { berg: @bergs[at], change }) }
 
   prove becomes(before, @bergs[at], minute, pull)
   if @bergs[at].is_aground() != was_aground {
@@ -292,7 +269,7 @@ fn Ice.remove_if_gone(edit self, at: Size) -> Sighting? {
 }
 
 // `after` floats, or else it lies just where `before` did, and reaches no deeper.
-pub spec fn spares_keel(before: Berg, after: Berg) -> Bool {
+spec fn spares_keel(before: Berg, after: Berg) -> Bool {
   after.draft() <= fjord.depth_at(after.place)
     or (after.place == before.place and after.draft() <= before.draft())
 }

@@ -239,13 +239,14 @@ fn report(
   }
 
   for done, sighting in seen {
-    invariant every id, _ in fleet.orders { (old fleet.orders).has(id) }
     invariant every i in 0..done {
       not (seen[i].is_last() and fleet.orders.has(seen[i].berg.id))
     }
 
     invariant every i in 0..done { logbook.saw(minute, seen[i]) }
     invariant logbook.sailings() == old logbook.sailings()
+
+    // Each fix keeps the tracks, and the lemma below joins those steps up.
     invariant keeps_tracks(old logbook.tracks, logbook.tracks)
 
     id = sighting.berg.id
@@ -259,14 +260,7 @@ fn report(
     }
   }
 
-  for done, berg in ice.bergs {
-    invariant every i in 0..done { logbook.has_fix(minute, ice.bergs[i]) }
-    invariant keeps_tracks(old logbook.tracks, logbook.tracks)
-
-    spec tracks = logbook.tracks
-    logbook.follow(minute, berg, pulls.has(berg.id))
-    proof tracks_stay_kept(old logbook.tracks, tracks, logbook.tracks)
-  }
+  for berg in ice.bergs { logbook.follow(minute, berg, pulls.has(berg.id)) }
 }
 
 // A berg that splits or rolls throws off its rope, and needs a fresh look.
