@@ -51,6 +51,7 @@ pub fn Season.new(level: Level, seed: Int) -> Season {
 
 // It ends at 23:59 on its last day.
 pub fn Season.is_over(self) -> Bool {
+  claim result == (@minute + 1 == @level.days * day)
   claim if result { @ferry.log.size == @sailings_in_all() }
 
   @minute >= @level.days * day - 1
