@@ -21,24 +21,38 @@ An address such as `?season=surge&ice=42` always brings the same new ice. Best s
 
 ## The rules that it keeps
 
-Each proof covers every call that returns. It isn't proved that nothing panics.
+The proofs hold for any season and any orders. Each covers every call that returns, and it isn't proved that nothing panics. No rule here rests on a check at run time.
 
 **A berg's drift comes from the currents over its real depth, and it grounds where the bottom is shallower.**
 - Proved: drift is the average of the current in every meter from the surface to the keel. The top 25 m always flow seaward, and the water below always flows inland.
-- Proved: in one move, a floating berg goes by just that drift plus a tug's pull, unless that would put it on land. A grounded one stays put unless it's pulled, and can only be pulled downhill. Rolling never drives a keel further into the bottom.
-- Only tested: the depth at each place, the speed of the currents, the draft that a berg's ice and posture give it, and that a season moves each berg once a minute.
+- Proved: in each minute of a season, every berg moves once. A floating one goes by just that drift plus its own tug's pull, unless that would put it on land. A grounded one stays put unless a tug is alongside, and can only be pulled downhill.
+- Proved: a berg is pulled just when its tug has spent 15 minutes roping it and the tow isn't over. Giving or canceling an order moves no ice, and ropes nothing.
+- Proved: no melting, roll or split drives a keel further into the bottom. A piece reaches no deeper than the berg that it came from, and either floats or lies where that berg does.
+- The proofs stop at how ice arrives, so a new berg may start out aground. A berg also grounds only after the step that takes it over a ledge.
+- Only tested: the depth at each place and which way is downhill, the speed of the currents, and the draft that a berg's ice and posture give it. So are a pull's strength and direction, when a tow is over, and that a tug is sent and gets there.
 
 **Splitting conserves its ice in whole units.**
-- Proved: the two parts are whole numbers, each at least 1, that add up to what the berg had.
+- Proved: the two parts are whole numbers, each at least 1, that add up to what the berg had. A split or a roll leaves the same total in the fjord.
 - Proved: the ice that has arrived always equals what's in the fjord, plus what has melted, plus what has gone to sea. A minute of drifting, melting, splitting and rolling never adds ice.
-- Only tested: that bergs do melt, split and roll.
+- Proved: a berg leaves the fjord only by melting below 25 units or passing the mouth, and the logbook says which. After the opening ice, each new berg is a piece of another, or is logged as arriving.
+- Only tested: that bergs do melt, split and roll, and how fast they melt.
 
 **A ferry sails only when its lane is clear at departure.**
-- Proved: it leaves exactly when a sailing is due or up to an hour overdue, and no berg reaches into the lane. Otherwise the sailing is canceled when that hour is up. A season judges this by all its bergs, where they are in that very minute.
-- Proved: the log follows the timetable, with no sailing skipped or repeated.
-- Only tested: a berg's radius, the timetable's hours, and that a season settles all of its sailings.
+- Proved: in each minute of a season, it leaves exactly when a sailing is due or up to an hour overdue, and no berg reaches into the lane. Otherwise the sailing is canceled when that hour is up, and names just the bergs in the lane. That goes by all the season's bergs, where they are at the end of that minute.
+- Proved: the log follows the timetable of 06:00, 11:00, 16:00 and 21:00, with no sailing skipped or repeated, and a season ends with all of them settled. The ferry never leaves while it's still crossing.
+- Only tested: a berg's radius, where the lane's edges are, and which quay the ferry leaves from.
 
-It's also proved that the two tugs never work on the same berg. The rest of towing, the forecasts, the tracks, the scores and the controls are only tested. So are the drawings, whose bergs, ledges, tags, ferry and chart are read back by their pixels. Their ornament, such as splashes and dusk, has only been looked at.
+**The chart shows every drift track and canceled sailing.**
+- Proved: every berg in the fjord has a track in the logbook that ends where it now lies. No track is ever dropped, even once its berg has gone, and each keeps its start and its place at every twentieth minute. The logbook has exactly the ferry's sailings.
+- Proved: the chart passes each whole track and each sailing to the code that draws one, if the replay has reached its end. That assumes that pages behave as Stet's model says.
+- Only tested: the ink itself, that the replay starts at the present, a track that's partly replayed, a track's last step as its berg goes, and the list of sailings. One whole season's 32 tracks are read back by their pixels. So are another's sailings, its crosses, and the track of a berg that melted.
+
+**Orders, pulls and tracks go by a berg's number.**
+- Proved: no two bergs share a number, and a number is never used again in a season.
+- Proved: until the season is over, an order for a berg in the fjord is always taken. No order outlives its berg, a tug works only to an order, and the two tugs never work on the same berg.
+- Only tested: that a split or a roll ends an order, and that orders are served in turn.
+
+The forecasts, the scores and the controls are only tested. So are the other drawings, whose bergs, ledges, tags and ferry are read back by their pixels. Their ornament, such as splashes and dusk, has only been looked at, and so have the chart's symbols for a roll, a split and a grounding.
 
 ## Where the brief was silent
 
@@ -51,6 +65,6 @@ It's also proved that the two tugs never work on the same berg. The rest of towi
 
 ## The code
 
-site/src/rules/ has the simulation and all the claims, with no vars or views. site/src/paint/ draws it. The files above those hold the state (game, helm and records) and the views.
+site/src/rules/ has the simulation and its claims, with no vars or views. Begin with those on `Season` and `Season.pass_minute`. site/src/paint/ draws it, and has the chart's two claims. The files above those hold the state (game, helm and records) and the views.
 
 The page uses Stet's look, icons, dialog, tabs, tooltips, shortcuts, data_table and zoomable. It leaves out toasts, since events come too often and would cover the game, so they go in the radio's list. The live map isn't zoomable, since a drag there is a tow.
