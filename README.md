@@ -21,7 +21,7 @@ An address such as `?season=surge&ice=42` always brings the same new ice. Best s
 
 ## The rules that it keeps
 
-The proofs hold for any season and any orders. Each covers every call that returns, and it isn't proved that nothing panics. No rule here rests on a check at run time.
+The proofs hold for any season and any orders. Each covers every call that returns, and it isn't proved that nothing panics. Where the compiler can't prove that a number stays in its range, that's checked at run time.
 
 **A berg's drift comes from the currents over its real depth, and it grounds where the bottom is shallower.**
 - Proved: drift is the average of the current in every meter from the surface to the keel. The top 25 m always flow seaward, and the water below always flows inland.
