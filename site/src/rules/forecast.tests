@@ -33,6 +33,18 @@ test "an order changes the outlook at once, and the tow ends about where that sa
   expect planned.tow.last() is some(end) and end.distance_to(berg_in(season, 1).place) < 1000
 }
 
+test "a tow that no tug will be free for in time doesn't promise to save the sailing" {
+  var season = Season(:thaw, 1)
+  for id in [6, 4] { season.order_tow(id, Point.from_meters(500.0, 1000.0)) }
+  anvil = Point.from_meters(2950.0, 1340.0)
+  foreseen = outlook(season, berg_in(season, 2), anvil).threat(season)
+
+  season.order_tow(2, anvil)
+  while season.minute < 12 * hour { season.pass_minute() }
+  expect season.ferry.log[1].blockers().any(berg => berg.id == 2)
+  expect foreseen == 11 * hour
+}
+
 // A plain strategy: send a free tug to the most urgent berg, on the shortest tow that does any
 // good.
 fn give_an_order(edit season: Season) {
