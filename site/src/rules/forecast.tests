@@ -1,3 +1,4 @@
+import random { Rng }
 import ./fjord
 import ./supply { Level }
 
@@ -43,6 +44,56 @@ test "a tow that no tug will be free for in time doesn't promise to save the sai
   while season.minute < 12 * hour { season.pass_minute() }
   expect season.ferry.log[1].blockers().any(berg => berg.id == 2)
   expect foreseen == 11 * hour
+}
+
+// Orders, changes or casts off a tow, as a player might in a pause.
+fn change_an_order(edit season: Season, edit rng: Rng) {
+  id = rng.choice(season.ice.bergs)?.id else return
+  x = F64(rng.between(500, 4000))
+  goal = Point.from_meters(x, fjord.across(x, rng.float()))
+  if rng.chance(0.2) { season.cast_off(id) } else { season.order_tow(id, goal) }
+}
+
+fn gave_way(berg: Berg, season: Season) -> Bool {
+  season.ice.find(berg.id) is some(later) and later.gives_way_at != berg.gives_way_at
+}
+
+test "whatever is ordered, each outlook comes true until a berg that it rests on gives way" {
+  set_time_limit(120s)
+  var places_after_a_wait = 0
+  for seed in 1..=16 {
+    var season = Season(:surge, seed), rng = random.new(seed), lookout = Lookout(season)
+    for _ in 0..3 {
+      for _ in 0..rng.between(0, 90) { season.pass_minute() }
+      for _ in 0..3 {
+        change_an_order(edit season, edit rng)
+        lookout.refresh(season)
+      }
+    }
+
+    start = copy season
+    ordered = start.ice.bergs.filter(berg => start.fleet.orders.has(berg.id))
+    for _ in 0..horizon {
+      season.pass_minute()
+      if ordered.any(berg => gave_way(berg, season)) { break }
+      for berg in ordered {
+        now = season.ice.find(berg.id) else continue
+        foreseen = lookout.on(berg.id) else panic("it has no outlook")
+        if season.minute == season.next_due() {
+          expect foreseen.blocked_sailings.has(season.minute) == blocks_lane(now)
+        }
+
+        // An outlook may be 20 minutes old, and so end that much sooner.
+        if season.minute % 10 != 0 or season.minute > start.minute + horizon - 20 { continue }
+        expect foreseen.tow.has(now.place) or foreseen.drift.has(now.place)
+        if start.fleet.tug_on(berg.id) is none and season.fleet.tug_on(berg.id) is not none {
+          places_after_a_wait += 1
+        }
+      }
+    }
+  }
+
+  expect places_after_a_wait > 100
 }
 
 // A plain strategy: send a free tug to the most urgent berg, on the shortest tow that does any
