@@ -59,7 +59,7 @@ The forecasts, the scores and the controls are only tested. So are the other dra
 - Deep bergs from the glacier would seldom reach the lane, so the deep current also brings in a few from the sea.
 - The bottom is a set of flat ledges, and is sounded under a berg's middle. A keel that just touches still floats.
 - Bergs and boats pass over each other, so that drift comes from the currents alone. A ferry that has left finishes its crossing, whatever then enters the lane.
-- Forecasts look 12 hours ahead. They allow for melting but not for splits and rolls, and they estimate when a tug will arrive.
+- Forecasts look 12 hours ahead. They allow for melting and for the orders ahead in the queue, but not for any berg's split or roll.
 - A unit of ice is a thousand tonnes. A berg of under 25 units counts as melted.
 - Three stars need every sailing to run, two need 80%, and one needs 65%. A late sailing counts as run.
 

@@ -1,12 +1,13 @@
 // Looks ahead by running a copy of a berg through the same rules. It allows for melting, but can't
 // know how a berg will split or roll.
+import random
 import ./berg { Berg }
 import ./calendar { hour }
 import ./ferry { blocks_lane, patience, timetable }
 import ./ice { is_gone }
 import ./point { Point }
 import ./season { Season }
-import ./tugs { is_tow_over, pull_on }
+import ./tugs { Fleet, is_tow_over, pull_on }
 
 pub const horizon = 12 * hour
 const minutes_between_points = 10
@@ -30,14 +31,46 @@ fn lane_checks(season: Season) -> Map<Int, Int> {
   )
 }
 
-pub fn outlook(season: Season, start: Berg, goal: Point?) -> Outlook {
-  var berg = copy start
-  tow_starts = season.minute + season.fleet.minutes_to_rope(berg)
+// `start` is the minute at which the rope goes on. It's none if that's beyond the horizon.
+data Tow { goal: Point, start: Int? = none }
+
+// Returns the tow for each of the fleet's orders, by its berg's id. An order's turn depends on all
+// those ahead of it, so this plays them out until each has a tug alongside.
+fn rehearse(season: Season, take fleet: Fleet) -> Map<Int, Tow> {
+  var tows = Map.of(fleet.orders.keys(), id => (id, Tow { goal: fleet.orders[id] }))
+  var ice = season.ice.unbreakable(fleet.orders.keys()), rng = random.new(0)
+  for minute in season.minute..season.minute + horizon {
+    for tug in fleet.tugs {
+      if tug.is_alongside() and tug.berg is some(id) and tows[id].start is none {
+        tows[id].start = minute + tug.roping_left()
+      }
+    }
+
+    if fleet.orders.all((id, _) => tows[id].start is not none) { break }
+    pulls = fleet.pass_minute(minute + 1, ice)
+    for seen in ice.pass_minute(minute + 1, pulls, edit rng) {
+      if is_gone(seen.berg) { fleet.cast_off(seen.berg.id, ice) }
+    }
+  }
+
+  tows
+}
+
+// What would become of a berg if it were ordered to `goal` now, or if it were left to drift.
+pub fn outlook(season: Season, berg: Berg, goal: Point?) -> Outlook {
+  target = goal else return follow(season, berg, none)
+  var fleet = copy season.fleet
+  fleet.order(berg.id, target, season.ice)
+  follow(season, berg, rehearse(season, fleet).get(berg.id))
+}
+
+fn follow(season: Season, as_it_is: Berg, tow: Tow?) -> Outlook {
+  var berg = copy as_it_is
   checks = lane_checks(season)
-  var ahead = Outlook {}, path: List<Point> = [berg.place], towing_to = goal
+  var ahead = Outlook {}, path: List<Point> = [berg.place], towing_to = tow?.goal
   for minute in season.minute + 1..=season.minute + horizon {
     var pull = Point {}
-    if minute >= tow_starts and towing_to is some(target) {
+    if towing_to is some(target) and tow?.start is some(start) and minute >= start {
       if is_tow_over(berg, target, minute) {
         ahead.tow = replace(edit path, [berg.place]) + [berg.place]
         ahead.is_left_aground = berg.is_aground()
@@ -68,7 +101,22 @@ pub fn Outlook.threat(self, season: Season) -> Int? {
 }
 
 // What an outlook was made from. A berg gets a new `gives_way_at` whenever it splits or rolls.
-data Basis { goal: Point?, gives_way_at: Int, period: Int }
+data Basis { orders: List<(Int, Point)> = [], gives_way_at: Int, period: Int }
+
+fn basis_for(berg: Berg, season: Season) -> Basis {
+  if season.fleet.orders.has(berg.id) {
+    // These all fall due together, so that they share a rehearsal.
+    Basis {
+      orders: season.fleet.orders.map((id, goal) => (id, goal)),
+      gives_way_at: berg.gives_way_at,
+      period: season.minute / minutes_between_refreshes,
+    }
+  } else {
+    // Adding the id spreads the work over the minutes.
+    period = (season.minute + berg.id) / minutes_between_refreshes
+    Basis { gives_way_at: berg.gives_way_at, period }
+  }
+}
 
 // Keeps an outlook for each berg, since making them all for each frame would be slow.
 pub type Lookout { outlooks: Map<Int, (Basis, Outlook)> = Map() }
@@ -81,17 +129,11 @@ pub fn Lookout.new(season: Season) -> Lookout {
 
 pub fn Lookout.refresh(edit self, season: Season) {
   @outlooks.retain((id, _) => season.ice.find(id) is not none)
-  for berg in season.ice.bergs {
-    // Adding the id spreads the work over the minutes.
-    period = (season.minute + berg.id) / minutes_between_refreshes
-    basis = Basis {
-      goal: season.fleet.orders.get(berg.id),
-      gives_way_at: berg.gives_way_at,
-      period,
-    }
-
-    if @outlooks.get(berg.id) is some(kept) and kept.0 == basis { continue }
-    @outlooks[berg.id] = (basis, outlook(season, berg, basis.goal))
+  stale = season.ice.bergs.filter(berg => @outlooks.get(berg.id)?.0 != basis_for(berg, season))
+  has_orders = stale.any(berg => season.fleet.orders.has(berg.id))
+  tows = if has_orders { rehearse(season, season.fleet) } else { Map<Int, Tow>() }
+  for berg in stale {
+    @outlooks[berg.id] = (basis_for(berg, season), follow(season, berg, tows.get(berg.id)))
   }
 }
 

@@ -49,6 +49,12 @@ pub fn Ice.find(self, id: Int) -> Berg? {
 
 pub fn Ice.in_fjord(self) -> Int { @bergs.sum(berg => berg.ice) }
 
+// Returns a fjord with just these bergs, which will never split or roll. It's for forecasts.
+pub fn Ice.unbreakable(self, ids: [Int]) -> Ice {
+  bergs = @bergs.filter(berg => ids.has(berg.id)).map(berg => Berg { ..berg, gives_way_at: 0 })
+  Ice { bergs, received: bergs.sum(berg => berg.ice), next_id: @next_id }
+}
+
 pub fn Ice.add(edit self, ice: Units, posture: Posture, place: Point, edit rng: Rng) -> Berg {
   claim @received == old @received + ice
   claim @bergs == old @bergs + [result]

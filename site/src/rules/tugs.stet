@@ -8,7 +8,6 @@ const free_speed = 17 * meter
 const rope_length = 60 * meter
 const near_enough = 12 * meter
 const roping_minutes = 15
-const usual_wait_for_a_tug = 150
 
 pub table Name | label: Str {
   puffin       | "Puffin"
@@ -34,10 +33,7 @@ pub fn Tug.duty(self) -> Duty {
   if @minutes_alongside < roping_minutes { :roping } else { :towing }
 }
 
-fn Tug.minutes_to_rope(self, berg: Berg) -> Int {
-  if @is_alongside() { return max(0, roping_minutes - @minutes_alongside) }
-  max(0, @place.distance_to(berg.place) - berg.radius() - rope_length) / free_speed + roping_minutes
-}
+pub fn Tug.roping_left(self) -> Int { max(0, roping_minutes - @minutes_alongside) }
 
 // A heavy berg is slower to tow.
 pub fn pull_on(berg: Berg, goal: Point) -> Point {
@@ -95,13 +91,6 @@ pub fn Fleet.tug_on(self, berg: Int) -> Tug? { @tugs.first_where(tug => tug.berg
 
 // Returns the ids of the bergs that no tug has been free to take yet.
 pub fn Fleet.waiting(self) -> List<Int> { @orders.keys().filter(id => @tug_on(id) is none) }
-
-// Estimates the minutes until a tug would have this berg in tow.
-pub fn Fleet.minutes_to_rope(self, berg: Berg) -> Int {
-  if @tug_on(berg.id) is some(tug) { return tug.minutes_to_rope(berg) }
-  free = @tugs.filter(tug => tug.berg is none)
-  free.map(tug => tug.minutes_to_rope(berg)).min() else usual_wait_for_a_tug
-}
 
 // Every tug that's alongside a berg is just as it was.
 pub spec fn ropes_nothing(before: Fleet, after: Fleet) -> Bool {
