@@ -1,5 +1,5 @@
 import test_tabs { BrowserTab, wait }
-import ./helpers { click_at, color_on, hex, point_at, start_season }
+import ./helpers { click_at, color_on, hex, idle_for, point_at, start_season }
 
 with test_tabs
 
@@ -62,6 +62,19 @@ test "the tag on an aim tells a tow that blocks a sailing from one that grounds 
     point_at(tab, x, y)
     expect tag_color(tab, x, y - 64.0, 22.0) == color
   }
+}
+
+test "a berg that's holding the ferry keeps its tag, and no aim for it says that it misses" {
+  tab = start_season()
+  idle_for(tab, 9)
+  wait(1s)
+  tab.press("p")
+
+  // Berg 1 has a radius of 79 m, and is about to drift clear.
+  expect tag_color(tab, 2484.0, 895.0 - 79.0, 12.0) == scene.danger_color
+  click_at(tab, 2484.0, 895.0)
+  point_at(tab, 3000.0, 700.0)
+  expect tag_color(tab, 3000.0, 700.0 - 79.0, 22.0) == scene.warning_color
 }
 
 // Whether there's a solid stroke on this side of a berg, beyond its edge and its ring.

@@ -1,5 +1,7 @@
 import test_tabs { css, wait }
-import ./helpers { anvil, deep_berg, drag, point_at, seal_bank, shallow_berg, start_season }
+import ./helpers {
+  anvil, deep_berg, drag, idle_for, point_at, seal_bank, shallow_berg, start_season,
+}
 
 with test_tabs
 
@@ -41,4 +43,15 @@ test "pointing at a berg gives its figures" {
   expect tab.texts(css(".berg h2")) == ["Berg 5 aground"]
   expect tab.texts(css(".berg dd")) == ["67 m", "40 m", "900 units"]
   expect tab.texts(css(".berg p")) == ["On course to miss the ferry."]
+}
+
+test "a berg that's holding the ferry isn't said to miss it, though it will clear the lane in time" {
+  tab = start_season()
+  idle_for(tab, 9)
+  wait(1s)
+  tab.press("p")
+  expect tab.is_visible("Held by bergs 1 and 2. It waits until 12:00.")
+  point_at(tab, 2480.0, 895.0)
+  expect tab.has_text(css(".berg h2"), "Berg 1 ")
+  expect tab.texts(css(".berg p")) == ["On course to block the 11:00"]
 }
