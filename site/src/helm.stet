@@ -91,8 +91,8 @@ pub fn pointer_lost(id: Int) {
 // Goes round the bergs in the order of the sailings that they threaten.
 pub fn choose_next() {
   ids = game.season.ice.bergs
+    .sorted_by(berg => game.lookout.threat(game.season, berg) else Int.max_value())
     .map(berg => berg.id)
-    .sorted_by(id => game.lookout.on(id)?.threat(game.season) else Int.max_value())
   next = (ids.find_where(id => id == @chosen_id) else -1) + 1
   let_go()
   @chosen_id = if next < ids.size { ids[next] } else { ids.first() }

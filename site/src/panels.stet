@@ -93,7 +93,7 @@ view Particulars(berg: Berg) {
     <div><dt>"Ice"</dt><dd>"{berg.ice} units"</dd></div>
   </dl>
   <p>
-    if game.lookout.on(berg.id)?.threat(game.season) is some(due) {
+    if game.lookout.threat(game.season, berg) is some(due) {
       "On course to block the " <mark>{time_of_day(due)}</mark>
     } else {
       "On course to miss the ferry."

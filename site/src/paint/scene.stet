@@ -31,7 +31,7 @@ pub fn paint(surface: Surface, season: Season, lookout: Lookout, now: F64) {
       bergs.paint_marks(surface, berg, centers[i], berg.velocity(season.minute))
     }
 
-    paint_alarm(surface, berg, centers[i], lookout.on(berg.id)?.threat(season))
+    paint_alarm(surface, berg, centers[i], lookout.threat(season, berg))
   }
 }
 

@@ -3,7 +3,7 @@
 import random
 import ./berg { Berg }
 import ./calendar { hour }
-import ./ferry { blocks_lane, patience, timetable }
+import ./ferry { blocks_lane, is_clear, patience, timetable }
 import ./ice { is_gone }
 import ./point { Point }
 import ./season { Season }
@@ -138,3 +138,13 @@ pub fn Lookout.refresh(edit self, season: Season) {
 }
 
 pub fn Lookout.on(self, berg: Int) -> read Outlook? { (try @outlooks.get(berg)).1 }
+
+// Returns the departure time of the first sailing that a berg is in the way of, or will be.
+pub fn Lookout.threat(self, season: Season, berg: Berg) -> Int? {
+  // Whatever was forecast, a berg that's keeping the ferry waiting is never passed off as harmless.
+  claim if season.next_due() is some(due) and due <= season.minute and not is_clear([berg]) {
+    result == due
+  }
+
+  @on(berg.id)?.threat(season)
+}
