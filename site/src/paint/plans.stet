@@ -2,7 +2,7 @@
 import ../rules/berg { Berg }
 import ../rules/calendar { time_of_day }
 import ../rules/fjord
-import ../rules/forecast { Lookout, Outlook }
+import ../rules/forecast { Lookout, Outlook, sailing_held_by }
 import ../rules/point { Point }
 import ../rules/season { Season }
 import ./bergs { aground_color, reach_of }
@@ -64,6 +64,8 @@ pub fn paint_aim(surface: Surface, season: Season, berg: Berg, aim: Point, plan:
   } else if plan.is_left_aground {
     is_stuck = plan.tow.last() == berg.place
     surface.tag(if is_stuck { "Stuck that way" } else { "Runs aground" }, above, aground_color)
+  } else if sailing_held_by(berg, season) is some(due) {
+    surface.tag("Delays the {time_of_day(due)}", above, warning_color)
   } else {
     surface.tag("Misses the ferry", above, "#8ff0d8")
   }

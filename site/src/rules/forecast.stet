@@ -93,11 +93,17 @@ fn follow(season: Season, as_it_is: Berg, tow: Tow?) -> Outlook {
   ahead
 }
 
-// Returns the departure time of the first sailing still to be settled that the berg is in the way
-// of.
+// Returns the departure time of the first sailing still to be settled that the berg will be in the
+// way of. One that's already waiting counts only if the berg won't be clear by its last chance.
 pub fn Outlook.threat(self, season: Season) -> Int? {
   next = try season.next_due()
   @blocked_sailings.first_where(due => due >= next)
+}
+
+// Returns the departure time of the sailing that's waiting for this berg to leave the lane.
+pub fn sailing_held_by(berg: Berg, season: Season) -> Int? {
+  due = try season.next_due()
+  if due <= season.minute and blocks_lane(berg) { due } else { none }
 }
 
 // What an outlook was made from. A berg gets a new `gives_way_at` whenever it splits or rolls.
@@ -146,5 +152,5 @@ pub fn Lookout.threat(self, season: Season, berg: Berg) -> Int? {
     result == due
   }
 
-  @on(berg.id)?.threat(season)
+  if sailing_held_by(berg, season) is some(due) { due } else { @on(berg.id)?.threat(season) }
 }
