@@ -1,4 +1,4 @@
-import test_tabs { BrowserTab, css, wait }
+import test_tabs { BoundingBox, BrowserTab, css, wait }
 import ./helpers { anvil, clock, color_on, deep_berg, drag, hex, idle_for, start_season }
 import ./rules/berg { Berg }
 import ./rules/ice { Change }
@@ -76,6 +76,17 @@ test "a canceled sailing is listed, and marked where its berg was, which can be 
 
   tab.type("Replay the season", "719")
   expect not has_ink(tab, culprit.0, culprit.1, chart.red_ink)
+}
+
+test "on a small laptop, the zoom buttons don't hide the season's last sailing" {
+  tab = start_season(width: 1024)
+  tab.click("Chart")
+  box = tab.bounding_box(css("#chart"))
+
+  // Its mark is 10 pixels across, at 3358 m along the timetable.
+  (x, y) = (box.x + 3358.0 / 4000.0 * box.width, box.y + 1860.0 / 2000.0 * box.height)
+  mark = BoundingBox { x: x - 5.0, y: y - 5.0, width: 10.0, height: 10.0 }
+  expect not tab.bounding_box("Zoom in").overlaps(mark)
 }
 
 // A season that's left alone, watched without the page and without the logbook's tracks. `paths`
