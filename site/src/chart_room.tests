@@ -89,6 +89,23 @@ test "on a small laptop, the zoom buttons don't hide the season's last sailing" 
   expect not tab.bounding_box("Zoom in").overlaps(mark)
 }
 
+// From a phone either way up to a large monitor.
+const windows: List<(Int, Int)> = [
+  (320, 568), (390, 800), (560, 800), (560, 400), (844, 390), (820, 1180), (1024, 768),
+  (1920, 1080),
+]
+
+test "in a window of any shape, no control covers any of the chart or its legend" {
+  tab = start_season()
+  tab.click("Chart")
+  for (width, height) in windows {
+    tab.resize(width, height)
+    shown = tab.bounding_boxes(css("#chart, .legend li"))
+    controls = tab.bounding_boxes(css("button, input"))
+    expect controls.all(control => not shown.any(box => box.overlaps(control)))
+  }
+}
+
 // A season that's left alone, watched without the page and without the logbook's tracks. `paths`
 // has each berg every 20 minutes, and `visitors` has the bergs that passed in or beside each
 // square.
