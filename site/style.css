@@ -135,13 +135,17 @@ mark { padding: 0 6px; border-radius: 9px; background: #ffc247; color: #14202a; 
 .chart { background: var(--card); }
 #chart { display: block; width: 100%; aspect-ratio: 2; }
 
+/* The zoom buttons go in a space at the end of the legend, where they hide none of the chart. */
+.chart .zoomable-buttons { inset-block: calc(100% + 6px) auto; }
+
 .legend {
   display: flex;
   flex-wrap: wrap;
-  justify-content: center;
+  place-content: center;
   gap: 2px 18px;
+  min-height: 44px;
   margin: 0;
-  padding: 8px 14px;
+  padding: 8px 120px 8px 14px;
   background: #fbf7ea;
   color: #3d3a32;
   font-size: 0.8rem;
