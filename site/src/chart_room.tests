@@ -89,6 +89,14 @@ test "on a small laptop, the zoom buttons don't hide the season's last sailing" 
   expect not tab.bounding_box("Zoom in").overlaps(mark)
 }
 
+test "the chart is drawn again when a narrow window only gets shorter, and so turns it" {
+  tab = start_season(width: 560)
+  tab.click("Chart")
+  expect has_ink(tab, 100.0, 800.0, "#ffffff")
+  tab.resize(560, 400)
+  expect has_ink(tab, 100.0, 800.0, "#ffffff")
+}
+
 // From a phone either way up to a large monitor.
 const windows: List<(Int, Int)> = [
   (320, 568), (390, 800), (560, 800), (560, 400), (844, 390), (820, 1180), (1024, 768),
