@@ -1,5 +1,5 @@
 import test_tabs { BoundingBox, BrowserTab, css, wait }
-import ./helpers { anvil, clock, color_on, deep_berg, drag, hex, idle_for, start_season }
+import ./helpers { anvil, clock, color_on, deep_berg, drag, hex, idle_for, start_season, windows }
 import ./rules/berg { Berg }
 import ./rules/ice { Change }
 import ./rules/point { Point, meter }
@@ -97,12 +97,6 @@ test "the chart is drawn again when a narrow window only gets shorter, and so tu
   expect has_ink(tab, 100.0, 800.0, "#ffffff")
 }
 
-// From a phone either way up to a large monitor.
-const windows: List<(Int, Int)> = [
-  (320, 568), (390, 800), (560, 800), (560, 400), (844, 390), (820, 1180), (1024, 768),
-  (1920, 1080),
-]
-
 test "in a window of any shape, no control covers any of the chart or its legend" {
   tab = start_season()
   tab.click("Chart")
@@ -111,6 +105,19 @@ test "in a window of any shape, no control covers any of the chart or its legend
     shown = tab.bounding_boxes(css("#chart, .legend li"))
     controls = tab.bounding_boxes(css("button, input"))
     expect controls.all(control => not shown.any(box => box.overlaps(control)))
+  }
+}
+
+test "however the window is reshaped, the chart has its land, ice and water in their places" {
+  set_time_limit(60s)
+  tab = start_season()
+  tab.click("Chart")
+  for (width, height) in windows + windows.reversed() {
+    tab.resize(width, height)
+    wait(500ms)
+    places = [(100.0, 800.0), (3000.0, 100.0), (3800.0, 1000.0), (3800.0, 1950.0)]
+    expect places.map(((x, y)) => hex(color_on(tab, "#chart", x, y)))
+      == ["#ffffff", "#ecdfba", "#fbf7ea", "#ecdfba"]
   }
 }
 

@@ -61,3 +61,9 @@ pub fn idle_for(tab: BrowserTab, hours: Int) {
   wait(1s * hours)
   tab.press("f")
 }
+
+// From a phone either way up to a large monitor. Two of them differ only in height.
+pub const windows: List<(Int, Int)> = [
+  (320, 568), (390, 800), (560, 800), (560, 400), (844, 390), (820, 1180), (1024, 768),
+  (1920, 1080),
+]
