@@ -22,9 +22,9 @@ pub view ChartRoom() {
   var traced: Int? = none
 
   fn keep_painted(canvas: HTMLCanvasElement) {
-    var painted: (Int, Int, Int?)? = none
+    var painted: (Int, Int, Int, Int?)? = none
     loop {
-      wanted = (canvas.client_width, @until, @traced)
+      wanted = (canvas.client_width, canvas.client_height, @until, @traced)
       if painted != wanted and Surface.fit(canvas, fjord.length, detail: 2.0) is some(surface) {
         picked = (sailing_at(@traced)?.blockers() else []).map(berg => berg.id)
         chart.paint(surface, map.ledges, game.season, @until, picked)
