@@ -58,3 +58,14 @@ test "a chosen berg that goes to sea can no longer be ordered about" {
   press_each(tab, "left t")
   expect duties(tab) == ["Standing by", "Standing by"]
 }
+
+test "where the map stands on end, Down aims down it and toward the sea" {
+  tab = start_season(width: 390)
+  press_each(tab, "p n down down down down down t p")
+  wait(5s)
+  tab.press("p")
+
+  // Berg 1 began at (1080, 930), so the aim was 300 m further along the channel.
+  point_at(tab, 1420.0, 910.0)
+  expect tab.has_text(css(".berg h2"), "Berg 1 ") and duties(tab)[0] == "Standing by"
+}
