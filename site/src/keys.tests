@@ -1,5 +1,7 @@
 import test_tabs { BrowserTab, css, wait }
-import ./helpers { click_at, clock, duties, idle_for, point_at, start_season }
+import ./helpers {
+  click_at, clock, duties, hex, idle_for, pixel_of, point_at, start_season, windows,
+}
 
 with test_tabs
 
@@ -68,4 +70,33 @@ test "where the map stands on end, Down aims down it and toward the sea" {
   // Berg 1 began at (1080, 930), so the aim was 300 m further along the channel.
   point_at(tab, 1420.0, 910.0)
   expect tab.has_text(css(".berg h2"), "Berg 1 ") and duties(tab)[0] == "Standing by"
+}
+
+// An aim is marked by a white ring, 3 pixels from its middle.
+fn has_aim_at(tab: BrowserTab, x: F64, y: F64) -> Bool {
+  wait(250ms)
+  [(3.0, 0.0), (-3.0, 0.0), (0.0, 3.0), (0.0, -3.0)].any(
+    ((right, down)) => hex(tab.color_at(css("#scene"), x + right, y + down)) == "#ffffff"
+  )
+}
+
+test "in a window of any shape, each arrow moves the aim the way that it points" {
+  set_time_limit(120s)
+  tab = start_season()
+  tab.press("p")
+  for (width, height) in windows {
+    tab.resize(width, height)
+    wait(250ms)
+    box = tab.bounding_box(css("#scene"))
+    (x, y) = pixel_of(tab, "#scene", 1080.0, 930.0)
+
+    // Four steps are 240 m.
+    reach = 240.0 / 4000.0 * max(box.width, box.height)
+    for (arrow, right, down) in [
+      ("left", -1.0, 0.0), ("right", 1.0, 0.0), ("up", 0.0, -1.0), ("down", 0.0, 1.0),
+    ] {
+      press_each(tab, "escape n {arrow} {arrow} {arrow} {arrow}")
+      expect has_aim_at(tab, x + right * reach, y + down * reach)
+    }
+  }
 }
