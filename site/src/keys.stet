@@ -2,7 +2,8 @@
 import widgets/shortcuts { Command }
 import ./game
 import ./helm
-import ./rules/point { Point, meter }
+import ./map
+import ./rules/point { meter }
 
 const aim_step = 60 * meter
 
@@ -10,7 +11,7 @@ pub type Key =
   | pause
   | fast_forward
   | next_berg
-  | aim(east: Int, south: Int)
+  | aim(right: Int, down: Int)
   | tow
   | cast_off
   | let_go
@@ -22,10 +23,10 @@ const general: List<Command<Key>> = [
 ]
 
 const for_chosen_berg: List<Command<Key>> = [
-  Command { id: :aim(-1, 0), label: "Aim inland", keys: "left" },
-  Command { id: :aim(1, 0), label: "Aim seaward", keys: "right" },
-  Command { id: :aim(0, -1), label: "Aim north", keys: "up" },
-  Command { id: :aim(0, 1), label: "Aim south", keys: "down" },
+  Command { id: :aim(-1, 0), label: "Aim left", keys: "left" },
+  Command { id: :aim(1, 0), label: "Aim right", keys: "right" },
+  Command { id: :aim(0, -1), label: "Aim up", keys: "up" },
+  Command { id: :aim(0, 1), label: "Aim down", keys: "down" },
   Command { id: :tow, label: "Tow it there", keys: "t" },
   Command { id: :cast_off, label: "Cast it off", keys: "c" },
   Command { id: :let_go, label: "Leave it", keys: "escape" },
@@ -47,7 +48,7 @@ pub fn press(event: KeyEvent) {
       // If the tabs kept the focus, they would take the arrow keys.
       Window.focus("scene")
     }
-    :aim(east, south) => helm.nudge_aim(Point { x: east * aim_step, y: south * aim_step })
+    :aim(right, down) => helm.nudge_aim(map.step_on_screen(right * aim_step, down * aim_step))
     :tow => helm.order_tow()
     :cast_off => game.cast_off(helm.chosen?.id else return)
     :let_go => helm.let_go()

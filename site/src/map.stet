@@ -12,6 +12,14 @@ import ./rules/point { Point, centimeters }
 // Worked out as the page opens, since it would be a large constant to download.
 pub live ledges = scenery.ledge_outlines()
 
+// Whether the map was last drawn on end, with the glacier at the top.
+var is_turned = false
+
+// Returns the step in the fjord that goes this many centimeters right and down the screen.
+pub fn step_on_screen(right: Int, down: Int) -> Point {
+  if @is_turned { Point { x: down, y: -right } } else { Point { x: right, y: down } }
+}
+
 fn paint_scenery(canvas: HTMLCanvasElement) {
   scenery.paint(Surface.fit(canvas, fjord.length) else return, @ledges)
 }
@@ -19,7 +27,9 @@ fn paint_scenery(canvas: HTMLCanvasElement) {
 fn animate(canvas: HTMLCanvasElement) {
   loop {
     _ = await Window.next_frame()
-    paint_frame(Surface.fit(canvas, fjord.length) else continue)
+    surface = Surface.fit(canvas, fjord.length) else continue
+    @is_turned = surface.is_turned
+    paint_frame(surface)
   }
 }
 
