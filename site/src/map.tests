@@ -89,3 +89,10 @@ test "chevrons point seaward from a shallow berg, and inland from a deep one" {
   expect has_chevron(tab, 2980.0, 930.0, 64.0, -1.0)
     and not has_chevron(tab, 2980.0, 930.0, 64.0, 1.0)
 }
+
+test "on a phone, night falls on the seaward half of the fjord too" {
+  tab = start_season(width: 390)
+  idle_for(tab, 21)
+  expect color_on(tab, "#scene", 1000.0, 100.0).a > 50
+  expect color_on(tab, "#scene", 3000.0, 100.0).a > 50
+}
