@@ -1,5 +1,5 @@
 import test_tabs { BrowserTab, wait }
-import ./helpers { click_at, color_on, hex, idle_for, point_at, start_season }
+import ./helpers { click_at, color_on, hex, idle_for, point_at, start_season, windows }
 
 with test_tabs
 
@@ -95,4 +95,17 @@ test "on a phone, night falls on the seaward half of the fjord too" {
   idle_for(tab, 21)
   expect color_on(tab, "#scene", 1000.0, 100.0).a > 50
   expect color_on(tab, "#scene", 3000.0, 100.0).a > 50
+}
+
+test "in a window of any shape, the land and the dusk both reach every corner of the map" {
+  set_time_limit(60s)
+  tab = start_season()
+  tab.press("p")
+  corners = [(30.0, 30.0), (3970.0, 30.0), (30.0, 1970.0), (3970.0, 1970.0)]
+  for (width, height) in windows {
+    tab.resize(width, height)
+    wait(500ms)
+    expect corners.all(((x, y)) => color_on(tab, "#scenery", x, y).a == 255)
+    expect corners.all(((x, y)) => color_on(tab, "#scene", x, y).a > 0)
+  }
 }
