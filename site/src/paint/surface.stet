@@ -25,8 +25,9 @@ pub fn scatter(a: Int, b: Int) -> F64 {
 // clockwise, with the glacier at the top.
 pub fn is_tall(width: F64, height: F64) -> Bool { height > width }
 
-// `pixel` is the size of one CSS pixel, and `breadth` that of the shorter side, in those units.
-pub data Surface { pen: CanvasRenderingContext2D, pixel: F64, breadth: F64, is_turned: Bool }
+// `pixel` is the size of one CSS pixel in those units, `span` that of the longer side, and `breadth`
+// that of the shorter.
+pub data Surface { pen: CanvasRenderingContext2D, pixel: F64, span: F64, breadth: F64, is_turned: Bool }
 
 // Wipes the canvas, and makes its longer side `span` units. Returns none if it has no size.
 pub fn Surface.fit(canvas: HTMLCanvasElement, span: F64, detail: F64 = 1.0) -> Surface? {
@@ -50,7 +51,7 @@ pub fn Surface.fit(canvas: HTMLCanvasElement, span: F64, detail: F64 = 1.0) -> S
   pen.line_cap = :round
   pen.line_join = :round
   pixel = span / max(width, height)
-  Surface { pen, pixel, breadth: min(width, height) * pixel, is_turned: is_tall(width, height) }
+  Surface { pen, pixel, span, breadth: min(width, height) * pixel, is_turned: is_tall(width, height) }
 }
 
 pub fn Surface.trace(self, spots: [Spot]) {
@@ -85,13 +86,13 @@ pub fn Surface.box(self, x: F64, y: F64, width: F64, height: F64, color: Str) {
   @pen.fill_rect(x, y, width, height)
 }
 
-// Fills the whole width between two heights, fading from one color to another.
+// Fills the whole span between two heights, fading from one color to another.
 pub fn Surface.wash(self, top: F64, bottom: F64, top_color: Str, bottom_color: Str) {
   colors = @pen.create_linear_gradient(0, top, 0, bottom)
   colors.add_color_stop(0, top_color)
   colors.add_color_stop(1, bottom_color)
   @pen.fill_style = colors
-  @pen.fill_rect(0, top, F64(@pen.canvas.client_width) * @pixel, bottom - top)
+  @pen.fill_rect(0, top, @span, bottom - top)
 }
 
 pub fn Surface.disc(self, center: Spot, radius: F64, color: Str) {
