@@ -100,3 +100,20 @@ test "in a window of any shape, each arrow moves the aim the way that it points"
     }
   }
 }
+
+test "P that's held down pauses once" {
+  tab = start_season()
+  tab.key_down("p")
+  tab.key_repeat("p")
+  tab.key_up("p")
+  expect tab.is_visible("Paused. You can still give orders.")
+}
+
+test "P doesn't offer more orders once the season is over" {
+  set_time_limit(180s)
+  tab = start_season()
+  idle_for(tab, 71)
+  tab.click("Fjord")
+  tab.press("p")
+  expect clock(tab) == "Season over" and not tab.is_visible("Paused. You can still give orders.")
+}
