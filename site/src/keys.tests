@@ -101,19 +101,36 @@ test "in a window of any shape, each arrow moves the aim the way that it points"
   }
 }
 
-test "P that's held down pauses once" {
-  tab = start_season()
-  tab.key_down("p")
-  tab.key_repeat("p")
-  tab.key_up("p")
-  expect tab.is_visible("Paused. You can still give orders.")
+fn switches(tab: BrowserTab) -> List<Text?> {
+  ["Pause", "Fast forward"].map(button => tab.attribute(button, "aria-pressed"))
 }
 
-test "P doesn't offer more orders once the season is over" {
+test "however long a key is held, it throws a switch once at most" {
+  tab = start_season()
+  for command in all {
+    before = switches(tab)
+    tab.key_down(command.keys)
+    pressed = switches(tab)
+    expect (pressed != before) == (command.id is :pause | :fast_forward)
+    for _ in 0..3 {
+      tab.key_repeat(command.keys)
+      expect switches(tab) == pressed
+    }
+
+    tab.key_up(command.keys)
+  }
+}
+
+test "once the season is over, no key changes anything" {
   set_time_limit(180s)
   tab = start_season()
   idle_for(tab, 71)
   tab.click("Fjord")
-  tab.press("p")
-  expect clock(tab) == "Season over" and not tab.is_visible("Paused. You can still give orders.")
+  tab.focus("Menu")
+  expect clock(tab) == "Season over"
+  before = (tab.screen(), switches(tab))
+  for command in all {
+    tab.press(command.keys)
+    expect (tab.screen(), switches(tab)) == before
+  }
 }
