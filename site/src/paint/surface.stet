@@ -25,9 +25,15 @@ pub fn scatter(a: Int, b: Int) -> F64 {
 // clockwise, with the glacier at the top.
 pub fn is_tall(width: F64, height: F64) -> Bool { height > width }
 
-// `pixel` is the size of one CSS pixel in those units, `span` that of the longer side, and `breadth`
-// that of the shorter.
-pub data Surface { pen: CanvasRenderingContext2D, pixel: F64, span: F64, breadth: F64, is_turned: Bool }
+// `pixel` is the size of one CSS pixel in those units, `span` that of the longer side, and
+// `breadth` that of the shorter.
+pub data Surface {
+  pen: CanvasRenderingContext2D,
+  pixel: F64,
+  span: F64,
+  breadth: F64,
+  is_turned: Bool,
+}
 
 // Wipes the canvas, and makes its longer side `span` units. Returns none if it has no size.
 pub fn Surface.fit(canvas: HTMLCanvasElement, span: F64, detail: F64 = 1.0) -> Surface? {
@@ -51,7 +57,13 @@ pub fn Surface.fit(canvas: HTMLCanvasElement, span: F64, detail: F64 = 1.0) -> S
   pen.line_cap = :round
   pen.line_join = :round
   pixel = span / max(width, height)
-  Surface { pen, pixel, span, breadth: min(width, height) * pixel, is_turned: is_tall(width, height) }
+  Surface {
+    pen,
+    pixel,
+    span,
+    breadth: min(width, height) * pixel,
+    is_turned: is_tall(width, height),
+  }
 }
 
 pub fn Surface.trace(self, spots: [Spot]) {
