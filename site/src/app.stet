@@ -59,7 +59,7 @@ view TimeControls() {
       aria-label="Pause"
       data-tip="Pause"
       data-tip-keys="P"
-      disabled={game.screen == :chart or game.season.is_over()}
+      disabled={not game.is_in_play}
       aria-pressed={game.is_paused}
       on.click={game.toggle_pause()}
     >
@@ -70,7 +70,7 @@ view TimeControls() {
       aria-label="Fast forward"
       data-tip="Fast forward"
       data-tip-keys="F"
-      disabled={game.screen == :chart or game.season.is_over()}
+      disabled={not game.is_in_play}
       aria-pressed={game.is_fast}
       on.click={game.toggle_speed()}
     >

@@ -26,6 +26,7 @@ pub var is_fast = false
 var part_minute = 0.0
 
 pub live has_begun = @season.minute > first_minute
+pub live is_in_play = @screen == :fjord and not @season.is_over()
 pub live now = F64(@season.minute) + @part_minute
 
 // Time slows while a tow is being aimed.
@@ -80,7 +81,7 @@ pub fn cast_off(berg: Int) {
 }
 
 task keep_time {
-  run while @screen == :fjord and not @is_menu_open and not @is_paused and not @season.is_over()
+  run while @is_in_play and not @is_menu_open and not @is_paused
 
   var last_frame = await Window.next_frame()
   loop {

@@ -37,8 +37,9 @@ pub const all: List<Command<Key>> = general + for_chosen_berg
 var listener = shortcuts.Listener()
 
 pub fn press(event: KeyEvent) {
-  if game.screen != :fjord { return }
+  if not game.is_in_play { return }
   key = @listener.press(event, if helm.chosen is none { general } else { all }) else return
+  if event.repeat and key is :pause | :fast_forward { return }
   match key {
     :pause => game.toggle_pause()
     :fast_forward => game.toggle_speed()
