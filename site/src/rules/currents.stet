@@ -16,6 +16,9 @@ pub data Column { surface: Point, deep: Point }
 
 // Returns the current in the meter of water that begins at this depth.
 pub fn Column.current_at(self, depth: Int) -> Point {
+  // The claims about drift use this too, so they wouldn't notice a slip in it.
+  claim result == if depth < 25 { @surface } else { @deep }
+
   if depth < surface_layer { @surface } else { @deep }
 }
 

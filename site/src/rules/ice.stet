@@ -100,7 +100,7 @@ pub spec fn sheds(parent: Berg, piece: Berg, minute: Int, pull: Point) -> Bool {
 
 // Whether this is the last of a berg, and gives the true reason.
 pub spec fn Sighting.is_last(self) -> Bool {
-  (@change == :melted and @berg.ice < smallest_berg)
+  (@change == :melted and @berg.ice < 25)
     or (@change == :went_to_sea and @berg.place.x > fjord.mouth)
 }
 

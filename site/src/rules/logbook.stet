@@ -45,7 +45,7 @@ pub spec fn keeps_tracks(before: Map<Int, List<Fix>>, after: Map<Int, List<Fix>>
 
   every id, track in before {
     after.get(id) is some(later) and later.size >= track.size and every i, fix in track {
-      later[i] == fix or (0 < i and i == track.size - 1 and fix.minute % minutes_between_fixes != 0)
+      later[i] == fix or (0 < i and i == track.size - 1 and fix.minute % 20 != 0)
     }
   }
 }

@@ -148,7 +148,7 @@ spec fn runs_the_ferry(before: Ferry, after: Ferry, minute: Int, bergs: [Berg]) 
   due = timetable(before.log.size)
   if minute >= due and is_clear(bergs) {
     added_sailing(before, after)?.outcome == :sailed(minute)
-  } else if minute == due + patience {
+  } else if minute == due + 60 {
     added_sailing(before, after)?.outcome is some(:canceled(blamed)) and are_to_blame(blamed, bergs)
   } else {
     after.log == before.log

@@ -146,9 +146,7 @@ fn Fleet.dispatch(edit self, ice: Ice) {
 
 // Whether a tug will have its rope on this berg in the coming minute.
 pub spec fn Fleet.has_roped(self, berg: Int) -> Bool {
-  any tug in @tugs {
-    tug.berg == berg and tug.minutes_alongside + 1 >= roping_minutes
-  }
+  any tug in @tugs { tug.berg == berg and tug.minutes_alongside + 1 >= 15 }
 }
 
 // A berg is pulled toward its own goal while it's roped and its tow isn't over, and not otherwise.
