@@ -8,6 +8,13 @@ It's written in Stet, whose pages are experimental. It has been tried only in Ch
     stet prove          # proves the claims
     stet test           # runs the tests, many of them in Chromium
 
+## Open questions for the owner
+
+1. **Should a season in progress be kept?** A reload loses it, and so does starting another from the menu, which doesn't ask first. It could be saved as its seed and orders.
+2. **Should a tag warn of a berg that enters the lane while the ferry waits?** Until a sailing is due, tags go by its departure minute alone. So if one berg holds the ferry, another can drift in and cancel it, with no tag until the wait has begun. About 3 in 100 tows that are forecast to miss the ferry end up sharing the blame like that. Warning of the whole hour would also tag bergs that do no harm.
+3. **May the glacier calve a berg that's already aground?** About 1 in 130 is, with its keel up to 29 m too deep, and lies there for up to a day and a half. It blocks nothing, and the map and its card show it aground, but the radio and the chart record no grounding. Nor do they for a piece that stays with a grounded berg. Calving such bergs flat would change the ice that existing links bring.
+4. **May the ferry pass through a berg that drifts in after it has left?** It does in about 1 crossing in 350. The brief only asks for a clear lane at departure.
+
 ## How to play
 
 - **Drag a berg** to where you want it, or click it and then click the place. The nearer free tug ropes it and tows it there. If both are busy, the order waits its turn.
@@ -27,8 +34,8 @@ The proofs hold for any season and any orders. Each covers every call that retur
 - Proved: drift is the average of the current in every meter from the surface to the keel. The top 25 m always flow seaward, and the water below always flows inland.
 - Proved: in each minute of a season, every berg moves once. A floating one goes by just that drift plus its own tug's pull, unless that would put it on land. A grounded one stays put unless a tug is alongside, and can only be pulled downhill.
 - Proved: a berg is pulled just when its tug has spent 15 minutes roping it and the tow isn't over. Giving or canceling an order moves no ice, and ropes nothing.
-- Proved: no melting, roll or split drives a keel further into the bottom. A piece reaches no deeper than the berg that it came from, and either floats or lies where that berg does.
-- The proofs stop at how ice arrives, so a new berg may start out aground. A berg also grounds only after the step that takes it over a ledge.
+- Proved: no melting, roll or split drives a keel further into the bottom. A piece reaches no deeper than the berg that it came from, and either floats or lies where that berg does. That a floating piece starts out alongside is only tested.
+- The proofs stop at how ice arrives, so a new berg may start out aground. A berg also grounds only after the step that takes it over a ledge, so a few meters past the edge.
 - Only tested: the depth at each place and which way is downhill, the speed of the currents, and the draft that a berg's ice and posture give it. So are a pull's strength and direction, when a tow is over, and that a tug is sent and gets there.
 
 **Splitting conserves its ice in whole units.**
@@ -50,9 +57,13 @@ The proofs hold for any season and any orders. Each covers every call that retur
 **Orders, pulls and tracks go by a berg's number.**
 - Proved: no two bergs share a number, and a number is never used again in a season.
 - Proved: until the season is over, an order for a berg in the fjord is always taken. No order outlives its berg, a tug works only to an order, and the two tugs never work on the same berg.
-- Only tested: that a split or a roll ends an order, and that orders are served in turn.
+- Only tested: that a split or a roll ends an order, that an order otherwise lasts until its tow is over, and that orders are served in turn.
 
-The forecasts, the scores and the controls are only tested. So are the other drawings, whose bergs, ledges, tags and ferry are read back by their pixels. Their ornament, such as splashes and dusk, has only been looked at, and so have the chart's symbols for a roll, a split and a grounding.
+**A tag warns of the sailing that a berg will block.**
+- Proved: a berg that's keeping the ferry waiting is always named as a threat to that sailing.
+- Only tested: that a forecast comes true, whatever is in the queue, until that berg or one with an order splits or rolls. So is the drawing of the tags.
+
+The scores and the controls are only tested. So are the other drawings, whose bergs, ledges, dusk and ferry are read back by their pixels. Their ornament, such as splashes, has only been looked at, and so have the chart's symbols for a roll, a split and a grounding.
 
 ## Where the brief was silent
 
