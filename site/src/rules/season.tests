@@ -206,3 +206,37 @@ test "a roll ends a berg's order, and so does a split, but grounding doesn't" {
 
   expect rolls > 0 and splits > 0 and groundings > 0
 }
+
+// Plays a whole season, with an order or a cast-off every 100 minutes. Returns a checksum of its
+// tracks, and the minutes by which each sailing was late, with an x for one that was canceled.
+fn outcome_of(level: Level, seed: Int) -> (Int, Text) {
+  var season = Season(level, seed), rng = random.new(seed), checksum = 0
+  while not season.is_over() {
+    id = rng.choice(season.ice.bergs)?.id else panic("there's always some ice")
+    goal = Point { x: rng.between(500, 4000) * meter, y: rng.between(300, 1700) * meter }
+    if rng.chance(0.2) { season.cast_off(id) } else { season.order_tow(id, goal) }
+    season.run_until(season.minute + 100)
+  }
+
+  for id, track in season.logbook.tracks {
+    for fix in track {
+      for figure in [id, fix.minute, fix.place.x, fix.place.y, fix.draft] {
+        checksum = (checksum * 31 + figure) % 1_000_000_007
+      }
+    }
+  }
+
+  delays = season.ferry.log.map(sailing => {
+    if sailing.outcome is :sailed(left) { "{left - sailing.due}" } else { "x" }
+  })
+
+  (checksum, delays.join(" "))
+}
+
+// People share links to a season's ice, so these figures mustn't change.
+test "a level, a seed and some orders give the tracks and sailings that they always have" {
+  set_time_limit(120s)
+  expect outcome_of(:thaw, 19) == (718213687, "0 x 0 0 43 x x x x x x x")
+  expect outcome_of(:surge, 42)
+    == (318200924, "0 x x x x x x x x x x 58 x x x x x x 21 40 x x x 0 x x x x")
+}
