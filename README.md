@@ -57,7 +57,8 @@ The proofs hold for any season and any orders. Each covers every call that retur
 **Orders, pulls and tracks go by a berg's number.**
 - Proved: no two bergs share a number, and a number is never used again in a season.
 - Proved: until the season is over, an order for a berg in the fjord is always taken. No order outlives its berg, a tug works only to an order, and the two tugs never work on the same berg.
-- Only tested: that a split or a roll ends an order, that an order otherwise lasts until its tow is over, and that orders are served in turn.
+- Proved: a new order joins the end of the queue, a new goal keeps its berg's place, and a cast-off leaves the others in their order. No order is given a tug while an older one is left waiting.
+- Only tested: that a free tug takes an order at once, that a split or a roll ends an order, and that an order otherwise lasts until its tow is over.
 
 **A tag warns of the sailing that a berg will block.**
 - Proved: a berg that's keeping the ferry waiting is always named as a threat to that sailing.

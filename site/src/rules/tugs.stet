@@ -1,7 +1,7 @@
 // The two tugs, and the tows that they've been ordered to make.
 import ./berg { Berg }
 import ./fjord
-import ./ice { Ice, pull_in }
+import ./ice { Ice, has_number, pull_in }
 import ./point { Point, meter }
 
 const free_speed = 17 * meter
@@ -106,6 +106,10 @@ pub fn Fleet.order(edit self, berg: Int, goal: Point, ice: Ice) {
     @orders.get(id) == if id == berg { goal } else { (old @orders).get(id) }
   }
 
+  // A new order joins the end of the queue, and a new goal leaves the queue as it is.
+  spec queue = (old @orders).keys()
+  claim @orders.keys() == if (old @orders).has(berg) { queue } else { queue + [berg] }
+
   @orders[berg] = goal
   @dispatch(ice)
 }
@@ -117,6 +121,7 @@ pub fn Fleet.cast_off(edit self, berg: Int, ice: Ice) {
   }
 
   claim every at, tug in old @tugs { tug.berg is none or tug.berg == berg or @tugs[at] == tug }
+  claim @orders.keys() == (old @orders).keys().filter(id => id != berg)
 
   @orders.retain((id, _) => id != berg)
   for at in 0..2 {
@@ -128,14 +133,28 @@ pub fn Fleet.cast_off(edit self, berg: Int, ice: Ice) {
   @dispatch(ice)
 }
 
+spec fn Fleet.serves(self, berg: Int) -> Bool { @tugs[0].berg == berg or @tugs[1].berg == berg }
+
 // Gives each waiting order in turn to the nearest free tug.
 fn Fleet.dispatch(edit self, ice: Ice) {
+  spec queue = (old @orders).keys()
+
+  // No order is given a tug while an older one is left waiting, unless that one's berg has gone.
+  claim every turn, id in queue {
+    if @serves(id) and not (old self).serves(id) {
+      every older in queue[..turn] { @serves(older) or not has_number(ice.bergs, older) }
+    }
+  }
+
   claim identical(@orders, old @orders)
   claim every at, tug in old @tugs {
     @tugs[at].minutes_alongside == tug.minutes_alongside and (tug.berg is none or @tugs[at] == tug)
   }
 
-  for id in @orders.keys() {
+  for turn, id in @orders.keys() {
+    invariant every older in queue[..turn] { @serves(older) or not has_number(ice.bergs, older) }
+    invariant every later in queue[turn..] { @serves(later) == (old self).serves(later) }
+
     if @tugs.any(tug => tug.berg == id) { continue }
     berg = ice.find(id) else continue
     free = [0, 1].filter(at => @tugs[at].berg is none)

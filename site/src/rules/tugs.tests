@@ -1,4 +1,5 @@
 import random
+import ./season { Season }
 
 fn at(x: F64, y: F64) -> Point { Point.from_meters(x, y) }
 
@@ -46,6 +47,31 @@ test "a third order waits for a tug, and a repeated order doesn't take a second 
   expect fleet.tugs.map(tug => tug.berg) == [1, 2] and fleet.waiting() == [3]
   fleet.cast_off(1, ice)
   expect fleet.tugs.map(tug => tug.berg) == [3, 2] and fleet.waiting().is_empty()
+}
+
+test "the oldest waiting order goes first, even if it has been given a new goal" {
+  var fleet = Fleet()
+  ice = Season(:thaw, 1).ice
+  for id in 1..=5 { fleet.order(id, at(1500.0, 1000.0), ice) }
+  if each(false, true) { fleet.order(3, at(1400.0, 900.0), ice) }
+  fleet.cast_off(1, ice)
+  expect fleet.tugs.map(tug => tug.berg) == [3, 2] and fleet.waiting() == [4, 5]
+}
+
+test "as each tow ends, its tug takes the order that has waited longest" {
+  var fleet = Fleet(), ice = bergs_at(List.filled_by(5, i => at(1800.0 + 200.0 * F64(i), 1000.0)))
+  var rng = random.new(1), served = Set<Int>()
+  for id in [4, 1, 5, 2, 3] { fleet.order(id, at(2200.0, 900.0), ice) }
+  for minute in 0..600 {
+    for id in 1..=5 {
+      if fleet.tug_on(id) is not none { _ = served.add(id) }
+    }
+
+    _ = ice.pass_minute(minute, fleet.pass_minute(minute, ice), edit rng)
+  }
+
+  // The first two are taken at once.
+  expect fleet.orders.is_empty() and served.keys() == [1, 4, 5, 2, 3]
 }
 
 test "a heavy berg is slower to tow" {
