@@ -1,7 +1,8 @@
 import test_tabs { css, wait }
 import ./helpers {
-  anvil, deep_berg, drag, idle_for, point_at, seal_bank, shallow_berg, start_season,
+  anvil, color_on, deep_berg, drag, hex, idle_for, point_at, seal_bank, shallow_berg, start_season,
 }
+import ./paint/chart
 
 with test_tabs
 
@@ -54,4 +55,18 @@ test "a berg that's holding the ferry isn't said to miss it, though it will clea
   point_at(tab, 2480.0, 895.0)
   expect tab.has_text(css(".berg h2"), "Berg 1 ")
   expect tab.texts(css(".berg p")) == ["On course to block the 11:00"]
+}
+
+test "a berg that's calved aground is reported aground, and marked so on the chart" {
+  set_time_limit(120s)
+  tab = start_season(seed: 19)
+  idle_for(tab, 24)
+  expect tab.texts(css(".radio li")).filter(call => call.starts_with("01:15"))
+    == ["01:15 Berg 14 ran aground.", "01:15 The glacier calved berg 14, 114 m deep."]
+
+  idle_for(tab, 6)
+  expect tab.texts(css(".radio li")).has("07:02 Berg 14 is afloat again.")
+  tab.click("Chart")
+  wait(500ms)
+  expect hex(color_on(tab, "#chart", 407.0, 1239.0)) == chart.ground_ink
 }
