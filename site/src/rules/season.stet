@@ -41,8 +41,18 @@ pub type Season {
   // The chart is drawn from the logbook, so that has to have every sailing.
   claim @logbook.sailings() == @ferry.log
 
+// Each berg that's numbered from `first_new` on, and is aground, is logged as grounding.
+spec fn has_new_groundings(logbook: Logbook, minute: Int, bergs: [Berg], first_new: Int) -> Bool {
+  every berg in bergs {
+    if berg.id >= first_new and berg.is_aground() {
+      logbook.saw(minute, Sighting { berg, change: :grounded })
+    }
+  }
+}
+
 pub fn Season.new(level: Level, seed: Int) -> Season {
   claim every berg in result.ice.bergs { result.logbook.has_fix(result.minute, berg) }
+  claim has_new_groundings(result.logbook, result.minute, result.ice.bergs, 1)
 
   var ice = Ice(), logbook = Logbook(), supply = Supply(level, seed, first_minute)
   for berg in supply.open_season(edit ice) { logbook.follow(first_minute, berg, false) }
@@ -182,6 +192,7 @@ pub fn Season.pass_minute(edit self) {
   claim leaves_grounded_bergs(old self, self)
   claim keeps_tracks(old @logbook.tracks, @logbook.tracks)
   claim old @is_over() or every berg in @ice.bergs { @logbook.has_fix(@minute, berg) }
+  claim has_new_groundings(@logbook, @minute, @ice.bergs, old @ice.next_id)
 
   if @is_over() { return }
   @move_ice(@minute + 1)

@@ -79,6 +79,25 @@ test "every berg has an unbroken track, to where it is or was last seen" {
   }
 }
 
+test "in each minute, the bergs that the logbook has aground are just those that are" {
+  set_time_limit(120s)
+  var season = Season(:thaw, each(1, 6, 19)), said_aground = Set<Int>(), entries_read = 0
+  while not season.is_over() {
+    for entry in season.logbook.entries[entries_read..] {
+      :sighting(seen) = entry.event else continue
+      if seen.change is not :grounded and seen.change is not :refloated { continue }
+
+      // None runs aground twice over, or floats off without having grounded.
+      expect said_aground.has(seen.berg.id) == (seen.change == :refloated)
+      if not said_aground.add(seen.berg.id) { _ = said_aground.swap_remove(seen.berg.id) }
+    }
+
+    entries_read = season.logbook.entries.size
+    expect season.ice.bergs.all(berg => berg.is_aground() == said_aground.has(berg.id))
+    season.pass_minute()
+  }
+}
+
 fn plain_drift(berg: Berg, minute: Int) -> Point {
   (column, draft) = (column_at(berg.place, minute), berg.draft())
   if fjord.depth_at(berg.place) < draft { return Point {} }
