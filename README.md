@@ -12,8 +12,7 @@ It's written in Stet, whose pages are experimental. It has been tried only in Ch
 
 1. **Should a season in progress be kept?** A reload loses it, and so does starting another from the menu, which doesn't ask first. It could be saved as its seed and orders.
 2. **Should a tag warn of a berg that enters the lane while the ferry waits?** Until a sailing is due, tags go by its departure minute alone. So if one berg holds the ferry, another can drift in and cancel it, with no tag until the wait has begun. About 3 in 100 tows that are forecast to miss the ferry end up sharing the blame like that. Warning of the whole hour would also tag bergs that do no harm.
-3. **May the glacier calve a berg that's already aground?** About 1 in 130 is, with its keel up to 29 m too deep, and lies there for up to a day and a half. It blocks nothing, and the map and its card show it aground, but the radio and the chart record no grounding. Nor do they for a piece that stays with a grounded berg. Calving such bergs flat would change the ice that existing links bring.
-4. **May the ferry pass through a berg that drifts in after it has left?** It does in about 1 crossing in 350. The brief only asks for a clear lane at departure.
+3. **May the ferry pass through a berg that drifts in after it has left?** It does in about 1 crossing in 350. The brief only asks for a clear lane at departure.
 
 ## How to play
 
@@ -35,7 +34,8 @@ The proofs hold for any season and any orders. Each covers every call that retur
 - Proved: in each minute of a season, every berg moves once. A floating one goes by just that drift plus its own tug's pull, unless that would put it on land. A grounded one stays put unless a tug is alongside, and can only be pulled downhill.
 - Proved: a berg is pulled just when its tug has spent 15 minutes roping it and the tow isn't over. Giving or canceling an order moves no ice, and ropes nothing.
 - Proved: no melting, roll or split drives a keel further into the bottom. A piece reaches no deeper than the berg that it came from, and either floats or lies where that berg does. That a floating piece starts out alongside is only tested.
-- The proofs stop at how ice arrives, so a new berg may start out aground. A berg also grounds only after the step that takes it over a ledge, so a few meters past the edge.
+- Proved: a berg or a piece that's aground when it first appears is logged as grounding in that minute, as berg 5 is when a season opens. That later groundings and refloatings are logged is only tested.
+- A berg grounds only after the step that takes it over a ledge, so a few meters past the edge.
 - Only tested: the depth at each place and which way is downhill, the speed of the currents, and the draft that a berg's ice and posture give it. So are a pull's strength and direction, when a tow is over, and that a tug is sent and gets there.
 
 **Splitting conserves its ice in whole units.**

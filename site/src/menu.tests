@@ -58,9 +58,10 @@ test "a season ends on its chart, and its score is kept if it's the best" {
   expect tab.is_visible("Day 3, 21:00") and tab.bounding_box(css(".sailings")).height > 400.0
 
   tab.click("Try again")
-  expect clock(tab) == "Day 1 of 3 02:00" and tab.is_visible("All quiet so far.")
+  expect clock(tab) == "Day 1 of 3 02:00"
+  expect tab.texts(css(".radio li")) == ["02:00 Berg 5 ran aground."]
   wait(3s)
-  expect tab.texts(css(".radio span")).first() == wording.report(model.logbook.entries[0].event)
+  expect tab.texts(css(".radio span")).first() == wording.report(model.logbook.entries[1].event)
   tab.reload()
   expect tab.texts(css(".levels span[id]")) == ["3 days, best {ran} of 12", "5 days", "7 days"]
 }

@@ -107,7 +107,6 @@ pub view Radio() {
 
   <section class="radio">
     <h2>"Radio"</h2>
-    if @count == 0 { <p class="muted">"All quiet so far."</p> }
     <ol>
       for index in reverse max(0, @count - calls_shown)..@count {
         entry = game.season.logbook.entries.get(index) else continue

@@ -8,7 +8,8 @@ with test_tabs
 
 test "the ferry's card follows it through a sailing, a wait and a cancellation" {
   tab = start_season()
-  expect tab.is_visible("Next sailing 06:00, from Isvik.") and tab.is_visible("All quiet so far.")
+  expect tab.is_visible("Next sailing 06:00, from Isvik.")
+  expect tab.texts(css(".radio li")) == ["02:00 Berg 5 ran aground."]
   tab.click("Fast forward")
   wait(4500ms)
   expect tab.is_visible("Crossing to Nordnes.") and tab.is_visible("The 06:00 left on time.")

@@ -56,6 +56,7 @@ pub fn Season.new(level: Level, seed: Int) -> Season {
 
   var ice = Ice(), logbook = Logbook(), supply = Supply(level, seed, first_minute)
   for berg in supply.open_season(edit ice) { logbook.follow(first_minute, berg, false) }
+  note_new_groundings(edit logbook, first_minute, ice.bergs, 1)
   Season { level, seed, ice, logbook, supply, rng: random.stream(seed, 1) }
 }
 
@@ -209,7 +210,9 @@ fn Season.move_ice(edit self, minute: Int) {
   claim moves_each_berg(old self, self, minute) and explains_each_new_berg(old self, self, minute)
   claim keeps_tracks(old @logbook.tracks, @logbook.tracks)
   claim every berg in @ice.bergs { @logbook.has_fix(minute, berg) }
+  claim has_new_groundings(@logbook, minute, @ice.bergs, old @ice.next_id)
 
+  first_new = @ice.next_id
   pulls = @fleet.pass_minute(minute, @ice)
   var seen = @ice.pass_minute(minute, pulls, edit @rng)
   spec drifted = @ice
@@ -230,6 +233,24 @@ fn Season.move_ice(edit self, minute: Int) {
   }
 
   report(edit @logbook, edit @fleet, minute, @ice, seen, pulls)
+  note_new_groundings(edit @logbook, minute, @ice.bergs, first_new)
+}
+
+// A berg that's aground when it first appears is never seen to stop, so it's logged here.
+fn note_new_groundings(edit logbook: Logbook, minute: Int, bergs: [Berg], first_new: Int) {
+  claim has_new_groundings(logbook, minute, bergs, first_new)
+  claim every sighting: Sighting {
+    if (old logbook).saw(minute, sighting) { logbook.saw(minute, sighting) }
+  }
+
+  claim logbook.sailings() == old logbook.sailings()
+  claim identical(logbook.tracks, old logbook.tracks)
+
+  for berg in bergs {
+    if berg.id >= first_new and berg.is_aground() {
+      logbook.note(minute, :sighting(Sighting { berg, change: :grounded }))
+    }
+  }
 }
 
 // Logs what was seen, casts off the tows that it has ended, and brings the tracks up to date.
