@@ -1,4 +1,5 @@
 import random { Rng }
+import ./calendar { day }
 import ./fjord
 import ./supply { Level }
 
@@ -44,6 +45,35 @@ test "a tow that no tug will be free for in time doesn't promise to save the sai
   while season.minute < 12 * hour { season.pass_minute() }
   expect season.ferry.log[1].blockers().any(berg => berg.id == 2)
   expect foreseen == 11 * hour
+}
+
+// On its third day, berg 30 holds the 16:00 until 16:48, and berg 13 enters the lane at 16:15.
+fn thaw_44_at_one_oclock() -> Season {
+  var season = Season(:thaw, 44)
+  while season.minute < 2 * day + 13 * hour { season.pass_minute() }
+  season
+}
+
+const four_oclock = 2 * day + 16 * hour
+
+test "a berg that will enter the lane while another holds the ferry is tagged for that sailing" {
+  var season = thaw_44_at_one_oclock()
+  lookout = Lookout(season)
+  expect [30, 13].map(id => lookout.threat(season, berg_in(season, id)))
+    == [four_oclock, four_oclock]
+  while season.minute < four_oclock + 59 { season.pass_minute() }
+  expect season.next_due() == four_oclock
+  season.pass_minute()
+  expect season.ferry.log[10].blockers().map(berg => berg.id) == [13]
+}
+
+test "a berg that will only enter the lane once the ferry has left isn't" {
+  var season = thaw_44_at_one_oclock(), lookout = Lookout(season)
+  season.order_tow(30, Point.from_meters(1500.0, 1000.0))
+  lookout.refresh(season)
+  expect [30, 13].all(id => lookout.threat(season, berg_in(season, id)) != four_oclock)
+  while not blocks_lane(berg_in(season, 13)) { season.pass_minute() }
+  expect season.minute == four_oclock + 15 and season.ferry.log[10].verdict() == :on_time
 }
 
 // Orders, changes or casts off a tow, as a player might in a pause.
