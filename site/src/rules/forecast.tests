@@ -1,6 +1,7 @@
 import random { Rng }
 import ./calendar { day }
 import ./fjord
+import ./logbook { Entry }
 import ./supply { Level }
 
 fn berg_in(season: Season, id: Int) -> Berg { season.ice.find(id) else panic("it has gone") }
@@ -124,6 +125,83 @@ test "whatever is ordered, each outlook comes true until a berg that it rests on
   }
 
   expect places_after_a_wait > 100
+}
+
+// Plays the tugs, all the ice and the ferry on for 12 hours, with nothing splitting, rolling or
+// arriving. Returns the first sailing that each berg then keeps from leaving, by its id.
+fn sailings_stopped(season: Season) -> Map<Int, Int> {
+  var ice = season.ice.unbreakable(season.ice.bergs.map(berg => berg.id))
+  var fleet = copy season.fleet, ferry = copy season.ferry, rng = random.new(0)
+  var stopped = Map<Int, Int>()
+  for minute in season.minute..=season.minute + 12 * hour {
+    if ferry.log.size == season.sailings_in_all() { break }
+    due = ferry.next_due()
+    if minute > season.minute {
+      for seen in ice.pass_minute(minute, fleet.pass_minute(minute, ice), edit rng) {
+        if seen.change is :melted | :went_to_sea { fleet.cast_off(seen.berg.id, ice) }
+      }
+
+      _ = ferry.pass_minute(minute, ice.bergs)
+    }
+
+    if minute < due { continue }
+    for berg in ice.bergs.filter(blocks_lane) { _ = stopped.get_or_insert(berg.id, due) }
+  }
+
+  stopped
+}
+
+fn tags(lookout: Lookout, season: Season) -> Map<Int, Int> {
+  tagged = season.ice.bergs.filter_map(berg => some((berg.id, try lookout.threat(season, berg))))
+  Map.of(tagged, it => it)
+}
+
+test "whatever is ordered, the tags are just those of the bergs that go on to stop a sailing" {
+  set_time_limit(180s)
+  seed = each(1..=8)
+  var season = Season(:thaw, seed), rng = random.new(seed), tags_seen = 0
+  while not season.is_over() {
+    if rng.chance(0.6) { change_an_order(edit season, edit rng) }
+    shown = tags(Lookout(season), season)
+    expect shown == sailings_stopped(season)
+    tags_seen += shown.size
+    for _ in 0..rng.between(20, 100) { season.pass_minute() }
+  }
+
+  expect tags_seen > 50
+}
+
+fn is_a_surprise(entry: Entry) -> Bool {
+  entry.event is :sighting(seen) and seen.change is :split(_) | :rolled(_) | :calved | :strayed_in
+}
+
+// A berg has one tag, so it may be for an earlier sailing until that has been settled.
+test "a berg that stops a sailing has had a tag ever since the last surprise or order" {
+  set_time_limit(180s)
+  (seed, gives_orders) = (each(1, 2, 3, 44), each(false, true))
+  var season = Season(:thaw, seed), rng = random.new(seed), lookout = Lookout(season)
+  var earlier_tags = List<Map<Int, Int>>(), warnings = 0
+  while season.next_due() is some(due) {
+    if gives_orders and season.minute % 300 == 0 {
+      change_an_order(edit season, edit rng)
+      earlier_tags.clear()
+    }
+
+    // As on the page, the lookout is kept from one minute to the next.
+    lookout.refresh(season)
+    earlier_tags.push(tags(lookout, season))
+    logged = season.logbook.entries.size
+    season.pass_minute()
+    if season.logbook.entries[logged..].any(is_a_surprise) { earlier_tags.clear() }
+    if season.minute < due { continue }
+    for berg in season.ice.bergs.filter(blocks_lane) {
+      expect earlier_tags.all(shown => shown.get(berg.id) is some(tag) and tag <= due)
+      expect earlier_tags.is_empty() or earlier_tags.last()?.get(berg.id) == due
+      warnings += earlier_tags.size
+    }
+  }
+
+  expect warnings > 1000
 }
 
 // A plain strategy: send a free tug to the most urgent berg, on the shortest tow that does any
