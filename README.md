@@ -11,13 +11,12 @@ It's written in Stet, whose pages are experimental. It has been tried only in Ch
 ## Open questions for the owner
 
 1. **Should a season in progress be kept?** A reload loses it, and so does starting another from the menu, which doesn't ask first. It could be saved as its seed and orders.
-2. **Should a tag warn of a berg that enters the lane while the ferry waits?** Until a sailing is due, tags go by its departure minute alone. So if one berg holds the ferry, another can drift in and cancel it, with no tag until the wait has begun. About 3 in 100 tows that are forecast to miss the ferry end up sharing the blame like that. Warning of the whole hour would also tag bergs that do no harm.
-3. **May the ferry pass through a berg that drifts in after it has left?** It does in about 1 crossing in 350. The brief only asks for a clear lane at departure.
+2. **May the ferry pass through a berg that drifts in after it has left?** It does in about 1 crossing in 350. The brief only asks for a clear lane at departure.
 
 ## How to play
 
 - **Drag a berg** to where you want it, or click it and then click the place. The nearer free tug ropes it and tows it there. If both are busy, the order waits its turn.
-- **A tag such as 11:00** names the sailing that a berg is holding up, or is going to block. While you aim, time slows, the water that's too shallow for the berg turns sandy, and a tag says what the tow would achieve.
+- **A tag such as 11:00** names the first sailing that a berg is holding up, or is going to. That counts any minute from the due time until the ferry is forecast to leave or be canceled. While you aim, time slows, the water that's too shallow for the berg turns sandy, and a tag says what the tow would achieve.
 - **Keep watch on what you've put aground.** Melting floats a berg off, and makes it split or roll, which also throws off its rope. A crack shows about three hours before.
 - **The side view** shows each keel in the two currents. Point at a berg to see the bottom along its way.
 - **The chart** can be zoomed and replayed at any time. Trace picks out the bergs that canceled a sailing.
@@ -62,7 +61,8 @@ The proofs hold for any season and any orders. Each covers every call that retur
 
 **A tag warns of the sailing that a berg will block.**
 - Proved: a berg that's keeping the ferry waiting is always named as a threat to that sailing.
-- Only tested: that a forecast comes true, whatever is in the queue, until that berg or one with an order splits or rolls. So is the drawing of the tags.
+- Proved: going by the forecast, a berg stops a sailing just if it's in the lane in some minute of that sailing's hour, and the lane has had ice in it in every minute of the wait until then.
+- Only tested: that a forecast comes true, whatever is in the queue, until ice splits, rolls or arrives. So every berg that delays or cancels a sailing was tagged beforehand, short of those or a change of orders. It's also only tested that the tags, the card, N and the words at an aim all go by that rule.
 
 The scores and the controls are only tested. So are the other drawings, whose bergs, ledges, dusk and ferry are read back by their pixels. Their ornament, such as splashes, has only been looked at, and so have the chart's symbols for a roll, a split and a grounding.
 

@@ -2,7 +2,6 @@
 import ./game
 import ./rules/berg { Berg }
 import ./rules/fjord
-import ./rules/forecast { outlook }
 import ./rules/point { Point }
 
 // A pointer over the map. It hits a berg if it's within `slack` centimeters of its edge.
@@ -22,14 +21,8 @@ pub live aim: Point? = if @chosen is none { none } else { @target }
 pub live hovered: Berg? = if @hover is some(pointer) { berg_under(pointer) } else { none }
 pub live in_focus: Berg? = if @chosen is none { @hovered } else { @chosen }
 
-// What would become of the chosen berg, if the tow that's being aimed were ordered.
-pub live plan = @chosen.map(berg => {
-  outlook(
-    game.season,
-    berg,
-    if @aim is none { game.season.fleet.orders.get(berg.id) } else { @aim },
-  )
-})
+// What would become of the ice, if the tow that's being aimed for the chosen berg were ordered.
+pub live plan = @chosen.map(berg => game.lookout.supposing(game.season, berg, @aim))
 
 fn find(id: Int?) -> Berg? { game.season.ice.find(try id) }
 

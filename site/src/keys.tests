@@ -134,3 +134,16 @@ test "once the season is over, no key changes anything" {
     expect (tab.screen(), switches(tab)) == before
   }
 }
+
+test "N comes first to the bergs that will stop the next sailing, at whatever minute of its wait" {
+  set_time_limit(180s)
+  tab = start_season(seed: 44)
+  idle_for(tab, 59)
+  tab.press("p")
+  expect clock(tab) == "Day 3 of 3 13:00"
+  for id in [13, 30] {
+    tab.press("n")
+    expect tab.has_text(css(".berg h2"), "Berg {id} ")
+    expect tab.texts(css(".berg p"))[0] == "On course to block the 16:00"
+  }
+}

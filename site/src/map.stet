@@ -34,9 +34,9 @@ fn animate(canvas: HTMLCanvasElement) {
 }
 
 fn paint_frame(surface: Surface) {
-  if helm.chosen is some(berg) and helm.plan is some(plan) {
+  if helm.chosen is some(berg) and helm.plan is some(plan) and plan.on(berg.id) is some(outlook) {
     plans.paint_shallows(surface, @ledges, berg)
-    plans.paint_drift(surface, berg, plan)
+    plans.paint_drift(surface, berg, outlook)
     plans.paint_choice(surface, berg)
   }
 

@@ -1,6 +1,7 @@
 // What the map shows of the future: tows that are ordered or being aimed, and the drift after them.
 import ../rules/berg { Berg }
 import ../rules/calendar { time_of_day }
+import ../rules/ferry { patience }
 import ../rules/fjord
 import ../rules/forecast { Lookout, Outlook, sailing_held_by }
 import ../rules/point { Point }
@@ -55,18 +56,30 @@ pub fn paint_choice(surface: Surface, berg: Berg) {
 }
 
 // Shows where the tow would end, and says what would come of it.
-pub fn paint_aim(surface: Surface, season: Season, berg: Berg, aim: Point, plan: Outlook) {
-  paint_tow(surface, berg, plan, "#ffffff")
+pub fn paint_aim(surface: Surface, season: Season, berg: Berg, aim: Point, plan: Lookout) {
+  paint_tow(surface, berg, plan.on(berg.id) else return, "#ffffff")
   surface.ring(on_map(aim), 3.0 * surface.pixel, "#ffffff", width: 2.0)
   above = surface.below(on_map(aim), -F64(berg.radius()) / 100.0 - 22.0 * surface.pixel)
-  if plan.threat(season) is some(due) {
-    surface.tag("Blocks the {time_of_day(due)}", above, warning_color)
-  } else if plan.is_left_aground {
-    is_stuck = plan.tow.last() == berg.place
-    surface.tag(if is_stuck { "Stuck that way" } else { "Runs aground" }, above, aground_color)
-  } else if sailing_held_by(berg, season) is some(due) {
-    surface.tag("Delays the {time_of_day(due)}", above, warning_color)
-  } else {
-    surface.tag("Misses the ferry", above, "#8ff0d8")
+  (words, color) = aim_tag(season, berg, plan)
+  surface.tag(words, above, color)
+}
+
+// Returns the words at an aim, and their color. They begin with the sailing that the berg would be
+// tagged for. If the ferry is waiting for it, but it would be clear in time, that's only a delay.
+fn aim_tag(season: Season, berg: Berg, plan: Lookout) -> (Text, Text) {
+  var words = List<Text>(), blocked = plan.blocked_sailings(season, berg.id)
+  if sailing_held_by(berg, season) is some(held)
+      and not plan.has_in_lane(berg.id, held + patience) {
+    words.push("Delays the {time_of_day(held)}")
+    blocked.retain(due => due != held)
   }
+
+  if blocked.first() is some(due) {
+    words.push("Blocks the {time_of_day(due)}")
+  } else if plan.on(berg.id) is some(outlook) and outlook.is_left_aground {
+    words.push(if outlook.tow.last() == berg.place { "Stuck that way" } else { "Runs aground" })
+  }
+
+  if words.is_empty() { return ("Misses the ferry", "#8ff0d8") }
+  (words.join(". "), if plan.threat(season, berg) is none { aground_color } else { warning_color })
 }

@@ -18,17 +18,7 @@ pub data Outlook {
   drift: List<Point> = [],        // Its path from then on.
   is_left_aground: Bool = false,  // Whether the tow ends with it aground.
   ends_aground: Bool = false,
-  blocked_sailings: List<Int> = [],  // The departure times at which it would be in the lane.
-}
-
-// Returns each coming sailing's departure time, by the minute at which it needs the lane. For one
-// that's already waiting, that's its last chance.
-fn lane_checks(season: Season) -> Map<Int, Int> {
-  coming = List.filled_by(season.sailings_in_all(), timetable)
-  Map.of(
-    coming[season.ferry.log.size..],
-    due => (if due > season.minute { due } else { due + patience }, due),
-  )
+  minutes_in_lane: Set<Int> = Set(),
 }
 
 // `start` is the minute at which the rope goes on. It's none if that's beyond the horizon.
@@ -56,17 +46,8 @@ fn rehearse(season: Season, take fleet: Fleet) -> Map<Int, Tow> {
   tows
 }
 
-// What would become of a berg if it were ordered to `goal` now, or if it were left to drift.
-pub fn outlook(season: Season, berg: Berg, goal: Point?) -> Outlook {
-  target = goal else return follow(season, berg, none)
-  var fleet = copy season.fleet
-  fleet.order(berg.id, target, season.ice)
-  follow(season, berg, rehearse(season, fleet).get(berg.id))
-}
-
 fn follow(season: Season, as_it_is: Berg, tow: Tow?) -> Outlook {
   var berg = copy as_it_is
-  checks = lane_checks(season)
   var ahead = Outlook {}, path: List<Point> = [berg.place], towing_to = tow?.goal
   for minute in season.minute + 1..=season.minute + horizon {
     var pull = Point {}
@@ -84,20 +65,13 @@ fn follow(season: Season, as_it_is: Berg, tow: Tow?) -> Outlook {
     _ = berg.melt(minute)
     if is_gone(berg) { break }
     if minute % minutes_between_points == 0 { path.push(berg.place) }
-    if checks.get(minute) is some(due) and blocks_lane(berg) { ahead.blocked_sailings.push(due) }
+    if blocks_lane(berg) { _ = ahead.minutes_in_lane.add(minute) }
   }
 
   path.push(berg.place)
   if towing_to is none { ahead.drift = path } else { ahead.tow = path }
   ahead.ends_aground = berg.is_aground()
   ahead
-}
-
-// Returns the departure time of the first sailing still to be settled that the berg will be in the
-// way of. One that's already waiting counts only if the berg won't be clear by its last chance.
-pub fn Outlook.threat(self, season: Season) -> Int? {
-  next = try season.next_due()
-  @blocked_sailings.first_where(due => due >= next)
 }
 
 // Returns the departure time of the sailing that's waiting for this berg to leave the lane.
@@ -138,12 +112,67 @@ pub fn Lookout.refresh(edit self, season: Season) {
   stale = season.ice.bergs.filter(berg => @outlooks.get(berg.id)?.0 != basis_for(berg, season))
   has_orders = stale.any(berg => season.fleet.orders.has(berg.id))
   tows = if has_orders { rehearse(season, season.fleet) } else { Map<Int, Tow>() }
-  for berg in stale {
-    @outlooks[berg.id] = (basis_for(berg, season), follow(season, berg, tows.get(berg.id)))
+  for berg in stale { @renew(season, berg, tows) }
+}
+
+// Returns the outlooks as they'd be if this berg were ordered to `goal` now. With no goal, its
+// order stays as it is.
+pub fn Lookout.supposing(take self, season: Season, berg: Berg, goal: Point?) -> Lookout {
+  var fleet = copy season.fleet, affected: List<Int> = [berg.id]
+  if goal is some(target) {
+    // A new order goes last, but a new goal changes when a tug comes free for those that wait.
+    if fleet.orders.has(berg.id) { affected.extend(fleet.waiting()) }
+    fleet.order(berg.id, target, season.ice)
   }
+
+  tows = if fleet.orders.has(berg.id) { rehearse(season, fleet) } else { Map<Int, Tow>() }
+  for other in season.ice.bergs {
+    if affected.has(other.id) { @renew(season, other, tows) }
+  }
+
+  self
+}
+
+fn Lookout.renew(edit self, season: Season, berg: Berg, tows: Map<Int, Tow>) {
+  @outlooks[berg.id] = (basis_for(berg, season), follow(season, berg, tows.get(berg.id)))
 }
 
 pub fn Lookout.on(self, berg: Int) -> read Outlook? { (try @outlooks.get(berg)).1 }
+
+pub fn Lookout.has_in_lane(self, berg: Int, minute: Int) -> Bool {
+  @on(berg) is some(outlook) and outlook.minutes_in_lane.has(minute)
+}
+
+fn Lookout.is_lane_blocked(self, from: Int, until: Int) -> Bool {
+  for minute in from..until {
+    if not @outlooks.any((id, _) => @has_in_lane(id, minute)) { return false }
+  }
+
+  true
+}
+
+// Whether a berg will be in the lane while this sailing is due and hasn't left.
+fn Lookout.will_stop(self, berg: Int, due: Int, now: Int) -> Bool {
+  // The ferry is still at its quay if some berg has been in the lane in every minute until then.
+  claim result == any minute in max(due, now + 1)..=due + 60 {
+    @has_in_lane(berg, minute) and every waited in max(due, now + 1)..minute {
+      any other, _ in @outlooks { @has_in_lane(other, waited) }
+    }
+  }
+
+  first = max(due, now + 1)
+  for minute in first..=due + patience {
+    if @has_in_lane(berg, minute) { return @is_lane_blocked(first, minute) }
+  }
+
+  false
+}
+
+// Returns the departure times of the sailings that a berg will delay or cancel.
+pub fn Lookout.blocked_sailings(self, season: Season, berg: Int) -> List<Int> {
+  coming = List.filled_by(season.sailings_in_all(), timetable)[season.ferry.log.size..]
+  coming.filter(due => due <= season.minute + horizon and @will_stop(berg, due, season.minute))
+}
 
 // Returns the departure time of the first sailing that a berg is in the way of, or will be.
 pub fn Lookout.threat(self, season: Season, berg: Berg) -> Int? {
@@ -152,5 +181,6 @@ pub fn Lookout.threat(self, season: Season, berg: Berg) -> Int? {
     result == due
   }
 
-  if sailing_held_by(berg, season) is some(due) { due } else { @on(berg.id)?.threat(season) }
+  if sailing_held_by(berg, season) is some(due) { return due }
+  @blocked_sailings(season, berg.id).first()
 }

@@ -9,19 +9,20 @@ fn berg_in(season: Season, id: Int) -> Berg { season.ice.find(id) else panic("it
 test "the outlook names the sailing that each opening berg will block" {
   season = Season(:thaw, 1)
   lookout = Lookout(season)
-  expect [1, 2, 4, 6].map(id => lookout.on(id)?.threat(season)) == [660, 660, none, none]
+  expect [1, 2, 4, 6].map(id => lookout.threat(season, berg_in(season, id)))
+    == [660, 660, none, none]
 }
 
 test "a berg is still a threat to a sailing that's waiting for it" {
   var season = Season(:thaw, 1)
   while season.minute < 670 { season.pass_minute() }
-  expect Lookout(season).on(2)?.threat(season) == 660
+  expect Lookout(season).blocked_sailings(season, 2).first() == 660
 }
 
 test "a berg that doesn't give way goes exactly where its outlook said" {
   var season = Season(:thaw, 1)
   id = each(1, 2, 4)
-  expected = outlook(season, berg_in(season, id), none)
+  expected = follow(season, berg_in(season, id), none)
   for _ in 0..horizon { season.pass_minute() }
   expect expected.drift.last() == berg_in(season, id).place
 }
@@ -31,7 +32,7 @@ test "an order changes the outlook at once, and the tow ends about where that sa
   season.order_tow(1, Point.from_meters(1700.0, 700.0))
   lookout.refresh(season)
   planned = lookout.on(1) else panic("berg 1 has no outlook")
-  expect planned.is_left_aground and planned.threat(season) is none
+  expect planned.is_left_aground and lookout.threat(season, berg_in(season, 1)) is none
   while not season.fleet.orders.is_empty() { season.pass_minute() }
   expect planned.tow.last() is some(end) and end.distance_to(berg_in(season, 1).place) < 1000
 }
@@ -40,11 +41,12 @@ test "a tow that no tug will be free for in time doesn't promise to save the sai
   var season = Season(:thaw, 1)
   for id in [6, 4] { season.order_tow(id, Point.from_meters(500.0, 1000.0)) }
   anvil = Point.from_meters(2950.0, 1340.0)
-  foreseen = outlook(season, berg_in(season, 2), anvil).threat(season)
+  berg = berg_in(season, 2)
+  foreseen = Lookout(season).supposing(season, berg, anvil).threat(season, berg)
 
   season.order_tow(2, anvil)
   while season.minute < 12 * hour { season.pass_minute() }
-  expect season.ferry.log[1].blockers().any(berg => berg.id == 2)
+  expect season.ferry.log[1].blockers().any(blamed => blamed.id == 2)
   expect foreseen == 11 * hour
 }
 
@@ -110,12 +112,11 @@ test "whatever is ordered, each outlook comes true until a berg that it rests on
       for berg in ordered {
         now = season.ice.find(berg.id) else continue
         foreseen = lookout.on(berg.id) else panic("it has no outlook")
-        if season.minute == season.next_due() {
-          expect foreseen.blocked_sailings.has(season.minute) == blocks_lane(now)
-        }
 
         // An outlook may be 20 minutes old, and so end that much sooner.
-        if season.minute % 10 != 0 or season.minute > start.minute + horizon - 20 { continue }
+        if season.minute > start.minute + horizon - 20 { continue }
+        expect foreseen.minutes_in_lane.has(season.minute) == blocks_lane(now)
+        if season.minute % 10 != 0 { continue }
         expect foreseen.tow.has(now.place) or foreseen.drift.has(now.place)
         if start.fleet.tug_on(berg.id) is none and season.fleet.tug_on(berg.id) is not none {
           places_after_a_wait += 1
@@ -171,6 +172,31 @@ test "whatever is ordered, the tags are just those of the bergs that go on to st
   expect tags_seen > 50
 }
 
+test "an aim foresees every tag that its order brings, even on the bergs that wait behind it" {
+  set_time_limit(180s)
+  var other_tags_changed = 0
+  for seed in 1..=4 {
+    var season = Season(:thaw, seed), rng = random.new(seed)
+    while not season.is_over() {
+      for _ in 0..3 { change_an_order(edit season, edit rng) }
+
+      // A tow that's under way has the most bergs behind it.
+      towed = season.fleet.tugs.filter_map(tug => tug.berg)
+      id = rng.choice(towed + [season.ice.bergs[0].id]) else panic("there's always some ice")
+      goal = Point.from_meters(F64(rng.between(500, 4000)), 1000.0)
+      before = Lookout(season)
+      foreseen = tags(before.supposing(season, berg_in(season, id), goal), season)
+      shown = tags(before, season)
+      season.order_tow(id, goal)
+      expect foreseen == sailings_stopped(season)
+      other_tags_changed += foreseen.count((other, due) => other != id and shown.get(other) != due)
+      for _ in 0..100 { season.pass_minute() }
+    }
+  }
+
+  expect other_tags_changed > 10
+}
+
 fn is_a_surprise(entry: Entry) -> Bool {
   entry.event is :sighting(seen) and seen.change is :split(_) | :rolled(_) | :calved | :strayed_in
 }
@@ -207,9 +233,10 @@ test "a berg that stops a sailing has had a tag ever since the last surprise or 
 // A plain strategy: send a free tug to the most urgent berg, on the shortest tow that does any
 // good.
 fn give_an_order(edit season: Season) {
+  lookout = Lookout(season)
   threats = season.ice.bergs.filter_map(berg => {
     if season.fleet.orders.has(berg.id) { return none }
-    some((try outlook(season, berg, none).threat(season), berg))
+    some((try lookout.threat(season, berg), berg))
   })
 
   (_, berg) = threats.min_by(it => it.0) else return
@@ -223,8 +250,8 @@ fn give_an_order(edit season: Season) {
     (1700.0, 700.0),
   ]
   best = goals.map(goal => Point.from_meters(goal.0, goal.1)).min_by(goal => {
-    planned = outlook(season, berg, goal)
-    (planned.blocked_sailings.size, planned.tow.size)
+    plan = lookout.supposing(season, berg, goal)
+    (plan.blocked_sailings(season, berg.id).size, plan.on(berg.id)?.tow.size else 0)
   })
 
   season.order_tow(berg.id, best else return)

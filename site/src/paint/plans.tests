@@ -1,0 +1,29 @@
+import ../rules/calendar { day, hour }
+
+fn thaw_at(seed: Int, minute: Int) -> Season {
+  var season = Season(:thaw, seed)
+  while season.minute < minute { season.pass_minute() }
+  season
+}
+
+fn words_at(season: Season, id: Int, x: F64, y: F64) -> Text {
+  berg = season.ice.find(id) else panic("it has gone")
+  aim_tag(season, berg, Lookout(season).supposing(season, berg, Point.from_meters(x, y))).0
+}
+
+test "the same aim blocks a sailing that another berg will hold, and misses one that leaves" {
+  var season = thaw_at(44, 2 * day + 13 * hour)
+  expect words_at(season, 13, 1700.0, 907.0) == "Blocks the 16:00"
+  expect words_at(season, 30, 1500.0, 1000.0) == "Misses the ferry"
+  season.order_tow(30, Point.from_meters(1500.0, 1000.0))
+  expect words_at(season, 13, 1700.0, 907.0) == "Misses the ferry"
+}
+
+test "an aim for a berg that's holding the ferry says so first, and then what else would follow" {
+  // Berg 1 will be clear of the lane by 12:00, and berg 2 won't.
+  season = thaw_at(1, 11 * hour + 10)
+  expect words_at(season, 1, 3000.0, 1000.0) == "Delays the 11:00"
+  expect words_at(season, 1, 1500.0, 500.0) == "Delays the 11:00. Runs aground"
+  expect words_at(season, 1, 2000.0, 1000.0) == "Delays the 11:00. Blocks the 16:00"
+  expect words_at(season, 2, 3000.0, 1000.0) == "Blocks the 11:00"
+}
