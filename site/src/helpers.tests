@@ -18,8 +18,8 @@ pub fn color_on(tab: BrowserTab, canvas: Str, x: F64, y: F64) -> TestColor {
 pub fn hex(color: TestColor) -> Text { "#{color.r.hex(2)}{color.g.hex(2)}{color.b.hex(2)}" }
 
 // Opens the first season at 02:00. Each frame is then five minutes of it.
-pub fn start_season(width: Int = 1280, seed: Int = 1) -> BrowserTab {
-  tab = open_blank_tab()
+pub fn start_season(width: Int = 1280, seed: Int = 1, browser: Str = "tab") -> BrowserTab {
+  tab = open_blank_tab(browser: browser)
   tab.resize(width, 800)
   tab.set_frame_rate(4)
   tab.visit("/?ice={seed}")
