@@ -1,6 +1,9 @@
+import json { Json }
+
 // A place in centimeters, or a velocity in centimeters a minute. x grows toward the sea, and y
 // toward the south. They're whole numbers, so that the rules about movement are exact.
 pub data Point { x: Int = 0, y: Int = 0 }
+pub Point is Json
 
 pub const meter = 100
 

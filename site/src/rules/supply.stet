@@ -1,5 +1,6 @@
 // Where new ice comes from. The glacier calves most of it, and the deep current brings in a few
 // tall strays from the sea.
+import json { Json }
 import random { Rng }
 import ./berg { Berg, Posture }
 import ./calendar { hour }
@@ -13,6 +14,8 @@ pub table Level | label: Str    | days: Int | calving_gap: Int | stray_gap: Int 
   midsummer     | "Midsummer"   | 5         | 230              | 900
   surge         | "The surge"   | 7         | 160              | 700
 }
+
+pub Level is Json
 
 // It has its own generator, so that a seed brings the same ice whatever the player does.
 pub type Supply { level: Level, rng: Rng, next_calving: Int, next_stray: Int }

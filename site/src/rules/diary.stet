@@ -1,0 +1,166 @@
+// A season follows from its level, its seed and its orders, so a diary of those is all that has to
+// be kept. It's brought back by playing it again.
+import json { Json }
+import ./calendar { day }
+import ./point { Point }
+import ./season { Season, first_minute }
+import ./supply { Level }
+
+// An order with no goal is a cast-off.
+pub data Order { minute: Int, berg: Int, goal: Point? }
+Order is Json
+
+// A season that's unfinished, and has got as far as `minute`.
+pub data Diary { level: Level, seed: Int, minute: Int, orders: List<Order> = [] }
+  where first_minute <= minute < level.days * day - 1 and can_be_replayed(orders, minute)
+
+pub Diary is Json
+
+// Saved text may say anything, and a goal too far off for an i32 could overflow a tug's sums.
+fn can_be_replayed(orders: [Order], until: Int) -> Bool {
+  for i, order in orders {
+    earliest = if i == 0 { first_minute } else { orders[i - 1].minute }
+    if not (earliest <= order.minute <= until) { return false }
+    if order.goal is some(goal) and (i32.of(goal.x) is none or i32.of(goal.y) is none) {
+      return false
+    }
+  }
+
+  true
+}
+
+// A season, with every order that it has been given.
+pub type Play { pub readonly season: Season, orders: List<Order> = [] }
+  // Nothing happens to a season that playing it again wouldn't bring back.
+  claim identical(replayed(@season.level, @season.seed, @orders, @season.minute), some(@season))
+  claim every order in @orders { order.minute <= @season.minute }
+
+spec fn Play.is_at(self, level: Level, seed: Int, minute: Int, orders: [Order]) -> Bool {
+  @season.level == level and @season.seed == seed and @season.minute == minute and @orders == orders
+}
+
+pub fn Play.new(level: Level, seed: Int) -> Play {
+  claim result.is_at(level, seed, first_minute, [])
+
+  Play { season: Season(level, seed) }
+}
+
+pub fn Play.pass_minute(edit self) {
+  spec start = old @season
+  claim start.is_over() or @is_at(start.level, start.seed, start.minute + 1, old @orders)
+
+  @season.pass_minute()
+  prove identical(after_minute(old @season), some(@season))
+}
+
+pub fn Play.give_order(edit self, berg: Int, goal: Point?) {
+  spec start = old @season
+  claim @is_at(
+    start.level,
+    start.seed,
+    start.minute,
+    old @orders + [Order { minute: start.minute, berg, goal }],
+  )
+
+  order = Order { minute: @season.minute, berg, goal }
+  obey(edit @season, order)
+  prove identical(after_order(old @season, order), some(@season))
+  @orders.push(order)
+}
+
+fn obey(edit season: Season, order: Order) {
+  match order.goal {
+    some(goal) => season.order_tow(order.berg, goal)
+    none => season.cast_off(order.berg)
+  }
+}
+
+// Returns none once the season is over.
+pub fn Play.diary(self) -> Diary? {
+  claim (result is none) == @season.is_over()
+  claim if result is some(it) { @is_at(it.level, it.seed, it.minute, it.orders) }
+
+  if @season.is_over() { return none }
+  Diary { level: @season.level, seed: @season.seed, minute: @season.minute, orders: @orders }
+}
+
+pub fn Play.resume(diary: Diary) -> Play {
+  claim result.is_at(diary.level, diary.seed, diary.minute, diary.orders)
+
+  var play = Play(diary.level, diary.seed)
+  for done, order in diary.orders {
+    invariant play.is_at(
+      diary.level,
+      diary.seed,
+      if done == 0 { first_minute } else { diary.orders[done - 1].minute },
+      diary.orders[..done],
+    )
+
+    play.run_until(order.minute)
+    play.give_order(order.berg, order.goal)
+  }
+
+  play.run_until(diary.minute)
+  play
+}
+
+// So a season that's resumed is the very one that wrote the diary, down to its random numbers.
+pub proof fn comes_back_the_same(left: Play, diary: Diary, resumed: Play) {
+  require left.is_at(diary.level, diary.seed, diary.minute, diary.orders)
+  require resumed.is_at(diary.level, diary.seed, diary.minute, diary.orders)
+  claim identical(resumed, left)
+}
+
+fn Play.run_until(edit self, minute: Int) {
+  proved require @season.minute <= minute < @season.level.days * day
+  claim @is_at(old @season.level, old @season.seed, minute, old @orders)
+
+  while @season.minute < minute {
+    invariant @season.minute <= minute
+      and @is_at(old @season.level, old @season.seed, @season.minute, old @orders)
+
+    @pass_minute()
+  }
+}
+
+// The season that these orders lead to by this minute. It and its steps are none if a rule panics.
+spec fn replayed(level: Level, seed: Int, orders: [Order], minute: Int) -> Season? {
+  decreases (orders.size, max(minute, 0))
+
+  if orders.last() is some(last) and last.minute >= minute {
+    after_order(try replayed(level, seed, orders[..orders.size - 1], minute), last)
+  } else if minute > first_minute {
+    after_minute(try replayed(level, seed, orders, minute - 1))
+  } else {
+    opening(level, seed)
+  }
+}
+
+spec fn opening(level: Level, seed: Int) -> Season? {
+  opaque
+
+  if Season(level, seed) returns _ { Season(level, seed) } else { none }
+}
+
+spec fn after_order(season: Season, order: Order) -> Season? {
+  opaque
+
+  if obeying(season, order) returns _ { obeying(season, order) } else { none }
+}
+
+spec fn after_minute(season: Season) -> Season? {
+  opaque
+
+  if a_minute_later(season) returns _ { a_minute_later(season) } else { none }
+}
+
+// Only claims use these two, since a claim can't edit a season.
+fn obeying(take season: Season, order: Order) -> Season {
+  obey(edit season, order)
+  season
+}
+
+fn a_minute_later(take season: Season) -> Season {
+  season.pass_minute()
+  season
+}
