@@ -10,8 +10,7 @@ It's written in Stet, whose pages are experimental. It has been tried only in Ch
 
 ## Open questions for the owner
 
-1. **Should a season in progress be kept?** A reload loses it, and so does starting another from the menu, which doesn't ask first. It could be saved as its seed and orders.
-2. **May the ferry pass through a berg that drifts in after it has left?** It does in about 1 crossing in 350. The brief only asks for a clear lane at departure.
+1. **May the ferry pass through a berg that drifts in after it has left?** It does in about 1 crossing in 350. The brief only asks for a clear lane at departure.
 
 ## How to play
 
@@ -22,7 +21,9 @@ It's written in Stet, whose pages are experimental. It has been tried only in Ch
 - **The chart** can be zoomed and replayed at any time. Trace picks out the bergs that canceled a sailing.
 - P pauses, F speeds up, N chooses a berg, the arrows aim, T tows, C casts off and Escape abandons an aim. You can give orders in a pause.
 
-An address such as `?season=surge&ice=42` always brings the same new ice. Best scores are kept in the browser, but a season in progress is lost on a reload.
+An address such as `?season=surge&ice=42` brings the same new ice, the first time that its level is started after the page loads. Starting that level again brings other ice, and "Try again" repeats it.
+
+Best scores are kept in the browser, and so is the unfinished season, at every minute and every order. After a reload, "Back to this season" resumes it paused, and so does closing the menu. With two tabs, the one that was played last is kept. A season that's finished or can't be read isn't offered after a reload, and if the browser stores nothing, the game still plays.
 
 ## The rules that it keeps
 
@@ -63,6 +64,10 @@ The proofs hold for any season and any orders. Each covers every call that retur
 - Proved: a berg that's keeping the ferry waiting is always named as a threat to that sailing.
 - Proved: going by the forecast, a berg stops a sailing just if it's in the lane in some minute of that sailing's hour, and the lane has had ice in it in every minute of the wait until then.
 - Only tested: that a forecast comes true, whatever is in the queue, until ice splits, rolls or arrives. So every berg that delays or cancels a sailing was tagged beforehand, short of those or a change of orders. It's also only tested that the tags, the card, N and the words at an aim all go by that rule.
+
+**A season that you come back to goes on as it would have.**
+- Proved: a season's diary has its level, seed, minute and orders, and playing that again gives the very same season, with its ice, tugs, queue, sailings, logbook and random numbers. That assumes that the browser does its sums the same way both times.
+- Only tested: that the page saves the diary and reads it back, and that a level, a seed and some orders give the tracks and sailings that they always have. A change to the drift would change kept seasons as well as links.
 
 The scores and the controls are only tested. So are the other drawings, whose bergs, ledges, dusk and ferry are read back by their pixels. Their ornament, such as splashes, has only been looked at, and so have the chart's symbols for a roll, a split and a grounding.
 

@@ -215,6 +215,7 @@ aside .sailings {
 }
 
 .levels b { font: 700 1.05rem var(--font-heading); }
+.way-back { display: flex; flex-wrap: wrap; align-items: center; gap: 4px 12px; }
 
 @media (width < 900px) {
   .board { grid-template-columns: minmax(0, 1fr); }

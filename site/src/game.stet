@@ -1,11 +1,12 @@
 // The season that's being played, and the clock that drives it.
 import router
+import storage
 import ./helm
 import ./records
+import ./rules/diary { Diary, Play }
 import ./rules/forecast { Lookout }
 import ./rules/point { Point }
 import ./rules/score { Score }
-import ./rules/season { Season, first_minute }
 import ./rules/supply { Level }
 
 const minutes_a_second = 20.0
@@ -15,43 +16,50 @@ pub table Screen | label: Str {
   chart          | "Chart"
 }
 
+// The unfinished season that was played last, in any tab. The game goes on if it can't be saved.
+live kept = storage.slot<Diary?>("season", none, shows_notice: false)
+
+// An address such as ?season=surge&ice=42 brings that ice when its level is first started.
+live address_level = Level.from_name(router.query("season") else "") else Level.thaw
+var address_seed = (router.query("ice") else "").to_int()
+
+// Until a season has begun, the opening ice is only a backdrop for the menu.
+var play = @kept.value.map(diary => Play.resume(diary))
+  else Play(@address_level, @address_seed else new_seed())
+
+pub var has_begun = @kept.value is not none
+pub live season = @play.season
+
 pub var screen = Screen.fjord
-pub var season = first_season()
 pub var lookout = Lookout(@season)
 pub var is_menu_open = true
-pub var is_paused = false
+pub var is_paused = @has_begun
 pub var is_fast = false
 
 // How much of the next minute has passed.
 var part_minute = 0.0
 
-pub live has_begun = @season.minute > first_minute
 pub live is_in_play = @screen == :fjord and not @season.is_over()
 pub live now = F64(@season.minute) + @part_minute
 
 // Time slows while a tow is being aimed.
 live pace = if helm.aim is not none { 0.25 } else if @is_fast { 3.0 } else { 1.0 }
 
-// An address such as ?season=surge&ice=42 always brings the same ice.
-fn first_season() -> Season {
-  level = Level.from_name(router.query("season") else "") else Level.thaw
-  Season(level, (router.query("ice") else "").to_int() else new_seed())
-}
-
 fn new_seed() -> Int { 1 + Random.below(99_999) }
 
-// A season that hasn't begun keeps its ice, since the address may have asked for it.
 pub fn start(level: Level) {
-  begin(level, if level == @season.level and not @has_begun { @season.seed } else { new_seed() })
+  asked_for = if level == @address_level { @address_seed.take() } else { none }
+  begin(level, asked_for else new_seed())
 }
 
 pub fn play_again() { begin(@season.level, @season.seed) }
 
 fn begin(level: Level, seed: Int) {
-  @season = Season(level, seed)
+  @play = Play(level, seed)
   @lookout = Lookout(@season)
   @part_minute = 0.0
-  (@is_menu_open, @is_paused, @is_fast) = (false, false, false)
+  (@has_begun, @is_menu_open, @is_paused, @is_fast) = (true, false, false, false)
+  @kept.set(@play.diary())
   show(:fjord)
 }
 
@@ -60,7 +68,9 @@ pub fn open_menu() {
   helm.let_go()
 }
 
-pub fn close_menu() { @is_menu_open = false }
+pub fn close_menu() {
+  if @has_begun { @is_menu_open = false } else { start(@season.level) }
+}
 
 pub fn show(next: Screen) {
   @screen = next
@@ -70,14 +80,18 @@ pub fn show(next: Screen) {
 pub fn toggle_pause() { @is_paused = not @is_paused }
 pub fn toggle_speed() { @is_fast = not @is_fast }
 
-pub fn order_tow(berg: Int, goal: Point) {
-  @season.order_tow(berg, goal)
-  @lookout.refresh(@season)
+pub fn order_tow(berg: Int, goal: Point) { give_order(berg, goal) }
+pub fn cast_off(berg: Int) { give_order(berg, none) }
+
+fn give_order(berg: Int, goal: Point?) {
+  @play.give_order(berg, goal)
+  catch_up()
 }
 
-pub fn cast_off(berg: Int) {
-  @season.cast_off(berg)
+// Follows every change to the season.
+fn catch_up() {
   @lookout.refresh(@season)
+  @kept.set(@play.diary())
 }
 
 task keep_time {
@@ -95,12 +109,13 @@ task keep_time {
 
 fn pass(seconds: F64) {
   @part_minute += seconds * minutes_a_second * @pace
+  if @part_minute < 1.0 { return }
   while @part_minute >= 1.0 {
     @part_minute -= 1.0
-    @season.pass_minute()
+    @play.pass_minute()
   }
 
-  @lookout.refresh(@season)
+  catch_up()
   if @season.is_over() {
     records.offer(@season.level, Score.of(@season.ferry))
     show(:chart)

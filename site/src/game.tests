@@ -1,7 +1,8 @@
 import random { Rng }
-import test_tabs { BrowserTab, css, wait }
+import test_tabs { BrowserTab, css, open_blank_tab, open_tab, wait }
 import ./helpers {
-  clock, color_on, deep_berg, drag, duties, hex, idle_for, shallow_berg, start_season,
+  clock, color_on, deep_berg, drag, duties, hex, idle_for, resume_season, shallow_berg,
+  start_season,
 }
 
 with test_tabs
@@ -15,6 +16,7 @@ fn come_back(tab: BrowserTab) {
 }
 
 test "after a reload, a season comes back paused, with its orders in their turn" {
+  set_time_limit(120s)
   tab = start_season()
   for berg in [shallow_berg, deep_berg, third_berg] { drag(tab, berg, mid_channel) }
   wait(4s)
@@ -25,6 +27,108 @@ test "after a reload, a season comes back paused, with its orders in their turn"
   wait(1s)
   expect clock(tab) == "Day 1 of 3 03:20" and tab.is_visible("Paused. You can still give orders.")
   expect duties(tab) == ["Towing berg 1", "Towing berg 2", "Berg 3"]
+}
+
+// Returns what the menu says of the season that it offers, if it offers one.
+fn offer_in(tab: BrowserTab) -> Text? {
+  if tab.is_visible("Back to this season") { tab.texts(css("#this-season"))[0] } else { none }
+}
+
+test "a season is kept from its first moment, and so is each order and cast-off in a pause" {
+  set_time_limit(120s)
+  tab = start_season()
+  tab.reload()
+  expect offer_in(tab) == "Spring thaw, day 1, 02:00"
+
+  // No key reaches the season from the menu, and Escape goes back to it too.
+  for key in ["p", "n", "left", "t", "escape"] { tab.press(key) }
+  for berg in [shallow_berg, deep_berg, third_berg] { drag(tab, berg, mid_channel) }
+  tab.click("Cast off berg 1")
+  come_back(tab)
+  wait(1s)
+  expect clock(tab) == "Day 1 of 3 02:00" and duties(tab) == ["Fetching berg 3", "Fetching berg 2"]
+}
+
+test "opening the page starts no season, whatever is pressed in the menu" {
+  tab = open_tab("/")
+  for key in ["n", "left", "t", "c"] { tab.press(key) }
+  tab.reload()
+  expect offer_in(tab) is none
+}
+
+test "a finished season isn't offered, and its score is kept though it was resumed" {
+  set_time_limit(120s)
+  tab = resume_season("thaw", 1, 72 * 60 - 10)
+  tab.press("p")
+  wait(1s)
+  expect clock(tab) == "Season over"
+  tab.reload()
+  expect offer_in(tab) is none and tab.has_text(css("#about-thaw"), "best")
+}
+
+test "a kept season that can't be read is dropped, and the best scores stay" {
+  set_time_limit(120s)
+  tab = open_blank_tab()
+  tab.store(:local, "records", `{"best":{"thaw":{"sailed":9,"on_time":2}}}`)
+  tab.visit("/?season=surge&ice=42")
+  with_none = tab.screen()
+  expect tab.is_visible("3 days, best 9 of 12")
+  for garbage in [
+    "",
+    "\{oops",
+    "[1, 2]",
+    `{"level":"winter","seed":1,"minute":500}`,
+    `{"level":"thaw","seed":1,"minute":4319}`,
+  ] {
+    tab.store(:local, "season", garbage)
+    tab.reload()
+    expect tab.screen() == with_none
+  }
+
+  tab.click("Start The surge")
+  tab.reload()
+  expect offer_in(tab) == "The surge, day 1, 02:00" and tab.is_visible("3 days, best 9 of 12")
+}
+
+test "if the browser stores nothing, the game plays just as it otherwise would" {
+  set_time_limit(120s)
+  full = open_blank_tab(browser: "full")
+  full.set_storage_full(true)
+  full.set_frame_rate(4)
+  full.visit("/?ice=1")
+  full.click("Start Spring thaw")
+  roomy = start_season()
+  for tab in [full, roomy] { drag(tab, deep_berg, mid_channel) }
+  wait(3s)
+  expect clock(full) == "Day 1 of 3 03:00" and full.screen() == roomy.screen()
+  expect full.stored(:local, "season") is none
+}
+
+test "of two tabs, the one that was played last is kept" {
+  set_time_limit(120s)
+  first = start_season()
+  wait(1s)
+  second = open_blank_tab()
+  second.set_frame_rate(4)
+  second.visit("/")
+  second.click("Back to this season")
+  second.press("p")
+
+  // Both run for a while, and neither disturbs the other.
+  drag(second, deep_berg, mid_channel)
+  wait(1s)
+  first.press("p")
+  wait(500ms)
+  second.press("p")
+  expect clock(first) == "Day 1 of 3 02:40" and duties(first)[1] == "Standing by"
+  expect clock(second) == "Day 1 of 3 02:50" and duties(second)[1] == "Fetching berg 2"
+  onlooker = open_tab("/")
+  expect offer_in(onlooker) == "Spring thaw, day 1, 02:50"
+
+  drag(first, (1187.0, 910.0), mid_channel)
+  come_back(second)
+  expect clock(second) == "Day 1 of 3 02:40"
+    and duties(second) == ["Fetching berg 1", "Standing by"]
 }
 
 test "one click on a level doesn't end the season" {

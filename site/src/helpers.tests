@@ -1,3 +1,4 @@
+import json
 import test_tabs { BrowserTab, TestColor, css, open_blank_tab, wait }
 
 // Returns the pixel of a map at which this place is drawn, given in meters.
@@ -24,6 +25,22 @@ pub fn start_season(width: Int = 1280, seed: Int = 1, browser: Str = "tab") -> B
   tab.set_frame_rate(4)
   tab.visit("/?ice={seed}")
   tab.click("Start Spring thaw")
+  tab
+}
+
+// Comes back to a season that has been left alone until this minute, and so is paused.
+pub fn resume_season(level: Str, seed: Int, minute: Int, width: Int = 1280) -> BrowserTab {
+  tab = open_blank_tab()
+  tab.resize(width, 800)
+  tab.set_frame_rate(4)
+  tab.store(
+    :local,
+    "season",
+    json.fill(`{"level": ?, "seed": ?, "minute": ?}`, level, seed, minute),
+  )
+  tab.visit("/")
+  tab.click("Back to this season")
+  wait(250ms)
   tab
 }
 

@@ -1,6 +1,6 @@
 import test_tabs { BrowserTab, css, wait }
 import ./helpers {
-  click_at, clock, duties, hex, idle_for, pixel_of, point_at, start_season, windows,
+  click_at, clock, duties, hex, idle_for, pixel_of, point_at, resume_season, start_season, windows,
 }
 
 with test_tabs
@@ -136,10 +136,7 @@ test "once the season is over, no key changes anything" {
 }
 
 test "N comes first to the bergs that will stop the next sailing, at whatever minute of its wait" {
-  set_time_limit(180s)
-  tab = start_season(seed: 44)
-  idle_for(tab, 59)
-  tab.press("p")
+  tab = resume_season("thaw", 44, 61 * 60)
   expect clock(tab) == "Day 3 of 3 13:00"
   for id in [13, 30] {
     tab.press("n")

@@ -7,6 +7,7 @@ import ./records
 import ./rules/ferry { sailings_a_day }
 import ./rules/score { Rating, Score }
 import ./rules/supply { Level }
+import ./wording
 
 pub view Menu() {
   <dialog.Dialog class="menu" aria-label="Seasons" on.close={game.close_menu()}>
@@ -27,7 +28,17 @@ pub view Menu() {
       <summary>"Keys"</summary><shortcuts.Sheet commands={keys.all}/>
     </details>
     if game.has_begun {
-      <button class="ghost" autofocus on.click={game.close_menu()}>"Back to this season"</button>
+      <div class="way-back">
+        <button
+          class="primary"
+          autofocus
+          aria-describedby="this-season"
+          on.click={game.close_menu()}
+        >
+          "Back to this season"
+        </button>
+        <span id="this-season">{wording.progress(game.season.level, game.season.minute)}</span>
+      </div>
     }
   </dialog.Dialog>
 }

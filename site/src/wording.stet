@@ -1,16 +1,21 @@
 // What the page says about the ferry, a berg or an event.
 import ./rules/berg { Berg }
-import ./rules/calendar { time_of_day }
+import ./rules/calendar { day_number, time_of_day }
 import ./rules/ferry { Sailing, blocks_lane, patience }
 import ./rules/ice { Sighting }
 import ./rules/logbook { Event }
 import ./rules/season { Season }
+import ./rules/supply { Level }
 
 // Returns a phrase such as "berg 4" or "bergs 1, 2 and 7".
 pub fn names_of(bergs: [Berg]) -> Text {
   ids = bergs.map(berg => "{berg.id}")
   last = ids.last() else return "no ice"
   if ids.size == 1 { "berg {last}" } else { "bergs {ids[..ids.size - 1].join(", ")} and {last}" }
+}
+
+pub fn progress(level: Level, minute: Int) -> Text {
+  "{level.label}, day {day_number(minute)}, {time_of_day(minute)}"
 }
 
 pub fn ferry_status(season: Season) -> Text {
