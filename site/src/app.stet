@@ -1,4 +1,5 @@
 import icons { Icon }
+import widgets/dialog
 import widgets/tabs
 import widgets/tooltips
 import ./chart_room { ChartRoom }
@@ -35,6 +36,7 @@ view Page() {
       </tabs.Panel>
     </main>
     if game.is_menu_open { <Menu/> }
+    <dialog.ConfirmDialog/>
     <tooltips.Tooltips/>
   </div>
 }

@@ -1,6 +1,7 @@
 // The season that's being played, and the clock that drives it.
 import router
 import storage
+import widgets/dialog
 import ./helm
 import ./records
 import ./rules/diary { Diary, Play }
@@ -8,6 +9,7 @@ import ./rules/forecast { Lookout }
 import ./rules/point { Point }
 import ./rules/score { Score }
 import ./rules/supply { Level }
+import ./wording
 
 const minutes_a_second = 20.0
 
@@ -47,12 +49,32 @@ live pace = if helm.aim is not none { 0.25 } else if @is_fast { 3.0 } else { 1.0
 
 fn new_seed() -> Int { 1 + Random.below(99_999) }
 
-pub fn start(level: Level) {
+pub action start(level: Level) {
+  skip if running
+
+  if not await may_start(level) { return }
   asked_for = if level == @address_level { @address_seed.take() } else { none }
   begin(level, asked_for else new_seed())
 }
 
-pub fn play_again() { begin(@season.level, @season.seed) }
+pub action play_again() {
+  skip if running
+
+  if await may_start(@season.level) { begin(@season.level, @season.seed) }
+}
+
+// Asks first if that would replace an unfinished season, which may be one that another tab kept.
+fn may_start(level: Level) -> Bool {
+  own = if @has_begun { @play.diary() } else { none }
+  unfinished = (if own is none { @kept.value } else { own }) else return true
+  await dialog.confirm(
+    "Give up the unfinished season?",
+    detail: "Starting {level.label} ends the one in progress: {wording.progress(unfinished.level, unfinished.minute)}.",
+    accept: "Give it up",
+    decline: "Keep it",
+    is_destructive: true,
+  )
+}
 
 fn begin(level: Level, seed: Int) {
   @play = Play(level, seed)

@@ -1,3 +1,4 @@
+import json
 import random { Rng }
 import test_tabs { BrowserTab, css, open_blank_tab, open_tab, wait }
 import ./helpers {
@@ -131,12 +132,70 @@ test "of two tabs, the one that was played last is kept" {
     and duties(second) == ["Fetching berg 1", "Standing by"]
 }
 
-test "one click on a level doesn't end the season" {
-  tab = start_season()
-  idle_for(tab, 1)
+const question = "Give up the unfinished season?"
+
+test "one click on a level doesn't end the season, but agreeing to give it up does" {
+  set_time_limit(120s)
+  tab = resume_season("thaw", 1, 30 * 60)
+  for key in ["n", "left", "left", "t"] { tab.press(key) }
+  before = (tab.screen(), tab.stored(:local, "season"))
+  for uses_escape in [false, true] {
+    tab.click("Menu")
+    tab.click("Start Midsummer")
+    expect tab.is_visible(question) and tab.is_focused("Keep it")
+    if uses_escape { tab.press("escape") } else { tab.click("Keep it") }
+    tab.click("Back to this season")
+    expect (tab.screen(), tab.stored(:local, "season")) == before
+  }
+
   tab.click("Menu")
   tab.click("Start Midsummer")
-  expect clock(tab) == "Day 1 of 3 03:00"
+  tab.click("Give it up")
+  expect clock(tab) == "Day 1 of 5 02:00"
+  tab.reload()
+  expect offer_in(tab) == "Midsummer, day 1, 02:00"
+}
+
+fn kept_ice(tab: BrowserTab) -> (Text, Int)? {
+  diary = try json.try_decode<Diary>(try tab.stored(:local, "season"))
+  (diary.level.name, diary.seed)
+}
+
+test "an address's ice waits behind a kept season, until its level is started" {
+  set_time_limit(120s)
+  tab = start_season()
+  tab.visit("/?season=surge&ice=42")
+  expect offer_in(tab) == "Spring thaw, day 1, 02:00"
+  tab.click("Start The surge")
+  tab.click("Keep it")
+  expect kept_ice(tab) == ("thaw", 1)
+  tab.click("Start The surge")
+  tab.click("Give it up")
+  expect kept_ice(tab) == ("surge", 42) and clock(tab) == "Day 1 of 7 02:00"
+
+  // After that, a new season has new ice.
+  tab.click("Menu")
+  tab.click("Start The surge")
+  tab.click("Give it up")
+  expect kept_ice(tab) is some(("surge", seed)) and seed != 42
+}
+
+test "no way of starting a season replaces another tab's without asking" {
+  set_time_limit(120s)
+  finished = resume_season("thaw", 2, 72 * 60 - 2)
+  finished.press("p")
+  wait(500ms)
+  fresh = open_blank_tab()
+  fresh.set_frame_rate(4)
+  fresh.visit("/")
+  start_season().close()
+
+  finished.click("Try again")
+  fresh.press("escape")
+  expect finished.is_visible(question) and fresh.is_visible(question)
+  fresh.click("Keep it")
+  fresh.click("Start Midsummer")
+  expect fresh.is_visible(question) and kept_ice(fresh) == ("thaw", 1)
 }
 
 // Returns the keys for an order, a new goal or a cast-off, for any of the first few bergs.

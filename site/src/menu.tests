@@ -31,6 +31,7 @@ test "the menu holds a season, which can be gone back to or replaced" {
   tab.click("Pause")
   tab.click("Menu")
   tab.click("Start Midsummer")
+  tab.click("Give it up")
   wait(3s)
   expect clock(tab) == "Day 1 of 5 03:00" and duties(tab)[1] == "Standing by"
 }
