@@ -16,6 +16,7 @@ It's written in Stet, whose pages are experimental. It has been tried only in Ch
 
 - **Drag a berg** to where you want it, or click it and then click the place. The nearer free tug ropes it and tows it there. If both are busy, the order waits its turn.
 - **A tag such as 11:00** names the first sailing that a berg is holding up, or is going to. That counts any minute from the due time until the ferry is forecast to leave or be canceled. While you aim, time slows, the water that's too shallow for the berg turns sandy, and a tag says what the tow would achieve.
+- **A berg's number** is on the map if it's tagged, in the lane, under orders or chosen. In a crowd, numbers and tags move apart, each on a stem, and a draft that has no room is left out.
 - **Keep watch on what you've put aground.** Melting floats a berg off, and makes it split or roll, which also throws off its rope. A crack shows about three hours before.
 - **The side view** shows each keel in the two currents. Point at a berg to see the bottom along its way.
 - **The chart** can be zoomed and replayed at any time. Trace picks out the bergs that canceled a sailing.

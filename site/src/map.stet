@@ -2,6 +2,7 @@
 import browser
 import ./game
 import ./helm { Pointer }
+import ./paint/labels { Labels }
 import ./paint/plans
 import ./paint/scene
 import ./paint/scenery
@@ -29,11 +30,11 @@ fn animate(canvas: HTMLCanvasElement) {
     _ = await Window.next_frame()
     surface = Surface.fit(canvas, fjord.length) else continue
     @is_turned = surface.is_turned
-    paint_frame(surface)
+    paint_frame(surface, (Size(canvas.client_width), Size(canvas.client_height)))
   }
 }
 
-fn paint_frame(surface: Surface) {
+fn paint_frame(surface: Surface, size: (Size, Size)) {
   if helm.chosen is some(berg) and helm.plan is some(plan) and plan.on(berg.id) is some(outlook) {
     plans.paint_shallows(surface, @ledges, berg)
     plans.paint_drift(surface, berg, outlook)
@@ -48,6 +49,7 @@ fn paint_frame(surface: Surface) {
 
   plans.paint_orders(surface, game.season, game.lookout)
   scene.paint(surface, game.season, game.lookout, game.now)
+  Labels(size, game.season, game.lookout, helm.chosen?.id, game.now).paint(surface)
   if helm.chosen is some(berg) and helm.aim is some(aim) and helm.plan is some(plan) {
     plans.paint_aim(surface, game.season, berg, aim, plan)
   }

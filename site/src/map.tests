@@ -1,5 +1,10 @@
-import test_tabs { BrowserTab, wait }
-import ./helpers { click_at, color_on, hex, idle_for, point_at, start_season, windows }
+import test_tabs { BoundingBox, BrowserTab, css, wait }
+import ./helpers {
+  click_at, color_on, hex, idle_for, point_at, resume_season, start_season, windows,
+}
+import ./paint/labels { Label }
+import ./rules/forecast { Lookout }
+import ./rules/season { Season }
 
 with test_tabs
 
@@ -75,6 +80,37 @@ test "a berg that's holding the ferry keeps its tag, and no aim for it says that
   click_at(tab, 2484.0, 895.0)
   point_at(tab, 3000.0, 700.0)
   expect tag_color(tab, 3000.0, 700.0 - 79.0, 22.0) == scene.warning_color
+}
+
+// Whether the map has a pill here, with a light number on dark, and dark words on its color.
+fn has_tag(tab: BrowserTab, label: Label) -> Bool {
+  (left, top, width) = (F64(label.box.left), F64(label.box.top), label.box.width)
+  across =
+    List.filled_by(width - 6, i => tab.color_at(css("#scene"), left + 3.5 + F64(i), top + 8.5))
+  (number, words) = (across[..8], across[across.size - 30..])
+  hex(tab.color_at(css("#scene"), left + F64(width) - 15.0, top + 1.5)) == label.color
+    and number.any(color => hex(color) == "#14202a")
+    and number.any(color => color.b > 180)
+    and words.any(color => hex(color) == label.color)
+    and words.any(color => color.r < 100)
+}
+
+test "in a crowd, each tag is drawn whole in its own place, and clear of the notice of a pause" {
+  set_time_limit(180s)
+  (minute, width) = (82 * 60 + 20, each(390, 1280))
+  tab = resume_season("surge", 2, minute, width: width)
+  var model = Season(:surge, 2)
+  while model.minute < minute { model.pass_minute() }
+
+  (map, notice) = (tab.bounding_box(css("#scene")), tab.bounding_box(css(".paused")))
+  size = (Size(map.width.to_int_clamped()), Size(map.height.to_int_clamped()))
+  tags = Labels(size, model, Lookout(model), none, F64(minute)).all.filter(it => it.words.has(':'))
+  expect tags.size >= 4
+  for tag in tags {
+    (x, y) = (map.x + F64(tag.box.left), map.y + F64(tag.box.top))
+    expect has_tag(tab, tag)
+    expect not notice.overlaps(BoundingBox { x, y, width: F64(tag.box.width), height: 16.0 })
+  }
 }
 
 // Whether there's a solid stroke on this side of a berg, beyond its edge and its ring.

@@ -74,8 +74,7 @@ fn paint_facets(surface: Surface, berg: Berg, center: Spot, corners: [Spot]) {
   surface.fill(top, "#f8fdff")
 }
 
-// Writes its draft beside it, with a chevron for each meter a minute that it drifts. A
-// grounded berg just gets a dotted ring.
+// Draws a chevron for each meter a minute that it drifts. A grounded berg gets a dotted ring.
 pub fn paint_marks(surface: Surface, berg: Berg, center: Spot, velocity: Point) {
   edge = F64(berg.radius()) / 100.0 + 3.0 * surface.pixel
   if berg.is_aground() {
@@ -91,8 +90,4 @@ pub fn paint_marks(surface: Surface, berg: Berg, center: Spot, velocity: Point) 
       surface.line(chevron.map(spot => tip + spot * surface.pixel), color, width: 1.8)
     }
   })
-
-  // It goes on the south side, clear of the chevrons.
-  gap = (if surface.is_turned { 16.0 } else { 7.0 }) * surface.pixel
-  surface.caption("{berg.draft()} m", center + Spot(0.0, edge + gap), color)
 }

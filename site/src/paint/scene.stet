@@ -1,7 +1,6 @@
 // Everything on the map that moves. `now` is the season's minute, with the part of it that has
 // passed, so that things glide from one minute to the next.
 import ../rules/berg { Berg }
-import ../rules/calendar { time_of_day }
 import ../rules/ferry { blocks_lane }
 import ../rules/forecast { Lookout }
 import ../rules/point { Point }
@@ -26,16 +25,22 @@ pub fn paint(surface: Surface, season: Season, lookout: Lookout, now: F64) {
   boats.paint_ferry(surface, season.ferry, now)
   atmosphere.paint_splashes(surface, season.logbook.entries, now)
   for i, berg in season.ice.bergs {
-    // A roped berg's marks would cover its tug.
-    if not (season.fleet.tug_on(berg.id)?.is_alongside() else false) {
+    if not is_roped(berg, season) {
       bergs.paint_marks(surface, berg, centers[i], berg.velocity(season.minute))
     }
 
-    paint_alarm(surface, berg, centers[i], lookout.threat(season, berg))
+    if alarm_color(berg, lookout.threat(season, berg)) is some(color) {
+      surface.ring(centers[i], F64(berg.radius()) / 100.0 + 2.0 * surface.pixel, color, width: 2.0)
+    }
   }
 }
 
-fn center_of(berg: Berg, season: Season, now: F64) -> Spot {
+// A roped berg gets no marks or draft, which would cover its tug.
+pub fn is_roped(berg: Berg, season: Season) -> Bool {
+  season.fleet.tug_on(berg.id)?.is_alongside() else false
+}
+
+pub fn center_of(berg: Berg, season: Season, now: F64) -> Spot {
   var step = berg.velocity(season.minute)
   if season.fleet.tug_on(berg.id)?.duty() == :towing
       and season.fleet.orders.get(berg.id) is some(goal) {
@@ -69,13 +74,8 @@ fn rope_round(berg: Spot, radius: F64, tug: Spot) -> List<Spot> {
   [tug] + List.filled_by(13, i => berg + polar(back + F64(i - 6) / 3.0, radius * 0.88)) + [tug]
 }
 
-// Rings a berg that's in the lane, or tags it with the sailing that it's going to block.
-fn paint_alarm(surface: Surface, berg: Berg, center: Spot, threat: Int?) {
-  if threat is none and not blocks_lane(berg) { return }
-  color = if blocks_lane(berg) { danger_color } else { warning_color }
-  edge = F64(berg.radius()) / 100.0 + 2.0 * surface.pixel
-  surface.ring(center, edge, color, width: 2.0)
-  if threat is some(due) {
-    surface.tag(time_of_day(due), surface.below(center, -edge - 10.0 * surface.pixel), color)
-  }
+// Returns the color of the ring and the tag of a berg that's in the lane, or will block a sailing.
+pub fn alarm_color(berg: Berg, threat: Int?) -> Text? {
+  if blocks_lane(berg) { return danger_color }
+  if threat is none { none } else { warning_color }
 }

@@ -161,6 +161,19 @@ pub fn Surface.upright(self, center: Spot, draw: fn()) {
   })
 }
 
+// Runs `draw` on a surface whose units are pixels from the canvas's top left corner.
+pub fn Surface.in_pixels(self, draw: fn(Surface)) {
+  screen = Surface {
+    pen: @pen,
+    pixel: 1.0,
+    span: @span / @pixel,
+    breadth: @breadth / @pixel,
+    is_turned: false,
+  }
+
+  @upright(Spot(0.0, if @is_turned { @breadth } else { 0.0 }), () => draw(screen))
+}
+
 pub fn Surface.faded(self, opacity: F64, draw: fn()) {
   @pen.global_alpha = opacity.clamp(0.0, 1.0)
   draw()
@@ -180,38 +193,51 @@ pub fn Surface.with_shadow(self, draw: fn()) {
 pub const plain_font = "bold 11px Arial, sans-serif"
 pub const place_font = "italic 13px Georgia, serif"
 
-pub fn Surface.label(self, text: Str, center: Spot, color: Str, font: Str = plain_font) {
+pub const dark_ink = "#14202a"
+
+// `most` is the width in pixels that the text is squeezed into, if it's wider.
+pub fn Surface.label(
+  self,
+  text: Str,
+  center: Spot,
+  color: Str,
+  font: Str = plain_font,
+  most: F64? = none,
+) {
   @upright(center, () => {
     @pen.font = font
     @pen.fill_style = color
-    @pen.fill_text(text, 0, 0)
+    @pen.fill_text(text, 0, 0, max_width: most)
   })
 }
 
 // A label with a dark edge, which can be read over anything.
-pub fn Surface.caption(self, text: Str, center: Spot, color: Str) {
+pub fn Surface.caption(self, text: Str, center: Spot, color: Str, most: F64? = none) {
   @upright(center, () => {
     @pen.font = plain_font
     @pen.line_width = 3
     @pen.stroke_style = "#0b2638cc"
-    @pen.stroke_text(text, 0, 0)
+    @pen.stroke_text(text, 0, 0, max_width: most)
   })
 
-  @label(text, center, color)
+  @label(text, center, color, most: most)
+}
+
+// Its width and height are in pixels.
+pub fn Surface.pill(self, center: Spot, width: F64, height: F64, color: Str) {
+  @upright(center, () => {
+    @pen.begin_path()
+    @pen.round_rect(-width / 2.0, -height / 2.0, width, height, height / 2.0)
+    @pen.fill_style = color
+    @pen.fill()
+  })
 }
 
 // Dark text on a colored pill.
 pub fn Surface.tag(self, text: Str, center: Spot, color: Str) {
-  @upright(center, () => {
-    @pen.font = plain_font
-    width = @pen.measure_text(text).width + 12.0
-    @pen.begin_path()
-    @pen.round_rect(-width / 2.0, -8.5, width, 16, 8)
-    @pen.fill_style = color
-    @pen.fill()
-  })
-
-  @label(text, center, "#14202a")
+  @pen.font = plain_font
+  @pill(@below(center, -0.5 * @pixel), @pen.measure_text(text).width + 12.0, 16.0, color)
+  @label(text, center, dark_ink)
 }
 
 // Returns the spot that's this much further down the screen.

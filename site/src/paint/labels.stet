@@ -1,0 +1,191 @@
+// The numbers, tags and drafts on the map, which are laid out together so that none covers another.
+// Places here are in pixels from the map's top left corner, whichever way it stands.
+import ../rules/berg { Berg }
+import ../rules/calendar { time_of_day }
+import ../rules/ferry { blocks_lane }
+import ../rules/fjord
+import ../rules/forecast { Lookout }
+import ../rules/season { Season }
+import ./bergs { reach_of }
+import ./layout { Box, Layout }
+import ./scene { alarm_color, center_of }
+import ./surface { Spot, Surface, dark_ink, is_tall, on_map, polar }
+
+const pill_height = 16
+const caption_height = 12
+
+// Where the style sheet puts the notice of a pause.
+const pause_notice = Box { left: 10, top: 10, width: 240, height: 26 }
+
+// What a label is about.
+data Circle { center: Spot, radius: F64 }
+
+// A pill has a berg's number, words or both, and a stem to its subject. A caption is bare words.
+type Look = pill(number: Text, subject: Circle) | caption
+
+pub data Label { look: Look, words: Text, color: Text, box: Box }
+
+pub type Labels { layout: Layout, pub readonly all: List<Label> = [] }
+
+// The map is this many pixels wide and high. Numbers and tags come first, so they get the best
+// places, and drafts take what's left.
+pub fn Labels.new(
+  size: (Size, Size),
+  season: Season,
+  lookout: Lookout,
+  chosen: Int?,
+  now: F64,
+) -> Labels {
+  var labels = Labels { layout: Layout(size.0, size.1) }
+  labels.layout.keep_clear(pause_notice)
+  labels.add_numbers(season, lookout, chosen, now)
+  labels.add_drafts(season, now)
+  labels
+}
+
+fn Labels.add_numbers(edit self, season: Season, lookout: Lookout, chosen: Int?, now: F64) {
+  numbered = season.ice.bergs
+    .map(berg => (berg, lookout.threat(season, berg)))
+    .filter(((berg, threat)) => {
+      threat is not none
+        or blocks_lane(berg)
+        or season.fleet.orders.has(berg.id)
+        or berg.id == chosen
+    })
+
+  // No label may hide a berg that has a number, or the tug that's roping it.
+  for (berg, _) in numbered {
+    circle = @circle_of(berg, season, now)
+    across = Size((2.0 * circle.radius).to_int_clamped())
+    @layout.keep_clear(box_at(circle.center, across, across))
+    if season.fleet.tug_on(berg.id) is some(tug) and tug.is_alongside() {
+      @layout.keep_clear(box_at(@on_screen(on_map(tug.place)), 10, 10))
+    }
+  }
+
+  for (berg, threat) in numbered {
+    color = alarm_color(berg, threat) else "#ffffff"
+    @add_pill("{berg.id}", threat.map(time_of_day) else "", color, @circle_of(berg, season, now))
+  }
+}
+
+// A pill is never left out. It goes as near to its subject as there's room, and above if it can.
+fn Labels.add_pill(edit self, number: Str, words: Str, color: Str, subject: Circle) {
+  width = part_width(number) + part_width(words)
+  ways = [
+    Spot(0.0, -1.0), Spot(0.0, 1.0), Spot(1.0, 0.0), Spot(-1.0, 0.0), Spot(0.8, -0.8),
+    Spot(-0.8, -0.8), Spot(0.8, 0.8), Spot(-0.8, 0.8),
+  ]
+
+  // On a map that has no room at all, it covers whatever is above its subject.
+  var box = box_beside(subject, ways[0], 4.5, width, pill_height)
+  for further in 0..max(@layout.width, @layout.height) by 6 {
+    choices = ways.map(way => box_beside(subject, way, 4.5 + F64(further), width, pill_height))
+    box = @layout.place(choices) else continue
+    break
+  }
+
+  @all.push(Label { look: :pill(number, subject), words, color, box })
+}
+
+// A draft goes south or north of its berg, clear of the chevrons, and is left out if neither is
+// free.
+fn Labels.add_drafts(edit self, season: Season, now: F64) {
+  south = if @is_turned() { Spot(-1.0, 0.0) } else { Spot(0.0, 1.0) }
+  for berg in season.ice.bergs {
+    if berg.is_aground() or scene.is_roped(berg, season) { continue }
+    (words, circle) = ("{berg.draft()} m", @circle_of(berg, season, now))
+    box = @layout.place(
+      [south, south * -1.0].map(
+        way => box_beside(circle, way, 4.0, text_width(words) + 2, caption_height)
+      )
+    ) else continue
+    @all.push(Label { look: :caption, words, color: reach_of(berg.draft()).color, box })
+  }
+}
+
+fn Labels.is_turned(self) -> Bool { is_tall(F64(@layout.width), F64(@layout.height)) }
+
+fn Labels.pixels_a_meter(self) -> F64 { F64(max(@layout.width, @layout.height)) / fjord.length }
+
+fn Labels.on_screen(self, spot: Spot) -> Spot {
+  scaled = spot * @pixels_a_meter()
+  if @is_turned() { Spot(F64(@layout.width) - scaled.y, scaled.x) } else { scaled }
+}
+
+fn Labels.circle_of(self, berg: Berg, season: Season, now: F64) -> Circle {
+  Circle {
+    center: @on_screen(center_of(berg, season, now)),
+    radius: F64(berg.radius()) / 100.0 * @pixels_a_meter(),
+  }
+}
+
+fn box_at(center: Spot, width: Size, height: Size) -> Box {
+  (left, top) = (center.x - F64(width) / 2.0, center.y - F64(height) / 2.0)
+  Box { left: left.round().to_int_clamped(), top: top.round().to_int_clamped(), width, height }
+}
+
+fn box_beside(circle: Circle, way: Spot, gap: F64, width: Size, height: Size) -> Box {
+  half_box = Spot(way.x * F64(width), way.y * F64(height)) * 0.5
+  box_at(circle.center + way * (circle.radius + gap) + half_box, width, height)
+}
+
+// About how wide it is in the plain font. Words are squeezed to fit if the browser's font is wider.
+fn text_width(text: Str) -> Size {
+  text.bytes.sum(letter => if " .:filrt".has(letter) { 4 } else if letter == 'm' { 10 } else { 7 })
+}
+
+fn part_width(text: Str) -> Size {
+  if text.is_empty() { 0 } else { text_width(text) + 6 }
+}
+
+fn middle_of(box: Box) -> Spot {
+  Spot(F64(box.left) + F64(box.width) / 2.0, F64(box.top) + F64(box.height) / 2.0)
+}
+
+pub fn Labels.paint(self, surface: Surface) {
+  surface.in_pixels(screen => {
+    for label in @all {
+      if label.look is :pill(_, subject) { paint_stem(screen, label, subject) }
+    }
+
+    for label in @all {
+      match label.look {
+        :pill(number, _) => paint_pill(screen, label, number)
+        :caption => screen.caption(
+          label.words,
+          middle_of(label.box),
+          label.color,
+          most: F64(label.box.width - 2),
+        )
+      }
+    }
+  })
+}
+
+fn paint_stem(screen: Surface, label: Label, subject: Circle) {
+  toward = middle_of(label.box) - subject.center
+  foot = subject.center + polar(toward.y.atan2(toward.x), subject.radius)
+  screen.line([foot, middle_of(label.box)], label.color, width: 1.5)
+}
+
+// The number is light on dark, so that it isn't read as part of the time.
+fn paint_pill(screen: Surface, label: Label, number: Str) {
+  (left, middle) = (F64(label.box.left), middle_of(label.box).y + 0.5)
+  (number_width, words_width) = (F64(part_width(number)), F64(part_width(label.words)))
+  screen.pill(middle_of(label.box), F64(label.box.width), F64(pill_height), label.color)
+  screen.label(
+    label.words,
+    Spot(left + number_width + words_width / 2.0 - 1.0, middle),
+    dark_ink,
+    most: words_width - 4.0,
+  )
+  if number.is_empty() { return }
+  screen.pill(
+    Spot(left + number_width / 2.0, middle - 0.5),
+    number_width - 2.0,
+    F64(pill_height - 2),
+    dark_ink,
+  )
+  screen.label(number, Spot(left + number_width / 2.0, middle), "#ffffff", most: number_width - 4.0)
+}

@@ -1,0 +1,87 @@
+import ../rules/calendar { day, hour }
+import ../rules/point { Point }
+
+const laptop: (Size, Size) = (964, 482)
+
+// The map in windows 320, 390, 560 and 1280 wide.
+const sizes: List<(Size, Size)> = [(229, 458), (326, 652), (528, 264), laptop]
+
+fn run_until(edit season: Season, minute: Int) {
+  while season.minute < minute { season.pass_minute() }
+}
+
+fn labels_for(season: Season, size: (Size, Size), chosen: Int? = none) -> Labels {
+  Labels(size, season, Lookout(season), chosen, F64(season.minute))
+}
+
+// Returns what the pills say, such as "13 16:00".
+fn Labels.pills(self) -> List<Text> {
+  @all.filter_map(label => {
+    :pill(number, _) = label.look else return none
+    some(Text("{number} {label.words}".trim()))
+  })
+}
+
+test "a berg has its number if it's tagged, under orders or chosen, and otherwise just its draft" {
+  var season = Season(:thaw, 1)
+  expect labels_for(season, laptop).pills() == ["1 11:00", "2 11:00"]
+  season.order_tow(2, Point.from_meters(2950.0, 1340.0))
+  labels = labels_for(season, laptop, chosen: 6)
+  expect labels.pills() == ["1 11:00", "2", "6"]
+
+  // Berg 5 is aground.
+  expect labels.all.filter(label => label.look is :caption).map(label => label.words)
+    == ["25 m", "142 m", "44 m", "123 m", "16 m"]
+}
+
+test "a berg in the lane has its number, though it will be gone before the next sailing" {
+  var season = Season(:surge, 2)
+  run_until(edit season, 3 * day + 10 * hour + 20)
+  expect season.ice.bergs.filter(blocks_lane).map(berg => berg.id) == [33, 49, 52]
+  expect labels_for(season, laptop).pills()[..3] == ["33 11:00", "49", "52 11:00"]
+}
+
+test "the berg that will hold the 16:00 and the one that will cancel it both have number and tag" {
+  var season = Season(:thaw, 44)
+  run_until(edit season, 2 * day + 13 * hour)
+  expect labels_for(season, laptop).pills().filter(it => it.ends_with("16:00"))
+    == ["13 16:00", "30 16:00"]
+}
+
+fn pixels_of(box: Box) -> List<(Int, Int)> {
+  List.filled_by(box.width * box.height, i => (box.left + i % box.width, box.top + i / box.width))
+}
+
+test "in any crowd, on any map, every tag is shown, and no pixel belongs to two labels" {
+  set_time_limit(180s)
+  var season = Season(:surge, 2), tags_seen = 0
+  for minute in 10 * hour + 20..7 * day by 12 * hour {
+    run_until(edit season, minute)
+    var all_ordered = copy season
+    for berg in season.ice.bergs {
+      all_ordered.order_tow(berg.id, Point.from_meters(2300.0, 1000.0))
+    }
+
+    for shown in [season, all_ordered] {
+      lookout = Lookout(shown)
+      tags = shown.ice.bergs.filter_map(
+        berg => some("{berg.id} {time_of_day(try lookout.threat(shown, berg))}")
+      )
+      tags_seen += tags.size
+      for size in sizes {
+        labels = Labels(size, shown, lookout, none, F64(minute))
+        expect labels.pills().filter(it => it.has(':')) == tags
+        expect labels.pills().size >= shown.fleet.orders.size
+        pixels = labels.all.flat_map(label => pixels_of(label.box))
+        expect Set.of(pixels).size == pixels.size
+        expect pixels.all(((x, y)) => 0 <= x < size.0 and 0 <= y < size.1)
+      }
+    }
+  }
+
+  expect tags_seen > 100
+}
+
+test "a tag is kept even on a map that has no room for it" {
+  expect labels_for(Season(:thaw, 1), (40, 20)).pills() == ["1 11:00", "2 11:00"]
+}
