@@ -67,9 +67,10 @@ pub action play_again() {
 fn may_start(level: Level) -> Bool {
   own = if @has_begun { @play.diary() } else { none }
   unfinished = (if own is none { @kept.value } else { own }) else return true
+  progress = wording.progress(unfinished.level, unfinished.minute)
   await dialog.confirm(
     "Give up the unfinished season?",
-    detail: "Starting {level.label} ends the one in progress: {wording.progress(unfinished.level, unfinished.minute)}.",
+    detail: "Starting {level.label} ends the one in progress: {progress}.",
     accept: "Give it up",
     decline: "Keep it",
     is_destructive: true,

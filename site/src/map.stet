@@ -2,11 +2,12 @@
 import browser
 import ./game
 import ./helm { Pointer }
-import ./paint/labels { Labels }
+import ./paint/labels { AimTag, Labels }
 import ./paint/plans
 import ./paint/scene
 import ./paint/scenery
 import ./paint/surface { Surface, is_tall }
+import ./rules/berg { Berg }
 import ./rules/fjord
 import ./rules/point { Point, centimeters }
 
@@ -49,10 +50,17 @@ fn paint_frame(surface: Surface, size: (Size, Size)) {
 
   plans.paint_orders(surface, game.season, game.lookout)
   scene.paint(surface, game.season, game.lookout, game.now)
-  Labels(size, game.season, game.lookout, helm.chosen?.id, game.now).paint(surface)
-  if helm.chosen is some(berg) and helm.aim is some(aim) and helm.plan is some(plan) {
-    plans.paint_aim(surface, game.season, berg, aim, plan)
+  var aim_tag: AimTag? = none
+  if helm.chosen is some(berg)
+      and helm.aim is some(aim)
+      and helm.plan is some(plan)
+      and plan.on(berg.id) is some(outlook) {
+    plans.paint_aim(surface, berg, aim, outlook)
+    (words, color) = plans.aim_tag(game.season, berg, plan)
+    aim_tag = AimTag { words, color, berg: Berg { ..berg, place: aim } }
   }
+
+  Labels(size, game.season, game.lookout, helm.chosen?.id, game.now, aim: aim_tag).paint(surface)
 }
 
 fn pointer_of(event: PointerEvent) -> Pointer {

@@ -44,25 +44,27 @@ table splash_word(change: Change) -> Str? {
   :strayed_in or :melted or :went_to_sea => none
 }
 
-pub fn paint_splashes(surface: Surface, entries: [Entry], now: F64) {
+// Something that has just happened to a berg. Its age goes from 0 to 1 as it fades.
+pub data Splash { word: Text, center: Spot, radius: F64, age: F64, is_violent: Bool }
+
+pub fn splashes(entries: [Entry], now: F64) -> List<Splash> {
+  var found = List<Splash>()
   for entry in reverse entries {
     age = (now - F64(entry.minute)) / splash_minutes
     if age >= 1.0 { break }
     :sighting(sighting) = entry.event else continue
     word = splash_word(sighting.change) else continue
     (center, radius) = (on_map(sighting.berg.place), F64(sighting.berg.radius()) / 100.0)
-
-    // A berg may roll and float off at once, so those words go on opposite sides of it.
     is_violent = sighting.change is not :grounded and sighting.change is not :refloated
-    rise = (radius + (26.0 + 14.0 * age) * surface.pixel) * (if is_violent { -1.0 } else { 1.0 })
-    if is_violent {
-      surface.faded(1.0 - age, () => paint_waves(surface, center, radius, age.sqrt()))
-    }
+    found.push(Splash { word, center, radius, age, is_violent })
+  }
 
-    surface.faded(
-      3.0 - 3.0 * age,
-      () => surface.caption(word, surface.below(center, rise), "#ffffff"),
-    )
+  found
+}
+
+pub fn paint_splashes(surface: Surface, entries: [Entry], now: F64) {
+  for splash in splashes(entries, now).filter(it => it.is_violent) {
+    surface.faded(1.0 - splash.age, () => paint_waves(surface, splash.center, splash.radius, splash.age.sqrt()))
   }
 }
 

@@ -1,4 +1,4 @@
-// The numbers, tags and drafts on the map, which are laid out together so that none covers another.
+// The map's numbers, tags, drafts and other words, laid out together so that none covers another.
 // Places here are in pixels from the map's top left corner, whichever way it stands.
 import ../rules/berg { Berg }
 import ../rules/calendar { time_of_day }
@@ -6,6 +6,7 @@ import ../rules/ferry { blocks_lane }
 import ../rules/fjord
 import ../rules/forecast { Lookout }
 import ../rules/season { Season }
+import ./atmosphere
 import ./bergs { reach_of }
 import ./layout { Box, Layout }
 import ./scene { alarm_color, center_of }
@@ -21,24 +22,35 @@ const pause_notice = Box { left: 10, top: 10, width: 240, height: 26 }
 data Circle { center: Spot, radius: F64 }
 
 // A pill has a berg's number, words or both, and a stem to its subject. A caption is bare words.
-type Look = pill(number: Text, subject: Circle) | caption
+type Look = pill(number: Text, subject: Circle) | caption(opacity: F64)
 
 pub data Label { look: Look, words: Text, color: Text, box: Box }
 
+// The words at an aim. `berg` is as it would lie there.
+pub data AimTag { words: Text, color: Text, berg: Berg }
+
 pub type Labels { layout: Layout, pub readonly all: List<Label> = [] }
 
-// The map is this many pixels wide and high. Numbers and tags come first, so they get the best
-// places, and drafts take what's left.
+// The map is this many pixels wide and high. Each label gets the best place that's left, so the
+// aim's words come first, being the widest, and the drafts come last.
 pub fn Labels.new(
   size: (Size, Size),
   season: Season,
   lookout: Lookout,
   chosen: Int?,
   now: F64,
+  aim: AimTag? = none,
 ) -> Labels {
   var labels = Labels { layout: Layout(size.0, size.1) }
   labels.layout.keep_clear(pause_notice)
+  if aim is some(tag) {
+    // It stands further off than a berg's tag does, so that a finger doesn't hide it.
+    circle = labels.circle_at(on_map(tag.berg.place), F64(tag.berg.radius()) / 100.0)
+    labels.add_pill("", tag.words, tag.color, Circle { ..circle, radius: circle.radius + 10.0 })
+  }
+
   labels.add_numbers(season, lookout, chosen, now)
+  labels.add_splash_words(season, now)
   labels.add_drafts(season, now)
   labels
 }
@@ -88,19 +100,44 @@ fn Labels.add_pill(edit self, number: Str, words: Str, color: Str, subject: Circ
   @all.push(Label { look: :pill(number, subject), words, color, box })
 }
 
-// A draft goes south or north of its berg, clear of the chevrons, and is left out if neither is
-// free.
+// A caption that has no room in any of these directions is left out.
+fn Labels.add_caption(
+  edit self,
+  words: Str,
+  color: Str,
+  subject: Circle,
+  ways: [Spot],
+  gap: F64,
+  opacity: F64 = 1.0,
+) {
+  choices = ways.map(way => box_beside(subject, way, gap, text_width(words) + 2, caption_height))
+  box = @layout.place(choices) else return
+  @all.push(Label { look: :caption(opacity), words, color, box })
+}
+
+// A berg may roll and float off at once, so those words set out on opposite sides of it.
+fn Labels.add_splash_words(edit self, season: Season, now: F64) {
+  for splash in atmosphere.splashes(season.logbook.entries, now) {
+    way = Spot(0.0, if splash.is_violent { -1.0 } else { 1.0 })
+    (circle, gap) = (@circle_at(splash.center, splash.radius), 20.0 + 14.0 * splash.age)
+    @add_caption(
+      splash.word,
+      "#ffffff",
+      circle,
+      [way, way * -1.0],
+      gap,
+      opacity: 3.0 - 3.0 * splash.age,
+    )
+  }
+}
+
+// A draft goes south or north of its berg, clear of the chevrons.
 fn Labels.add_drafts(edit self, season: Season, now: F64) {
   south = if @is_turned() { Spot(-1.0, 0.0) } else { Spot(0.0, 1.0) }
   for berg in season.ice.bergs {
     if berg.is_aground() or scene.is_roped(berg, season) { continue }
-    (words, circle) = ("{berg.draft()} m", @circle_of(berg, season, now))
-    box = @layout.place(
-      [south, south * -1.0].map(
-        way => box_beside(circle, way, 4.0, text_width(words) + 2, caption_height)
-      )
-    ) else continue
-    @all.push(Label { look: :caption, words, color: reach_of(berg.draft()).color, box })
+    (draft, circle) = (berg.draft(), @circle_of(berg, season, now))
+    @add_caption("{draft} m", reach_of(draft).color, circle, [south, south * -1.0], 4.0)
   }
 }
 
@@ -113,11 +150,13 @@ fn Labels.on_screen(self, spot: Spot) -> Spot {
   if @is_turned() { Spot(F64(@layout.width) - scaled.y, scaled.x) } else { scaled }
 }
 
+// Its center and radius are given in meters.
+fn Labels.circle_at(self, center: Spot, radius: F64) -> Circle {
+  Circle { center: @on_screen(center), radius: radius * @pixels_a_meter() }
+}
+
 fn Labels.circle_of(self, berg: Berg, season: Season, now: F64) -> Circle {
-  Circle {
-    center: @on_screen(center_of(berg, season, now)),
-    radius: F64(berg.radius()) / 100.0 * @pixels_a_meter(),
-  }
+  @circle_at(center_of(berg, season, now), F64(berg.radius()) / 100.0)
 }
 
 fn box_at(center: Spot, width: Size, height: Size) -> Box {
@@ -152,15 +191,14 @@ pub fn Labels.paint(self, surface: Surface) {
     for label in @all {
       match label.look {
         :pill(number, _) => paint_pill(screen, label, number)
-        :caption => screen.caption(
-          label.words,
-          middle_of(label.box),
-          label.color,
-          most: F64(label.box.width - 2),
-        )
+        :caption(opacity) => screen.faded(opacity, () => paint_caption(screen, label))
       }
     }
   })
+}
+
+fn paint_caption(screen: Surface, label: Label) {
+  screen.caption(label.words, middle_of(label.box), label.color, most: F64(label.box.width - 2))
 }
 
 fn paint_stem(screen: Surface, label: Label, subject: Circle) {

@@ -29,9 +29,9 @@ test "a berg has its number if it's tagged, under orders or chosen, and otherwis
   labels = labels_for(season, laptop, chosen: 6)
   expect labels.pills() == ["1 11:00", "2", "6"]
 
-  // Berg 5 is aground.
-  expect labels.all.filter(label => label.look is :caption).map(label => label.words)
-    == ["25 m", "142 m", "44 m", "123 m", "16 m"]
+  // Berg 5 has just been reported aground.
+  expect labels.all.filter(label => label.look is :caption(_)).map(label => label.words)
+    == ["Aground", "25 m", "142 m", "44 m", "123 m", "16 m"]
 }
 
 test "a berg in the lane has its number, though it will be gone before the next sailing" {
@@ -62,6 +62,13 @@ test "in any crowd, on any map, every tag is shown, and no pixel belongs to two 
       all_ordered.order_tow(berg.id, Point.from_meters(2300.0, 1000.0))
     }
 
+    // The longest words that an aim can have, right on top of another berg.
+    aim = AimTag {
+      words: "Delays the 11:00. Blocks the 16:00",
+      color: "",
+      berg: season.ice.bergs[0],
+    }
+
     for shown in [season, all_ordered] {
       lookout = Lookout(shown)
       tags = shown.ice.bergs.filter_map(
@@ -69,9 +76,9 @@ test "in any crowd, on any map, every tag is shown, and no pixel belongs to two 
       )
       tags_seen += tags.size
       for size in sizes {
-        labels = Labels(size, shown, lookout, none, F64(minute))
-        expect labels.pills().filter(it => it.has(':')) == tags
-        expect labels.pills().size >= shown.fleet.orders.size
+        labels = Labels(size, shown, lookout, none, F64(minute), aim: aim)
+        expect labels.pills().filter(it => it.has(':')) == [aim.words] + tags
+        expect labels.pills().size > shown.fleet.orders.size
         pixels = labels.all.flat_map(label => pixels_of(label.box))
         expect Set.of(pixels).size == pixels.size
         expect pixels.all(((x, y)) => 0 <= x < size.0 and 0 <= y < size.1)

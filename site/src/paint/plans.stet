@@ -55,18 +55,15 @@ pub fn paint_choice(surface: Surface, berg: Berg) {
   surface.ring(on_map(berg.place), edge, "#ffffff", width: 2.0, dash: 9.0)
 }
 
-// Shows where the tow would end, and says what would come of it.
-pub fn paint_aim(surface: Surface, season: Season, berg: Berg, aim: Point, plan: Lookout) {
-  paint_tow(surface, berg, plan.on(berg.id) else return, "#ffffff")
+// Shows where the tow would end.
+pub fn paint_aim(surface: Surface, berg: Berg, aim: Point, outlook: Outlook) {
+  paint_tow(surface, berg, outlook, "#ffffff")
   surface.ring(on_map(aim), 3.0 * surface.pixel, "#ffffff", width: 2.0)
-  above = surface.below(on_map(aim), -F64(berg.radius()) / 100.0 - 22.0 * surface.pixel)
-  (words, color) = aim_tag(season, berg, plan)
-  surface.tag(words, above, color)
 }
 
 // Returns the words at an aim, and their color. They begin with the sailing that the berg would be
 // tagged for. If the ferry is waiting for it, but it would be clear in time, that's only a delay.
-fn aim_tag(season: Season, berg: Berg, plan: Lookout) -> (Text, Text) {
+pub fn aim_tag(season: Season, berg: Berg, plan: Lookout) -> (Text, Text) {
   var words = List<Text>(), blocked = plan.blocked_sailings(season, berg.id)
   if sailing_held_by(berg, season) is some(held)
       and not plan.has_in_lane(berg.id, held + patience) {
