@@ -145,3 +145,23 @@ test "in a window of any shape, the land and the dusk both reach every corner of
     expect corners.all(((x, y)) => color_on(tab, "#scene", x, y).a > 0)
   }
 }
+
+// Returns how bright a place looks, from 0 to 1, with the moving layer over the still one.
+fn brightness(tab: BrowserTab, x: F64, y: F64) -> F64 {
+  (over, under) = (color_on(tab, "#scene", x, y), color_on(tab, "#scenery", x, y))
+  [(over.r, under.r, 0.21), (over.g, under.g, 0.72), (over.b, under.b, 0.07)].sum(
+    ((top, bottom, weight)) => weight
+      * (F64(top * over.a + bottom * (255 - over.a)) / 65025.0).pow(2.2)
+  )
+}
+
+test "each shoal's name stands out, at noon and in the darkest hour" {
+  set_time_limit(180s)
+  tab = resume_season("thaw", 1, each(12, 23) * 60)
+  for shoal in fjord.shoals {
+    row = List.filled_by(24, i => brightness(tab, shoal.x + 4.15 * F64(i), shoal.y + 4.0))
+
+    // That's the contrast that WCAG's strictest level asks of small text.
+    expect ((row.max() else 0.0) + 0.05) / ((row.min() else 0.0) + 0.05) >= 7.0
+  }
+}
