@@ -50,6 +50,14 @@ pub fn Labels.new(
   }
 
   labels.add_numbers(season, lookout, chosen, now)
+
+  // Only a pill may cover a shoal's name.
+  for shoal in fjord.shoals {
+    labels.layout.keep_clear(
+      box_at(labels.on_screen(Spot(shoal.x, shoal.y)), 7 * shoal.name.size, caption_height)
+    )
+  }
+
   labels.add_splash_words(season, now)
   labels.add_drafts(season, now)
   labels

@@ -2,6 +2,7 @@
 // passed, so that things glide from one minute to the next.
 import ../rules/berg { Berg }
 import ../rules/ferry { blocks_lane }
+import ../rules/fjord
 import ../rules/forecast { Lookout }
 import ../rules/point { Point }
 import ../rules/season { Season }
@@ -10,7 +11,7 @@ import ./atmosphere
 import ./bergs
 import ./boats
 import ./scenery
-import ./surface { Spot, Surface, on_map, polar }
+import ./surface { Spot, Surface, on_map, place_font, polar }
 
 pub const danger_color = "#ff6b5e"
 pub const warning_color = "#ffc247"
@@ -18,6 +19,7 @@ pub const warning_color = "#ffc247"
 pub fn paint(surface: Surface, season: Season, lookout: Lookout, now: F64) {
   atmosphere.paint_night(surface, now)
   atmosphere.paint_currents(surface, now)
+  paint_shoal_names(surface)
   paint_lane(surface, season.ice.bergs.any(blocks_lane))
   centers = season.ice.bergs.map(berg => center_of(berg, season, now))
   for i, berg in season.ice.bergs { bergs.paint(surface, berg, centers[i]) }
@@ -48,6 +50,13 @@ pub fn center_of(berg: Berg, season: Season, now: F64) -> Spot {
   }
 
   on_map(berg.place) + on_map(step) * (now - F64(season.minute))
+}
+
+// They never move, but on the scenery they would be dimmed by the dusk.
+fn paint_shoal_names(surface: Surface) {
+  for shoal in fjord.shoals {
+    surface.caption(shoal.name, Spot(shoal.x, shoal.y), "#fff8e8", font: place_font)
+  }
 }
 
 fn paint_lane(surface: Surface, is_blocked: Bool) {

@@ -3,7 +3,7 @@ import ../rules/ferry { Quay, lane_east, lane_west }
 import ../rules/fjord
 import ../rules/point { Point }
 import ./contours { Field }
-import ./surface { Spot, Surface, place_font, scatter }
+import ./surface { Spot, Surface, scatter }
 
 // One for each of the fjord's ledges, from the shallowest.
 pub const water_colors: List<Text> = [
@@ -35,9 +35,6 @@ pub fn paint(surface: Surface, ledges: Ledges) {
 
   paint_glacier(surface)
   for quay in Quay.all { paint_port(surface, quay) }
-  for shoal in fjord.shoals {
-    surface.label(shoal.name, Spot(shoal.x, shoal.y), "#0d3446", font: place_font)
-  }
 }
 
 fn height_at(spot: Spot) -> F64 {

@@ -212,15 +212,15 @@ pub fn Surface.label(
 }
 
 // A label with a dark edge, which can be read over anything.
-pub fn Surface.caption(self, text: Str, center: Spot, color: Str, most: F64? = none) {
+pub fn Surface.caption(self, text: Str, center: Spot, color: Str, font: Str = plain_font, most: F64? = none) {
   @upright(center, () => {
-    @pen.font = plain_font
+    @pen.font = font
     @pen.line_width = 3
     @pen.stroke_style = "#0b2638cc"
     @pen.stroke_text(text, 0, 0, max_width: most)
   })
 
-  @label(text, center, color, most: most)
+  @label(text, center, color, font: font, most: most)
 }
 
 // Its width and height are in pixels.
