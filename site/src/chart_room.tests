@@ -1,5 +1,7 @@
 import test_tabs { BoundingBox, BrowserTab, css, wait }
-import ./helpers { anvil, clock, color_on, deep_berg, drag, hex, idle_for, start_season, windows }
+import ./helpers {
+  anvil, clock, color_on, deep_berg, drag, hex, idle_for, resume_season, start_season, windows,
+}
 import ./rules/berg { Berg }
 import ./rules/ice { Change }
 import ./rules/point { Point, meter }
@@ -76,6 +78,28 @@ test "a canceled sailing is listed, and marked where its berg was, which can be 
 
   tab.type("Replay the season", "719")
   expect not has_ink(tab, culprit.0, culprit.1, chart.red_ink)
+}
+
+const more_below = "↓ Scroll for more of the 12 sailings"
+
+test "in a window of any shape, the list says so just when it has more sailings below" {
+  set_time_limit(180s)
+  tab = resume_season("thaw", 1, 72 * 60 - 2)
+  tab.press("p")
+  wait(1s)
+  expect tab.is_visible(more_below) and tab.bounding_box(css(".more")).y < 780.0
+  tab.scroll_by(css("td", text: "Day 1, 06:00"), 0, 2000)
+  wait(1s)
+  expect tab.is_visible("Day 3, 21:00") and not tab.is_visible(more_below)
+
+  tab.scroll_by(css("td", text: "Day 3, 21:00"), 0, -2000)
+  for (width, height) in windows {
+    tab.resize(width, height)
+    wait(1s)
+    (rows, frame) =
+      (tab.bounding_box(css(".sailings table")), tab.bounding_box(css(".sailings > div")))
+    expect tab.is_visible(more_below) == (rows.y + rows.height > frame.y + frame.height + 2.0)
+  }
 }
 
 test "on a small laptop, the zoom buttons don't hide the season's last sailing" {
