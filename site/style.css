@@ -172,9 +172,18 @@ aside .sailings {
   background: none;
   display: grid;
   flex: 1 1 300px;
-  grid-template: minmax(0, 1fr) / minmax(0, 1fr);
+  grid-template: minmax(0, 1fr) 26px / minmax(0, 1fr);
   padding: 0;
   contain: size;
+}
+
+.sailings .more {
+  align-content: center;
+  border-radius: var(--radius);
+  background: var(--accent);
+  color: #8fd3e8;
+  font-size: 0.8rem;
+  text-align: center;
 }
 
 .sailings span[data-verdict] { color: var(--verdict); }

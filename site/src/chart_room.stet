@@ -100,8 +100,18 @@ view Sailings(edit traced: Int?) {
     data_table.column("outcome", "Outcome", width: 138),
   ]
   live sailings = data_table.table(@rows, row => "{row.due}", @columns, is_paged: false)
+  var has_more = false
 
-  <section class="sailings">
+  // Scroll bars are often hidden, and the list may happen to end on a whole row.
+  fn watch_for_more(section: HTMLElement) {
+    loop {
+      _ = await Window.next_frame()
+      list = section.first_element_child else continue
+      @has_more = F64(list.scroll_height - list.client_height) - list.scroll_top > 2.0
+    }
+  }
+
+  <section class="sailings" on.mount={await watch_for_more(element)}>
     <data_table.Table
       table={@sailings}
       label="Sailings"
@@ -127,5 +137,8 @@ view Sailings(edit traced: Int?) {
         }
       }
     </data_table.Table>
+    if @has_more {
+      <p class="more">"↓ Scroll for more of the {@rows.size} sailings"</p>
+    }
   </section>
 }
