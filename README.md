@@ -8,10 +8,6 @@ It's written in Stet, whose pages are experimental. It has been tried only in Ch
     stet prove          # proves the claims
     stet test           # runs the tests, many of them in Chromium
 
-## Open questions for the owner
-
-1. **May the ferry pass through a berg that drifts in after it has left?** It does in about 1 crossing in 350. The brief only asks for a clear lane at departure.
-
 ## How to play
 
 - **Drag a berg** to where you want it, or click it and then click the place. The nearer free tug ropes it and tows it there. If both are busy, the order waits its turn.
@@ -66,23 +62,27 @@ The proofs hold for any season and any orders. Each covers every call that retur
 - Proved: going by the forecast, a berg stops a sailing just if it's in the lane in some minute of that sailing's hour, and the lane has had ice in it in every minute of the wait until then.
 - Only tested: that a forecast comes true, whatever is in the queue, until ice splits, rolls or arrives. So every berg that delays or cancels a sailing was tagged beforehand, short of those or a change of orders. It's also only tested that the tags, the card, N and the words at an aim all go by that rule.
 
+**No number, tag or draft on the map covers another.**
+- Proved: the boxes that the layout gives out are all on the map, and no two touch.
+- Only tested: that each label is drawn in its box, that the right bergs have numbers, and that there's room for every number and tag, on maps down to 229 pixels wide. One that finds no room is still drawn, over whatever is there.
+
 **A season that you come back to goes on as it would have.**
 - Proved: a season's diary has its level, seed, minute and orders, and playing that again gives the very same season, with its ice, tugs, queue, sailings, logbook and random numbers. That assumes that the browser does its sums the same way both times.
 - Only tested: that the page saves the diary and reads it back, and that a level, a seed and some orders give the tracks and sailings that they always have. A change to the drift would change kept seasons as well as links.
 
-The scores and the controls are only tested. So are the other drawings, whose bergs, ledges, dusk and ferry are read back by their pixels. Their ornament, such as splashes, has only been looked at, and so have the chart's symbols for a roll, a split and a grounding.
+The scores and the controls are only tested. So are the other drawings, whose bergs, ledges, dusk and ferry are read back by their pixels. Their ornament, such as splashes, has only been looked at, and so have the chart's symbols for a roll and a split.
 
 ## Where the brief was silent
 
 - Deep bergs from the glacier would seldom reach the lane, so the deep current also brings in a few from the sea.
 - The bottom is a set of flat ledges, and is sounded under a berg's middle. A keel that just touches still floats.
 - Bergs and boats pass over each other, so that drift comes from the currents alone. A ferry that has left finishes its crossing, whatever then enters the lane.
-- Forecasts look 12 hours ahead. They allow for melting and for the orders ahead in the queue, but not for any berg's split or roll.
+- Forecasts look 12 hours ahead. They allow for melting and for the orders ahead in the queue, but not for any berg's split or roll, or for ice that's yet to arrive. A berg has one tag at a time, for the first sailing that it will stop.
 - A unit of ice is a thousand tonnes. A berg of under 25 units counts as melted.
 - Three stars need every sailing to run, two need 80%, and one needs 65%. A late sailing counts as run.
 
 ## The code
 
-site/src/rules/ has the simulation and its claims, with no vars or views. Begin with those on `Season` and `Season.pass_minute`. site/src/paint/ draws it, and has the chart's two claims. The files above those hold the state (game, helm and records) and the views.
+site/src/rules/ has the simulation and its claims, with no vars or views. Begin with those on `Season` and `Season.pass_minute`. diary.stet has what's kept of a season. site/src/paint/ draws it all, and has the claims on the chart and on the labels' layout. The files above those hold the state (game, helm and records) and the views.
 
 The page uses Stet's look, icons, dialog, tabs, tooltips, shortcuts, data_table and zoomable. It leaves out toasts, since events come too often and would cover the game, so they go in the radio's list. The live map isn't zoomable, since a drag there is a tow.
