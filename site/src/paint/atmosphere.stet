@@ -64,7 +64,10 @@ pub fn splashes(entries: [Entry], now: F64) -> List<Splash> {
 
 pub fn paint_splashes(surface: Surface, entries: [Entry], now: F64) {
   for splash in splashes(entries, now).filter(it => it.is_violent) {
-    surface.faded(1.0 - splash.age, () => paint_waves(surface, splash.center, splash.radius, splash.age.sqrt()))
+    surface.faded(
+      1.0 - splash.age,
+      () => paint_waves(surface, splash.center, splash.radius, splash.age.sqrt()),
+    )
   }
 }
 

@@ -212,7 +212,14 @@ pub fn Surface.label(
 }
 
 // A label with a dark edge, which can be read over anything.
-pub fn Surface.caption(self, text: Str, center: Spot, color: Str, font: Str = plain_font, most: F64? = none) {
+pub fn Surface.caption(
+  self,
+  text: Str,
+  center: Spot,
+  color: Str,
+  font: Str = plain_font,
+  most: F64? = none,
+) {
   @upright(center, () => {
     @pen.font = font
     @pen.line_width = 3
