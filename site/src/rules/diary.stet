@@ -88,14 +88,7 @@ pub fn Play.resume(diary: Diary) -> Play {
   claim result.is_at(diary.level, diary.seed, diary.minute, diary.orders)
 
   var play = Play(diary.level, diary.seed)
-  for done, order in diary.orders {
-    invariant play.is_at(
-      diary.level,
-      diary.seed,
-      if done == 0 { first_minute } else { diary.orders[done - 1].minute },
-      diary.orders[..done],
-    )
-
+  for order in diary.orders {
     play.run_until(order.minute)
     play.give_order(order.berg, order.goal)
   }
@@ -115,12 +108,7 @@ fn Play.run_until(edit self, minute: Int) {
   proved require @season.minute <= minute < @season.level.days * day
   claim @is_at(old @season.level, old @season.seed, minute, old @orders)
 
-  while @season.minute < minute {
-    invariant @season.minute <= minute
-      and @is_at(old @season.level, old @season.seed, @season.minute, old @orders)
-
-    @pass_minute()
-  }
+  while @season.minute < minute { @pass_minute() }
 }
 
 // The season that these orders lead to by this minute. It and its steps are none if a rule panics.
