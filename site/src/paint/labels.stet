@@ -14,6 +14,7 @@ import ./surface { Spot, Surface, dark_ink, is_tall, on_map, polar }
 
 const pill_height = 16
 const caption_height = 12
+const aim_mark_width = 10
 
 // Where the style sheet puts the notice of a pause.
 const pause_notice = Box { left: 10, top: 10, width: 240, height: 26 }
@@ -44,8 +45,10 @@ pub fn Labels.new(
   var labels = Labels { layout: Layout(size.0, size.1) }
   labels.layout.keep_clear(pause_notice)
   if aim is some(tag) {
-    // It stands further off than a berg's tag does, so that a finger doesn't hide it.
     circle = labels.circle_at(on_map(tag.berg.place), F64(tag.berg.radius()) / 100.0)
+    labels.layout.keep_clear(box_at(circle.center, aim_mark_width, aim_mark_width))
+
+    // It stands further off than a berg's tag does, so that a finger doesn't hide it.
     labels.add_pill("", tag.words, tag.color, Circle { ..circle, radius: circle.radius + 10.0 })
   }
 
