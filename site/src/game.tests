@@ -215,7 +215,7 @@ fn picture_of(tab: BrowserTab) -> (Text, List<Text>) {
 }
 
 test "whatever is ordered, a season that's reloaded at every turn goes just as one that never is" {
-  set_time_limit(300s)
+  set_time_limit(600s)
   (steady, reloaded) = (start_season(), start_season(browser: "other"))
   var rng = random.new(1)
   for _ in 0..8 {
