@@ -16,11 +16,22 @@ It's written in Stet, whose pages are experimental. It has been tried only in Ch
 - **Keep watch on what you've put aground.** Melting floats a berg off, and makes it split or roll, which also throws off its rope. A crack shows about three hours before.
 - **The side view** shows each keel in the two currents. Point at a berg to see the bottom along its way.
 - **The chart** can be zoomed and replayed at any time. Trace picks out the bergs that canceled a sailing.
-- P pauses, F speeds up, N chooses a berg, the arrows aim, T tows, C casts off and Escape abandons an aim. You can give orders in a pause.
+- P pauses, F speeds up, N chooses a berg, the arrows aim, T tows, C casts off and Escape abandons an aim. 1 refuels Puffin, and 2 refuels Walrus. You can give orders in a pause.
+
+### Fuel
+
+- **A tank holds 600 liters,** and starts full. A tug burns 3 in a minute in which it pulls, and 1 in any other minute of fetching, roping or running home. Standing by is free.
+- **The depot** opens with a day's ration, and gets another at each midnight: 600 liters in the thaw, 900 at midsummer and 1,200 in the surge. What's left carries over. A tug that's lying at its berth takes 20 liters a minute, and Puffin is served first.
+- **A working tug keeps enough to get home.** When that's all it has, it drops its berg and runs home. Refuel sends it home in the same way, unless it's full or already refueling. The order keeps its goal and its place in the queue, and the next free tug fetches and ropes the berg afresh.
+- **A tug that has turned for home takes no order** until it's there, and either is full or has at least 100 liters with the depot dry. With less, it waits for midnight.
+- **An aim says what its order would burn** within the forecast, to the nearest 10 liters and without the runs home. It warns if the tow would be broken off, or would wait for fuel.
+- **Less fuel makes the better score,** between seasons with as many sailings run and as many on time. A best score from before the tugs needed fuel stays until it's equaled or beaten.
+
+### Addresses and kept seasons
 
 An address such as `?season=surge&ice=42` brings the same new ice, the first time that its level is started after the page loads. Starting that level again brings other ice, and "Try again" repeats it.
 
-Best scores are kept in the browser, and so is the unfinished season, at every minute and every order. After a reload, "Back to this season" resumes it paused, and so does closing the menu. Starting a level asks first if a season is unfinished, even another tab's. With two tabs, the one that was played last is kept. A season that's finished or can't be read isn't offered after a reload, and if the browser stores nothing, the game still plays.
+Best scores are kept in the browser, and so is the unfinished season, at every minute and every order. After a reload, "Back to this season" resumes it paused, and so does closing the menu. Starting a level asks first if a season is unfinished, even another tab's. With two tabs, the one that was played last is kept. A season that's finished or can't be read isn't offered after a reload, and if the browser stores nothing, the game still plays. Nor is one offered that was kept before the tugs needed fuel, and the menu says so until a level is started.
 
 ## The rules that it keeps
 
