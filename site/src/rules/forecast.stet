@@ -1,13 +1,12 @@
 // Looks ahead by running a copy of a berg through the same rules. It allows for melting, but can't
 // know how a berg will split or roll.
-import random
 import ./berg { Berg }
 import ./calendar { hour }
 import ./ferry { blocks_lane, is_clear, patience, timetable }
 import ./ice { is_gone }
 import ./point { Point }
 import ./season { Season }
-import ./tugs { Fleet, is_tow_over, pull_on }
+import ./tugs { Fleet }
 
 pub const horizon = 12 * hour
 const minutes_between_points = 10
@@ -21,57 +20,60 @@ pub data Outlook {
   minutes_in_lane: Set<Int> = Set(),
 }
 
-// `start` is the minute at which the rope goes on. It's none if that's beyond the horizon.
-data Tow { goal: Point, start: Int? = none }
-
-// Returns the tow for each of the fleet's orders, by its berg's id. An order's turn depends on all
-// those ahead of it, so this plays them out until each has a tug alongside.
-fn rehearse(season: Season, take fleet: Fleet) -> Map<Int, Tow> {
-  var tows = Map.of(fleet.orders.keys(), id => (id, Tow { goal: fleet.orders[id] }))
-  var ice = season.ice.unbreakable(fleet.orders.keys()), rng = random.new(0)
-  for minute in season.minute..season.minute + horizon {
-    for tug in fleet.tugs {
-      if tug.is_alongside() and tug.berg is some(id) and tows[id].start is none {
-        tows[id].start = minute + tug.roping_left()
-      }
-    }
-
-    if fleet.orders.all((id, _) => tows[id].start is not none) { break }
-    pulls = fleet.pass_minute(minute + 1, ice)
-    for seen in ice.pass_minute(minute + 1, pulls, edit rng) {
-      if is_gone(seen.berg) { fleet.cast_off(seen.berg.id, ice) }
-    }
-  }
-
-  tows
+fn Outlook.note(edit self, berg: Berg, minute: Int) {
+  if minute % minutes_between_points == 0 { @drift.push(berg.place) }
+  if blocks_lane(berg) { _ = @minutes_in_lane.add(minute) }
 }
 
-fn follow(season: Season, as_it_is: Berg, tow: Tow?) -> Outlook {
-  var berg = copy as_it_is
-  var ahead = Outlook {}, path: List<Point> = [berg.place], towing_to = tow?.goal
+// A tug lets go here, so the path until now belongs to the tow.
+fn Outlook.let_go(edit self, place: Point) { @tow.append(replace(edit @drift, [place]) + [place]) }
+
+// The berg has gone, or has got to the horizon.
+fn Outlook.finish(edit self, berg: Berg, is_tow_unfinished: Bool) {
+  @drift.push(berg.place)
+  if is_tow_unfinished { @tow.append(replace(edit @drift, [])) }
+  @ends_aground = berg.is_aground()
+}
+
+// Returns the outlook for a berg that has no order.
+fn follow(season: Season, as_it_is: Berg) -> Outlook {
+  var berg = copy as_it_is, ahead = Outlook { drift: [as_it_is.place] }
   for minute in season.minute + 1..=season.minute + horizon {
-    var pull = Point {}
-    if towing_to is some(target) and tow?.start is some(start) and minute >= start {
-      if is_tow_over(berg, target, minute) {
-        ahead.tow = replace(edit path, [berg.place]) + [berg.place]
-        ahead.is_left_aground = berg.is_aground()
-        towing_to = none
-      } else {
-        pull = pull_on(berg, target)
+    berg.move(minute, Point {})
+    _ = berg.melt(minute)
+    if is_gone(berg) { break }
+    ahead.note(berg, minute)
+  }
+
+  ahead.finish(berg, false)
+  ahead
+}
+
+// Returns the outlook for each berg that the fleet has an order for, by its id. Each tow depends on
+// the others, so this plays them all out together.
+fn rehearse(season: Season, take fleet: Fleet) -> Map<Int, Outlook> {
+  var ice = season.ice.unbreakable(fleet.orders.keys())
+  var outlooks = Map.of(ice.bergs, berg => (berg.id, Outlook { drift: [berg.place] }))
+  for minute in season.minute + 1..=season.minute + horizon {
+    tugs = copy fleet.tugs
+    pulls = fleet.pass_minute(minute, ice)
+    for tug in tugs {
+      if tug.berg is some(id) and not fleet.orders.has(id) and ice.find(id) is some(berg) {
+        outlooks[id].let_go(berg.place)
+        outlooks[id].is_left_aground = berg.is_aground()
       }
     }
 
-    berg.move(minute, pull)
-    _ = berg.melt(minute)
-    if is_gone(berg) { break }
-    if minute % minutes_between_points == 0 { path.push(berg.place) }
-    if blocks_lane(berg) { _ = ahead.minutes_in_lane.add(minute) }
+    for berg in ice.drift(minute, pulls) {
+      outlooks[berg.id].finish(berg, fleet.orders.has(berg.id))
+      fleet.cast_off(berg.id, ice)
+    }
+
+    for berg in ice.bergs { outlooks[berg.id].note(berg, minute) }
   }
 
-  path.push(berg.place)
-  if towing_to is none { ahead.drift = path } else { ahead.tow = path }
-  ahead.ends_aground = berg.is_aground()
-  ahead
+  for berg in ice.bergs { outlooks[berg.id].finish(berg, fleet.orders.has(berg.id)) }
+  outlooks
 }
 
 // Returns the departure time of the sailing that's waiting for this berg to leave the lane.
@@ -110,31 +112,29 @@ pub fn Lookout.new(season: Season) -> Lookout {
 pub fn Lookout.refresh(edit self, season: Season) {
   @outlooks.retain((id, _) => season.ice.find(id) is not none)
   stale = season.ice.bergs.filter(berg => @outlooks.get(berg.id)?.0 != basis_for(berg, season))
-  has_orders = stale.any(berg => season.fleet.orders.has(berg.id))
-  tows = if has_orders { rehearse(season, season.fleet) } else { Map<Int, Tow>() }
-  for berg in stale { @renew(season, berg, tows) }
+  @renew(season, season.fleet, stale)
 }
 
 // Returns the outlooks as they'd be if this berg were ordered to `goal` now. With no goal, its
 // order stays as it is.
 pub fn Lookout.supposing(take self, season: Season, berg: Berg, goal: Point?) -> Lookout {
-  var fleet = copy season.fleet, affected: List<Int> = [berg.id]
-  if goal is some(target) {
-    // A new order goes last, but a new goal changes when a tug comes free for those that wait.
-    if fleet.orders.has(berg.id) { affected.extend(fleet.waiting()) }
-    fleet.order(berg.id, target, season.ice)
-  }
+  var fleet = copy season.fleet
+  if goal is some(target) { fleet.order(berg.id, target, season.ice) }
+  affected = season.ice.bergs.filter(other => {
+    other.id == berg.id or (goal is not none and fleet.orders.has(other.id))
+  })
 
-  tows = if fleet.orders.has(berg.id) { rehearse(season, fleet) } else { Map<Int, Tow>() }
-  for other in season.ice.bergs {
-    if affected.has(other.id) { @renew(season, other, tows) }
-  }
-
+  @renew(season, fleet, affected)
   self
 }
 
-fn Lookout.renew(edit self, season: Season, berg: Berg, tows: Map<Int, Tow>) {
-  @outlooks[berg.id] = (basis_for(berg, season), follow(season, berg, tows.get(berg.id)))
+fn Lookout.renew(edit self, season: Season, fleet: Fleet, bergs: [Berg]) {
+  has_orders = bergs.any(berg => fleet.orders.has(berg.id))
+  var towed = if has_orders { rehearse(season, fleet) } else { Map<Int, Outlook>() }
+  for berg in bergs {
+    outlook = towed.swap_remove(berg.id) else follow(season, berg)
+    @outlooks[berg.id] = (basis_for(berg, season), outlook)
+  }
 }
 
 pub fn Lookout.on(self, berg: Int) -> read Outlook? { (try @outlooks.get(berg)).1 }

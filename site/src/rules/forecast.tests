@@ -22,7 +22,7 @@ test "a berg is still a threat to a sailing that's waiting for it" {
 test "a berg that doesn't give way goes exactly where its outlook said" {
   var season = Season(:thaw, 1)
   id = each(1, 2, 4)
-  expected = follow(season, berg_in(season, id), none)
+  expected = follow(season, berg_in(season, id))
   for _ in 0..horizon { season.pass_minute() }
   expect expected.drift.last() == berg_in(season, id).place
 }

@@ -146,6 +146,18 @@ spec fn adds_only_pieces(before: Ice, after: Ice, minute: Int, pulls: Map<Int, P
   }
 }
 
+// Passes a minute in which nothing splits or rolls, and returns the bergs that have gone. It's for
+// forecasts, which have no time to look for anything else.
+pub fn Ice.drift(edit self, minute: Int, pulls: Map<Int, Point>) -> List<Berg> {
+  var gone = List<Berg>()
+  for at in reverse 0..@bergs.size {
+    @move_and_melt(at, minute, pulls.get(@bergs[at].id) else Point {})
+    if @remove_if_gone(at) is some(last_seen) { gone.push(last_seen.berg) }
+  }
+
+  gone
+}
+
 // `pulls` has what the tugs add to each towed berg's drift, by its id.
 pub fn Ice.pass_minute(
   edit self,
