@@ -98,9 +98,15 @@ pub fn Berg.move(edit self, minute: Int, pull: Point) {
   claim if not floats and @place != start { sounding(@place) > sounding(start) }
   claim if is_water(start) { is_water(@place) }
 
-  next = @place.plus(@velocity(minute)).plus(pull)
-  is_held = @is_aground() and sounding(next) <= sounding(@place)
-  if is_water(next) and not is_held { @place = next }
+  // An aim makes thousands of moves for each frame, so this sounds the bottom as little as it can.
+  draft = @draft()
+  if depth_at(@place) >= draft {
+    next = @place.plus(column_at(@place, minute).drift(draft)).plus(pull)
+    if is_water(next) { @place = next }
+  } else if pull != Point {} {
+    next = @place.plus(pull)
+    if is_water(next) and sounding(next) > sounding(@place) { @place = next }
+  }
 }
 
 // Melting goes by surface area.
