@@ -57,9 +57,9 @@ pub view Tugs() {
 fn duty_of(tug: Tug) -> Text {
   id = tug.berg else return "Standing by"
   verb = match tug.duty() {
-    :standing_by | :fetching => "Fetching"
     :roping => "Roping"
     :towing => "Towing"
+    else => "Fetching"
   }
 
   "{verb} berg {id}"

@@ -67,7 +67,7 @@ fn paint_lane(surface: Surface, is_blocked: Bool) {
 }
 
 fn paint_tug(surface: Surface, tug: Tug, season: Season, now: F64) {
-  step = on_map(if tug.duty() == :standing_by { Point {} } else { tug.last_step })
+  step = on_map(if tug.duty() is :standing_by | :laid_up { Point {} } else { tug.last_step })
   center = on_map(tug.place) + step * (now - F64(season.minute))
   if tug.is_alongside() and tug.berg is some(id) and season.ice.find(id) is some(berg) {
     rope = rope_round(center_of(berg, season, now), F64(berg.radius()) / 100.0, center)

@@ -56,7 +56,7 @@ fn rehearse(season: Season, take fleet: Fleet) -> Map<Int, Outlook> {
   var outlooks = Map.of(ice.bergs, berg => (berg.id, Outlook { drift: [berg.place] }))
   for minute in season.minute + 1..=season.minute + horizon {
     tugs = copy fleet.tugs
-    pulls = fleet.pass_minute(minute, ice)
+    pulls = fleet.pass_minute(minute, ice).pulls
     for tug in tugs {
       if tug.berg is some(id) and not fleet.orders.has(id) and ice.find(id) is some(berg) {
         outlooks[id].let_go(berg.place)

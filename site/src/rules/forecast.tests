@@ -138,7 +138,7 @@ fn sailings_stopped(season: Season) -> Map<Int, Int> {
     if ferry.log.size == season.sailings_in_all() { break }
     due = ferry.next_due()
     if minute > season.minute {
-      for seen in ice.pass_minute(minute, fleet.pass_minute(minute, ice), edit rng) {
+      for seen in ice.pass_minute(minute, fleet.pass_minute(minute, ice).pulls, edit rng) {
         if seen.change is :melted | :went_to_sea { fleet.cast_off(seen.berg.id, ice) }
       }
 
@@ -175,9 +175,11 @@ test "whatever is ordered, the tags are just those of the bergs that go on to st
 test "an aim foresees every tag that its order brings, even on the bergs that wait behind it" {
   set_time_limit(180s)
   var other_tags_changed = 0
-  for seed in 1..=4 {
+  for seed in 1..=40 {
     var season = Season(:thaw, seed), rng = random.new(seed)
-    while not season.is_over() {
+
+    // So many orders soon use up the fuel, so most of these seasons are only played for a morning.
+    while not season.is_over() and (seed <= 4 or season.minute < 10 * hour) {
       for _ in 0..3 { change_an_order(edit season, edit rng) }
 
       // A tow that's under way has the most bergs behind it.
@@ -231,7 +233,7 @@ test "a berg that stops a sailing has had a tag ever since the last surprise or 
 }
 
 // A plain strategy: send a free tug to the most urgent berg, on the shortest tow that does any
-// good.
+// good. To save fuel, it leaves a berg alone until five hours before its sailing.
 fn give_an_order(edit season: Season) {
   lookout = Lookout(season)
   threats = season.ice.bergs.filter_map(berg => {
@@ -239,7 +241,8 @@ fn give_an_order(edit season: Season) {
     some((try lookout.threat(season, berg), berg))
   })
 
-  (_, berg) = threats.min_by(it => it.0) else return
+  (due, berg) = threats.min_by(it => it.0) else return
+  if due > season.minute + 5 * hour { return }
   (x, y) = berg.place.in_meters()
   goals = [
     (x, fjord.across(x, 0.0)),

@@ -18,7 +18,7 @@ pub type Season {
   pub readonly seed: Int,
   pub readonly minute: Int = first_minute,
   pub readonly ice: Ice,
-  pub readonly fleet: Fleet = Fleet(),
+  pub readonly fleet: Fleet,
   pub readonly ferry: Ferry = Ferry(),
   pub readonly logbook: Logbook,
   supply: Supply,
@@ -57,7 +57,7 @@ pub fn Season.new(level: Level, seed: Int) -> Season {
   var ice = Ice(), logbook = Logbook(), supply = Supply(level, seed, first_minute)
   for berg in supply.open_season(edit ice) { logbook.follow(first_minute, berg, false) }
   note_new_groundings(edit logbook, first_minute, ice.bergs, 1)
-  Season { level, seed, ice, logbook, supply, rng: random.stream(seed, 1) }
+  Season { level, seed, ice, fleet: Fleet(level), logbook, supply, rng: random.stream(seed, 1) }
 }
 
 // It ends at 23:59 on its last day.
@@ -213,7 +213,7 @@ fn Season.move_ice(edit self, minute: Int) {
   claim has_new_groundings(@logbook, minute, @ice.bergs, old @ice.next_id)
 
   first_new = @ice.next_id
-  pulls = @fleet.pass_minute(minute, @ice)
+  pulls = @fleet.pass_minute(minute, @ice).pulls
   var seen = @ice.pass_minute(minute, pulls, edit @rng)
   spec drifted = @ice
   prove every berg in old @ice.bergs {

@@ -147,8 +147,10 @@ test "in each minute of a day of orders, only a berg on a rope is pulled, and to
       moved = (season.ice.find(berg.id) else continue).place.minus(berg.place)
       pulled = moved.minus(plain_drift(berg, season.minute))
 
-      // The rope is on in the tug's fifteenth minute alongside.
-      if fleet.tug_on(berg.id) is some(tug) and tug.minutes_alongside >= 14 {
+      // The rope is on in the tug's fifteenth minute alongside, until it turns for home.
+      if fleet.tug_on(berg.id) is some(tug)
+          and tug.minutes_alongside >= 14
+          and season.fleet.tugs[Int(tug.name)].run_home is none {
         expect tug.place.distance_to(berg.place) <= berg.radius() + 100 * meter
         if pulled == Point {} and not season.fleet.orders.has(berg.id) { continue }
         (east, south) = plain_pull(berg, fleet.orders[berg.id])
@@ -181,7 +183,9 @@ test "whatever is ordered, the ice stays on the water and no order outlives its 
 
     expect season.ice.bergs.all(berg => fjord.is_water(berg.place))
     expect season.fleet.orders.all((id, _) => season.ice.find(id) is not none)
-    expect season.fleet.tugs.count(tug => tug.berg is not none) == min(2, season.fleet.orders.size)
+    on_duty = season.fleet.tugs.count(tug => tug.run_home is none)
+    expect season.fleet.tugs.count(tug => tug.berg is not none)
+      == min(on_duty, season.fleet.orders.size)
   }
 }
 
@@ -226,17 +230,23 @@ test "a roll ends a berg's order, and so does a split, but grounding doesn't" {
   expect rolls > 0 and splits > 0 and groundings > 0
 }
 
-// Plays a whole season, with an order or a cast-off every 100 minutes. Returns a checksum of its
-// tracks, and the minutes by which each sailing was late, with an x for one that was canceled.
-fn outcome_of(level: Level, seed: Int) -> (Int, Text) {
-  var season = Season(level, seed), rng = random.new(seed), checksum = 0
-  while not season.is_over() {
+// Plays a season, with an order or a cast-off every 100 minutes.
+fn played(level: Level, seed: Int, until: Int = 7 * day) -> Season {
+  var season = Season(level, seed), rng = random.new(seed)
+  while not season.is_over() and season.minute < until {
     id = rng.choice(season.ice.bergs)?.id else panic("there's always some ice")
     goal = Point { x: rng.between(500, 4000) * meter, y: rng.between(300, 1700) * meter }
     if rng.chance(0.2) { season.cast_off(id) } else { season.order_tow(id, goal) }
-    season.run_until(season.minute + 100)
+    season.run_until(min(season.minute + 100, until))
   }
 
+  season
+}
+
+// Returns a checksum of a season's tracks, and the minutes by which each sailing was late, with an
+// x for one that was canceled.
+fn outcome_of(season: Season) -> (Int, Text) {
+  var checksum = 0
   for id, track in season.logbook.tracks {
     for fix in track {
       for figure in [id, fix.minute, fix.place.x, fix.place.y, fix.draft] {
@@ -252,10 +262,29 @@ fn outcome_of(level: Level, seed: Int) -> (Int, Text) {
   (checksum, delays.join(" "))
 }
 
+// The game gave these figures before the tugs needed fuel.
+test "until a tug first turns for home, the tracks and sailings are as they were without fuel" {
+  (level, seed, minute, checksum) = each(
+    (Level.thaw, 19, 396, 241167025),
+    (Level.midsummer, 7, 557, 672829131),
+    (Level.surge, 42, 479, 770967947),
+  )
+  var season = played(level, seed, until: minute)
+  expect outcome_of(season) == (checksum, "0")
+  season.pass_minute()
+  expect season.fleet.tugs.any(tug => tug.duty() == :running_home)
+}
+
+test "with no orders, a whole season's tracks and sailings are as they were without fuel" {
+  var season = Season(:thaw, 1)
+  season.run_until(3 * day)
+  expect outcome_of(season) == (431686737, "0 x x x x 28 0 0 x 0 0 x")
+}
+
 // People share links to a season's ice, so these figures mustn't change.
 test "a level, a seed and some orders give the tracks and sailings that they always have" {
   set_time_limit(120s)
-  expect outcome_of(:thaw, 19) == (718213687, "0 x 0 0 43 x x x x x x x")
-  expect outcome_of(:surge, 42)
-    == (318200924, "0 x x x x x x x x x x 58 x x x x x x 21 40 x x x 0 x x x x")
+  expect outcome_of(played(:thaw, 19)) == (42499983, "0 x x x x 0 x x x 1 0 x")
+  expect outcome_of(played(:surge, 42))
+    == (40331433, "0 x x x x x x x x 13 x x x x x x x x x 44 57 x 0 x x x 0 x")
 }

@@ -8,11 +8,12 @@ import ./fjord
 import ./ice { Ice, Sighting }
 import ./point { Point }
 
-// The gaps are the usual number of minutes between one berg and the next.
-pub table Level | label: Str    | days: Int | calving_gap: Int | stray_gap: Int {
-  thaw          | "Spring thaw" | 3         | 330              | 1300
-  midsummer     | "Midsummer"   | 5         | 230              | 900
-  surge         | "The surge"   | 7         | 160              | 700
+// The gaps are the usual number of minutes between one berg and the next. The ration is the liters
+// of fuel that the depot gets for each day.
+pub table Level | label: Str    | days: Int | calving_gap: Int | stray_gap: Int | ration: Int {
+  thaw          | "Spring thaw" | 3         | 330              | 1300           | 600
+  midsummer     | "Midsummer"   | 5         | 230              | 900            | 900
+  surge         | "The surge"   | 7         | 160              | 700            | 1200
 }
 
 pub Level is Json

@@ -1,39 +1,90 @@
-// The two tugs, and the tows that they've been ordered to make.
+// The two tugs, the tows that they've been ordered to make, and the fuel that those burn.
 import ./berg { Berg }
+import ./fuel { Depot, tank_size }
 import ./fjord
 import ./ice { Ice, has_number, pull_in }
 import ./point { Point, meter }
+import ./supply { Level }
 
 const free_speed = 17 * meter
 const rope_length = 60 * meter
 const near_enough = 12 * meter
 const roping_minutes = 15
 
+// These are the liters that a minute burns.
+const pulling_burn = 3
+const running_burn = 1
+
+// With less than this, a tug that has come home waits for the next ration.
+const least_to_set_out = 100
+
 pub table Name | label: Str {
   puffin       | "Puffin"
   walrus       | "Walrus"
 }
 
-pub type Duty = standing_by | fetching | roping | towing
+pub table Name.berth(self) -> Point {
+  :puffin => Point { x: 2100 * meter, y: 1520 * meter }
+  :walrus => Point { x: 2500 * meter, y: 1520 * meter }
+}
 
-// `berg` is the id of the one that it's working on, and `last_step` is how it last moved.
+pub type Duty = standing_by | fetching | roping | towing | running_home | laid_up
+
+// `berg` is the id of the one that it's working on, and `last_step` is how it last moved. Once it
+// has turned for home, `run_home` counts down the minutes to its berth, and then stays at 0 until
+// it may take orders again.
 pub data Tug {
   key name: Name,
   place: Point,
   last_step: Point = Point { y: -1 },
   berg: Int? = none,
   minutes_alongside: Size = 0,
+  fuel: Int = tank_size,
+  run_home: Size? = none,
 }
 
 pub fn Tug.is_alongside(self) -> Bool { @minutes_alongside > 0 }
 
 pub fn Tug.duty(self) -> Duty {
+  if @run_home is some(minutes) {
+    return if minutes > 0 { :running_home } else { :laid_up }
+  }
+
   if @berg is none { return :standing_by }
   if not @is_alongside() { return :fetching }
   if @minutes_alongside < roping_minutes { :roping } else { :towing }
 }
 
-pub fn Tug.roping_left(self) -> Int { max(0, roping_minutes - @minutes_alongside) }
+fn Tug.is_free(self) -> Bool { @berg is none and @run_home is none }
+
+fn Tug.lies_at_berth(self) -> Bool { @berg is none and @place == @name.berth() }
+
+// Returns how long it would take to get home, which is also the liters that it has to keep.
+fn Tug.minutes_from_berth(self) -> Size {
+  if @run_home is some(minutes) { return minutes }
+  if @place == @name.berth() { 0 } else { Size(@place.distance_to(@name.berth()) / free_speed) + 1 }
+}
+
+fn Tug.turn_for_home(edit self) {
+  @run_home = @minutes_from_berth()
+  @berg = none
+  @minutes_alongside = 0
+}
+
+// It goes an equal share of the way in each minute, so the run takes just the fuel that was kept.
+fn Tug.head_home(edit self, minutes_left: Size) {
+  require minutes_left > 0
+
+  gap = @name.berth().minus(@place)
+  @last_step = Point { x: gap.x / minutes_left, y: gap.y / minutes_left }
+  @place = if minutes_left == 1 {
+    @name.berth()
+  } else {
+    fjord.off_the_rocks(@place.plus(@last_step))
+  }
+
+  @run_home = minutes_left - 1
+}
 
 // A heavy berg is slower to tow.
 pub fn pull_on(berg: Berg, goal: Point) -> Point {
@@ -68,8 +119,32 @@ fn Tug.work(edit self, berg: Berg, goal: Point) {
   }
 }
 
+// `dropped` is the berg that the tug was working on, unless its tow was over anyway.
+pub type News = turned_home(tug: Name, dropped: Int?) | depot_ran_dry | ration_came(liters: Int)
+
+// What the fleet did in a minute. `pulls` has the pull on each berg that's in tow, by its id.
+pub data Work { pulls: Map<Int, Point> = Map(), news: List<News> = [] }
+
 // `orders` has the goal for each berg by its id, with the oldest order first.
-pub type Fleet { pub readonly tugs: [Tug; 2], pub readonly orders: Map<Int, Point> = Map() }
+pub type Fleet {
+  pub readonly tugs: [Tug; 2],
+  pub readonly orders: Map<Int, Point> = Map(),
+  pub readonly depot: Depot,
+  pub readonly burned: Int = 0,
+}
+  // No fuel is ever made or lost, and no tank is overfull.
+  claim 2 * 600 + @depot.rations * @depot.level.ration
+    == @tugs[0].fuel + @tugs[1].fuel + @depot.liters + @burned
+
+  claim every tug in @tugs { 0 <= tug.fuel <= 600 }
+
+  // No tug is ever stranded. It has a liter for each minute of the way home, where that run ends.
+  claim every tug in @tugs { tug.fuel >= tug.minutes_from_berth() }
+  claim every tug in @tugs { tug.run_home != 0 or tug.place == tug.name.berth() }
+
+  // A tug that has turned for home has no berg.
+  claim every tug in @tugs { tug.run_home is none or tug.berg is none }
+
   // The two tugs never work on the same berg.
   claim @tugs[0].berg is none or @tugs[0].berg != @tugs[1].berg
 
@@ -78,12 +153,13 @@ pub type Fleet { pub readonly tugs: [Tug; 2], pub readonly orders: Map<Int, Poin
     if tug.berg is some(id) { @orders.has(id) } else { tug.minutes_alongside == 0 }
   }
 
-pub fn Fleet.new() -> Fleet {
+pub fn Fleet.new(level: Level) -> Fleet {
   Fleet {
     tugs: [
-      Tug { name: :puffin, place: Point.from_meters(2100.0, 1520.0) },
-      Tug { name: :walrus, place: Point.from_meters(2500.0, 1520.0) },
+      Tug { name: :puffin, place: Name.puffin.berth() },
+      Tug { name: :walrus, place: Name.walrus.berth() },
     ],
+    depot: Depot(level),
   }
 }
 
@@ -157,7 +233,7 @@ fn Fleet.dispatch(edit self, ice: Ice) {
 
     if @tugs.any(tug => tug.berg == id) { continue }
     berg = ice.find(id) else continue
-    free = [0, 1].filter(at => @tugs[at].berg is none)
+    free = [0, 1].filter(at => @tugs[at].is_free())
     nearest = free.min_by(at => @tugs[at].place.distance_to(berg.place)) else return
     @tugs[nearest].berg = id
   }
@@ -185,45 +261,77 @@ fn tow(berg: Berg, goal: Point, minute: Int) -> Point {
   if is_tow_over(berg, goal, minute) { Point {} } else { pull_on(berg, goal) }
 }
 
-// Moves the tugs, and returns the pull on each berg that's in tow, by its id.
-pub fn Fleet.pass_minute(edit self, minute: Int, ice: Ice) -> Map<Int, Point> {
-  claim every berg in ice.bergs { pull_in(result, berg) == (old self).pull_for(berg, minute) }
-  claim every id, _ in @orders { (old @orders).has(id) }
-
-  var pulls = Map<Int, Point>()
-  for at in 0..2 {
-    invariant every id, _ in @orders { (old @orders).has(id) }
-
-    // A tug that's yet to move is as it was, unless it has just been given a berg.
-    invariant every later in at..2 {
-      if (old @tugs)[later].berg is some(id) {
-        @tugs[later] == (old @tugs)[later] and @orders.get(id) == (old @orders).get(id)
-      } else {
-        @tugs[later].minutes_alongside == 0
-      }
-    }
-
-    invariant every berg in ice.bergs {
-      if any done in 0..at { (old @tugs)[done].berg == berg.id } {
-        pull_in(pulls, berg) == (old self).pull_for(berg, minute)
-      } else {
-        not pulls.has(berg.id)
-      }
-    }
-
-    id = @tugs[at].berg else continue
-    berg = ice.find(id) else panic("a berg that has gone is always cast off")
-    goal = @orders.get(id) else panic("a working tug always has an order")
-    @tugs[at].work(berg, goal)
-    prove (@tugs[at].duty() == :towing) == ((old @tugs)[at].berg == id and (old self).has_roped(id))
-    prove every other in ice.bergs { other.id != id or other == berg }
-    if @tugs[at].duty() != :towing { continue }
-    if is_tow_over(berg, goal, minute) {
-      @cast_off(id, ice)
-    } else {
-      pulls[id] = pull_on(berg, goal)
-    }
+pub fn Fleet.pass_minute(edit self, minute: Int, ice: Ice) -> Work {
+  claim every berg in ice.bergs {
+    pull_in(result.pulls, berg) == (old self).pull_for(berg, minute)
   }
 
-  pulls
+  claim every id, _ in @orders { (old @orders).has(id) }
+
+  var work = Work { news: @serve_berths(minute) }
+  for at in 0..2 {
+    @carry_out_order(at, minute, ice, edit work)
+    @run_home(at)
+  }
+
+  @return_to_duty(ice)
+  work
+}
+
+// Takes any ration, and pumps fuel into each tug that's lying at its berth, with Puffin first.
+fn Fleet.serve_berths(edit self, minute: Int) -> List<News> {
+  var news = List<News>()
+  if @depot.take_delivery(minute) { news.push(:ration_came(@depot.level.ration)) }
+  if @depot.is_dry() { return news }
+  for at in 0..2 {
+    if @tugs[at].lies_at_berth() { @tugs[at].fuel += @depot.pump(@tugs[at].fuel) }
+  }
+
+  if @depot.is_dry() { news.push(:depot_ran_dry) }
+  news
+}
+
+// A tug tries out its minute's work, and turns for home instead if it couldn't get back after it.
+fn Fleet.carry_out_order(edit self, at: Size, minute: Int, ice: Ice, edit work: Work) {
+  id = @tugs[at].berg else return
+  berg = ice.find(id) else panic("a berg that has gone is always cast off")
+  goal = @orders.get(id) else panic("a working tug always has an order")
+  var tug = @tugs[at]
+  tug.work(berg, goal)
+  is_over = tug.duty() == :towing and is_tow_over(berg, goal, minute)
+  is_pulling = tug.duty() == :towing and not is_over
+  liters = if is_pulling { pulling_burn } else { running_burn }
+  if tug.fuel - liters >= tug.minutes_from_berth() {
+    @tugs[at] = tug
+    burn(edit @tugs[at], edit @burned, liters)
+    if is_pulling { work.pulls[id] = pull_on(berg, goal) }
+  } else {
+    @tugs[at].turn_for_home()
+    work.news.push(:turned_home(tug.name, if is_over { none } else { id }))
+  }
+
+  if is_over { @cast_off(id, ice) }
+}
+
+fn Fleet.run_home(edit self, at: Size) {
+  if @tugs[at].run_home is some(minutes) and minutes > 0 {
+    @tugs[at].head_home(minutes)
+    burn(edit @tugs[at], edit @burned, running_burn)
+  }
+}
+
+fn burn(edit tug: Tug, edit burned: Int, liters: Int) {
+  tug.fuel -= liters
+  burned += liters
+}
+
+// Frees each tug that has come home and has had its fuel, and gives out the orders that wait.
+fn Fleet.return_to_duty(edit self, ice: Ice) {
+  for at in 0..2 {
+    fuel = @tugs[at].fuel
+    is_fueled = fuel == tank_size or (@depot.is_dry() and fuel >= least_to_set_out)
+    if @tugs[at].duty() == :laid_up and is_fueled { @tugs[at].run_home = none }
+  }
+
+  @dispatch(ice)
 }

@@ -15,7 +15,7 @@ fn finish(edit fleet: Fleet, edit ice: Ice) -> Int {
   var rng = random.new(1)
   for minute in 0..2000 {
     if fleet.orders.is_empty() { return minute }
-    _ = ice.pass_minute(minute, fleet.pass_minute(minute, ice), edit rng)
+    _ = ice.pass_minute(minute, fleet.pass_minute(minute, ice).pulls, edit rng)
     expect fleet.tugs.all(tug => fjord.is_water(tug.place))
   }
 
@@ -23,7 +23,7 @@ fn finish(edit fleet: Fleet, edit ice: Ice) -> Int {
 }
 
 test "the nearer tug fetches a berg, ropes it and tows it to its goal" {
-  var fleet = Fleet(), ice = bergs_at([at(2500.0, 1000.0)])
+  var fleet = Fleet(:thaw), ice = bergs_at([at(2500.0, 1000.0)])
   fleet.order(1, at(2500.0, 750.0), ice)
   expect fleet.tugs.map(tug => tug.duty()) == [:standing_by, :fetching]
 
@@ -35,14 +35,15 @@ test "the nearer tug fetches a berg, ropes it and tows it to its goal" {
 }
 
 test "a tow onto a shoal ends where the berg grounds" {
-  var fleet = Fleet(), ice = bergs_at([at(1700.0, 1000.0)])
+  var fleet = Fleet(:thaw), ice = bergs_at([at(1700.0, 1000.0)])
   fleet.order(1, at(1700.0, 700.0), ice)
   _ = finish(edit fleet, edit ice)
   expect ice.bergs[0].is_aground() and ice.bergs[0].place.y > 800 * meter
 }
 
 test "a third order waits for a tug, and a repeated order doesn't take a second one" {
-  var fleet = Fleet(), ice = bergs_at([at(2000.0, 1000.0), at(2100.0, 900.0), at(2600.0, 1000.0)])
+  var fleet = Fleet(:thaw)
+  var ice = bergs_at([at(2000.0, 1000.0), at(2100.0, 900.0), at(2600.0, 1000.0)])
   for id in [1, 1, 2, 3] { fleet.order(id, at(1500.0, 1000.0), ice) }
   expect fleet.tugs.map(tug => tug.berg) == [1, 2] and fleet.waiting() == [3]
   fleet.cast_off(1, ice)
@@ -50,7 +51,7 @@ test "a third order waits for a tug, and a repeated order doesn't take a second 
 }
 
 test "the oldest waiting order goes first, even if it has been given a new goal" {
-  var fleet = Fleet()
+  var fleet = Fleet(:thaw)
   ice = Season(:thaw, 1).ice
   for id in 1..=5 { fleet.order(id, at(1500.0, 1000.0), ice) }
   if each(false, true) { fleet.order(3, at(1400.0, 900.0), ice) }
@@ -59,7 +60,8 @@ test "the oldest waiting order goes first, even if it has been given a new goal"
 }
 
 test "as each tow ends, its tug takes the order that has waited longest" {
-  var fleet = Fleet(), ice = bergs_at(List.filled_by(5, i => at(1800.0 + 200.0 * F64(i), 1000.0)))
+  var fleet = Fleet(:thaw)
+  var ice = bergs_at(List.filled_by(5, i => at(1800.0 + 200.0 * F64(i), 1000.0)))
   var rng = random.new(1), served = Set<Int>()
   for id in [4, 1, 5, 2, 3] { fleet.order(id, at(2200.0, 900.0), ice) }
   for minute in 0..600 {
@@ -67,7 +69,7 @@ test "as each tow ends, its tug takes the order that has waited longest" {
       if fleet.tug_on(id) is not none { _ = served.add(id) }
     }
 
-    _ = ice.pass_minute(minute, fleet.pass_minute(minute, ice), edit rng)
+    _ = ice.pass_minute(minute, fleet.pass_minute(minute, ice).pulls, edit rng)
   }
 
   // The first two are taken at once.
@@ -82,7 +84,29 @@ test "a heavy berg is slower to tow" {
 
 test "a tow between any two places comes to an end" (from: (u8, u8), to: (u8, u8)) {
   start = fjord.off_the_rocks(at(F64(from.0) * 14.0, F64(from.1) * 8.0))
-  var fleet = Fleet(), ice = bergs_at([start])
+  var fleet = Fleet(:thaw), ice = bergs_at([start])
   fleet.order(1, at(F64(to.0) * 15.0, F64(to.1) * 8.0), ice)
   _ = finish(edit fleet, edit ice)
+}
+
+test "from anywhere, a tug gets home over the water at its usual speed" {
+  name = each(Name.puffin, Name.walrus)
+  for x in 300..=4100 by 50 {
+    for y in 100..=1900 by 100 {
+      var tug = Tug { name, place: fjord.off_the_rocks(at(F64(x), F64(y))) }
+
+      meters = tug.place.distance_to(tug.name.berth()) / meter
+      tug.turn_for_home()
+      expect tug.run_home is some(minutes) and (minutes * 17 - meters).abs() <= 17
+      while tug.run_home is some(minutes) and minutes > 0 {
+        last_place = tug.place
+        tug.head_home(minutes)
+
+        // The shore may nudge it a little further than its own 17 m.
+        expect fjord.is_water(tug.place) and tug.place.distance_to(last_place) <= 19 * meter
+      }
+
+      expect tug.place == tug.name.berth()
+    }
+  }
 }

@@ -1,0 +1,172 @@
+import random { Rng }
+import ./calendar { hour }
+import ./fjord
+import ./point { Point, meter }
+import ./season { Season }
+import ./tugs { Duty, Tug }
+
+fn at(hours: Int, minutes: Int) -> Int { hours * hour + minutes }
+
+fn thaw_with(orders: [(Int, F64, F64)]) -> Season {
+  var season = Season(:thaw, 1)
+  for (id, x, y) in orders { season.order_tow(id, Point.from_meters(x, y)) }
+  season
+}
+
+fn run_to(edit season: Season, minute: Int) {
+  while season.minute < minute { season.pass_minute() }
+}
+
+fn run_until(edit season: Season, is_done: fn(Season) -> Bool) {
+  while not is_done(season) {
+    expect not season.is_over()
+    season.pass_minute()
+  }
+}
+
+fn puffin(season: Season) -> Tug { season.fleet.tugs[0] }
+fn walrus(season: Season) -> Tug { season.fleet.tugs[1] }
+fn duties(season: Season) -> List<Duty> { season.fleet.tugs.map(tug => tug.duty()) }
+
+// Returns the liters in Puffin, Walrus and the depot.
+fn stocks(season: Season) -> List<Int> {
+  [puffin(season).fuel, walrus(season).fuel, season.fleet.depot.liters]
+}
+
+fn is_about(figure: Int, expected: Int, slack: Int) -> Bool { (figure - expected).abs() <= slack }
+
+test "a short tow burns a third of a tank, and standing by is free" {
+  var season = thaw_with([(1, 1700.0, 700.0)])
+  run_until(edit season, it => it.fleet.orders.is_empty())
+  expect season.minute == at(3, 51) and stocks(season) == [409, 600, 600]
+  run_to(edit season, at(5, 0))
+  expect stocks(season) == [409, 600, 600] and season.fleet.burned == 191
+}
+
+test "a tug that has just enough to get home drops its berg, and the other ropes it afresh" {
+  var season = thaw_with([(4, 600.0, 1000.0)])
+  run_until(edit season, it => walrus(it).berg is none)
+  expect is_about(season.minute, at(6, 0), 15) and duties(season) == [:fetching, :running_home]
+  expect puffin(season).berg == 4 and season.fleet.orders.get(4) == Point.from_meters(600.0, 1000.0)
+
+  var later = copy season
+  run_until(edit later, it => puffin(it).is_alongside())
+  run_to(edit later, later.minute + 13)
+  expect puffin(later).duty() == :roping
+  later.pass_minute()
+  expect puffin(later).duty() == :towing
+
+  run_until(edit season, it => walrus(it).fuel == 600)
+  expect is_about(season.minute, at(6, 53), 15) and season.fleet.depot.liters <= 30
+}
+
+const too_much: List<(Int, F64, F64)> = [
+  (4, 600.0, 1000.0), (3, 3000.0, 1000.0), (2, 2950.0, 1340.0),
+]
+
+test "two long tows drain the depot, and the berg that waits behind them cancels the 11:00" {
+  var season = thaw_with(too_much)
+  run_until(edit season, it => it.fleet.depot.is_dry())
+  expect is_about(season.minute, at(6, 44), 15)
+  while season.minute < at(10, 30) {
+    expect season.fleet.tug_on(2) is none
+    season.pass_minute()
+  }
+
+  expect duties(season) == [:laid_up, :laid_up]
+  expect season.fleet.tugs.map(tug => tug.place.in_meters()) == [(2100.0, 1520.0), (2500.0, 1520.0)]
+  run_to(edit season, at(12, 0))
+  expect season.ferry.log[1].blockers().any(berg => berg.id == 2)
+}
+
+test "tugs that are waiting for fuel share the midnight ration, and then set out" {
+  var season = thaw_with(too_much)
+  while season.minute < 2 * day {
+    expect stocks(season).sum() + season.fleet.burned
+      == if season.minute < day { 1800 } else { 2400 }
+    if at(10, 30) <= season.minute <= day { expect duties(season) == [:laid_up, :laid_up] }
+    if season.minute == day + 14 {
+      expect season.fleet.depot.is_dry()
+        and season.fleet.tugs.all(tug => is_about(tug.fuel, 300, 5))
+      expect duties(season) == [:fetching, :fetching]
+      expect [4, 2].all(id => season.fleet.tug_on(id) is not none)
+    }
+
+    season.pass_minute()
+  }
+}
+
+test "with no orders, nothing is burned and every ration is left" {
+  set_time_limit(120s)
+  (level, liters) = each((Level.thaw, 1800), (Level.midsummer, 4500), (Level.surge, 8400))
+  var season = Season(level, 1)
+  run_until(edit season, it => it.is_over())
+  expect stocks(season) == [600, 600, liters] and season.fleet.burned == 0
+}
+
+test "no ration comes at the midnight that ends a season" {
+  var depot = Depot(:thaw)
+  for minute in 0..5 * day {
+    expect depot.take_delivery(minute) == [day, 2 * day].has(minute)
+  }
+}
+
+// Holds one minute to the ticket's words. Returns how many tugs got home in it.
+fn check_minute(before: Season, after: Season) -> Int {
+  var depot = before.fleet.depot.liters, arrivals = 0
+  if after.minute % 1440 == 0 { depot += [600, 900, 1200][Int(after.level)] }
+  for i, was in before.fleet.tugs {
+    (tug, berth) = (after.fleet.tugs[i], Point.from_meters([2100.0, 2500.0][i], 1520.0))
+    if was.berg is none and was.place == berth {
+      taken = min(20, min(depot, 600 - was.fuel))
+      depot -= taken
+      expect (tug.fuel, tug.place) == (was.fuel + taken, berth)
+    } else if was.duty() == :standing_by {
+      expect (tug.fuel, tug.place) == (was.fuel, was.place)
+    } else if was.berg is some(id) and after.logbook.tracks[id].last()?.is_towed == true {
+      expect tug.fuel == was.fuel - 3
+    } else {
+      expect tug.fuel == was.fuel - 1
+    }
+
+    // The shore may nudge it a little further than its own 17 m.
+    expect fjord.is_water(tug.place) and tug.place.distance_to(was.place) <= 19 * meter
+    if was.duty() == :running_home and tug.place == berth { arrivals += 1 }
+  }
+
+  expect after.fleet.depot.liters == depot
+  for i, tug in after.fleet.tugs {
+    if before.fleet.tugs[i].run_home is none { continue }
+    has_fuel = tug.fuel == 600 or (depot == 0 and tug.fuel >= 100)
+    expect (tug.run_home is none) == (tug.place == tug.name.berth() and has_fuel)
+  }
+
+  // No order waits while a tug stands by.
+  expect after.fleet.waiting().is_empty() or not duties(after).has(:standing_by)
+  arrivals
+}
+
+fn give_any_order(edit season: Season, edit rng: Rng) {
+  id = rng.choice(season.ice.bergs)?.id else return
+  goal = Point { x: rng.between(0, 4000) * meter, y: rng.between(0, 2000) * meter }
+  if rng.chance(0.2) { season.cast_off(id) } else { season.order_tow(id, goal) }
+}
+
+test "whatever is ordered, each minute burns and pumps just what it should" {
+  set_time_limit(180s)
+  (level, seed) = (each(Level.thaw, Level.midsummer, Level.surge), each(1, 2))
+  var season = Season(level, seed), rng = random.new(seed), arrivals = 0
+  while season.minute < 2 * day + 12 * hour {
+    if rng.chance(0.01) { give_any_order(edit season, edit rng) }
+    before = copy season
+    season.pass_minute()
+    arrivals += check_minute(before, season)
+    expect season.fleet.tugs.all(
+      tug => tug.run_home is none
+        or tug.duty() == :laid_up
+        or tug.fuel - (tug.run_home else 0) <= 30
+    )
+  }
+
+  expect arrivals >= 4
+}
