@@ -83,13 +83,14 @@ pub fn sailing_held_by(berg: Berg, season: Season) -> Int? {
 }
 
 // What an outlook was made from. A berg gets a new `gives_way_at` whenever it splits or rolls.
-data Basis { orders: List<(Int, Point)> = [], gives_way_at: Int, period: Int }
+data Basis { orders: List<(Int, Point)> = [], recalls: Int = 0, gives_way_at: Int, period: Int }
 
 fn basis_for(berg: Berg, season: Season) -> Basis {
   if season.fleet.orders.has(berg.id) {
     // These all fall due together, so that they share a rehearsal.
     Basis {
       orders: season.fleet.orders.map((id, goal) => (id, goal)),
+      recalls: season.fleet.recalls,
       gives_way_at: berg.gives_way_at,
       period: season.minute / minutes_between_refreshes,
     }

@@ -3,6 +3,7 @@ import ./calendar { day }
 import ./fjord
 import ./logbook { Entry }
 import ./supply { Level }
+import ./tugs { Name }
 
 fn berg_in(season: Season, id: Int) -> Berg { season.ice.find(id) else panic("it has gone") }
 
@@ -50,6 +51,17 @@ test "a tow that no tug will be free for in time doesn't promise to save the sai
   expect foreseen == 11 * hour
 }
 
+test "a Refuel changes the outlooks at once, and in the same minute" {
+  var season = Season(:thaw, 1)
+  season.order_tow(1, Point.from_meters(1700.0, 700.0))
+  while season.minute < 190 { season.pass_minute() }
+  var lookout = Lookout(season)
+  before = copy lookout
+  season.refuel(:puffin)
+  lookout.refresh(season)
+  expect lookout.on(1)?.tow != before.on(1)?.tow and lookout == Lookout(season)
+}
+
 // On its third day, berg 30 holds the 16:00 until 16:48, and berg 13 enters the lane at 16:15.
 fn thaw_44_at_one_oclock() -> Season {
   var season = Season(:thaw, 44)
@@ -79,8 +91,9 @@ test "a berg that will only enter the lane once the ferry has left isn't" {
   expect season.minute == four_oclock + 15 and season.ferry.log[10].verdict() == :on_time
 }
 
-// Orders, changes or casts off a tow, as a player might in a pause.
+// Orders, changes or casts off a tow, as a player might in a pause, and may press Refuel too.
 fn change_an_order(edit season: Season, edit rng: Rng) {
+  if rng.chance(0.15) { season.refuel(Name.all[rng.below(2)]) }
   id = rng.choice(season.ice.bergs)?.id else return
   x = F64(rng.between(500, 4000))
   goal = Point.from_meters(x, fjord.across(x, rng.float()))
@@ -175,7 +188,7 @@ test "whatever is ordered, the tags are just those of the bergs that go on to st
 test "an aim foresees every tag that its order brings, even on the bergs that wait behind it" {
   set_time_limit(180s)
   var other_tags_changed = 0
-  for seed in 1..=40 {
+  for seed in 1..=80 {
     var season = Season(:thaw, seed), rng = random.new(seed)
 
     // So many orders soon use up the fuel, so most of these seasons are only played for a morning.

@@ -3,7 +3,7 @@ import ./calendar { hour }
 import ./fjord
 import ./point { Point, meter }
 import ./season { Season }
-import ./tugs { Duty, Tug }
+import ./tugs { Duty, Name, Tug }
 
 fn at(hours: Int, minutes: Int) -> Int { hours * hour + minutes }
 
@@ -41,6 +41,43 @@ test "a short tow burns a third of a tank, and standing by is free" {
   expect season.minute == at(3, 51) and stocks(season) == [409, 600, 600]
   run_to(edit season, at(5, 0))
   expect stocks(season) == [409, 600, 600] and season.fleet.burned == 191
+}
+
+test "Refuel sends a tug home to fill up, and does nothing for one that's full or refueling" {
+  var season = thaw_with([(1, 1700.0, 700.0)])
+  run_to(edit season, at(5, 0))
+  season.refuel(:puffin)
+  while puffin(season).fuel < 600 {
+    before = copy season.fleet
+    for name in Name.all { season.refuel(name) }
+    expect season.fleet == before
+    expect (puffin(season).duty() == :running_home) == (season.minute < at(5, 54))
+    if season.minute == at(5, 54) { expect stocks(season) == [355, 600, 600] }
+    season.pass_minute()
+  }
+
+  expect season.minute == at(6, 7) and stocks(season) == [600, 600, 355]
+  run_to(edit season, day)
+  expect stocks(season) == [600, 600, 955] and duties(season) == [:standing_by, :standing_by]
+}
+
+test "a dropped order keeps its place in the queue, and no tug is taken off a berg for it" {
+  var season = thaw_with([(1, 1700.0, 700.0), (2, 2950.0, 1340.0), (3, 1180.0, 1370.0)])
+  run_to(edit season, at(2, 30))
+  season.refuel(:puffin)
+  while season.minute < at(3, 3) {
+    expect walrus(season).berg == 2 and season.fleet.waiting() == [1, 3]
+    season.pass_minute()
+  }
+
+  expect puffin(season).berg == 1 and stocks(season)[0] == 600 and stocks(season)[2] == 540
+}
+
+test "Refuel hands a berg to a free tug at once, even in a pause" {
+  var season = thaw_with([(1, 1700.0, 700.0)])
+  run_to(edit season, at(3, 30))
+  season.refuel(:puffin)
+  expect duties(season) == [:running_home, :fetching] and walrus(season).berg == 1
 }
 
 test "a tug that has just enough to get home drops its berg, and the other ropes it afresh" {
@@ -96,6 +133,23 @@ test "tugs that are waiting for fuel share the midnight ration, and then set out
   }
 }
 
+test "a tug that isn't full tops up at midnight, and can be sent out meanwhile" {
+  var season = thaw_with(too_much)
+  run_to(edit season, at(12, 0))
+  for id in [2, 3, 4] { season.cast_off(id) }
+  run_to(edit season, 2 * day - 1)
+
+  // With the depot dry, it has nothing to wait for.
+  season.refuel(:puffin)
+  expect duties(season) == [:standing_by, :standing_by]
+  run_to(edit season, 2 * day + 5)
+  expect season.fleet.tugs.all(
+    tug => season.fleet.is_filling(tug) and not season.can_refuel(tug.name)
+  )
+  season.order_tow(season.ice.bergs[0].id, Point.from_meters(2000.0, 1000.0))
+  expect duties(season).has(:fetching)
+}
+
 test "with no orders, nothing is burned and every ration is left" {
   set_time_limit(120s)
   (level, liters) = each((Level.thaw, 1800), (Level.midsummer, 4500), (Level.surge, 8400))
@@ -131,6 +185,12 @@ fn check_minute(before: Season, after: Season) -> Int {
 
     // The shore may nudge it a little further than its own 17 m.
     expect fjord.is_water(tug.place) and tug.place.distance_to(was.place) <= 19 * meter
+
+    // It turns for home by itself only when it has little more than the run takes.
+    if was.run_home is none and tug.run_home is some(minutes) {
+      expect 0 <= tug.fuel - minutes <= 30
+    }
+
     if was.duty() == :running_home and tug.place == berth { arrivals += 1 }
   }
 
@@ -147,6 +207,7 @@ fn check_minute(before: Season, after: Season) -> Int {
 }
 
 fn give_any_order(edit season: Season, edit rng: Rng) {
+  if rng.chance(0.2) { return season.refuel(Name.all[rng.below(2)]) }
   id = rng.choice(season.ice.bergs)?.id else return
   goal = Point { x: rng.between(0, 4000) * meter, y: rng.between(0, 2000) * meter }
   if rng.chance(0.2) { season.cast_off(id) } else { season.order_tow(id, goal) }
@@ -161,11 +222,6 @@ test "whatever is ordered, each minute burns and pumps just what it should" {
     before = copy season
     season.pass_minute()
     arrivals += check_minute(before, season)
-    expect season.fleet.tugs.all(
-      tug => tug.run_home is none
-        or tug.duty() == :laid_up
-        or tug.fuel - (tug.run_home else 0) <= 30
-    )
   }
 
   expect arrivals >= 4

@@ -9,7 +9,7 @@ import ./ice {
 import ./logbook { Logbook, keeps_tracks, tracks_stay_kept }
 import ./point { Point }
 import ./supply { Level, Supply }
-import ./tugs { Fleet, ropes_nothing }
+import ./tugs { Fleet, Name, ropes_nothing }
 
 pub const first_minute = 2 * hour
 
@@ -94,6 +94,15 @@ pub fn Season.cast_off(edit self, berg: Int) {
   claim not @fleet.orders.has(berg)
 
   @fleet.cast_off(berg, @ice)
+}
+
+pub fn Season.can_refuel(self, tug: Name) -> Bool { @fleet.can_refuel(tug) and not @is_over() }
+
+pub fn Season.refuel(edit self, tug: Name) {
+  claim only_directs_tugs(old self, self)
+  claim identical(@fleet.orders, old @fleet.orders)
+
+  if @can_refuel(tug) { @fleet.refuel(tug, @ice) }
 }
 
 // Each berg has moved once, by the currents and the pull of its own rope. It's still there, unless

@@ -1,4 +1,5 @@
 // The two tugs, the tows that they've been ordered to make, and the fuel that those burn.
+import json { Json }
 import ./berg { Berg }
 import ./fuel { Depot, tank_size }
 import ./fjord
@@ -22,6 +23,8 @@ pub table Name | label: Str {
   puffin       | "Puffin"
   walrus       | "Walrus"
 }
+
+pub Name is Json
 
 pub table Name.berth(self) -> Point {
   :puffin => Point { x: 2100 * meter, y: 1520 * meter }
@@ -131,6 +134,7 @@ pub type Fleet {
   pub readonly orders: Map<Int, Point> = Map(),
   pub readonly depot: Depot,
   pub readonly burned: Int = 0,
+  pub readonly recalls: Int = 0,  // How often a Refuel has sent a tug home.
 }
   // No fuel is ever made or lost, and no tank is overfull.
   claim 2 * 600 + @depot.rations * @depot.level.ration
@@ -207,6 +211,27 @@ pub fn Fleet.cast_off(edit self, berg: Int, ice: Ice) {
   }
 
   @dispatch(ice)
+}
+
+// Whether it's at its berth, and will take fuel in the coming minute.
+pub fn Fleet.is_filling(self, tug: Tug) -> Bool {
+  tug.lies_at_berth() and tug.fuel < tank_size and not @depot.is_dry()
+}
+
+pub fn Fleet.can_refuel(self, name: Name) -> Bool {
+  tug = @tugs[Int(name)]
+  tug.fuel < tank_size and tug.run_home is none and not @is_filling(tug)
+}
+
+// Sends a tug home, unless it's full or already refueling.
+pub fn Fleet.refuel(edit self, name: Name, ice: Ice) {
+  claim ropes_nothing(old self, self) and identical(@orders, old @orders)
+  claim (old self).can_refuel(name) or identical(self, old self)
+
+  if not @can_refuel(name) { return }
+  @tugs[Int(name)].turn_for_home()
+  @recalls += 1
+  @return_to_duty(ice)
 }
 
 spec fn Fleet.serves(self, berg: Int) -> Bool { @tugs[0].berg == berg or @tugs[1].berg == berg }
