@@ -4,7 +4,7 @@ import storage
 import widgets/dialog
 import ./helm
 import ./records
-import ./rules/diary { Diary, Play }
+import ./rules/diary { Command, Diary, Play }
 import ./rules/forecast { Lookout }
 import ./rules/point { Point }
 import ./rules/score { Score }
@@ -21,15 +21,19 @@ pub table Screen | label: Str {
 // The unfinished season that was played last, in any tab. The game goes on if it can't be saved.
 live kept = storage.slot<Diary?>("season", none, shows_notice: false)
 
+// One that was played before the tugs needed fuel isn't offered, and the next season replaces it.
+live resumable: Diary? = if @kept.value is some(diary) and diary.has_fuel { diary } else { none }
+pub live has_outdated_season = not @has_begun and @kept.value?.has_fuel == false
+
 // An address such as ?season=surge&ice=42 brings that ice when its level is first started.
 live address_level = Level.from_name(router.query("season") else "") else Level.thaw
 var address_seed = (router.query("ice") else "").to_int()
 
 // Until a season has begun, the opening ice is only a backdrop for the menu.
-var play = @kept.value.map(diary => Play.resume(diary))
+var play = @resumable.map(diary => Play.resume(diary))
   else Play(@address_level, @address_seed else new_seed())
 
-pub var has_begun = @kept.value is not none
+pub var has_begun = @resumable is not none
 pub live season = @play.season
 
 pub var screen = Screen.fjord
@@ -66,7 +70,7 @@ pub action play_again() {
 // Asks first if that would replace an unfinished season, which may be one that another tab kept.
 fn may_start(level: Level) -> Bool {
   own = if @has_begun { @play.diary() } else { none }
-  unfinished = (if own is none { @kept.value } else { own }) else return true
+  unfinished = (if own is none { @resumable } else { own }) else return true
   progress = wording.progress(unfinished.level, unfinished.minute)
   await dialog.confirm(
     "Give up the unfinished season?",
@@ -103,11 +107,11 @@ pub fn show(next: Screen) {
 pub fn toggle_pause() { @is_paused = not @is_paused }
 pub fn toggle_speed() { @is_fast = not @is_fast }
 
-pub fn order_tow(berg: Int, goal: Point) { give_order(berg, goal) }
-pub fn cast_off(berg: Int) { give_order(berg, none) }
+pub fn order_tow(berg: Int, goal: Point) { give_order(:tow(berg, goal)) }
+pub fn cast_off(berg: Int) { give_order(:cast_off(berg)) }
 
-fn give_order(berg: Int, goal: Point?) {
-  @play.give_order(berg, goal)
+fn give_order(command: Command) {
+  @play.give_order(command)
   catch_up()
 }
 

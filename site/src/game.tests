@@ -80,6 +80,7 @@ test "a kept season that can't be read is dropped, and the best scores stay" {
     "[1, 2]",
     `{"level":"winter","seed":1,"minute":500}`,
     `{"level":"thaw","seed":1,"minute":4319}`,
+    `{"level":"thaw","seed":1,"minute":4319,"has_fuel":true}`,
   ] {
     tab.store(:local, "season", garbage)
     tab.reload()
@@ -89,6 +90,30 @@ test "a kept season that can't be read is dropped, and the best scores stay" {
   tab.click("Start The surge")
   tab.reload()
   expect offer_in(tab) == "The surge, day 1, 02:00" and tab.is_visible("3 days, best 9 of 12")
+}
+
+const outdated =
+  "Your unfinished season can't be resumed, since it was played before the tugs needed fuel."
+
+test "a season from before the tugs needed fuel isn't offered, and the menu says why until another" {
+  set_time_limit(120s)
+  tab = open_blank_tab()
+  tab.store(:local, "records", `{"best":{"thaw":{"sailed":9,"on_time":2}}}`)
+  orders =
+    `[{"minute":120,"berg":1,"goal":{"x":170000,"y":70000}},{"minute":130,"berg":1,"goal":null}]`
+  tab.store(:local, "season", `{"level":"surge","seed":5,"minute":900,"orders":` + orders + "}")
+  tab.visit("/?season=thaw&ice=1")
+  tab.reload()
+  expect offer_in(tab) is none
+    and tab.is_visible(outdated)
+    and tab.is_visible("3 days, best 9 of 12")
+
+  tab.click("Start Spring thaw")
+  expect not tab.is_visible(question) and kept_ice(tab) == ("thaw", 1)
+  tab.click("Menu")
+  expect not tab.is_visible(outdated)
+  tab.reload()
+  expect not tab.is_visible(outdated) and offer_in(tab) == "Spring thaw, day 1, 02:00"
 }
 
 test "if the browser stores nothing, the game plays just as it otherwise would" {

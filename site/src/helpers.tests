@@ -36,7 +36,7 @@ pub fn resume_season(level: Str, seed: Int, minute: Int, width: Int = 1280) -> B
   tab.store(
     :local,
     "season",
-    json.fill(`{"level": ?, "seed": ?, "minute": ?}`, level, seed, minute),
+    json.fill(`{"level": ?, "seed": ?, "minute": ?, "has_fuel": true}`, level, seed, minute),
   )
   tab.visit("/")
   tab.click("Back to this season")

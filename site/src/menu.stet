@@ -21,6 +21,11 @@ pub view Menu() {
       <li><b>"Put it aground"</b> " where the bottom is shallower than its keel."</li>
       <li><b>"Keep watch."</b> " As it melts it may float off, split, or roll and turn round."</li>
     </ul>
+    if game.has_outdated_season {
+      <p class="alert warning" role="status">
+        "Your unfinished season can't be resumed, since it was played before the tugs needed fuel."
+      </p>
+    }
     <div class="levels">
       for level in Level.all { <LevelButton level={level}/> }
     </div>

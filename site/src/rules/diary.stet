@@ -5,23 +5,48 @@ import ./calendar { day }
 import ./point { Point }
 import ./season { Season, first_minute }
 import ./supply { Level }
+import ./tugs { Name }
 
-// An order with no goal is a cast-off.
-pub data Order { minute: Int, berg: Int, goal: Point? }
-Order is Json
+pub type Command = tow(berg: Int, goal: Point) | cast_off(berg: Int) | refuel(tug: Name)
+Command is Json
 
-// A season that's unfinished, and has got as far as `minute`.
-pub data Diary { level: Level, seed: Int, minute: Int, orders: List<Order> = [] }
-  where first_minute <= minute < level.days * day - 1 and can_be_replayed(orders, minute)
+pub data Order { minute: Int, command: Command }
 
-pub Diary is Json
+Order is Json {
+  version = 2
+  fn upgrade(take old: OrderV1) -> Order {
+    command: Command = if old.goal is some(goal) {
+      :tow(old.berg, goal)
+    } else {
+      :cast_off(old.berg)
+    }
+
+    Order { minute: old.minute, command }
+  }
+}
+
+// An order as it was kept before there was a Refuel.
+data OrderV1 { minute: Int, berg: Int, goal: Point? }
+OrderV1 is Json
+
+// A season that's unfinished, and has got as far as `minute`. One that was played before the tugs
+// needed fuel can be read, but its orders would no longer bring it back.
+pub data Diary {
+  level: Level,
+  seed: Int,
+  minute: Int,
+  orders: List<Order> = [],
+  has_fuel: Bool = false,
+} where first_minute <= minute < level.days * day - 1 and can_be_replayed(orders, minute)
+
+pub Diary is Json { is_saved = true }
 
 // Saved text may say anything, and a goal too far off for an i32 could overflow a tug's sums.
 fn can_be_replayed(orders: [Order], until: Int) -> Bool {
   for i, order in orders {
     earliest = if i == 0 { first_minute } else { orders[i - 1].minute }
     if not (earliest <= order.minute <= until) { return false }
-    if order.goal is some(goal) and (i32.of(goal.x) is none or i32.of(goal.y) is none) {
+    if order.command is :tow(_, goal) and (i32.of(goal.x) is none or i32.of(goal.y) is none) {
       return false
     }
   }
@@ -53,35 +78,44 @@ pub fn Play.pass_minute(edit self) {
   prove identical(after_minute(old @season), some(@season))
 }
 
-pub fn Play.give_order(edit self, berg: Int, goal: Point?) {
+pub fn Play.give_order(edit self, command: Command) {
   spec start = old @season
   claim @is_at(
     start.level,
     start.seed,
     start.minute,
-    old @orders + [Order { minute: start.minute, berg, goal }],
+    old @orders + [Order { minute: start.minute, command }],
   )
 
-  order = Order { minute: @season.minute, berg, goal }
+  order = Order { minute: @season.minute, command }
   obey(edit @season, order)
   prove identical(after_order(old @season, order), some(@season))
   @orders.push(order)
 }
 
 fn obey(edit season: Season, order: Order) {
-  match order.goal {
-    some(goal) => season.order_tow(order.berg, goal)
-    none => season.cast_off(order.berg)
+  match order.command {
+    :tow(berg, goal) => season.order_tow(berg, goal)
+    :cast_off(berg) => season.cast_off(berg)
+    :refuel(tug) => season.refuel(tug)
   }
 }
 
 // Returns none once the season is over.
 pub fn Play.diary(self) -> Diary? {
   claim (result is none) == @season.is_over()
-  claim if result is some(it) { @is_at(it.level, it.seed, it.minute, it.orders) }
+  claim if result is some(it) {
+    it.has_fuel and @is_at(it.level, it.seed, it.minute, it.orders)
+  }
 
   if @season.is_over() { return none }
-  Diary { level: @season.level, seed: @season.seed, minute: @season.minute, orders: @orders }
+  Diary {
+    level: @season.level,
+    seed: @season.seed,
+    minute: @season.minute,
+    orders: @orders,
+    has_fuel: true,
+  }
 }
 
 pub fn Play.resume(diary: Diary) -> Play {
@@ -90,7 +124,7 @@ pub fn Play.resume(diary: Diary) -> Play {
   var play = Play(diary.level, diary.seed)
   for order in diary.orders {
     play.run_until(order.minute)
-    play.give_order(order.berg, order.goal)
+    play.give_order(order.command)
   }
 
   play.run_until(diary.minute)
