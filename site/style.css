@@ -93,9 +93,16 @@ aside h2 {
   font-size: 1rem;
 }
 
-.tugs li { display: flex; align-items: center; gap: 8px; min-height: 26px; }
+.tugs header { display: flex; align-items: baseline; justify-content: space-between; }
+.tugs header p { color: var(--muted-foreground); }
+.tugs data { color: var(--foreground); font-variant-numeric: tabular-nums; }
+.tugs li { display: flex; flex-wrap: wrap; align-items: center; gap: 0 8px; min-height: 26px; }
 .tugs b { width: 3.4em; }
 .tugs button { margin-inline-start: auto; }
+
+.tank { display: flex; flex: 1 0 100%; align-items: center; gap: 8px; margin-block-end: 4px; }
+.gauge { flex: 0 0 3.4em; height: 8px; overflow: hidden; border-radius: 4px; background: #ffffff1f; }
+.gauge i { display: block; height: 100%; }
 
 [data-verdict="on_time"] { --verdict: #6fe0b5; }
 [data-verdict="late"] { --verdict: #ffc247; }

@@ -9,6 +9,7 @@ import ./rules/forecast { Lookout }
 import ./rules/point { Point }
 import ./rules/score { Score }
 import ./rules/supply { Level }
+import ./rules/tugs { Name }
 import ./wording
 
 const minutes_a_second = 20.0
@@ -109,6 +110,10 @@ pub fn toggle_speed() { @is_fast = not @is_fast }
 
 pub fn order_tow(berg: Int, goal: Point) { give_order(:tow(berg, goal)) }
 pub fn cast_off(berg: Int) { give_order(:cast_off(berg)) }
+
+pub fn refuel(tug: Name) {
+  if @season.can_refuel(tug) { give_order(:refuel(tug)) }
+}
 
 fn give_order(command: Command) {
   @play.give_order(command)

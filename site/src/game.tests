@@ -3,7 +3,7 @@ import random { Rng }
 import test_tabs { BrowserTab, css, open_blank_tab, open_tab, wait }
 import ./helpers {
   clock, color_on, deep_berg, drag, duties, hex, idle_for, resume_season, shallow_berg,
-  start_season,
+  start_season, stocks,
 }
 
 with test_tabs
@@ -28,6 +28,22 @@ test "after a reload, a season comes back paused, with its orders in their turn"
   wait(1s)
   expect clock(tab) == "Day 1 of 3 03:20" and tab.is_visible("Paused. You can still give orders.")
   expect duties(tab) == ["Towing berg 1", "Towing berg 2", "Berg 3"]
+}
+
+test "1 sends Puffin home, and a reload on the way changes nothing" {
+  set_time_limit(120s)
+  tab = resume_season("thaw", 1, 150, tows: [
+    (1, 1700.0, 700.0), (2, 2950.0, 1340.0), (3, 1180.0, 1370.0),
+  ])
+  for key in ["1", "p"] { tab.press(key) }
+  wait(750ms)
+  come_back(tab)
+  expect clock(tab) == "Day 1 of 3 02:45"
+  expect duties(tab) == ["Running home", "Roping berg 2", "Berg 1", "Berg 3"]
+  tab.press("p")
+  wait(1s)
+  expect duties(tab) == ["Fetching berg 1", "Towing berg 2", "Berg 3"]
+  expect clock(tab) == "Day 1 of 3 03:05" and stocks(tab)[..2] == ["540 liters", "598 liters"]
 }
 
 // Returns what the menu says of the season that it offers, if it offers one.
@@ -223,9 +239,11 @@ test "no way of starting a season replaces another tab's without asking" {
   expect fresh.is_visible(question) and kept_ice(fresh) == ("thaw", 1)
 }
 
-// Returns the keys for an order, a new goal or a cast-off, for any of the first few bergs.
+// Returns the keys for an order, a new goal or a cast-off, for any of the first few bergs. They may
+// begin with a Refuel.
 fn some_keys(edit rng: Rng) -> List<Text> {
-  choice = List.filled(rng.between(1, 5), Text("n"))
+  refuel: List<Text> = if rng.chance(0.3) { ["{rng.between(1, 2)}"] } else { [] }
+  choice = refuel + List.filled(rng.between(1, 5), Text("n"))
   if rng.chance(0.25) { return choice + ["c", "escape"] }
   arrow = ["left", "right", "up", "down"][rng.below(4)]
   choice + List.filled(rng.between(3, 6), Text(arrow)) + ["t"]

@@ -1,5 +1,8 @@
 import json
 import test_tabs { BrowserTab, TestColor, css, open_blank_tab, wait }
+import ./rules/diary { Diary, Order }
+import ./rules/point { Point }
+import ./rules/supply { Level }
 
 // Returns the pixel of a map at which this place is drawn, given in meters.
 pub fn pixel_of(tab: BrowserTab, canvas: Str, x: F64, y: F64) -> (F64, F64) {
@@ -28,16 +31,29 @@ pub fn start_season(width: Int = 1280, seed: Int = 1, browser: Str = "tab") -> B
   tab
 }
 
-// Comes back to a season that has been left alone until this minute, and so is paused.
-pub fn resume_season(level: Str, seed: Int, minute: Int, width: Int = 1280) -> BrowserTab {
+// Comes back to a season at this minute, and so in a pause. Its only orders were for these bergs to
+// go to these places, as it opened.
+pub fn resume_season(
+  level: Str,
+  seed: Int,
+  minute: Int,
+  width: Int = 1280,
+  tows: [(Int, F64, F64)] = [],
+) -> BrowserTab {
+  orders =
+    tows.map(((berg, x, y)) => Order { minute: 120, command: :tow(berg, Point.from_meters(x, y)) })
+  diary = Diary {
+    level: Level.from_name(level) else panic("there's no such level"),
+    seed,
+    minute,
+    orders,
+    has_fuel: true,
+  }
+
   tab = open_blank_tab()
   tab.resize(width, 800)
   tab.set_frame_rate(4)
-  tab.store(
-    :local,
-    "season",
-    json.fill(`{"level": ?, "seed": ?, "minute": ?, "has_fuel": true}`, level, seed, minute),
-  )
+  tab.store(:local, "season", json.encode(diary))
   tab.visit("/")
   tab.click("Back to this season")
   wait(250ms)
@@ -71,6 +87,9 @@ pub const seal_bank = (1700.0, 700.0)
 pub const anvil = (2950.0, 1340.0)
 
 pub fn duties(tab: BrowserTab) -> List<Text> { tab.texts(css(".tugs span")) }
+
+// Returns what the Tugs card says is in the depot, in Puffin and in Walrus.
+pub fn stocks(tab: BrowserTab) -> List<Text> { tab.texts(css(".tugs data")) }
 
 // Leaves the ice alone for this many hours.
 pub fn idle_for(tab: BrowserTab, hours: Int) {

@@ -41,6 +41,17 @@ test "N goes round all the bergs, and C casts one off" {
   expect duties(tab)[0] == "Standing by"
 }
 
+test "2 sends Walrus home, and holding it down doesn't send it back again" {
+  set_time_limit(120s)
+  tab = resume_season("thaw", 1, 125, tows: [(1, 1700.0, 700.0), (2, 2950.0, 1340.0)])
+  tab.press("p")
+  tab.key_down("2")
+  expect duties(tab) == ["Fetching berg 1", "Running home", "Berg 2"]
+  wait(1s)
+  tab.key_repeat("2")
+  expect duties(tab) == ["Fetching berg 1", "Fetching berg 2"]
+}
+
 test "Escape abandons a drag" {
   tab = start_season()
   point_at(tab, 1080.0, 930.0)

@@ -20,6 +20,7 @@ pub view Menu() {
       <li><b>"Drag a berg"</b> " to where you want it, and a tug will tow it there."</li>
       <li><b>"Put it aground"</b> " where the bottom is shallower than its keel."</li>
       <li><b>"Keep watch."</b> " As it melts it may float off, split, or roll and turn round."</li>
+      <li><b>"Mind the fuel."</b> " Every tow burns it, and the depot gets one ration a day."</li>
     </ul>
     if game.has_outdated_season {
       <p class="alert warning" role="status">

@@ -6,6 +6,7 @@ import ./rules/berg { Berg }
 import ./rules/calendar { time_of_day }
 import ./rules/ferry { Verdict }
 import ./rules/fjord
+import ./rules/fuel { tank_size }
 import ./rules/logbook { Event }
 import ./rules/tugs { Tug }
 import ./wording
@@ -38,13 +39,17 @@ pub view Ferry() {
 
 pub view Tugs() {
   <section class="tugs">
-    <h2>"Tugs"</h2>
+    <header>
+      <h2>"Tugs"</h2>
+      <p>"Depot " <data>{wording.liters(game.season.fleet.depot.liters)}</data></p>
+    </header>
     <ul tabindex="-1">
       for tug in game.season.fleet.tugs {
         <li>
           <b style.color={boats.color_of(tug.name)}>{tug.name.label}</b>
-          <span>{duty_of(tug)}</span>
+          <span>{wording.duty(tug, game.season.fleet)}</span>
           if tug.berg is some(id) { <CastOff berg={id}/> }
+          <Tank tug={tug}/>
         </li>
       }
       for id in game.season.fleet.waiting() {
@@ -54,15 +59,26 @@ pub view Tugs() {
   </section>
 }
 
-fn duty_of(tug: Tug) -> Text {
-  id = tug.berg else return "Standing by"
-  verb = match tug.duty() {
-    :roping => "Roping"
-    :towing => "Towing"
-    else => "Fetching"
-  }
-
-  "{verb} berg {id}"
+view Tank(tug: Tug) {
+  <div class="tank">
+    <div class="gauge" aria-hidden="true">
+      <i
+        style.width="{tug.fuel * 100 / tank_size}%"
+        style.background-color={boats.color_of(tug.name)}
+      ></i>
+    </div>
+    <data>{wording.liters(tug.fuel)}</data>
+    <button
+      class="small"
+      aria-label="Refuel {tug.name.label}"
+      data-tip="Refuel {tug.name.label}"
+      data-tip-keys="{Int(tug.name) + 1}"
+      disabled={not game.season.can_refuel(tug.name)}
+      on.click={game.refuel(tug.name)}
+    >
+      "Refuel"
+    </button>
+  </div>
 }
 
 view CastOff(berg: Int) {

@@ -1,6 +1,7 @@
 import test_tabs { css, wait }
 import ./helpers {
-  anvil, color_on, deep_berg, drag, hex, idle_for, point_at, seal_bank, shallow_berg, start_season,
+  anvil, clock, color_on, deep_berg, drag, duties, hex, idle_for, point_at, resume_season,
+  seal_bank, shallow_berg, start_season, stocks,
 }
 import ./paint/chart
 
@@ -70,4 +71,38 @@ test "a berg that's calved aground is reported aground, and marked so on the cha
   tab.click("Chart")
   wait(500ms)
   expect hex(color_on(tab, "#chart", 407.0, 1239.0)) == chart.ground_ink
+}
+
+test "the tugs' card follows a tug home and through its refill" {
+  set_time_limit(120s)
+  tab = resume_season("thaw", 1, 5 * 60, tows: [(1, 1700.0, 700.0)])
+  expect stocks(tab) == ["600 liters", "409 liters", "600 liters"]
+  expect tab.is_disabled("Refuel Walrus")
+  tab.click("Refuel Puffin")
+  tab.press("2")
+  expect duties(tab) == ["Running home", "Standing by"] and tab.is_disabled("Refuel Puffin")
+
+  // The keys still work, though the button that had the focus is now disabled.
+  tab.press("p")
+  wait(3s)
+  expect clock(tab) == "Day 1 of 3 06:00" and duties(tab) == ["Refueling", "Standing by"]
+  expect stocks(tab) == ["480 liters", "475 liters", "600 liters"]
+  wait(500ms)
+  expect duties(tab) == ["Standing by", "Standing by"]
+  expect stocks(tab) == ["355 liters", "600 liters", "600 liters"]
+}
+
+const too_much: List<(Int, F64, F64)> = [
+  (4, 600.0, 1000.0), (3, 3000.0, 1000.0), (2, 2950.0, 1340.0),
+]
+
+test "the tugs' card says when they're waiting for fuel" {
+  set_time_limit(120s)
+  tab = resume_season("thaw", 1, 10 * 60 + 30, tows: too_much)
+  expect duties(tab) == ["Waiting for fuel", "Waiting for fuel", "Berg 4", "Berg 3", "Berg 2"]
+  expect stocks(tab)[0] == "0 liters"
+}
+
+test "the tugs' card gives a large stock with a comma" {
+  expect stocks(resume_season("surge", 1, 120))[0] == "1,200 liters"
 }

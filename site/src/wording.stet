@@ -1,4 +1,4 @@
-// What the page says about the ferry, a berg or an event.
+// What the page says about the ferry, a tug, a berg or an event.
 import ./rules/berg { Berg }
 import ./rules/calendar { day_number, time_of_day }
 import ./rules/ferry { Sailing, blocks_lane, patience }
@@ -6,6 +6,7 @@ import ./rules/ice { Sighting }
 import ./rules/logbook { Event }
 import ./rules/season { Season }
 import ./rules/supply { Level }
+import ./rules/tugs { Fleet, Tug }
 
 // Returns a phrase such as "berg 4" or "bergs 1, 2 and 7".
 pub fn names_of(bergs: [Berg]) -> Text {
@@ -32,6 +33,21 @@ pub fn outcome(sailing: Sailing) -> Text {
   }
 
   sailing.verdict().label
+}
+
+pub fn liters(amount: Int) -> Text { amount.with_noun("liter") }
+
+pub fn duty(tug: Tug, fleet: Fleet) -> Text {
+  if fleet.is_filling(tug) { return "Refueling" }
+  berg = tug.berg.map(id => "berg {id}") else ""
+  match tug.duty() {
+    :standing_by => "Standing by"
+    :fetching => "Fetching {berg}"
+    :roping => "Roping {berg}"
+    :towing => "Towing {berg}"
+    :running_home => "Running home"
+    :laid_up => "Waiting for fuel"
+  }
 }
 
 pub fn course(berg: Berg, season: Season) -> Text {
