@@ -100,7 +100,7 @@ test "the tugs' card says when they're waiting for fuel" {
   set_time_limit(120s)
   tab = resume_season("thaw", 1, 10 * 60 + 30, tows: too_much)
   expect duties(tab) == ["Waiting for fuel", "Waiting for fuel", "Berg 4", "Berg 3", "Berg 2"]
-  expect stocks(tab)[0] == "0 liters"
+  expect stocks(tab)[0] == "0 liters" and tab.is_visible("The depot has run dry.")
 }
 
 test "the tugs' card gives a large stock with a comma" {

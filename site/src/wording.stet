@@ -6,7 +6,7 @@ import ./rules/ice { Sighting }
 import ./rules/logbook { Event }
 import ./rules/season { Season }
 import ./rules/supply { Level }
-import ./rules/tugs { Fleet, Tug }
+import ./rules/tugs { Fleet, News, Tug }
 
 // Returns a phrase such as "berg 4" or "bergs 1, 2 and 7".
 pub fn names_of(bergs: [Berg]) -> Text {
@@ -64,6 +64,17 @@ pub fn report(event: Event) -> Text? {
     :sighting(sighting) => ice_report(sighting)
     :sailing(sailing) => "The {time_of_day(sailing.due)} {fate(sailing)}."
     :tow_lost(berg) => "The tow of berg {berg} is off."
+    :fuel(news) => fuel_report(news)
+  }
+}
+
+fn fuel_report(news: News) -> Text {
+  match news {
+    :turned_home(tug, some(berg)) =>
+      "{tug.label} is low on fuel. It has dropped berg {berg} and is running home."
+    :turned_home(tug, none) => "{tug.label} is low on fuel, and is running home."
+    :depot_ran_dry => "The depot has run dry."
+    :ration_came(amount) => "A ration of {liters(amount)} has come to the depot."
   }
 }
 

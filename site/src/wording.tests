@@ -30,3 +30,36 @@ test "a sailing's outcome says how late it was" {
   expect outcome(Sailing { due: 660, from: :north, outcome: :sailed(682) }) == "Late by 22 min"
   expect outcome(Sailing { due: 660, from: :north, outcome: :sailed(660) }) == "On time"
 }
+
+// Returns the radio's calls about fuel, each with its time.
+fn fuel_calls(season: Season) -> List<Text> {
+  season.logbook.entries.filter_map(entry => {
+    if entry.event is not :fuel(_) { return none }
+    some("{time_of_day(entry.minute)} {try report(entry.event)}")
+  })
+}
+
+test "the radio tells when a tug turns for home by itself, the depot runs dry or a ration comes" {
+  var season = Season(:thaw, 1)
+  season.order_tow(4, Point.from_meters(600.0, 1000.0))
+  season.order_tow(3, Point.from_meters(3000.0, 1000.0))
+  while season.minute < 24 * 60 + 20 { season.pass_minute() }
+  expect fuel_calls(season) == [
+    "06:02 Walrus is low on fuel. It has dropped berg 4 and is running home.",
+    "06:08 Puffin is low on fuel. It has dropped berg 3 and is running home.",
+    "06:47 The depot has run dry.",
+    "08:05 Puffin is low on fuel. It has dropped berg 3 and is running home.",
+    "09:03 Walrus is low on fuel. It has dropped berg 4 and is running home.",
+    "00:00 A ration of 600 liters has come to the depot.",
+    "00:14 The depot has run dry.",
+  ]
+}
+
+test "the radio says nothing of a Refuel" {
+  var season = Season(:thaw, 1)
+  season.order_tow(1, Point.from_meters(1700.0, 700.0))
+  while season.minute < 150 { season.pass_minute() }
+  season.refuel(:puffin)
+  while season.minute < 300 { season.pass_minute() }
+  expect fuel_calls(season).is_empty() and season.fleet.depot.liters == 540
+}

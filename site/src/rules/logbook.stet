@@ -3,10 +3,11 @@ import ./berg { Berg }
 import ./ferry { Sailing }
 import ./ice { Sighting }
 import ./point { Point }
+import ./tugs { News }
 
 const minutes_between_fixes = 20
 
-pub type Event = sighting(Sighting) | sailing(Sailing) | tow_lost(berg: Int)
+pub type Event = sighting(Sighting) | sailing(Sailing) | tow_lost(berg: Int) | fuel(News)
 pub data Entry { minute: Int, event: Event }
 
 // Where a berg was, with its draft on the way there, and whether it was towed.

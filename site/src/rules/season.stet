@@ -9,7 +9,7 @@ import ./ice {
 import ./logbook { Logbook, keeps_tracks, tracks_stay_kept }
 import ./point { Point }
 import ./supply { Level, Supply }
-import ./tugs { Fleet, Name, ropes_nothing }
+import ./tugs { Fleet, Name, News, Work, ropes_nothing }
 
 pub const first_minute = 2 * hour
 
@@ -222,7 +222,8 @@ fn Season.move_ice(edit self, minute: Int) {
   claim has_new_groundings(@logbook, minute, @ice.bergs, old @ice.next_id)
 
   first_new = @ice.next_id
-  pulls = @fleet.pass_minute(minute, @ice).pulls
+  Work { pulls, news } = @fleet.pass_minute(minute, @ice)
+  note_news(edit @logbook, minute, news)
   var seen = @ice.pass_minute(minute, pulls, edit @rng)
   spec drifted = @ice
   prove every berg in old @ice.bergs {
@@ -243,6 +244,13 @@ fn Season.move_ice(edit self, minute: Int) {
 
   report(edit @logbook, edit @fleet, minute, @ice, seen, pulls)
   note_new_groundings(edit @logbook, minute, @ice.bergs, first_new)
+}
+
+fn note_news(edit logbook: Logbook, minute: Int, news: [News]) {
+  claim logbook.sailings() == old logbook.sailings()
+  claim identical(logbook.tracks, old logbook.tracks)
+
+  for item in news { logbook.note(minute, :fuel(item)) }
 }
 
 // A berg that's aground when it first appears is never seen to stop, so it's logged here.
