@@ -1,23 +1,28 @@
-// Looks ahead by running a copy of a berg through the same rules. It allows for melting, but can't
-// know how a berg will split or roll.
+// Looks ahead by running a copy of a berg through the same rules. It allows for melting and fuel,
+// but can't know how a berg will split or roll.
 import ./berg { Berg }
-import ./calendar { hour }
+import ./calendar { day, hour }
 import ./ferry { blocks_lane, is_clear, patience, timetable }
 import ./ice { is_gone }
 import ./point { Point }
 import ./season { Season }
-import ./tugs { Fleet }
+import ./tugs { Fleet, Tug }
 
 pub const horizon = 12 * hour
 const minutes_between_points = 10
 const minutes_between_refreshes = 20
 
+// What an order will burn, without the runs home, until the horizon or the season's end. It waits
+// for fuel if it's ever without a tug while one has turned for home.
+pub data Cost { liters: Int = 0, is_broken_off: Bool = false, waits_for_fuel: Bool = false }
+
 pub data Outlook {
-  tow: List<Point> = [],          // Its path until the tug lets go, if it's to be towed.
+  tow: List<Point> = [],          // Its path until a tug last lets go, if it's to be towed.
   drift: List<Point> = [],        // Its path from then on.
   is_left_aground: Bool = false,  // Whether the tow ends with it aground.
   ends_aground: Bool = false,
   minutes_in_lane: Set<Int> = Set(),
+  cost: Cost = Cost {},
 }
 
 fn Outlook.note(edit self, berg: Berg, minute: Int) {
@@ -29,10 +34,17 @@ fn Outlook.note(edit self, berg: Berg, minute: Int) {
 fn Outlook.let_go(edit self, place: Point) { @tow.append(replace(edit @drift, [place]) + [place]) }
 
 // The berg has gone, or has got to the horizon.
-fn Outlook.finish(edit self, berg: Berg, is_tow_unfinished: Bool) {
+fn Outlook.finish(edit self, berg: Berg) {
   @drift.push(berg.place)
-  if is_tow_unfinished { @tow.append(replace(edit @drift, [])) }
   @ends_aground = berg.is_aground()
+}
+
+// A tow that's under way, or is yet to begin, is drawn to the very end.
+fn Outlook.finish_tow(edit self, berg: Berg, fleet: Fleet) {
+  @finish(berg)
+  if @tow.is_empty() or fleet.tug_on(berg.id)?.duty() == :towing {
+    @tow.append(replace(edit @drift, []))
+  }
 }
 
 // Returns the outlook for a berg that has no order.
@@ -45,7 +57,7 @@ fn follow(season: Season, as_it_is: Berg) -> Outlook {
     ahead.note(berg, minute)
   }
 
-  ahead.finish(berg, false)
+  ahead.finish(berg)
   ahead
 }
 
@@ -57,23 +69,43 @@ fn rehearse(season: Season, take fleet: Fleet) -> Map<Int, Outlook> {
   for minute in season.minute + 1..=season.minute + horizon {
     tugs = copy fleet.tugs
     pulls = fleet.pass_minute(minute, ice).pulls
-    for tug in tugs {
-      if tug.berg is some(id) and not fleet.orders.has(id) and ice.find(id) is some(berg) {
+    if minute < season.level.days * day { note_costs(edit outlooks, tugs, fleet) }
+    for at, tug in tugs {
+      id = tug.berg else continue
+      is_over = not fleet.orders.has(id)
+      if is_over or (tug.duty() == :towing and fleet.tugs[at].berg != id) {
+        berg = ice.find(id) else panic("a berg that has gone is always cast off")
         outlooks[id].let_go(berg.place)
-        outlooks[id].is_left_aground = berg.is_aground()
+        outlooks[id].is_left_aground = is_over and berg.is_aground()
       }
     }
 
     for berg in ice.drift(minute, pulls) {
-      outlooks[berg.id].finish(berg, fleet.orders.has(berg.id))
+      outlooks[berg.id].finish_tow(berg, fleet)
       fleet.cast_off(berg.id, ice)
     }
 
     for berg in ice.bergs { outlooks[berg.id].note(berg, minute) }
   }
 
-  for berg in ice.bergs { outlooks[berg.id].finish(berg, fleet.orders.has(berg.id)) }
+  for berg in ice.bergs { outlooks[berg.id].finish_tow(berg, fleet) }
   outlooks
+}
+
+// Adds one minute to the orders' costs. `tugs` are as they were before it.
+fn note_costs(edit outlooks: Map<Int, Outlook>, tugs: [Tug], fleet: Fleet) {
+  for at, tug in tugs {
+    id = tug.berg else continue
+    if fleet.tugs[at].run_home is none {
+      outlooks[id].cost.liters += tug.fuel - fleet.tugs[at].fuel
+    } else if fleet.orders.has(id) {
+      outlooks[id].cost.is_broken_off = true
+    }
+  }
+
+  if fleet.tugs.any(tug => tug.run_home is not none) {
+    for id in fleet.waiting() { outlooks[id].cost.waits_for_fuel = true }
+  }
 }
 
 // Returns the departure time of the sailing that's waiting for this berg to leave the lane.

@@ -292,3 +292,87 @@ test "the first season goes badly if it's left alone, and can be won by heeding 
   expect cancellations(:thaw, seed, false) >= 6
   expect cancellations(:thaw, seed, true) == 0
 }
+
+test "a tow that's broken off for good is drawn to where it's dropped, and then drifts" {
+  var season = Season(:thaw, 1), dropped_at = Point {}
+  season.order_tow(4, Point.from_meters(600.0, 1000.0))
+  season.order_tow(3, Point.from_meters(3000.0, 1000.0))
+  outlook = Lookout(season).on(4) else panic("berg 4 has no outlook")
+  for _ in 0..horizon {
+    season.pass_minute()
+    if season.fleet.tug_on(4)?.duty() == :towing { dropped_at = berg_in(season, 4).place }
+  }
+
+  expect outlook.tow.last() == dropped_at and outlook.drift.first() == dropped_at
+  expect outlook.drift.last() == berg_in(season, 4).place and not outlook.is_left_aground
+}
+
+test "a forecast counts on the midnight ration, unless the season ends there" {
+  last_day = each(false, true)
+  var season = Season(:thaw, 1)
+  evening = 23 * hour + if last_day { 2 * day } else { 0 }
+  while season.minute < evening {
+    // These tows use up all the fuel.
+    for berg in copy season.ice.bergs {
+      season.order_tow(berg.id, Point.from_meters(500.0, 1000.0))
+    }
+
+    season.pass_minute()
+  }
+
+  expect season.fleet.tugs.all(tug => tug.duty() == :laid_up)
+  first = season.fleet.waiting()[0]
+  (outlook, adrift) =
+    (Lookout(season).on(first) else panic("it has none"), follow(season, berg_in(season, first)))
+  expect outlook.cost.waits_for_fuel
+  expect (outlook.cost.liters == 0) == last_day and (outlook.tow == adrift.drift) == last_day
+}
+
+// Plays on for 12 hours, and returns what an order did cost. That's none if the ice had a surprise
+// in store for an order.
+fn true_cost(take season: Season, id: Int) -> Cost? {
+  var cost = Cost {}
+  for _ in 0..12 * hour {
+    if season.is_over() { break }
+    (worker, logged) = (copy season.fleet.tug_on(id), season.logbook.entries.size)
+    ordered = season.ice.bergs.filter(berg => season.fleet.orders.has(berg.id))
+    season.pass_minute()
+    if ordered.any(berg => gave_way(berg, season)) { return none }
+    if worker is some(tug) {
+      if season.logbook.entries[logged..].any(it => it.event == :fuel(:turned_home(tug.name, id))) {
+        cost.is_broken_off = true
+      } else if season.fleet.tugs[Int(tug.name)].run_home is none {
+        cost.liters += if season.logbook.tracks[id].last()?.is_towed == true { 3 } else { 1 }
+      }
+    }
+
+    is_away = season.fleet.tugs.any(tug => tug.duty() is :running_home | :laid_up)
+    if is_away and season.fleet.waiting().has(id) { cost.waits_for_fuel = true }
+  }
+
+  cost
+}
+
+test "whatever is ordered, an aim's cost is what its order goes on to burn, and its warnings come true" {
+  set_time_limit(180s)
+  var costs = List<Cost>()
+  for seed in 1..=6 {
+    var season = Season(:thaw, seed), rng = random.new(seed)
+    while not season.is_over() {
+      if rng.chance(0.3) { change_an_order(edit season, edit rng) }
+      berg = copy rng.choice(season.ice.bergs) else panic("there's always some ice")
+      goal = Point.from_meters(F64(rng.between(500, 4000)), F64(rng.between(400, 1600)))
+      foreseen = Lookout {}.supposing(season, berg, goal).on(berg.id)?.cost
+      var ordered = copy season
+      ordered.order_tow(berg.id, goal)
+      if true_cost(ordered, berg.id) is some(cost) {
+        expect foreseen == cost
+        costs.push(cost)
+      }
+
+      for _ in 0..260 { season.pass_minute() }
+    }
+  }
+
+  expect Set.of(costs.map(cost => (cost.is_broken_off, cost.waits_for_fuel))).size == 4
+}
