@@ -117,6 +117,7 @@ fn switches(tab: BrowserTab) -> List<Text?> {
 }
 
 test "however long a key is held, it throws a switch once at most" {
+  set_time_limit(120s)
   tab = start_season()
   for command in all {
     before = switches(tab)

@@ -57,7 +57,12 @@ fn paint_frame(surface: Surface, size: (Size, Size)) {
       and plan.on(berg.id) is some(outlook) {
     plans.paint_aim(surface, berg, aim, outlook)
     (words, color) = plans.aim_tag(game.season, berg, plan)
-    aim_tag = AimTag { words, color, berg: Berg { ..berg, place: aim } }
+    aim_tag = AimTag {
+      words,
+      color,
+      notes: plans.fuel_notes(outlook.cost),
+      berg: Berg { ..berg, place: aim },
+    }
   }
 
   Labels(size, game.season, game.lookout, helm.chosen?.id, game.now, aim: aim_tag).paint(surface)

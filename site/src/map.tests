@@ -65,8 +65,17 @@ test "the tag on an aim tells a tow that blocks a sailing from one that grounds 
     (2650.0, 1000.0, "#ffc247"), (2950.0, 1400.0, "#f3dfa8"), (3600.0, 950.0, "#8ff0d8"),
   ] {
     point_at(tab, x, y)
-    expect tag_color(tab, x, y - 64.0, 22.0) == color
+    expect tag_color(tab, x, y - 64.0, 22.0 + 17.0) == color
+    expect tag_color(tab, x, y - 64.0, 22.0) == plans.burn_color
   }
+}
+
+test "an aim that would wait for fuel has a line that warns of it" {
+  tab = resume_season("thaw", 1, 120, tows: [(4, 600.0, 1000.0), (3, 3000.0, 1000.0)])
+  click_at(tab, 2980.0, 930.0)
+  point_at(tab, 2950.0, 1340.0)
+  expect [2.0, 1.0, 0.0].map(line => tag_color(tab, 2950.0, 1340.0 - 64.0, 22.0 + 17.0 * line))
+    == [scene.warning_color, plans.burn_color, plans.shortage_color]
 }
 
 test "a berg that's holding the ferry keeps its tag, and no aim for it says that it misses" {
@@ -79,7 +88,7 @@ test "a berg that's holding the ferry keeps its tag, and no aim for it says that
   expect tag_color(tab, 2484.0, 895.0 - 79.0, 12.0) == scene.danger_color
   click_at(tab, 2484.0, 895.0)
   point_at(tab, 3000.0, 700.0)
-  expect tag_color(tab, 3000.0, 700.0 - 79.0, 22.0) == scene.warning_color
+  expect tag_color(tab, 3000.0, 700.0 - 79.0, 22.0 + 17.0) == scene.warning_color
 }
 
 // Whether the map has a pill here, with a light number on dark, and dark words on its color.

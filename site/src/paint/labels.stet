@@ -22,13 +22,14 @@ const pause_notice = Box { left: 10, top: 10, width: 240, height: 26 }
 // What a label is about.
 data Circle { center: Spot, radius: F64 }
 
-// A pill has a berg's number, words or both, and a stem to its subject. A caption is bare words.
-type Look = pill(number: Text, subject: Circle) | caption(opacity: F64)
+// A pill has a berg's number, words or both, and a stem to its subject. A note is a further line
+// under one. A caption is bare words.
+type Look = pill(number: Text, subject: Circle) | note | caption(opacity: F64)
 
 pub data Label { look: Look, words: Text, color: Text, box: Box }
 
-// The words at an aim. `berg` is as it would lie there.
-pub data AimTag { words: Text, color: Text, berg: Berg }
+// The words at an aim, and the words and color of each note. `berg` is as it would lie there.
+pub data AimTag { words: Text, color: Text, notes: List<(Text, Text)>, berg: Berg }
 
 pub type Labels { layout: Layout, pub readonly all: List<Label> = [] }
 
@@ -44,14 +45,7 @@ pub fn Labels.new(
 ) -> Labels {
   var labels = Labels { layout: Layout(size.0, size.1) }
   labels.layout.keep_clear(pause_notice)
-  if aim is some(tag) {
-    circle = labels.circle_at(on_map(tag.berg.place), F64(tag.berg.radius()) / 100.0)
-    labels.layout.keep_clear(box_at(circle.center, aim_mark_width, aim_mark_width))
-
-    // It stands further off than a berg's tag does, so that a finger doesn't hide it.
-    labels.add_pill("", tag.words, tag.color, Circle { ..circle, radius: circle.radius + 10.0 })
-  }
-
+  if aim is some(tag) { labels.add_aim(tag) }
   labels.add_numbers(season, lookout, chosen, now)
 
   // Only a pill may cover a shoal's name.
@@ -64,6 +58,24 @@ pub fn Labels.new(
   labels.add_splash_words(season, now)
   labels.add_drafts(season, now)
   labels
+}
+
+// Its lines share one place, so that they stay together.
+fn Labels.add_aim(edit self, tag: AimTag) {
+  circle = @circle_at(on_map(tag.berg.place), F64(tag.berg.radius()) / 100.0)
+  @layout.keep_clear(box_at(circle.center, aim_mark_width, aim_mark_width))
+
+  // It stands further off than a berg's tag does, so that a finger doesn't hide it.
+  subject = Circle { ..circle, radius: circle.radius + 10.0 }
+  lines = [(tag.words, tag.color)] + tag.notes
+  widest = lines.map(line => part_width(line.0)).max() else 0
+  block = @place_near(subject, widest, lines.size * (pill_height + 1) - 1)
+  for i, (words, color) in lines {
+    width = part_width(words)
+    (left, top) = (block.left + (widest - width) / 2, block.top + i * (pill_height + 1))
+    look: Look = if i == 0 { :pill("", subject) } else { :note }
+    @all.push(Label { look, words, color, box: Box { left, top, width, height: pill_height } })
+  }
 }
 
 fn Labels.add_numbers(edit self, season: Season, lookout: Lookout, chosen: Int?, now: F64) {
@@ -92,23 +104,25 @@ fn Labels.add_numbers(edit self, season: Season, lookout: Lookout, chosen: Int?,
   }
 }
 
-// A pill is never left out. It goes as near to its subject as there's room, and above if it can.
 fn Labels.add_pill(edit self, number: Str, words: Str, color: Str, subject: Circle) {
-  width = part_width(number) + part_width(words)
+  box = @place_near(subject, part_width(number) + part_width(words), pill_height)
+  @all.push(Label { look: :pill(number, subject), words, color, box })
+}
+
+// It always gives a place, as near to the subject as there's room, and above if it can.
+fn Labels.place_near(edit self, subject: Circle, width: Size, height: Size) -> Box {
   ways = [
     Spot(0.0, -1.0), Spot(0.0, 1.0), Spot(1.0, 0.0), Spot(-1.0, 0.0), Spot(0.8, -0.8),
     Spot(-0.8, -0.8), Spot(0.8, 0.8), Spot(-0.8, 0.8),
   ]
 
-  // On a map that has no room at all, it covers whatever is above its subject.
-  var box = box_beside(subject, ways[0], 4.5, width, pill_height)
   for further in 0..max(@layout.width, @layout.height) by 6 {
-    choices = ways.map(way => box_beside(subject, way, 4.5 + F64(further), width, pill_height))
-    box = @layout.place(choices) else continue
-    break
+    choices = ways.map(way => box_beside(subject, way, 4.5 + F64(further), width, height))
+    if @layout.place(choices) is some(box) { return box }
   }
 
-  @all.push(Label { look: :pill(number, subject), words, color, box })
+  // On a map that has no room at all, it covers whatever is above its subject.
+  box_beside(subject, ways[0], 4.5, width, height)
 }
 
 // A caption that has no room in any of these directions is left out.
@@ -202,6 +216,7 @@ pub fn Labels.paint(self, surface: Surface) {
     for label in @all {
       match label.look {
         :pill(number, _) => paint_pill(screen, label, number)
+        :note => paint_pill(screen, label, "")
         :caption(opacity) => screen.faded(opacity, () => paint_caption(screen, label))
       }
     }

@@ -1,5 +1,7 @@
 import ../rules/calendar { day, hour }
+import ../rules/forecast { Cost }
 import ../rules/point { Point }
+import ./plans { fuel_notes }
 
 const laptop: (Size, Size) = (964, 482)
 
@@ -66,6 +68,7 @@ test "in any crowd, on any map, every tag is shown, and no pixel belongs to two 
     aim = AimTag {
       words: "Delays the 11:00. Blocks the 16:00",
       color: "",
+      notes: fuel_notes(Cost { liters: 2160, is_broken_off: true, waits_for_fuel: true }),
       berg: season.ice.bergs[0],
     }
 

@@ -3,14 +3,18 @@ import ../rules/berg { Berg }
 import ../rules/calendar { time_of_day }
 import ../rules/ferry { patience }
 import ../rules/fjord
-import ../rules/forecast { Lookout, Outlook, sailing_held_by }
+import ../rules/forecast { Cost, Lookout, Outlook, sailing_held_by }
 import ../rules/point { Point }
 import ../rules/season { Season }
+import ../wording
 import ./bergs { aground_color, reach_of }
 import ./boats
 import ./scene { warning_color }
 import ./scenery { Ledges }
 import ./surface { Surface, on_map }
+
+pub const burn_color = "#dce8f0"
+pub const shortage_color = "#ff9f8f"
 
 // Shades all the water that's too shallow for this berg.
 pub fn paint_shallows(surface: Surface, ledges: Ledges, berg: Berg) {
@@ -79,4 +83,14 @@ pub fn aim_tag(season: Season, berg: Berg, plan: Lookout) -> (Text, Text) {
 
   if words.is_empty() { return ("Misses the ferry", "#8ff0d8") }
   (words.join(". "), if plan.threat(season, berg) is none { aground_color } else { warning_color })
+}
+
+// Returns the lines about fuel that go under those words, each with its color.
+pub fn fuel_notes(cost: Cost) -> List<(Text, Text)> {
+  var notes: List<(Text, Text)> = [
+    ("Burns {wording.liters((cost.liters + 5) / 10 * 10)}", burn_color),
+  ]
+  if cost.is_broken_off { notes.push(("Would be broken off", shortage_color)) }
+  if cost.waits_for_fuel { notes.push(("Would wait for fuel", shortage_color)) }
+  notes
 }

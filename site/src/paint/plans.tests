@@ -27,3 +27,31 @@ test "an aim for a berg that's holding the ferry says so first, and then what el
   expect words_at(season, 1, 2000.0, 1000.0) == "Delays the 11:00. Blocks the 16:00"
   expect words_at(season, 2, 3000.0, 1000.0) == "Blocks the 11:00"
 }
+
+fn notes_at(season: Season, id: Int, x: F64, y: F64) -> List<Text> {
+  berg = season.ice.find(id) else panic("it has gone")
+  plan = Lookout(season).supposing(season, berg, Point.from_meters(x, y))
+  fuel_notes(plan.on(id)?.cost else panic("it has no outlook")).map(note => note.0)
+}
+
+test "an aim says what a short tow burns, and warns that a long one would be broken off" {
+  season = Season(:thaw, 1)
+  expect words_at(season, 1, 1700.0, 700.0) == "Runs aground"
+  expect notes_at(season, 1, 1700.0, 700.0) == ["Burns 190 liters"]
+  expect notes_at(season, 4, 600.0, 1000.0)[1] == "Would be broken off"
+}
+
+test "behind two long tows, an aim blocks the 11:00 and would wait for fuel, as its tag then says" {
+  var season = Season(:thaw, 1)
+  season.order_tow(4, Point.from_meters(600.0, 1000.0))
+  season.order_tow(3, Point.from_meters(3000.0, 1000.0))
+  expect words_at(season, 2, 2950.0, 1340.0) == "Blocks the 11:00"
+  expect notes_at(season, 2, 2950.0, 1340.0) == ["Burns 0 liters", "Would wait for fuel"]
+  season.order_tow(2, Point.from_meters(2950.0, 1340.0))
+  expect Lookout(season).threat(season, season.ice.bergs[1]) == 11 * hour
+}
+
+test "a burn is given to the nearest 10 liters" {
+  expect [4, 5, 194, 1195].map(liters => fuel_notes(Cost { liters })[0].0)
+    == ["Burns 0 liters", "Burns 10 liters", "Burns 190 liters", "Burns 1,200 liters"]
+}
