@@ -149,7 +149,7 @@ fn pass(seconds: F64) {
 
   catch_up()
   if @season.is_over() {
-    records.offer(@season.level, Score.of(@season.ferry))
+    records.offer(@season.level, Score.of(@season))
     show(:chart)
   }
 }

@@ -1,10 +1,12 @@
 import test_tabs { BoundingBox, BrowserTab, css, wait }
 import ./helpers {
-  click_at, color_on, hex, idle_for, point_at, resume_season, start_season, windows,
+  click_at, color_on, hex, idle_for, pixel_of, point_at, resume_season, start_season, windows,
 }
+import ./paint/boats
 import ./paint/labels { Label }
 import ./rules/forecast { Lookout }
 import ./rules/season { Season }
+import ./rules/tugs { Name }
 
 with test_tabs
 
@@ -29,6 +31,7 @@ test "a shallow berg is drawn drifting out to sea" {
 }
 
 test "the ferry is drawn crossing at six, and the lane turns red when ice enters it" {
+  set_time_limit(120s)
   tab = start_season()
   expect shown(tab, 2300.0, 1548.0) == funnel
   wait(13250ms)
@@ -120,6 +123,36 @@ test "in a crowd, each tag is drawn whole in its own place, and clear of the not
     expect has_tag(tab, tag)
     expect not notice.overlaps(BoundingBox { x, y, width: F64(tag.box.width), height: 16.0 })
   }
+}
+
+// Returns how many of the 26 pixels in a tug's gauge are filled. It's just above a tug at this
+// place.
+fn gauge_at(tab: BrowserTab, tug: Name, x: F64, y: F64) -> Int {
+  (across, down) = pixel_of(tab, "#scene", x, y)
+  box = tab.bounding_box(css("#scene"))
+  middle = down - 44.0 / 4000.0 * max(box.width, box.height) - 9.5
+  row = List.filled_by(26, i => tab.color_at(css("#scene"), across.round() - 12.5 + F64(i), middle))
+  row.count(color => hex(color) == boats.color_of(tug))
+}
+
+test "each tug has a gauge of its fuel, which is just as large on a phone" {
+  set_time_limit(180s)
+  tab = resume_season("thaw", 1, 5 * 60, width: each(390, 1280), tows: [(1, 1700.0, 700.0)])
+  tab.press("1")
+  tab.press("p")
+  wait(2750ms)
+  tab.press("p")
+  wait(250ms)
+
+  // At 05:55 Puffin has 375 liters.
+  expect gauge_at(tab, :puffin, 2100.0, 1520.0) == 16
+    and gauge_at(tab, :walrus, 2500.0, 1520.0) == 26
+}
+
+test "each berth is ringed in its tug's color, while the tugs are away" {
+  tab = resume_season("thaw", 1, 3 * 60, tows: [(1, 1700.0, 700.0), (2, 2950.0, 1340.0)])
+  expect shown(tab, 2100.0 - 58.0, 1520.0) == boats.color_of(:puffin)
+  expect shown(tab, 2500.0 + 58.0, 1520.0) == boats.color_of(:walrus)
 }
 
 // Whether there's a solid stroke on this side of a berg, beyond its edge and its ring.

@@ -100,7 +100,7 @@ view Diagram() {
 }
 
 pub view Result() {
-  live score = Score.of(game.season.ferry)
+  live score = Score.of(game.season)
   live rating = @score.rating(game.season.sailings_in_all())
 
   <section class="result">
@@ -109,6 +109,7 @@ pub view Result() {
     <p role="status">
       "{@score.sailed} of {game.season.sailings_in_all()} sailings ran, {@score.on_time} of them on time."
     </p>
+    <p>{wording.fuel_burned(game.season.fleet.burned)}</p>
     <div class="row">
       <button class="primary" autofocus on.click={game.open_menu()}>"New season"</button>
       <button on.click={game.play_again()}>"Try again"</button>

@@ -1,5 +1,5 @@
 import test_tabs { css, open_tab, wait }
-import ./helpers { anvil, clock, deep_berg, drag, duties, idle_for, start_season }
+import ./helpers { anvil, clock, deep_berg, drag, duties, idle_for, resume_season, start_season }
 import ./rules/season
 import ./wording
 
@@ -48,6 +48,7 @@ test "a season ends on its chart, and its score is kept if it's the best" {
   on_time = model.ferry.log.count(it => it.outcome == :sailed(it.due))
   expect 2 < on_time < ran < 8
   expect tab.is_visible("{ran} of 12 sailings ran, {on_time} of them on time.")
+  expect tab.is_visible("No fuel was burned.")
   expect clock(tab) == "Season over" and tab.is_visible("The ice had its way")
   account = [model.ice.received, model.ice.melted, model.ice.gone_to_sea, model.ice.in_fjord()]
   expect tab.texts(css(".account dd")) == account.map(units => units.with_commas())
@@ -65,4 +66,13 @@ test "a season ends on its chart, and its score is kept if it's the best" {
   expect tab.texts(css(".radio span")).first() == wording.report(model.logbook.entries[1].event)
   tab.reload()
   expect tab.texts(css(".levels span[id]")) == ["3 days, best {ran} of 12", "5 days", "7 days"]
+}
+
+test "the result gives the fuel burned, and that's kept with the score" {
+  set_time_limit(120s)
+  tab = resume_season("thaw", 1, 72 * 60 - 2, tows: [(1, 1700.0, 700.0)])
+  tab.press("p")
+  wait(500ms)
+  expect tab.is_visible("The tugs burned 191 liters of fuel.")
+  expect tab.stored(:local, "records") is some(kept) and kept.contains(`"fuel":191`)
 }

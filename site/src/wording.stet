@@ -37,6 +37,10 @@ pub fn outcome(sailing: Sailing) -> Text {
 
 pub fn liters(amount: Int) -> Text { amount.with_noun("liter") }
 
+pub fn fuel_burned(amount: Int) -> Text {
+  if amount == 0 { "No fuel was burned." } else { "The tugs burned {liters(amount)} of fuel." }
+}
+
 pub fn duty(tug: Tug, fleet: Fleet) -> Text {
   if fleet.is_filling(tug) { return "Refueling" }
   berg = tug.berg.map(id => "berg {id}") else ""

@@ -3,7 +3,7 @@ import math { pi }
 import ../rules/ferry { Ferry, crossing_minutes }
 import ../rules/tugs { Name }
 import ./scenery { lane_middle, off_shore }
-import ./surface { Spot, Surface }
+import ./surface { Spot, Surface, on_map }
 
 pub table color_of(name: Name) -> Literal {
   :puffin => "#ff7a45"
@@ -32,6 +32,15 @@ fn paint_wake(surface: Surface, stern: F64, length: F64) {
       "#ffffff1c",
     )
   }
+}
+
+// A berth is a ring of its tug's color, at the end of a jetty.
+pub fn paint_berth(surface: Surface, name: Name) {
+  (center, radius) = (on_map(name.berth()), 58.0)
+  jetty = [center + Spot(0.0, radius), off_shore(:south, center.x, -10.0)]
+  surface.line(jetty, "#d8c8a4", width: 13.0 / surface.pixel)
+  surface.disc(center, radius, "#14202a66")
+  surface.outline(color_of(name), width: 2.0)
 }
 
 // `speed` is in meters a minute.

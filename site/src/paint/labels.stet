@@ -1,20 +1,27 @@
-// The map's numbers, tags, drafts and other words, laid out together so that none covers another.
-// Places here are in pixels from the map's top left corner, whichever way it stands.
+// The map's numbers, tags, drafts, gauges and other words, laid out together so that none covers
+// another. Places here are in pixels from the map's top left corner, whichever way it stands.
 import ../rules/berg { Berg }
 import ../rules/calendar { time_of_day }
 import ../rules/ferry { blocks_lane }
 import ../rules/fjord
 import ../rules/forecast { Lookout }
+import ../rules/fuel { tank_size }
 import ../rules/season { Season }
 import ./atmosphere
 import ./bergs { reach_of }
+import ./boats
 import ./layout { Box, Layout }
-import ./scene { alarm_color, center_of }
+import ./scene { alarm_color, center_of, center_of_tug }
 import ./surface { Spot, Surface, dark_ink, is_tall, on_map, polar }
 
 const pill_height = 16
 const caption_height = 12
 const aim_mark_width = 10
+const gauge_width = 30
+const gauge_height = 10
+
+// Half of a tug's length as it's drawn, in meters.
+const tug_radius = 44.0
 
 // Where the style sheet puts the notice of a pause.
 const pause_notice = Box { left: 10, top: 10, width: 240, height: 26 }
@@ -23,8 +30,12 @@ const pause_notice = Box { left: 10, top: 10, width: 240, height: 26 }
 data Circle { center: Spot, radius: F64 }
 
 // A pill has a berg's number, words or both, and a stem to its subject. A note is a further line
-// under one. A caption is bare words.
-type Look = pill(number: Text, subject: Circle) | note | caption(opacity: F64)
+// under one. A caption is bare words. A gauge shows the share of a tug's tank that's full.
+type Look =
+  | pill(number: Text, subject: Circle)
+  | note
+  | caption(opacity: F64)
+  | gauge(share: F64, subject: Circle)
 
 pub data Label { look: Look, words: Text, color: Text, box: Box }
 
@@ -98,9 +109,22 @@ fn Labels.add_numbers(edit self, season: Season, lookout: Lookout, chosen: Int?,
     }
   }
 
-  for (berg, threat) in numbered {
+  // The gauges go before the pills, since they have no number to say what they belong to.
+  @add_gauges(season, now)
+
+  // In a crowd, the bare numbers can use the gaps that the wider tags leave.
+  for (berg, threat) in numbered.sorted_by(((_, threat)) => threat is none) {
     color = alarm_color(berg, threat) else "#ffffff"
     @add_pill("{berg.id}", threat.map(time_of_day) else "", color, @circle_of(berg, season, now))
+  }
+}
+
+fn Labels.add_gauges(edit self, season: Season, now: F64) {
+  for tug in season.fleet.tugs {
+    subject = @circle_at(center_of_tug(tug, season, now), tug_radius)
+    look: Look = :gauge(F64(tug.fuel) / F64(tank_size), subject)
+    box = @place_near(subject, gauge_width, gauge_height)
+    @all.push(Label { look, words: "", color: boats.color_of(tug.name), box })
   }
 }
 
@@ -210,13 +234,14 @@ fn middle_of(box: Box) -> Spot {
 pub fn Labels.paint(self, surface: Surface) {
   surface.in_pixels(screen => {
     for label in @all {
-      if label.look is :pill(_, subject) { paint_stem(screen, label, subject) }
+      if label.look is :pill(_, subject) | :gauge(_, subject) { paint_stem(screen, label, subject) }
     }
 
     for label in @all {
       match label.look {
         :pill(number, _) => paint_pill(screen, label, number)
         :note => paint_pill(screen, label, "")
+        :gauge(share, _) => paint_gauge(screen, label, share)
         :caption(opacity) => screen.faded(opacity, () => paint_caption(screen, label))
       }
     }
@@ -225,6 +250,15 @@ pub fn Labels.paint(self, surface: Surface) {
 
 fn paint_caption(screen: Surface, label: Label) {
   screen.caption(label.words, middle_of(label.box), label.color, most: F64(label.box.width - 2))
+}
+
+// It has a rim of its tug's color, so that it still shows when it's empty.
+fn paint_gauge(screen: Surface, label: Label, share: F64) {
+  (left, top) = (F64(label.box.left), F64(label.box.top))
+  (width, height) = (F64(label.box.width), F64(label.box.height))
+  screen.box(left, top, width, height, label.color)
+  screen.box(left + 1.0, top + 1.0, width - 2.0, height - 2.0, dark_ink)
+  screen.box(left + 2.0, top + 2.0, (width - 4.0) * share, height - 4.0, label.color)
 }
 
 fn paint_stem(screen: Surface, label: Label, subject: Circle) {

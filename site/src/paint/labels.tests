@@ -40,7 +40,8 @@ test "a berg in the lane has its number, though it will be gone before the next 
   var season = Season(:surge, 2)
   run_until(edit season, 3 * day + 10 * hour + 20)
   expect season.ice.bergs.filter(blocks_lane).map(berg => berg.id) == [33, 49, 52]
-  expect labels_for(season, laptop).pills()[..3] == ["33 11:00", "49", "52 11:00"]
+  pills = labels_for(season, laptop).pills()
+  expect pills[..2] == ["33 11:00", "52 11:00"] and pills.has("49")
 }
 
 test "the berg that will hold the 16:00 and the one that will cancel it both have number and tag" {
@@ -82,6 +83,7 @@ test "in any crowd, on any map, every tag is shown, and no pixel belongs to two 
         labels = Labels(size, shown, lookout, none, F64(minute), aim: aim)
         expect labels.pills().filter(it => it.has(':')) == [aim.words] + tags
         expect labels.pills().size > shown.fleet.orders.size
+        expect labels.all.count(label => label.look is :gauge(_, _)) == 2
         pixels = labels.all.flat_map(label => pixels_of(label.box))
         expect Set.of(pixels).size == pixels.size
         expect pixels.all(((x, y)) => 0 <= x < size.0 and 0 <= y < size.1)

@@ -6,7 +6,7 @@ import ../rules/fjord
 import ../rules/forecast { Lookout }
 import ../rules/point { Point }
 import ../rules/season { Season }
-import ../rules/tugs { Tug, pull_on }
+import ../rules/tugs { Name, Tug, pull_on }
 import ./atmosphere
 import ./bergs
 import ./boats
@@ -21,6 +21,7 @@ pub fn paint(surface: Surface, season: Season, lookout: Lookout, now: F64) {
   atmosphere.paint_currents(surface, now)
   paint_shoal_names(surface)
   paint_lane(surface, season.ice.bergs.any(blocks_lane))
+  for name in Name.all { boats.paint_berth(surface, name) }
   centers = season.ice.bergs.map(berg => center_of(berg, season, now))
   for i, berg in season.ice.bergs { bergs.paint(surface, berg, centers[i]) }
   for tug in season.fleet.tugs { paint_tug(surface, tug, season, now) }
@@ -66,9 +67,16 @@ fn paint_lane(surface: Surface, is_blocked: Bool) {
   for edge in edges { surface.line(edge, "{color}bb", width: 1.5, dash: 7.0) }
 }
 
+fn step_of(tug: Tug) -> Spot {
+  on_map(if tug.duty() is :standing_by | :laid_up { Point {} } else { tug.last_step })
+}
+
+pub fn center_of_tug(tug: Tug, season: Season, now: F64) -> Spot {
+  on_map(tug.place) + step_of(tug) * (now - F64(season.minute))
+}
+
 fn paint_tug(surface: Surface, tug: Tug, season: Season, now: F64) {
-  step = on_map(if tug.duty() is :standing_by | :laid_up { Point {} } else { tug.last_step })
-  center = on_map(tug.place) + step * (now - F64(season.minute))
+  (step, center) = (step_of(tug), center_of_tug(tug, season, now))
   if tug.is_alongside() and tug.berg is some(id) and season.ice.find(id) is some(berg) {
     rope = rope_round(center_of(berg, season, now), F64(berg.radius()) / 100.0, center)
     surface.line(rope, boats.color_of(tug.name), width: 1.6)

@@ -1,17 +1,27 @@
 // How well a season went.
 import json { Json }
-import ./ferry { Ferry }
+import ./season { Season }
 
-pub data Score { sailed: Int, on_time: Int }
+// `fuel` is the liters burned, and is none in a score from before the tugs needed any.
+pub data Score { sailed: Int, on_time: Int, fuel: Int? = none }
 Score is Json
 
-pub fn Score.of(ferry: Ferry) -> Score {
-  Score { sailed: ferry.count(:on_time) + ferry.count(:late), on_time: ferry.count(:on_time) }
+pub fn Score.of(season: Season) -> Score {
+  on_time = season.ferry.count(:on_time)
+  Score { sailed: on_time + season.ferry.count(:late), on_time, fuel: season.fleet.burned }
 }
 
-// Sailing at all counts for more than sailing on time.
+// Sailing at all counts for more than sailing on time, and fuel only breaks a tie.
 pub fn Score.beats(self, other: Score) -> Bool {
-  (@sailed, @on_time) > (other.sailed, other.on_time)
+  // Saving fuel never makes up for a sailing.
+  claim if result {
+    @sailed >= other.sailed and (@sailed > other.sailed or @on_time >= other.on_time)
+  }
+
+  if @sailed != other.sailed { return @sailed > other.sailed }
+  if @on_time != other.on_time { return @on_time > other.on_time }
+  liters = @fuel else return false
+  other.fuel.map(to_beat => liters < to_beat) else true
 }
 
 pub table Rating | stars: Int | verdict: Str {
