@@ -60,6 +60,9 @@ pub type Play { pub readonly season: Season, orders: List<Order> = [] }
   claim identical(replayed(@season.level, @season.seed, @orders, @season.minute), some(@season))
   claim every order in @orders { order.minute <= @season.minute }
 
+  // The fuel that the fleet accounts for is just what has been supplied by this minute.
+  claim @season.has_its_rations()
+
 spec fn Play.is_at(self, level: Level, seed: Int, minute: Int, orders: [Order]) -> Bool {
   @season.level == level and @season.seed == seed and @season.minute == minute and @orders == orders
 }

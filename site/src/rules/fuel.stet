@@ -16,6 +16,12 @@ pub fn Depot.new(level: Level) -> Depot { Depot { level, liters: level.ration } 
 
 pub fn Depot.is_dry(self) -> Bool { @liters == 0 }
 
+// One ration comes at each midnight between the season's days, and none at any other time.
+pub spec fn gets_its_ration(before: Depot, after: Depot, minute: Int) -> Bool {
+  is_due = minute == before.rations * 1440 and before.rations < before.level.days
+  after.level == before.level and after.rations == before.rations + if is_due { 1 } else { 0 }
+}
+
 // Returns whether a ration came in this minute. A forecast may look past the season's last
 // midnight, which brings none.
 pub fn Depot.take_delivery(edit self, minute: Int) -> Bool {

@@ -3,6 +3,7 @@ import random { Rng }
 import ./berg { Berg }
 import ./calendar { day, hour }
 import ./ferry { Ferry, Sailing, are_to_blame, is_clear, patience, sailings_a_day, timetable }
+import ./fuel { gets_its_ration }
 import ./ice {
   Change, Ice, Sighting, becomes, has_number, is_followed, keeps_numbers, pull_in, sheds,
 }
@@ -50,7 +51,13 @@ spec fn has_new_groundings(logbook: Logbook, minute: Int, bergs: [Berg], first_n
   }
 }
 
+// The depot has had its level's ration for each day that has begun.
+pub spec fn Season.has_its_rations(self) -> Bool {
+  @fleet.depot.level == @level and @fleet.depot.rations == @minute / 1440 + 1
+}
+
 pub fn Season.new(level: Level, seed: Int) -> Season {
+  claim result.has_its_rations()
   claim every berg in result.ice.bergs { result.logbook.has_fix(result.minute, berg) }
   claim has_new_groundings(result.logbook, result.minute, result.ice.bergs, 1)
 
@@ -79,6 +86,7 @@ pub fn Season.next_due(self) -> Int? {
 spec fn only_directs_tugs(before: Season, after: Season) -> Bool {
   identical(after, Season { ..before, fleet: after.fleet })
     and ropes_nothing(before.fleet, after.fleet)
+    and after.fleet.depot == before.fleet.depot
 }
 
 // An order for a berg that has gone is ignored.
@@ -200,6 +208,7 @@ pub fn Season.pass_minute(edit self) {
   }
 
   claim leaves_grounded_bergs(old self, self)
+  claim if (old self).has_its_rations() { @has_its_rations() }
   claim keeps_tracks(old @logbook.tracks, @logbook.tracks)
   claim old @is_over() or every berg in @ice.bergs { @logbook.has_fix(@minute, berg) }
   claim has_new_groundings(@logbook, @minute, @ice.bergs, old @ice.next_id)
@@ -215,6 +224,7 @@ pub fn Season.pass_minute(edit self) {
 }
 
 fn Season.move_ice(edit self, minute: Int) {
+  claim gets_its_ration(old @fleet.depot, @fleet.depot, minute)
   claim keeps_numbers(old @ice, @ice)
   claim moves_each_berg(old self, self, minute) and explains_each_new_berg(old self, self, minute)
   claim keeps_tracks(old @logbook.tracks, @logbook.tracks)
@@ -284,6 +294,7 @@ fn report(
   claim keeps_tracks(old logbook.tracks, logbook.tracks)
   claim every berg in ice.bergs { logbook.has_fix(minute, berg) }
   claim every id, _ in fleet.orders { (old fleet.orders).has(id) }
+  claim fleet.depot == old fleet.depot
   claim every sighting in seen {
     not (sighting.is_last() and fleet.orders.has(sighting.berg.id))
   }

@@ -1,7 +1,7 @@
 // The two tugs, the tows that they've been ordered to make, and the fuel that those burn.
 import json { Json }
 import ./berg { Berg }
-import ./fuel { Depot, tank_size }
+import ./fuel { Depot, gets_its_ration, tank_size }
 import ./fjord
 import ./ice { Ice, has_number, pull_in }
 import ./point { Point, meter }
@@ -60,7 +60,9 @@ pub fn Tug.duty(self) -> Duty {
 
 fn Tug.is_free(self) -> Bool { @berg is none and @run_home is none }
 
-fn Tug.lies_at_berth(self) -> Bool { @berg is none and @place == @name.berth() }
+fn Tug.lies_at_berth(self) -> Bool {
+  @duty() is :standing_by | :laid_up and @place == @name.berth()
+}
 
 // Returns how long it would take to get home, which is also the liters that it has to keep.
 fn Tug.minutes_from_berth(self) -> Size {
@@ -87,6 +89,7 @@ fn Tug.head_home(edit self, minutes_left: Size) {
   }
 
   @run_home = minutes_left - 1
+  @fuel -= running_burn
 }
 
 // A heavy berg is slower to tow.
@@ -179,9 +182,20 @@ pub spec fn ropes_nothing(before: Fleet, after: Fleet) -> Bool {
   }
 }
 
+// No tug has moved or changed its course for home, and no fuel has changed hands.
+spec fn only_hands_out_bergs(before: Fleet, after: Fleet) -> Bool {
+  after.depot == before.depot and every at, tug in before.tugs {
+    after.tugs[at] == Tug {
+      ..tug,
+      berg: after.tugs[at].berg,
+      minutes_alongside: after.tugs[at].minutes_alongside,
+    }
+  }
+}
+
 // A second order for the same berg only changes its goal.
 pub fn Fleet.order(edit self, berg: Int, goal: Point, ice: Ice) {
-  claim ropes_nothing(old self, self)
+  claim ropes_nothing(old self, self) and only_hands_out_bergs(old self, self)
   claim every id: Int {
     @orders.get(id) == if id == berg { goal } else { (old @orders).get(id) }
   }
@@ -195,7 +209,7 @@ pub fn Fleet.order(edit self, berg: Int, goal: Point, ice: Ice) {
 }
 
 pub fn Fleet.cast_off(edit self, berg: Int, ice: Ice) {
-  claim ropes_nothing(old self, self)
+  claim ropes_nothing(old self, self) and only_hands_out_bergs(old self, self)
   claim every id: Int {
     @orders.get(id) == if id == berg { none } else { (old @orders).get(id) }
   }
@@ -228,6 +242,13 @@ pub fn Fleet.refuel(edit self, name: Name, ice: Ice) {
   claim ropes_nothing(old self, self) and identical(@orders, old @orders)
   claim (old self).can_refuel(name) or identical(self, old self)
 
+  // It moves nothing and burns nothing, and the other tug keeps its berg.
+  claim @depot == old @depot and every at, tug in old @tugs {
+    @tugs[at].place == tug.place
+      and @tugs[at].fuel == tug.fuel
+      and (at == Int(name) or tug.berg is none or @tugs[at] == tug)
+  }
+
   if not @can_refuel(name) { return }
   @tugs[Int(name)].turn_for_home()
   @recalls += 1
@@ -247,7 +268,7 @@ fn Fleet.dispatch(edit self, ice: Ice) {
     }
   }
 
-  claim identical(@orders, old @orders)
+  claim identical(@orders, old @orders) and only_hands_out_bergs(old self, self)
   claim every at, tug in old @tugs {
     @tugs[at].minutes_alongside == tug.minutes_alongside and (tug.berg is none or @tugs[at] == tug)
   }
@@ -264,26 +285,78 @@ fn Fleet.dispatch(edit self, ice: Ice) {
   }
 }
 
-// Whether a tug will have its rope on this berg in the coming minute.
-pub spec fn Fleet.has_roped(self, berg: Int) -> Bool {
-  any tug in @tugs { tug.berg == berg and tug.minutes_alongside + 1 >= 15 }
-}
+// Whether it will have its rope on in the coming minute.
+spec fn Tug.has_roped(self) -> Bool { @minutes_alongside + 1 >= 15 }
 
-// A berg is pulled toward its own goal while it's roped and its tow isn't over, and not otherwise.
-pub spec fn Fleet.pull_for(self, berg: Berg, minute: Int) -> Point {
-  opaque
-
-  goal = @orders.get(berg.id) else return Point {}
-  if @has_roped(berg.id) and tow(berg, goal, minute) returns _ {
+// A tug pulls toward the goal while it has its rope on, could get home after spending 3 liters, and
+// the tow isn't over.
+spec fn Tug.pull_for(self, berg: Berg, goal: Point, minute: Int) -> Point {
+  if @has_roped()
+      and reserve_after_work(self, berg, goal) returns _
+      and @fuel - 3 >= reserve_after_work(self, berg, goal)
+      and tow(berg, goal, minute) returns _ {
     tow(berg, goal, minute)
   } else {
     Point {}
   }
 }
 
-// Only claims use this.
+// A berg is pulled by its own tug toward its own goal, and not otherwise.
+pub spec fn Fleet.pull_for(self, berg: Berg, minute: Int) -> Point {
+  opaque
+
+  goal = @orders.get(berg.id) else return Point {}
+  if @tugs[0].berg == berg.id { return @tugs[0].pull_for(berg, goal, minute) }
+  if @tugs[1].berg == berg.id { @tugs[1].pull_for(berg, goal, minute) } else { Point {} }
+}
+
+// Only claims use these two.
+fn reserve_after_work(tug: Tug, berg: Berg, goal: Point) -> Size {
+  var later = copy tug
+  later.work(berg, goal)
+  later.minutes_from_berth()
+}
+
 fn tow(berg: Berg, goal: Point, minute: Int) -> Point {
   if is_tow_over(berg, goal, minute) { Point {} } else { pull_on(berg, goal) }
+}
+
+// A minute costs 3 liters with a pull, and 1 with any other work or move. Nothing else costs any,
+// and a tug gains fuel only while it lies at its berth.
+spec fn pays_its_way(before: Tug, after: Tug, pulls: Map<Int, Point>) -> Bool {
+  if before.berg is some(id) and pulls.has(id) {
+    after.fuel == before.fuel - 3
+  } else if before.place == before.name.berth()
+      and after.place == before.place
+      and after.fuel >= before.fuel {
+    after.fuel <= before.fuel + 20
+  } else if before.duty() == :standing_by or before.duty() == :laid_up {
+    after.place == before.place and after.fuel == before.fuel
+  } else {
+    after.fuel == before.fuel - 1
+  }
+}
+
+// A tug that has turned for home is a minute nearer. It's free again just when it's there, and is
+// full or has 100 liters with the depot dry.
+spec fn comes_home(before: Tug, after: Tug, depot: Depot) -> Bool {
+  minutes = before.run_home else return true
+  if minutes <= 1 and (after.fuel == 600 or (depot.liters == 0 and after.fuel >= 100)) {
+    after.run_home is none and after.place == after.name.berth()
+  } else {
+    after.run_home is some(left) and left == max(0, minutes - 1)
+  }
+}
+
+// Whether it has this berg on its rope, and that tow is over.
+spec fn Tug.finishes(self, id: Int, goal: Point, minute: Int, ice: Ice) -> Bool {
+  opaque
+
+  @berg == id
+    and @has_roped()
+    and ice.find(id) is some(berg)
+    and is_tow_over(berg, goal, minute) returns _
+    and is_tow_over(berg, goal, minute)
 }
 
 pub fn Fleet.pass_minute(edit self, minute: Int, ice: Ice) -> Work {
@@ -291,67 +364,133 @@ pub fn Fleet.pass_minute(edit self, minute: Int, ice: Ice) -> Work {
     pull_in(result.pulls, berg) == (old self).pull_for(berg, minute)
   }
 
-  claim every id, _ in @orders { (old @orders).has(id) }
+  claim every at, tug in old @tugs { pays_its_way(tug, @tugs[at], result.pulls) }
+  claim every at, tug in old @tugs { comes_home(tug, @tugs[at], @depot) }
+  claim gets_its_ration(old @depot, @depot, minute)
 
-  var work = Work { news: @serve_berths(minute) }
-  for at in 0..2 {
-    @carry_out_order(at, minute, ice, edit work)
-    @run_home(at)
+  // Running out of fuel never loses an order, or changes its goal or its place in the queue.
+  claim @orders.keys() == (old @orders).keys().filter(id => @orders.has(id))
+  claim every id, _ in @orders { (old @orders).has(id) }
+  claim every id, goal in old @orders {
+    @orders.get(id) == goal or any tug in old @tugs { tug.finishes(id, goal, minute, ice) }
   }
 
+  var work = Work { news: @serve_berths(minute) }
+  puffins = @move_tug(0, minute, ice, edit work)
+  walruses = @move_tug(1, minute, ice, edit work)
+  prove every berg in ice.bergs {
+    pull_in(work.pulls, berg) == (old self).pull_for(berg, minute)
+  }
+
+  prove pays_its_way((old @tugs)[0], @tugs[0], work.pulls)
+  prove pays_its_way((old @tugs)[1], @tugs[1], work.pulls)
+  if puffins is some(finished) { @cast_off(finished, ice) }
+  prove @orders.keys() == (old @orders).keys().filter(id => id != puffins)
+  if walruses is some(finished) { @cast_off(finished, ice) }
   @return_to_duty(ice)
+  prove @orders.keys()
+    == (old @orders).keys().filter(id => id != puffins).filter(id => id != walruses)
+  proof queue_keeps_its_order((old @orders).keys(), puffins, walruses, @orders)
   work
+}
+
+proof fn queue_keeps_its_order(queue: [Int], first: Int?, second: Int?, orders: Map<Int, Point>) {
+  require every id in queue { orders.has(id) == (id != first and id != second) }
+  claim queue.filter(id => id != first).filter(id => id != second)
+    == queue.filter(id => orders.has(id))
+
+  if queue.size > 0 {
+    queue_keeps_its_order(queue[..queue.size - 1], first, second, orders)
+  }
 }
 
 // Takes any ration, and pumps fuel into each tug that's lying at its berth, with Puffin first.
 fn Fleet.serve_berths(edit self, minute: Int) -> List<News> {
+  claim gets_its_ration(old @depot, @depot, minute) and identical(@orders, old @orders)
+  claim every at, tug in old @tugs {
+    @tugs[at] == Tug { ..tug, fuel: @tugs[at].fuel }
+      and tug.fuel <= @tugs[at].fuel <= tug.fuel + if tug.lies_at_berth() { 20 } else { 0 }
+  }
+
   var news = List<News>()
   if @depot.take_delivery(minute) { news.push(:ration_came(@depot.level.ration)) }
   if @depot.is_dry() { return news }
-  for at in 0..2 {
-    if @tugs[at].lies_at_berth() { @tugs[at].fuel += @depot.pump(@tugs[at].fuel) }
-  }
-
+  if @tugs[0].lies_at_berth() { @tugs[0].fuel += @depot.pump(@tugs[0].fuel) }
+  if @tugs[1].lies_at_berth() { @tugs[1].fuel += @depot.pump(@tugs[1].fuel) }
   if @depot.is_dry() { news.push(:depot_ran_dry) }
   news
 }
 
-// A tug tries out its minute's work, and turns for home instead if it couldn't get back after it.
-fn Fleet.carry_out_order(edit self, at: Size, minute: Int, ice: Ice, edit work: Work) {
-  id = @tugs[at].berg else return
-  berg = ice.find(id) else panic("a berg that has gone is always cast off")
-  goal = @orders.get(id) else panic("a working tug always has an order")
-  var tug = @tugs[at]
-  tug.work(berg, goal)
-  is_over = tug.duty() == :towing and is_tow_over(berg, goal, minute)
-  is_pulling = tug.duty() == :towing and not is_over
-  liters = if is_pulling { pulling_burn } else { running_burn }
-  if tug.fuel - liters >= tug.minutes_from_berth() {
-    @tugs[at] = tug
-    burn(edit @tugs[at], edit @burned, liters)
-    if is_pulling { work.pulls[id] = pull_on(berg, goal) }
+// One tug's part of the minute. Returns the id of its berg, if that tow is now over.
+fn Fleet.move_tug(edit self, at: Size, minute: Int, ice: Ice, edit work: Work) -> Int? {
+  spec before = (old @tugs)[at]
+
+  proved require at < 2 and not (@tugs[at].berg is some(id) and work.pulls.has(id))
+  claim @tugs[1 - at] == (old @tugs)[1 - at] and @tugs[at].name == before.name
+  claim identical(@orders, old @orders) and @depot == old @depot
+  claim every id: Int {
+    before.berg == id or work.pulls.get(id) == (old work.pulls).get(id)
+  }
+
+  claim every berg in ice.bergs {
+    if before.berg == berg.id and @orders.get(berg.id) is some(goal) {
+      pull_in(work.pulls, berg) == before.pull_for(berg, goal, minute)
+    }
+  }
+
+  claim pays_its_way(before, @tugs[at], work.pulls) and @tugs[at].fuel <= before.fuel
+  claim if before.run_home is some(minutes) {
+    @tugs[at].run_home is some(left) and left == max(0, minutes - 1)
+  }
+
+  claim if result is some(id) {
+    @orders.get(id) is some(goal) and before.finishes(id, goal, minute, ice)
+  }
+
+  var tug = @tugs[at], finished: Int? = none
+  if tug.berg is some(id) {
+    berg = ice.find(id) else panic("a berg that has gone is always cast off")
+    goal = @orders.get(id) else panic("a working tug always has an order")
+    if tug.carry_out(berg, goal, minute, edit work) { finished = id }
+  }
+
+  if tug.run_home is some(minutes) and minutes > 0 { tug.head_home(minutes) }
+  @burned += @tugs[at].fuel - tug.fuel
+  @tugs[at] = tug
+  finished
+}
+
+// It tries out its minute's work, and turns for home instead if it couldn't get back after that.
+// Returns whether the tow is over.
+fn Tug.carry_out(edit self, berg: Berg, goal: Point, minute: Int, edit work: Work) -> Bool {
+  var tried = copy self
+  tried.work(berg, goal)
+  is_over = tried.duty() == :towing and is_tow_over(berg, goal, minute)
+  is_pulling = tried.duty() == :towing and not is_over
+  tried.fuel -= if is_pulling { pulling_burn } else { running_burn }
+  if tried.fuel >= tried.minutes_from_berth() {
+    self = tried
+    if is_pulling { work.pulls[berg.id] = pull_on(berg, goal) }
   } else {
-    @tugs[at].turn_for_home()
-    work.news.push(:turned_home(tug.name, if is_over { none } else { id }))
+    @turn_for_home()
+    work.news.push(:turned_home(@name, if is_over { none } else { berg.id }))
   }
 
-  if is_over { @cast_off(id, ice) }
-}
-
-fn Fleet.run_home(edit self, at: Size) {
-  if @tugs[at].run_home is some(minutes) and minutes > 0 {
-    @tugs[at].head_home(minutes)
-    burn(edit @tugs[at], edit @burned, running_burn)
-  }
-}
-
-fn burn(edit tug: Tug, edit burned: Int, liters: Int) {
-  tug.fuel -= liters
-  burned += liters
+  is_over
 }
 
 // Frees each tug that has come home and has had its fuel, and gives out the orders that wait.
 fn Fleet.return_to_duty(edit self, ice: Ice) {
+  claim identical(@orders, old @orders) and @depot == old @depot
+  claim every at, tug in old @tugs {
+    is_ready = tug.run_home == 0 and (tug.fuel == 600 or (@depot.liters == 0 and tug.fuel >= 100))
+    @tugs[at] == Tug {
+      ..tug,
+      berg: if tug.berg is none { @tugs[at].berg } else { tug.berg },
+      run_home: if is_ready { none } else { tug.run_home },
+    }
+  }
+
   for at in 0..2 {
     fuel = @tugs[at].fuel
     is_fueled = fuel == tank_size or (@depot.is_dry() and fuel >= least_to_set_out)
