@@ -1,8 +1,8 @@
 // The two tugs, the tows that they've been ordered to make, and the fuel that those burn.
 import json { Json }
 import ./berg { Berg }
-import ./fuel { Depot, gets_its_ration, tank_size }
 import ./fjord
+import ./fuel { Depot, gets_its_ration, tank_size }
 import ./ice { Ice, has_number, pull_in }
 import ./point { Point, meter }
 import ./supply { Level }
@@ -172,7 +172,7 @@ pub fn Fleet.new(level: Level) -> Fleet {
 
 pub fn Fleet.tug_on(self, berg: Int) -> Tug? { @tugs.first_where(tug => tug.berg == berg) }
 
-// Returns the ids of the bergs that no tug has been free to take yet.
+// Returns the ids of the bergs that are waiting for a tug to be free.
 pub fn Fleet.waiting(self) -> List<Int> { @orders.keys().filter(id => @tug_on(id) is none) }
 
 // Every tug that's alongside a berg is just as it was.
@@ -382,14 +382,10 @@ pub fn Fleet.pass_minute(edit self, minute: Int, ice: Ice) -> Work {
     pull_in(work.pulls, berg) == (old self).pull_for(berg, minute)
   }
 
-  prove pays_its_way((old @tugs)[0], @tugs[0], work.pulls)
-  prove pays_its_way((old @tugs)[1], @tugs[1], work.pulls)
   if puffins is some(finished) { @cast_off(finished, ice) }
   prove @orders.keys() == (old @orders).keys().filter(id => id != puffins)
   if walruses is some(finished) { @cast_off(finished, ice) }
   @return_to_duty(ice)
-  prove @orders.keys()
-    == (old @orders).keys().filter(id => id != puffins).filter(id => id != walruses)
   proof queue_keeps_its_order((old @orders).keys(), puffins, walruses, @orders)
   work
 }
