@@ -1,6 +1,6 @@
 # Tugboats and Icebergs
 
-A game on a 2D canvas. Keep a fjord's ferry lane open with two tugs, while shallow bergs drift out to sea and deep ones creep inland. A season takes four to nine minutes, and ends on a chart of every drift track and canceled sailing.
+A game on a 2D canvas. Keep a fjord's ferry lane open with two tugs and a daily ration of fuel, while shallow bergs drift out to sea and deep ones creep inland. A season takes four to nine minutes, and ends on a chart of every drift track and canceled sailing.
 
 It's written in Stet, whose pages are experimental. It has been tried only in Chromium.
 
@@ -40,7 +40,7 @@ The proofs hold for any season and any orders. Each covers every call that retur
 **A berg's drift comes from the currents over its real depth, and it grounds where the bottom is shallower.**
 - Proved: drift is the average of the current in every meter from the surface to the keel. The top 25 m always flow seaward, and the water below always flows inland.
 - Proved: in each minute of a season, every berg moves once. A floating one goes by just that drift plus its own tug's pull, unless that would put it on land. A grounded one stays put unless a tug is alongside, and can only be pulled downhill.
-- Proved: a berg is pulled just when its tug has spent 15 minutes roping it and the tow isn't over. Giving or canceling an order moves no ice, and ropes nothing.
+- Proved: a berg is pulled just when its tug has spent 15 minutes roping it, could still get home after the pull, and the tow isn't over. Giving or canceling an order moves no ice and ropes nothing, and nor does a Refuel.
 - Proved: no melting, roll or split drives a keel further into the bottom. A piece reaches no deeper than the berg that it came from, and either floats or lies where that berg does. That a floating piece starts out alongside is only tested.
 - Proved: a berg or a piece that's aground when it first appears is logged as grounding in that minute, as berg 5 is when a season opens. That later groundings and refloatings are logged is only tested.
 - A berg grounds only after the step that takes it over a ledge, so a few meters past the edge.
@@ -68,32 +68,46 @@ The proofs hold for any season and any orders. Each covers every call that retur
 - Proved: a new order joins the end of the queue, a new goal keeps its berg's place, and a cast-off leaves the others in their order. No order is given a tug while an older one is left waiting.
 - Only tested: that a free tug takes an order at once, that a split or a roll ends an order, and that an order otherwise lasts until its tow is over.
 
+**Fuel is never made or lost.**
+- Proved: the two full tanks, and a ration for each day that has begun, always equal what's in the tanks, in the depot and burned. No tank has more than 600 liters, and neither a tank nor the depot has less than none.
+- Proved: a minute with a pull costs its tug 3 liters, and any other minute in which it moves costs 1. Standing by is free. A tug gains fuel only at its berth, and 20 liters a minute at most. An order, a cast-off or a Refuel costs nothing by itself.
+- Only tested: the size of each level's ration, that a tug at its berth takes all that it may, and that Puffin is served first.
+
+**A tug is never stranded.**
+- Proved: a tug always has a liter for each minute that its run home would take. Once it has turned for home it has no berg, is a minute nearer after each minute, and is at its berth when those are up. It's free again just when it's there, and is full or has 100 liters with the depot dry.
+- Proved: a turn for home never loses an order, or changes its goal or its place in the queue. A Refuel doesn't take the other tug off its berg.
+- Only tested: that those minutes match the distance at the tug's usual speed, and that its way is over water. It's also only tested that a Refuel sends it home, that one which turns by itself arrives with at most 30 liters, and what the radio says.
+
 **A tag warns of the sailing that a berg will block.**
 - Proved: a berg that's keeping the ferry waiting is always named as a threat to that sailing.
 - Proved: going by the forecast, a berg stops a sailing just if it's in the lane in some minute of that sailing's hour, and the lane has had ice in it in every minute of the wait until then.
-- Only tested: that a forecast comes true, whatever is in the queue, until ice splits, rolls or arrives. So every berg that delays or cancels a sailing was tagged beforehand, short of those or a change of orders. It's also only tested that the tags, the card, N and the words at an aim all go by that rule.
+- Only tested: that a forecast comes true, whatever is in the queue, the tanks and the depot, until ice splits, rolls or arrives. So every berg that delays or cancels a sailing was tagged beforehand, short of those, a change of orders or a Refuel. It's also only tested that the tags, the card, N and the words at an aim all go by that rule, and that an aim's burn and warnings come true.
 
-**No number, tag or draft on the map covers another.**
+**No number, tag, gauge or draft on the map covers another.**
 - Proved: the boxes that the layout gives out are all on the map, and no two touch.
-- Only tested: that each label is drawn in its box, that the right bergs have numbers, and that there's room for every number and tag, on maps down to 229 pixels wide. One that finds no room is still drawn, over whatever is there.
+- Only tested: that each label is drawn in its box, that the right bergs have numbers, and that there's room for every number, tag and gauge, on maps down to 229 pixels wide. One that finds no room is still drawn, over whatever is there.
 
 **A season that you come back to goes on as it would have.**
-- Proved: a season's diary has its level, seed, minute and orders, and playing that again gives the very same season, with its ice, tugs, queue, sailings, logbook and random numbers. That assumes that the browser does its sums the same way both times.
-- Only tested: that the page saves the diary and reads it back, and that a level, a seed and some orders give the tracks and sailings that they always have. A change to the drift would change kept seasons as well as links.
+- Proved: a season's diary has its level, seed, minute and orders, including each Refuel, and playing that again gives the very same season, with its ice, tugs, fuel, queue, sailings, logbook and random numbers. That assumes that the browser does its sums the same way both times.
+- Only tested: that the page saves the diary and reads it back, and that a level, a seed and some orders give the tracks and sailings that they always have. Until a tug first turns for home, those are the same as before there was fuel. A change to the drift or the fuel would change kept seasons as well as links.
 
-The scores and the controls are only tested. So are the other drawings, whose bergs, ledges, dusk and ferry are read back by their pixels. Their ornament, such as splashes, has only been looked at, and so have the chart's symbols for a roll and a split.
+It's proved that saving fuel never makes up for a sailing in a score. Otherwise the scores and the controls are only tested. So are the other drawings, whose bergs, ledges, dusk, berths, gauges and ferry are read back by their pixels. Their ornament, such as splashes, has only been looked at, and so have the chart's symbols for a roll and a split.
 
 ## Where the brief was silent
 
 - Deep bergs from the glacier would seldom reach the lane, so the deep current also brings in a few from the sea.
 - The bottom is a set of flat ledges, and is sounded under a berg's middle. A keel that just touches still floats.
 - Bergs and boats pass over each other, so that drift comes from the currents alone. A ferry that has left finishes its crossing, whatever then enters the lane.
-- Forecasts look 12 hours ahead. They allow for melting and for the orders ahead in the queue, but not for any berg's split or roll, or for ice that's yet to arrive. A berg has one tag at a time, for the first sailing that it will stop.
+- Forecasts look 12 hours ahead. They allow for melting, for the other orders and for fuel, but not for any berg's split or roll, or for ice that's yet to arrive. A berg has one tag at a time, for the first sailing that it will stop.
+- An order would "wait for fuel" if it's ever without a tug while one has turned for home. It would be "broken off" if its tug turns for home, even while fetching. An aim counts neither of those, nor any burn, after the season's end, and no ration comes then.
+- A tow that's broken off is drawn to where a tug last lets go of it.
+- The nearer free tug takes an order, however little fuel it has. A tug that's standing by never goes home by itself. One that's already free at its berth tops up when a ration comes, and takes orders meanwhile.
+- A tow that's over in the very minute that its tug has to turn for home counts as done.
 - A unit of ice is a thousand tonnes. A berg of under 25 units counts as melted.
 - Three stars need every sailing to run, two need 80%, and one needs 65%. A late sailing counts as run.
 
 ## The code
 
-site/src/rules/ has the simulation and its claims, with no vars or views. Begin with those on `Season` and `Season.pass_minute`. diary.stet has what's kept of a season. site/src/paint/ draws it all, and has the claims on the chart and on the labels' layout. The files above those hold the state (game, helm and records) and the views.
+site/src/rules/ has the simulation and its claims, with no vars or views. Begin with those on `Season` and `Season.pass_minute`, and for fuel with those on `Fleet` and `Fleet.pass_minute`. diary.stet has what's kept of a season. site/src/paint/ draws it all, and has the claims on the chart and on the labels' layout. The files above those hold the state (game, helm and records) and the views.
 
 The page uses Stet's look, icons, dialog, tabs, tooltips, shortcuts, data_table and zoomable. It leaves out toasts, since events come too often and would cover the game, so they go in the radio's list. The live map isn't zoomable, since a drag there is a tow.
