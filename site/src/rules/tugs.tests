@@ -82,11 +82,34 @@ test "a heavy berg is slower to tow" {
   expect pull_on(Berg { ..light, ice: 1728 }, at(500.0, 0.0)).x == 500
 }
 
-test "a tow between any two places comes to an end" (from: (u8, u8), to: (u8, u8)) {
+// Its depot has had all seven of the surge's rations.
+fn well_stocked() -> Fleet {
+  var depot = Depot(:surge)
+  for midnight in 1..7 { expect depot.take_delivery(midnight * 1440) }
+  Fleet { ..Fleet(:surge), depot }
+}
+
+test "a tow between any two places comes to an end, if the depot holds out" (
+  from: (u8, u8),
+  to: (u8, u8),
+) {
   start = fjord.off_the_rocks(at(F64(from.0) * 14.0, F64(from.1) * 8.0))
-  var fleet = Fleet(:thaw), ice = bergs_at([start])
+  var fleet = well_stocked(), ice = bergs_at([start])
   fleet.order(1, at(F64(to.0) * 15.0, F64(to.1) * 8.0), ice)
   _ = finish(edit fleet, edit ice)
+}
+
+test "a tow that takes more than the day's fuel keeps its order, and goes on after midnight" {
+  var fleet = Fleet(:thaw)
+  var ice = bergs_at([fjord.off_the_rocks(at(3374.0, 0.0))])
+  var rng = random.new(1)
+  fleet.order(1, at(405.0, 1328.0), ice)
+  for minute in 0..1560 {
+    _ = ice.pass_minute(minute, fleet.pass_minute(minute, ice).pulls, edit rng)
+    if 900 <= minute <= 1440 { expect fleet.waiting() == [1] }
+  }
+
+  expect fleet.tug_on(1)?.duty() == :towing
 }
 
 test "from anywhere, a tug gets home over the water at its usual speed" {
