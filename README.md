@@ -8,6 +8,10 @@ It's written in Stet, whose pages are experimental. It has been tried only in Ch
     stet prove          # proves the claims
     stet test           # runs the tests, many of them in Chromium
 
+## An open question
+
+Should a tug that's low on fuel be able to hurry all the way home? The ticket for Hurry says that it hurries until it reaches its berth, but one that turned by itself has little more than a liter for each minute of the way, and would run dry. "A tug is never stranded" was kept, so it hurries only as far as its spare fuel goes. For more, tugs would have to turn for home sooner, which would change every kept season.
+
 ## How to play
 
 - **Drag a berg** to where you want it, or click it and then click the place. The nearer free tug ropes it and tows it there. If both are busy, the order waits its turn.
@@ -16,13 +20,15 @@ It's written in Stet, whose pages are experimental. It has been tried only in Ch
 - **Keep watch on what you've put aground.** Melting floats a berg off, and makes it split or roll, which also throws off its rope. A crack shows about three hours before.
 - **The side view** shows each keel in the two currents. Point at a berg to see the bottom along its way.
 - **The chart** can be zoomed and replayed at any time. Trace picks out the bergs that canceled a sailing.
-- P pauses, F speeds up, N chooses a berg, the arrows aim, T tows, C casts off and Escape abandons an aim. 1 refuels Puffin, and 2 refuels Walrus. You can give orders in a pause.
+- P pauses, F speeds up, N chooses a berg, the arrows aim, T tows, C casts off and Escape abandons an aim. 1 refuels Puffin and 2 refuels Walrus, or hurries that tug if it's running home. A key that's held down counts as one press. You can give orders in a pause.
 
 ### Fuel
 
 - **A tank holds 600 liters,** and starts full. A tug burns 3 in a minute in which it pulls, and 1 in any other minute of fetching, roping or running home. Standing by is free.
 - **The depot** opens with a day's ration, and gets another at each midnight: 600 liters in the thaw, 900 at midsummer and 1,200 in the surge. What's left carries over. A tug that's lying at its berth takes 20 liters a minute, and Puffin is served first.
 - **A working tug keeps enough to get home.** When that's all it has, it drops its berg and runs home. Refuel sends it home in the same way, unless it's full or already refueling. The order keeps its goal and its place in the queue, and the next free tug fetches and ropes the berg afresh.
+- **Hurry takes Refuel's place while a tug is running home.** The tug then covers two minutes of its way in each minute, for 3 liters. A last odd minute is an ordinary one, at 1 liter. A Hurry can't be undone, and ends at the berth.
+- **A Hurry never spends the fuel that a tug needs to get home.** Each minute that it saves costs one spare liter. When those run out, the tug is "Running home" again at its usual speed, and with none to spare the button is off. So a tug that turned for home by itself can hurry little, if at all.
 - **A tug that has turned for home takes no order** until it's there, and either is full or has at least 100 liters with the depot dry. With less, it waits for midnight.
 - **An aim says what its order would burn** within the forecast, to the nearest 10 liters and without the runs home. It warns if the tow would be broken off, or would wait for fuel.
 - **Less fuel makes the better score,** between seasons with as many sailings run and as many on time. A best score from before the tugs needed fuel stays until it's equaled or beaten.
