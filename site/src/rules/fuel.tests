@@ -226,3 +226,20 @@ test "whatever is ordered, each minute burns and pumps just what it should" {
 
   expect arrivals >= 4
 }
+
+// The game gave these figures before there was a Hurry.
+test "with no Hurry, the tugs go where they always have, on the same fuel" {
+  set_time_limit(120s)
+  var season = Season(:thaw, 1), rng = random.new(1), checksum = 0
+  while not season.is_over() {
+    if rng.chance(0.01) { give_any_order(edit season, edit rng) }
+    season.pass_minute()
+    for tug in season.fleet.tugs {
+      for figure in [tug.place.x, tug.place.y, tug.last_step.x, tug.last_step.y, tug.fuel] {
+        checksum = (checksum * 31 + figure).floor_mod(1_000_000_007)
+      }
+    }
+  }
+
+  expect [checksum, season.fleet.burned, season.fleet.recalls] == [859739059, 2999, 2]
+}
