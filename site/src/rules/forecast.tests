@@ -62,6 +62,33 @@ test "a Refuel changes the outlooks at once, and in the same minute" {
   expect lookout.on(1)?.tow != before.on(1)?.tow and lookout == Lookout(season)
 }
 
+test "a Hurry that will save a sailing takes its tag away at once, and the ferry leaves on time" {
+  hurries = each(false, true)
+  var season = Season(:thaw, 1), arrivals = Map<Text, Int>()
+  season.order_tow(1, Point.from_meters(1700.0, 700.0))
+  season.order_tow(4, Point.from_meters(3350.0, 640.0))
+  while season.minute < 9 * hour + 15 { season.pass_minute() }
+  for name in Name.all { season.refuel(name) }
+  season.order_tow(2, Point.from_meters(2950.0, 1340.0))
+  var lookout = Lookout(season)
+  expect lookout.threat(season, berg_in(season, 2)) == 11 * hour
+  if hurries { season.hurry(:puffin) }
+  lookout.refresh(season)
+  expect (lookout.threat(season, berg_in(season, 2)) is none) == hurries
+  expect lookout == Lookout(season)
+
+  while season.minute < 12 * hour {
+    season.pass_minute()
+    for tug in season.fleet.tugs.filter(it => it.place == it.name.berth()) {
+      _ = arrivals.get_or_insert(tug.name.label, season.minute)
+    }
+  }
+
+  if hurries { expect arrivals["Puffin"] == 9 * hour + 42 }
+  expect arrivals["Walrus"] == 10 * hour + 26
+  expect season.ferry.log[1].outcome == :sailed(11 * hour + if hurries { 0 } else { 24 })
+}
+
 // On its third day, berg 30 holds the 16:00 until 16:48, and berg 13 enters the lane at 16:15.
 fn thaw_44_at_one_oclock() -> Season {
   var season = Season(:thaw, 44)
@@ -91,9 +118,11 @@ test "a berg that will only enter the lane once the ferry has left isn't" {
   expect season.minute == four_oclock + 15 and season.ferry.log[10].verdict() == :on_time
 }
 
-// Orders, changes or casts off a tow, as a player might in a pause, and may press Refuel too.
+// Orders, changes or casts off a tow, as a player might in a pause, and may press Refuel or Hurry
+// too.
 fn change_an_order(edit season: Season, edit rng: Rng) {
   if rng.chance(0.15) { season.refuel(Name.all[rng.below(2)]) }
+  season.hurry(Name.all[season.minute % 2])
   id = rng.choice(season.ice.bergs)?.id else return
   x = F64(rng.between(500, 4000))
   goal = Point.from_meters(x, fjord.across(x, rng.float()))

@@ -165,12 +165,91 @@ test "no ration comes at the midnight that ends a season" {
   }
 }
 
+// Returns the minute at which Puffin gets to its berth, and its liters then.
+fn bring_puffin_home(edit season: Season) -> (Int, Int) {
+  run_until(edit season, it => puffin(it).place == Name.puffin.berth())
+  (season.minute, puffin(season).fuel)
+}
+
+// Puffin has 409 liters, and is 54 minutes from home.
+fn sent_home_at_five() -> Season {
+  var season = thaw_with([(1, 1700.0, 700.0)])
+  run_to(edit season, at(5, 0))
+  season.refuel(:puffin)
+  season
+}
+
+test "Hurry halves a run home, for half as much fuel again, and the next run is at the usual speed" {
+  var season = sent_home_at_five()
+  season.hurry(:puffin)
+  expect bring_puffin_home(edit season) == (at(5, 27), 328)
+  run_until(edit season, it => puffin(it).fuel == 600)
+  expect season.minute == at(5, 41) and stocks(season)[2] == 328 and season.fleet.burned == 272
+
+  run_to(edit season, at(6, 0))
+  season.order_tow(2, Point.from_meters(2950.0, 1340.0))
+  season.order_tow(7, Point.from_meters(1180.0, 1370.0))
+  run_to(edit season, at(6, 20))
+  season.refuel(:puffin)
+  expect season.can_hurry(:puffin) and bring_puffin_home(edit season) == (at(6, 40), 560)
+}
+
+test "the odd minute at the end of a hurried run is an ordinary one" {
+  var season = sent_home_at_five()
+  run_to(edit season, at(5, 21))
+  season.hurry(:puffin)
+  expect bring_puffin_home(edit season) == (at(5, 38), 339)
+  run_until(edit season, it => puffin(it).fuel == 600)
+  expect season.minute == at(5, 52)
+}
+
+test "Hurry does nothing for a tug that isn't running home, or is hurrying already" {
+  var season = thaw_with([(1, 1700.0, 700.0)])
+  while season.minute < at(6, 0) {
+    if season.minute == at(5, 0) {
+      season.refuel(:puffin)
+      season.hurry(:puffin)
+    }
+
+    before = copy season.fleet
+    for name in Name.all { season.hurry(name) }
+    expect season.fleet == before
+    season.pass_minute()
+  }
+}
+
+test "nor does it once the season is over" {
+  var season = thaw_with([(1, 1700.0, 700.0)])
+  run_to(edit season, 3 * day - 10)
+  season.refuel(:puffin)
+  run_until(edit season, it => it.is_over())
+  season.hurry(:puffin)
+  expect puffin(season).duty() == :running_home and not puffin(season).is_hurrying
+}
+
+test "Hurry leaves the queue as it is, and the other tug on its berg" {
+  var season = thaw_with([(1, 1700.0, 700.0), (2, 2950.0, 1340.0), (3, 1180.0, 1370.0)])
+  run_to(edit season, at(2, 30))
+  orders = copy season.fleet.orders
+  season.refuel(:puffin)
+  season.hurry(:puffin)
+  while season.minute < at(2, 49) {
+    expect walrus(season).berg == 2 and season.fleet.waiting() == [1, 3]
+    expect puffin(season).is_hurrying == (season.minute < at(2, 45))
+    if season.minute == at(2, 45) { expect puffin(season).fuel == 525 }
+    season.pass_minute()
+  }
+
+  expect puffin(season).berg == 1 and puffin(season).fuel == 600 and season.fleet.orders == orders
+}
+
 // Holds one minute to the ticket's words. Returns how many tugs got home in it.
 fn check_minute(before: Season, after: Season) -> Int {
   var depot = before.fleet.depot.liters, arrivals = 0
   if after.minute % 1440 == 0 { depot += [600, 900, 1200][Int(after.level)] }
   for i, was in before.fleet.tugs {
     (tug, berth) = (after.fleet.tugs[i], Point.from_meters([2100.0, 2500.0][i], 1520.0))
+    is_racing = was.is_hurrying and was.run_home != 1
     if was.berg is none and was.place == berth {
       taken = min(20, min(depot, 600 - was.fuel))
       depot -= taken
@@ -180,11 +259,17 @@ fn check_minute(before: Season, after: Season) -> Int {
     } else if was.berg is some(id) and after.logbook.tracks[id].last()?.is_towed == true {
       expect tug.fuel == was.fuel - 3
     } else {
-      expect tug.fuel == was.fuel - 1
+      expect tug.fuel == was.fuel - if is_racing { 3 } else { 1 }
     }
 
-    // The shore may nudge it a little further than its own 17 m.
-    expect fjord.is_water(tug.place) and tug.place.distance_to(was.place) <= 19 * meter
+    // The shore may nudge it a little further than its own 17 m, or 34 in a hurry.
+    reach = if is_racing { 38 } else { 19 }
+    expect fjord.is_water(tug.place) and tug.place.distance_to(was.place) <= reach * meter
+
+    // It leaves a berg only when the order has ended, or it turns for home by itself.
+    if was.berg is some(id) and tug.berg != id {
+      expect not after.fleet.orders.has(id) or tug.run_home is not none
+    }
 
     // It turns for home by itself only when it has little more than the run takes.
     if was.run_home is none and tug.run_home is some(minutes) {
@@ -216,15 +301,19 @@ fn give_any_order(edit season: Season, edit rng: Rng) {
 test "whatever is ordered, each minute burns and pumps just what it should" {
   set_time_limit(180s)
   (level, seed) = (each(Level.thaw, Level.midsummer, Level.surge), each(1, 2))
-  var season = Season(level, seed), rng = random.new(seed), arrivals = 0
+  hurries = each(false, true)
+  var season = Season(level, seed), rng = random.new(seed), arrivals = 0, minutes_hurried = 0
   while season.minute < 2 * day + 12 * hour {
     if rng.chance(0.01) { give_any_order(edit season, edit rng) }
+    if hurries and rng.chance(0.002) { season.refuel(Name.all[rng.below(2)]) }
+    if hurries and rng.chance(0.3) { season.hurry(Name.all[rng.below(2)]) }
+    minutes_hurried += season.fleet.tugs.count(tug => tug.is_hurrying)
     before = copy season
     season.pass_minute()
     arrivals += check_minute(before, season)
   }
 
-  expect arrivals >= 4
+  expect arrivals >= 4 and (minutes_hurried > 10) == hurries
 }
 
 // The game gave these figures before there was a Hurry.

@@ -113,6 +113,15 @@ pub fn Season.refuel(edit self, tug: Name) {
   if @can_refuel(tug) { @fleet.refuel(tug, @ice) }
 }
 
+pub fn Season.can_hurry(self, tug: Name) -> Bool { @fleet.can_hurry(tug) and not @is_over() }
+
+pub fn Season.hurry(edit self, tug: Name) {
+  claim only_directs_tugs(old self, self)
+  claim identical(@fleet.orders, old @fleet.orders)
+
+  if @can_hurry(tug) { @fleet.hurry(tug) }
+}
+
 // Each berg has moved once, by the currents and the pull of its own rope. It's still there, unless
 // the logbook says that it has melted or gone to sea.
 spec fn moves_each_berg(before: Season, after: Season, minute: Int) -> Bool {

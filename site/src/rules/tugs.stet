@@ -14,6 +14,7 @@ const roping_minutes = 15
 
 // These are the liters that a minute burns.
 const pulling_burn = 3
+const hurrying_burn = 3
 const running_burn = 1
 
 // With less than this, a tug that has come home waits for the next ration.
@@ -34,8 +35,8 @@ pub table Name.berth(self) -> Point {
 pub type Duty = standing_by | fetching | roping | towing | running_home | laid_up
 
 // `berg` is the id of the one that it's working on, and `last_step` is how it last moved. Once it
-// has turned for home, `run_home` counts down the minutes to its berth, and then stays at 0 until
-// it may take orders again.
+// has turned for home, `run_home` counts down the minutes to its berth at the usual speed, and then
+// stays at 0 until it may take orders again.
 pub data Tug {
   key name: Name,
   place: Point,
@@ -44,6 +45,7 @@ pub data Tug {
   minutes_alongside: Size = 0,
   fuel: Int = tank_size,
   run_home: Size? = none,
+  is_hurrying: Bool = false,
 }
 
 pub fn Tug.is_alongside(self) -> Bool { @minutes_alongside > 0 }
@@ -76,8 +78,28 @@ fn Tug.turn_for_home(edit self) {
   @minutes_alongside = 0
 }
 
-// It goes an equal share of the way in each minute, so the run takes just the fuel that was kept.
+// Each minute that's saved costs a liter more, and it has to keep one for each minute of the way.
+// The last minute is an ordinary one, so that needs none to spare.
+fn Tug.has_fuel_to_hurry(self) -> Bool {
+  @run_home is some(minutes) and (minutes == 1 or 1 < minutes < @fuel)
+}
+
 fn Tug.head_home(edit self, minutes_left: Size) {
+  start = @place
+  @step_home(minutes_left)
+  if @is_hurrying and minutes_left > 1 {
+    @step_home(minutes_left - 1)
+    @last_step = @place.minus(start)
+    @fuel -= hurrying_burn
+  } else {
+    @fuel -= running_burn
+  }
+
+  if not @has_fuel_to_hurry() { @is_hurrying = false }
+}
+
+// Each step is an equal share of the way, so the run takes just the minutes that it kept fuel for.
+fn Tug.step_home(edit self, minutes_left: Size) {
   require minutes_left > 0
 
   gap = @name.berth().minus(@place)
@@ -89,7 +111,6 @@ fn Tug.head_home(edit self, minutes_left: Size) {
   }
 
   @run_home = minutes_left - 1
-  @fuel -= running_burn
 }
 
 // A heavy berg is slower to tow.
@@ -137,7 +158,7 @@ pub type Fleet {
   pub readonly orders: Map<Int, Point> = Map(),
   pub readonly depot: Depot,
   pub readonly burned: Int = 0,
-  pub readonly recalls: Int = 0,  // How often a Refuel has sent a tug home.
+  pub readonly recalls: Int = 0,  // How often a tug has been sent or hurried home.
 }
   // No fuel is ever made or lost, and no tank is overfull.
   claim 2 * 600 + @depot.rations * @depot.level.ration
@@ -148,6 +169,9 @@ pub type Fleet {
   // No tug is ever stranded. It has a liter for each minute of the way home, where that run ends.
   claim every tug in @tugs { tug.fuel >= tug.minutes_from_berth() }
   claim every tug in @tugs { tug.run_home != 0 or tug.place == tug.name.berth() }
+
+  // A tug hurries only on its way home, and on fuel that it can spare.
+  claim every tug in @tugs { not tug.is_hurrying or tug.has_fuel_to_hurry() }
 
   // A tug that has turned for home has no berg.
   claim every tug in @tugs { tug.run_home is none or tug.berg is none }
@@ -253,6 +277,18 @@ pub fn Fleet.refuel(edit self, name: Name, ice: Ice) {
   @tugs[Int(name)].turn_for_home()
   @recalls += 1
   @return_to_duty(ice)
+}
+
+pub fn Fleet.can_hurry(self, name: Name) -> Bool {
+  tug = @tugs[Int(name)]
+  not tug.is_hurrying and tug.has_fuel_to_hurry()
+}
+
+// Has a tug race home, if it's on its way there and has fuel to spare.
+pub fn Fleet.hurry(edit self, name: Name) {
+  if not @can_hurry(name) { return }
+  @tugs[Int(name)].is_hurrying = true
+  @recalls += 1
 }
 
 spec fn Fleet.serves(self, berg: Int) -> Bool { @tugs[0].berg == berg or @tugs[1].berg == berg }

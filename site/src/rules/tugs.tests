@@ -133,3 +133,36 @@ test "from anywhere, a tug gets home over the water at its usual speed" {
     }
   }
 }
+
+// Gives Puffin a run home of so many minutes, and presses Hurry in each of them if it `hurries`.
+// Returns the tug as it was at the start of each minute, and then at its berth.
+fn run_home_with(fuel: Int, minutes: Size, hurries: Bool) -> List<Tug> {
+  var fleet = Fleet(:thaw), run = List<Tug>()
+  fleet.tugs[0] = Tug { name: :puffin, place: at(3300.0, 320.0), fuel, run_home: minutes }
+  fleet.burned = tank_size - fuel
+  loop {
+    if hurries { fleet.hurry(:puffin) }
+    run.push(fleet.tugs[0])
+    if fleet.tugs[0].duty() != :running_home { return run }
+    _ = fleet.pass_minute(0, Ice())
+  }
+}
+
+test "a hurrying tug keeps to the same way home, and is drawn moving at its real speed" {
+  (usual, hurried) = (run_home_with(600, 100, false), run_home_with(600, 100, true))
+  expect hurried.map(tug => tug.place) == List.filled_by(51, i => usual[2 * i].place)
+  for i in 1..=50 {
+    expect hurried[i].last_step == hurried[i].place.minus(hurried[i - 1].place)
+  }
+}
+
+test "however little fuel a tug has, Hurry saves a minute for each spare liter and never strands it" {
+  (minutes, spare) = (each(1, 2, 3, 4, 5, 54, 55), each(0, 1, 2, 3, 26, 27, 28))
+  run = run_home_with(minutes + spare, minutes, true)
+  saved = min(spare, minutes / 2)
+  expect run.size - 1 == minutes - saved
+  expect run.last()?.place == Name.puffin.berth() and run.last()?.fuel == spare - saved
+
+  // It's never said to hurry at its usual speed, but for the last minute.
+  for i, tug in run { expect tug.is_hurrying == (i < saved or tug.run_home == 1) }
+}
