@@ -7,7 +7,12 @@ import ./season { Season, first_minute }
 import ./supply { Level }
 import ./tugs { Name }
 
-pub type Command = tow(berg: Int, goal: Point) | cast_off(berg: Int) | refuel(tug: Name)
+pub type Command =
+  | tow(berg: Int, goal: Point)
+  | cast_off(berg: Int)
+  | refuel(tug: Name)
+  | hurry(tug: Name)
+
 Command is Json
 
 pub data Order { minute: Int, command: Command }
@@ -101,6 +106,7 @@ fn obey(edit season: Season, order: Order) {
     :tow(berg, goal) => season.order_tow(berg, goal)
     :cast_off(berg) => season.cast_off(berg)
     :refuel(tug) => season.refuel(tug)
+    :hurry(tug) => season.hurry(tug)
   }
 }
 

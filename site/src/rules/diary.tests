@@ -23,19 +23,28 @@ test "a season that's resumed in mid-tow ends with the same tracks and sailings"
 }
 
 test "a season that's resumed while a tug runs home goes on just as it would have" {
+  hurries = each(false, true)
   var play = Play(:thaw, 1)
   for id in [1, 2, 3] { play.give_order(:tow(id, Point.from_meters(1500.0, 1000.0))) }
   play.run_until(150)
   play.give_order(:refuel(:puffin))
+  play.run_until(160)
+  if hurries { play.give_order(:hurry(:puffin)) }
   play.run_until(165)
   var resumed = through_text(play)
   expect resumed.season.fleet.tugs[0].duty() == :running_home
+  expect resumed.season.fleet.tugs[0].is_hurrying == hurries
   play.run_until(day + 200)
   resumed.run_until(day + 200)
   expect (resumed.season.fleet, resumed.season.logbook) == (play.season.fleet, play.season.logbook)
 }
 
-type Move = tow(berg: u8, x: u8, y: u8) | cast_off(berg: u8) | refuel(Name) | wait(minutes: u8)
+type Move =
+  | tow(berg: u8, x: u8, y: u8)
+  | cast_off(berg: u8)
+  | refuel(Name)
+  | hurry(Name)
+  | wait(minutes: u8)
 
 test "whatever its seed and orders, a diary reads back as the season that wrote it" (
   level: Level,
@@ -49,6 +58,7 @@ test "whatever its seed and orders, a diary reads back as the season that wrote 
         play.give_order(:tow(berg % 9, Point { x: Int(x) * 16 * meter, y: Int(y) * 8 * meter }))
       :cast_off(berg) => play.give_order(:cast_off(berg % 9))
       :refuel(tug) => play.give_order(:refuel(tug))
+      :hurry(tug) => play.give_order(:hurry(tug))
       :wait(minutes) => play.run_until(min(play.season.minute + minutes % 40, 2 * day))
     }
   }
@@ -79,11 +89,16 @@ test "a diary that no unfinished season could have written can't be read" {
 }
 
 test "a diary with each kind of order reads as it was written, but not with a goal that's too far" {
-  orders = [`{"tow":[1,{"x":7,"y":8}]}`, `{"cast_off":1}`, `{"refuel":"walrus"}`]
+  orders = [
+    `{"tow":[1,{"x":7,"y":8}]}`,
+    `{"cast_off":1}`,
+    `{"refuel":"walrus"}`,
+    `{"hurry":"puffin"}`,
+  ]
     .map(command => "\{\"stet_version\":2,\"minute\":130,\"command\":{command}}")
     .join(",")
   expect read_thaw(300, orders)?.orders.map(order => order.command)
-    == [:tow(1, Point { x: 7, y: 8 }), :cast_off(1), :refuel(:walrus)]
+    == [:tow(1, Point { x: 7, y: 8 }), :cast_off(1), :refuel(:walrus), :hurry(:puffin)]
   expect read_thaw(300, orders.replace("7", "9000000000000000000")) is none
   expect read_thaw(300, orders.replace("walrus", "narwhal")) is none
 }
