@@ -111,8 +111,13 @@ pub fn toggle_speed() { @is_fast = not @is_fast }
 pub fn order_tow(berg: Int, goal: Point) { give_order(:tow(berg, goal)) }
 pub fn cast_off(berg: Int) { give_order(:cast_off(berg)) }
 
-pub fn refuel(tug: Name) {
-  if @season.can_refuel(tug) { give_order(:refuel(tug)) }
+// A tug has one button and one key, which send it home and then hurry it.
+pub fn refuel_or_hurry(tug: Name) {
+  if @season.can_refuel(tug) {
+    give_order(:refuel(tug))
+  } else if @season.can_hurry(tug) {
+    give_order(:hurry(tug))
+  }
 }
 
 fn give_order(command: Command) {

@@ -46,6 +46,49 @@ test "1 sends Puffin home, and a reload on the way changes nothing" {
   expect clock(tab) == "Day 1 of 3 03:05" and stocks(tab)[..2] == ["540 liters", "598 liters"]
 }
 
+test "a reload changes nothing for a tug that has just been hurried, or is on its way" {
+  set_time_limit(120s)
+  tab = resume_season("thaw", 1, 150, tows: [
+    (1, 1700.0, 700.0), (2, 2950.0, 1340.0), (3, 1180.0, 1370.0),
+  ])
+  for key in ["1", "1"] { tab.press(key) }
+  for time in ["02:30", "02:40"] {
+    come_back(tab)
+    expect clock(tab) == "Day 1 of 3 {time}" and duties(tab)[0] == "Hurrying home"
+    expect duties(tab)[1].ends_with("berg 2") and duties(tab)[2..] == ["Berg 1", "Berg 3"]
+    tab.press("p")
+    wait(500ms)
+  }
+
+  // It was full at 02:49.
+  expect clock(tab) == "Day 1 of 3 02:50" and duties(tab)[0] == "Fetching berg 1"
+  expect stocks(tab)[..2] == ["525 liters", "599 liters"]
+}
+
+// The game wrote this before there was a Hurry.
+const kept_on_the_way_home = `{"level":"thaw","seed":1,"minute":321,"orders":[`
+  + `{"stet_version":2,"minute":120,"command":{"tow":[1,{"x":170000,"y":70000}]}},`
+  + `{"stet_version":2,"minute":300,"command":{"refuel":"puffin"}}],"has_fuel":true}`
+
+test "a season that was kept before there was a Hurry resumes, and its tug can be hurried" {
+  set_time_limit(120s)
+  (hurries, at_05_41, depot) =
+    each((false, "368 liters", "355 liters"), (true, "399 liters", "339 liters"))
+  tab = open_blank_tab()
+  tab.set_frame_rate(4)
+  tab.store(:local, "season", kept_on_the_way_home)
+  tab.visit("/")
+  expect offer_in(tab) == "Spring thaw, day 1, 05:21"
+  tab.click("Back to this season")
+  expect duties(tab)[0] == "Running home" and stocks(tab)[1] == "388 liters"
+  if hurries { tab.click("Hurry Puffin") }
+  tab.press("p")
+  wait(1s)
+  expect clock(tab) == "Day 1 of 3 05:41" and stocks(tab)[1] == at_05_41
+  wait(1500ms)
+  expect stocks(tab)[..2] == [depot, "600 liters"]
+}
+
 // Returns what the menu says of the season that it offers, if it offers one.
 fn offer_in(tab: BrowserTab) -> Text? {
   if tab.is_visible("Back to this season") { tab.texts(css("#this-season"))[0] } else { none }
@@ -240,9 +283,14 @@ test "no way of starting a season replaces another tab's without asking" {
 }
 
 // Returns the keys for an order, a new goal or a cast-off, for any of the first few bergs. They may
-// begin with a Refuel.
+// begin with a Refuel and a Hurry.
 fn some_keys(edit rng: Rng) -> List<Text> {
-  refuel: List<Text> = if rng.chance(0.3) { ["{rng.between(1, 2)}"] } else { [] }
+  refuel: List<Text> = if rng.chance(0.3) {
+    List.filled(rng.between(1, 2), Text("{rng.between(1, 2)}"))
+  } else {
+    []
+  }
+
   choice = refuel + List.filled(rng.between(1, 5), Text("n"))
   if rng.chance(0.25) { return choice + ["c", "escape"] }
   arrow = ["left", "right", "up", "down"][rng.below(4)]

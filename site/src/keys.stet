@@ -12,7 +12,7 @@ pub type Key =
   | pause
   | fast_forward
   | next_berg
-  | refuel(Name)
+  | refuel_or_hurry(Name)
   | aim(right: Int, down: Int)
   | tow
   | cast_off
@@ -22,8 +22,8 @@ const general: List<Command<Key>> = [
   Command { id: :pause, label: "Pause", keys: "p" },
   Command { id: :fast_forward, label: "Fast forward", keys: "f" },
   Command { id: :next_berg, label: "Next berg, most urgent first", keys: "n" },
-  Command { id: :refuel(:puffin), label: "Refuel Puffin", keys: "1" },
-  Command { id: :refuel(:walrus), label: "Refuel Walrus", keys: "2" },
+  Command { id: :refuel_or_hurry(:puffin), label: "Refuel or Hurry Puffin", keys: "1" },
+  Command { id: :refuel_or_hurry(:walrus), label: "Refuel or Hurry Walrus", keys: "2" },
 ]
 
 const for_chosen_berg: List<Command<Key>> = [
@@ -43,7 +43,7 @@ var listener = shortcuts.Listener()
 pub fn press(event: KeyEvent) {
   if not game.is_in_play { return }
   key = @listener.press(event, if helm.chosen is none { general } else { all }) else return
-  if event.repeat and key is :pause | :fast_forward | :refuel(_) { return }
+  if event.repeat and key is :pause | :fast_forward | :refuel_or_hurry(_) { return }
   match key {
     :pause => game.toggle_pause()
     :fast_forward => game.toggle_speed()
@@ -53,7 +53,7 @@ pub fn press(event: KeyEvent) {
       // If the tabs kept the focus, they would take the arrow keys.
       Window.focus("scene")
     }
-    :refuel(tug) => game.refuel(tug)
+    :refuel_or_hurry(tug) => game.refuel_or_hurry(tug)
     :aim(right, down) => helm.nudge_aim(map.step_on_screen(right * aim_step, down * aim_step))
     :tow => helm.order_tow()
     :cast_off => game.cast_off(helm.chosen?.id else return)

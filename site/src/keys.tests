@@ -52,6 +52,39 @@ test "2 sends Walrus home, and holding it down doesn't send it back again" {
   expect duties(tab) == ["Fetching berg 1", "Fetching berg 2"]
 }
 
+test "a second press of 1 hurries Puffin, but holding it down doesn't, and a third does nothing" {
+  set_time_limit(120s)
+  tab = resume_season("thaw", 1, 5 * 60, tows: [(1, 1700.0, 700.0)])
+  tab.key_down("1")
+  for _ in 0..3 { tab.key_repeat("1") }
+  tab.key_up("1")
+  expect duties(tab)[0] == "Running home" and not tab.is_disabled("Hurry Puffin")
+  tab.press("1")
+  expect duties(tab) == ["Hurrying home", "Standing by"]
+  before = (tab.screen(), tab.stored(:local, "season"))
+  tab.press("1")
+  expect (tab.screen(), tab.stored(:local, "season")) == before
+}
+
+test "holding Enter on Refuel doesn't go on to press Hurry" {
+  set_time_limit(120s)
+  tab = resume_season("thaw", 1, 5 * 60, tows: [(1, 1700.0, 700.0)])
+  tab.focus("Refuel Puffin")
+  tab.key_down("enter")
+  tab.key_repeat("enter")
+  tab.key_up("enter")
+  expect duties(tab)[0] == "Running home"
+  tab.press("enter")
+  expect duties(tab)[0] == "Hurrying home"
+}
+
+test "the menu's list of keys mentions Hurry" {
+  tab = start_season()
+  tab.click("Menu")
+  tab.click("Keys")
+  expect tab.is_visible("Refuel or Hurry Puffin") and tab.is_visible("Refuel or Hurry Walrus")
+}
+
 test "Escape abandons a drag" {
   tab = start_season()
   point_at(tab, 1080.0, 930.0)

@@ -60,6 +60,8 @@ pub view Tugs() {
 }
 
 view Tank(tug: Tug) {
+  live verb = if tug.duty() == :running_home { "Hurry" } else { "Refuel" }
+
   <div class="tank">
     <div class="gauge" aria-hidden="true">
       <i
@@ -70,13 +72,13 @@ view Tank(tug: Tug) {
     <data>{wording.liters(tug.fuel)}</data>
     <button
       class="small"
-      aria-label="Refuel {tug.name.label}"
-      data-tip="Refuel {tug.name.label}"
+      aria-label="{@verb} {tug.name.label}"
+      data-tip="{@verb} {tug.name.label}"
       data-tip-keys="{Int(tug.name) + 1}"
-      disabled={not game.season.can_refuel(tug.name)}
-      on.click={game.refuel(tug.name)}
+      disabled={not (game.season.can_refuel(tug.name) or game.season.can_hurry(tug.name))}
+      on.click={game.refuel_or_hurry(tug.name)}
     >
-      "Refuel"
+      {@verb}
     </button>
   </div>
 }

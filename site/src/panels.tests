@@ -80,9 +80,7 @@ test "the tugs' card follows a tug home and through its refill" {
   expect tab.is_disabled("Refuel Walrus")
   tab.click("Refuel Puffin")
   tab.press("2")
-  expect duties(tab) == ["Running home", "Standing by"] and tab.is_disabled("Refuel Puffin")
-
-  // The keys still work, though the button that had the focus is now disabled.
+  expect duties(tab) == ["Running home", "Standing by"] and not tab.is_visible("Refuel Puffin")
   tab.press("p")
   wait(3s)
   expect clock(tab) == "Day 1 of 3 06:00" and duties(tab) == ["Refueling", "Standing by"]
@@ -90,6 +88,37 @@ test "the tugs' card follows a tug home and through its refill" {
   wait(500ms)
   expect duties(tab) == ["Standing by", "Standing by"]
   expect stocks(tab) == ["355 liters", "600 liters", "600 liters"]
+}
+
+test "Refuel turns into Hurry for the run home, which is off once it has been pressed" {
+  set_time_limit(120s)
+  tab = resume_season("thaw", 1, 5 * 60, tows: [(1, 1700.0, 700.0)])
+  tab.click("Refuel Puffin")
+  expect tab.texts(css(".tank button")) == ["Hurry", "Refuel"]
+  tab.click("Hurry Puffin")
+  expect duties(tab) == ["Hurrying home", "Standing by"] and tab.is_disabled("Hurry Puffin")
+
+  // The keys still work, though the button that had the focus is now disabled.
+  tab.press("p")
+  wait(1250ms)
+  expect clock(tab) == "Day 1 of 3 05:25" and stocks(tab)[1] == "334 liters"
+  expect duties(tab)[0] == "Hurrying home" and tab.is_disabled("Hurry Puffin")
+  wait(250ms)
+  expect duties(tab)[0] == "Refueling" and tab.is_disabled("Refuel Puffin")
+  wait(750ms)
+  expect duties(tab)[0] == "Standing by" and stocks(tab)[..2] == ["328 liters", "600 liters"]
+}
+
+test "a Hurry that will save a sailing changes the berg's card at once, in a pause" {
+  set_time_limit(120s)
+  tab = resume_season("thaw", 1, 9 * 60 + 15, tows: [(1, 1700.0, 700.0), (4, 3350.0, 640.0)])
+  for key in ["1", "2"] { tab.press(key) }
+  drag(tab, (2585.0, 995.0), anvil)
+  point_at(tab, 2585.0, 995.0)
+  expect tab.texts(css(".berg p")) == ["On course to block the 11:00"]
+  tab.press("1")
+  expect tab.texts(css(".berg p")) == ["On course to miss the ferry."]
+  expect duties(tab) == ["Hurrying home", "Running home", "Berg 2"]
 }
 
 const too_much: List<(Int, F64, F64)> = [
@@ -101,6 +130,20 @@ test "the tugs' card says when they're waiting for fuel" {
   tab = resume_season("thaw", 1, 10 * 60 + 30, tows: too_much)
   expect duties(tab) == ["Waiting for fuel", "Waiting for fuel", "Berg 4", "Berg 3", "Berg 2"]
   expect stocks(tab)[0] == "0 liters" and tab.is_visible("The depot has run dry.")
+}
+
+test "a tug that's low on fuel hurries only as far as it can spare, and the card says so" {
+  set_time_limit(120s)
+
+  // Puffin has 28 liters for 27 minutes of the way, and Walrus has 16 for 16.
+  tab = resume_season("thaw", 1, 6 * 60 + 10, tows: too_much)
+  expect tab.is_disabled("Hurry Walrus")
+  for key in ["1", "2"] { tab.press(key) }
+  expect duties(tab)[..2] == ["Hurrying home", "Running home"]
+  tab.press("p")
+  wait(250ms)
+  expect duties(tab)[0] == "Running home" and tab.is_disabled("Hurry Puffin")
+  expect stocks(tab)[1..] == ["21 liters", "11 liters"]
 }
 
 test "the tugs' card gives a large stock with a comma" {

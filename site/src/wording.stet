@@ -49,6 +49,7 @@ pub fn duty(tug: Tug, fleet: Fleet) -> Text {
     :fetching => "Fetching {berg}"
     :roping => "Roping {berg}"
     :towing => "Towing {berg}"
+    :running_home if tug.is_hurrying => "Hurrying home"
     :running_home => "Running home"
     :laid_up => "Waiting for fuel"
   }
