@@ -284,8 +284,20 @@ pub fn Fleet.can_hurry(self, name: Name) -> Bool {
   not tug.is_hurrying and tug.has_fuel_to_hurry()
 }
 
+// It's running home, and could get there after a minute of hurrying.
+spec fn may_hurry(tug: Tug) -> Bool {
+  tug.run_home is some(minutes) and minutes > 0 and (minutes == 1 or tug.fuel - 3 >= minutes - 2)
+}
+
 // Has a tug race home, if it's on its way there and has fuel to spare.
 pub fn Fleet.hurry(edit self, name: Name) {
+  claim identical(@orders, old @orders) and @depot == old @depot
+
+  // It moves nothing and burns nothing, and the other tug is just as it was.
+  claim every at, tug in old @tugs {
+    @tugs[at] == Tug { ..tug, is_hurrying: tug.is_hurrying or (at == Int(name) and may_hurry(tug)) }
+  }
+
   if not @can_hurry(name) { return }
   @tugs[Int(name)].is_hurrying = true
   @recalls += 1
@@ -357,10 +369,10 @@ fn tow(berg: Berg, goal: Point, minute: Int) -> Point {
   if is_tow_over(berg, goal, minute) { Point {} } else { pull_on(berg, goal) }
 }
 
-// A minute costs 3 liters with a pull, and 1 with any other work or move. Nothing else costs any,
-// and a tug gains fuel only while it lies at its berth.
+// A minute costs 3 liters with a pull or at twice the speed, and 1 with any other work or move.
+// Nothing else costs any, and a tug gains fuel only while it lies at its berth.
 spec fn pays_its_way(before: Tug, after: Tug, pulls: Map<Int, Point>) -> Bool {
-  if before.berg is some(id) and pulls.has(id) {
+  if (before.berg is some(id) and pulls.has(id)) or (before.is_hurrying and before.run_home != 1) {
     after.fuel == before.fuel - 3
   } else if before.place == before.name.berth()
       and after.place == before.place
@@ -373,14 +385,25 @@ spec fn pays_its_way(before: Tug, after: Tug, pulls: Map<Int, Point>) -> Bool {
   }
 }
 
-// A tug that has turned for home is a minute nearer. It's free again just when it's there, and is
-// full or has 100 liters with the depot dry.
+// It's a minute nearer home, or two if it's hurrying.
+spec fn Tug.way_left(self, minutes: Size) -> Int {
+  max(0, minutes - if @is_hurrying { 2 } else { 1 })
+}
+
+// No tug begins to hurry by itself. One stops only at its berth, or with no fuel to spare.
+spec fn keeps_its_pace(before: Tug, after: Tug) -> Bool {
+  after.is_hurrying == (before.is_hurrying and may_hurry(after))
+}
+
+// A tug that has turned for home gets nearer. It's free again just when it's there, and is full or
+// has 100 liters with the depot dry.
 spec fn comes_home(before: Tug, after: Tug, depot: Depot) -> Bool {
   minutes = before.run_home else return true
-  if minutes <= 1 and (after.fuel == 600 or (depot.liters == 0 and after.fuel >= 100)) {
+  if before.way_left(minutes) == 0
+      and (after.fuel == 600 or (depot.liters == 0 and after.fuel >= 100)) {
     after.run_home is none and after.place == after.name.berth()
   } else {
-    after.run_home is some(left) and left == max(0, minutes - 1)
+    after.run_home is some(left) and left == before.way_left(minutes)
   }
 }
 
@@ -402,6 +425,7 @@ pub fn Fleet.pass_minute(edit self, minute: Int, ice: Ice) -> Work {
 
   claim every at, tug in old @tugs { pays_its_way(tug, @tugs[at], result.pulls) }
   claim every at, tug in old @tugs { comes_home(tug, @tugs[at], @depot) }
+  claim every at, tug in old @tugs { keeps_its_pace(tug, @tugs[at]) }
   claim gets_its_ration(old @depot, @depot, minute)
 
   // Running out of fuel never loses an order, or changes its goal or its place in the queue.
@@ -472,9 +496,10 @@ fn Fleet.move_tug(edit self, at: Size, minute: Int, ice: Ice, edit work: Work) -
 
   claim pays_its_way(before, @tugs[at], work.pulls) and @tugs[at].fuel <= before.fuel
   claim if before.run_home is some(minutes) {
-    @tugs[at].run_home is some(left) and left == max(0, minutes - 1)
+    @tugs[at].run_home is some(left) and left == before.way_left(minutes)
   }
 
+  claim keeps_its_pace(before, @tugs[at])
   claim if result is some(id) {
     @orders.get(id) is some(goal) and before.finishes(id, goal, minute, ice)
   }
