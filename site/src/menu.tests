@@ -76,3 +76,12 @@ test "the result gives the fuel burned, and that's kept with the score" {
   expect tab.is_visible("The tugs burned 191 liters of fuel.")
   expect tab.stored(:local, "records") is some(kept) and kept.contains(`"fuel":191`)
 }
+
+test "what a Hurry burns counts in the result and the score" {
+  set_time_limit(180s)
+  tab = resume_season("thaw", 1, 70 * 60, tows: [(1, 1700.0, 700.0)])
+  for key in ["1", "1", "p"] { tab.press(key) }
+  idle_for(tab, 3)
+  expect tab.is_visible("The tugs burned 272 liters of fuel.")
+  expect tab.stored(:local, "records") is some(kept) and kept.contains(`"fuel":272`)
+}

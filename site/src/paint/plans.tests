@@ -51,6 +51,25 @@ test "behind two long tows, an aim blocks the 11:00 and would wait for fuel, as 
   expect Lookout(season).threat(season, season.ice.bergs[1]) == 11 * hour
 }
 
+test "an aim allows for a Hurry, and leaves what that burns out of its own figure" {
+  var season = Season(:thaw, 1)
+  season.order_tow(1, Point.from_meters(1700.0, 700.0))
+  season.order_tow(4, Point.from_meters(3350.0, 640.0))
+  while season.minute < 9 * hour + 15 { season.pass_minute() }
+  season.refuel(:puffin)
+  season.refuel(:walrus)
+  expect words_at(season, 2, 2950.0, 1340.0) == "Blocks the 11:00"
+  season.hurry(:puffin)
+  expect words_at(season, 2, 2950.0, 1340.0) == "Runs aground"
+  notes = notes_at(season, 2, 2950.0, 1340.0)
+
+  // Puffin sets out with a full tank, and Walrus stays at home.
+  season.order_tow(2, Point.from_meters(2950.0, 1340.0))
+  while season.fleet.orders.has(2) { season.pass_minute() }
+  burned = 600 - season.fleet.tugs[0].fuel
+  expect notes == ["Burns {(burned + 5) / 10 * 10} liters", "Would wait for fuel"]
+}
+
 test "a burn is given to the nearest 10 liters" {
   expect [4, 5, 194, 1195].map(liters => fuel_notes(Cost { liters })[0].0)
     == ["Burns 0 liters", "Burns 10 liters", "Burns 190 liters", "Burns 1,200 liters"]
