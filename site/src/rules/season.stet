@@ -10,7 +10,7 @@ import ./ice {
 import ./logbook { Logbook, keeps_tracks, tracks_stay_kept }
 import ./point { Point }
 import ./supply { Level, Supply }
-import ./tugs { Fleet, Name, News, Work, ropes_nothing }
+import ./tugs { Fleet, Name, News, Work, only_hurries, ropes_nothing }
 
 pub const first_minute = 2 * hour
 
@@ -118,6 +118,7 @@ pub fn Season.can_hurry(self, tug: Name) -> Bool { @fleet.can_hurry(tug) and not
 pub fn Season.hurry(edit self, tug: Name) {
   claim only_directs_tugs(old self, self)
   claim identical(@fleet.orders, old @fleet.orders)
+  claim if @is_over() { identical(self, old self) } else { only_hurries(old @fleet, @fleet, tug) }
 
   if @can_hurry(tug) { @fleet.hurry(tug) }
 }

@@ -289,14 +289,18 @@ spec fn may_hurry(tug: Tug) -> Bool {
   tug.run_home is some(minutes) and minutes > 0 and (minutes == 1 or tug.fuel - 3 >= minutes - 2)
 }
 
+// This tug now hurries, if it may. Nothing has moved or burned, and the other tug is as it was.
+pub spec fn only_hurries(before: Fleet, after: Fleet, name: Name) -> Bool {
+  every at, tug in before.tugs {
+    is_hurrying = tug.is_hurrying or (at == Int(name) and may_hurry(tug))
+    after.tugs[at] == Tug { ..tug, is_hurrying }
+  }
+}
+
 // Has a tug race home, if it's on its way there and has fuel to spare.
 pub fn Fleet.hurry(edit self, name: Name) {
   claim identical(@orders, old @orders) and @depot == old @depot
-
-  // It moves nothing and burns nothing, and the other tug is just as it was.
-  claim every at, tug in old @tugs {
-    @tugs[at] == Tug { ..tug, is_hurrying: tug.is_hurrying or (at == Int(name) and may_hurry(tug)) }
-  }
+  claim only_hurries(old self, self, name)
 
   if not @can_hurry(name) { return }
   @tugs[Int(name)].is_hurrying = true
