@@ -46,7 +46,7 @@ The proofs hold for any season and any orders. Each covers every call that retur
 **A berg's drift comes from the currents over its real depth, and it grounds where the bottom is shallower.**
 - Proved: drift is the average of the current in every meter from the surface to the keel. The top 25 m always flow seaward, and the water below always flows inland.
 - Proved: in each minute of a season, every berg moves once. A floating one goes by just that drift plus its own tug's pull, unless that would put it on land. A grounded one stays put unless a tug is alongside, and can only be pulled downhill.
-- Proved: a berg is pulled just when its tug has spent 15 minutes roping it, could still get home after the pull, and the tow isn't over. Giving or canceling an order moves no ice and ropes nothing, and nor does a Refuel.
+- Proved: a berg is pulled just when its tug has spent 15 minutes roping it, could still get home after the pull, and the tow isn't over. Giving or canceling an order moves no ice and ropes nothing, and nor does a Refuel or a Hurry.
 - Proved: no melting, roll or split drives a keel further into the bottom. A piece reaches no deeper than the berg that it came from, and either floats or lies where that berg does. That a floating piece starts out alongside is only tested.
 - Proved: a berg or a piece that's aground when it first appears is logged as grounding in that minute, as berg 5 is when a season opens. That later groundings and refloatings are logged is only tested.
 - A berg grounds only after the step that takes it over a ledge, so a few meters past the edge.
@@ -76,26 +76,27 @@ The proofs hold for any season and any orders. Each covers every call that retur
 
 **Fuel is never made or lost.**
 - Proved: the two full tanks, and a ration for each day that has begun, always equal what's in the tanks, in the depot and burned. No tank has more than 600 liters, and neither a tank nor the depot has less than none.
-- Proved: a minute with a pull costs its tug 3 liters, and any other minute in which it moves costs 1. Standing by is free. A tug gains fuel only at its berth, and 20 liters a minute at most. An order, a cast-off or a Refuel costs nothing by itself.
+- Proved: a minute with a pull costs its tug 3 liters, and so does one that covers two minutes of the way home. Any other minute in which it moves costs 1. Standing by is free. A tug gains fuel only at its berth, and 20 liters a minute at most. An order, a cast-off, a Refuel or a Hurry costs nothing by itself.
 - Only tested: the size of each level's ration, that a tug at its berth takes all that it may, and that Puffin is served first.
 
 **A tug is never stranded.**
-- Proved: a tug always has a liter for each minute that its run home would take. Once it has turned for home it has no berg, is a minute nearer after each minute, and is at its berth when those are up. It's free again just when it's there, and is full or has 100 liters with the depot dry.
+- Proved: a tug always has a liter for each minute that its run home would take at its usual speed, even after hurrying. Once it has turned for home it has no berg, is a minute nearer after each minute or two if it's hurrying, and is at its berth when those are up. It's free again just when it's there, and is full or has 100 liters with the depot dry.
 - Proved: a turn for home never loses an order, or changes its goal or its place in the queue. A Refuel doesn't take the other tug off its berg.
-- Only tested: that those minutes match the distance at the tug's usual speed, and that its way is over water. It's also only tested that a Refuel sends it home, that one which turns by itself arrives with at most 30 liters, and what the radio says.
+- Proved: until the season is over, a Hurry makes its tug hurry just if that's running home, and has a liter to spare or only a minute to go. It leaves the orders, the queue and the other tug as they were. No tug begins to hurry by itself, and one stops just when it reaches its berth or can't spare the fuel.
+- Only tested: that those minutes match the distance at the tug's usual speed, and that its way is over water. It's also only tested that a Refuel sends it home, that the button and the key give the right order, that the other tug keeps its berg in the minutes after a Hurry, that one which turns by itself arrives with at most 30 liters, and what the radio says.
 
 **A tag warns of the sailing that a berg will block.**
 - Proved: a berg that's keeping the ferry waiting is always named as a threat to that sailing.
 - Proved: going by the forecast, a berg stops a sailing just if it's in the lane in some minute of that sailing's hour, and the lane has had ice in it in every minute of the wait until then.
-- Only tested: that a forecast comes true, whatever is in the queue, the tanks and the depot, until ice splits, rolls or arrives. So every berg that delays or cancels a sailing was tagged beforehand, short of those, a change of orders or a Refuel. It's also only tested that the tags, the card, N and the words at an aim all go by that rule, and that an aim's burn and warnings come true.
+- Only tested: that a forecast comes true, whatever is in the queue, the tanks and the depot, until ice splits, rolls or arrives. So every berg that delays or cancels a sailing was tagged beforehand, short of those, a change of orders, a Refuel or a Hurry. It's also only tested that the tags, the card, N and the words at an aim all go by that rule, and that an aim's burn and warnings come true.
 
 **No number, tag, gauge or draft on the map covers another.**
 - Proved: the boxes that the layout gives out are all on the map, and no two touch.
 - Only tested: that each label is drawn in its box, that the right bergs have numbers, and that there's room for every number, tag and gauge, on maps down to 229 pixels wide. One that finds no room is still drawn, over whatever is there.
 
 **A season that you come back to goes on as it would have.**
-- Proved: a season's diary has its level, seed, minute and orders, including each Refuel, and playing that again gives the very same season, with its ice, tugs, fuel, queue, sailings, logbook and random numbers. That assumes that the browser does its sums the same way both times.
-- Only tested: that the page saves the diary and reads it back, and that a level, a seed and some orders give the tracks and sailings that they always have. Until a tug first turns for home, those are the same as before there was fuel. A change to the drift or the fuel would change kept seasons as well as links.
+- Proved: a season's diary has its level, seed, minute and orders, including each Refuel and Hurry, and playing that again gives the very same season, with its ice, tugs, fuel, queue, sailings, logbook and random numbers. That assumes that the browser does its sums the same way both times.
+- Only tested: that the page saves the diary and reads it back, and that a level, a seed and some orders give the tracks and sailings that they always have. Until a tug first turns for home, those are the same as before there was fuel. With no Hurry, the tugs' places and fuel are the same as before there was one. A change to the drift or the fuel would change kept seasons as well as links.
 
 It's proved that saving fuel never makes up for a sailing in a score. Otherwise the scores and the controls are only tested. So are the other drawings, whose bergs, ledges, dusk, berths, gauges and ferry are read back by their pixels. Their ornament, such as splashes, has only been looked at, and so have the chart's symbols for a roll and a split.
 
@@ -108,6 +109,7 @@ It's proved that saving fuel never makes up for a sailing in a score. Otherwise 
 - An order would "wait for fuel" if it's ever without a tug while one has turned for home. It would be "broken off" if its tug turns for home, even while fetching. An aim counts neither of those, nor any burn, after the season's end, and no ration comes then.
 - A tow that's broken off is drawn to where a tug last lets go of it.
 - The nearer free tug takes an order, however little fuel it has. A tug that's standing by never goes home by itself. One that's already free at its berth tops up when a ration comes, and takes orders meanwhile.
+- A Hurry with one minute of the way left is taken, and saves nothing. The radio says nothing of a Hurry.
 - A tow that's over in the very minute that its tug has to turn for home counts as done.
 - A unit of ice is a thousand tonnes. A berg of under 25 units counts as melted.
 - Three stars need every sailing to run, two need 80%, and one needs 65%. A late sailing counts as run.
