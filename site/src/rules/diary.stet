@@ -75,7 +75,11 @@ spec fn Play.is_at(self, level: Level, seed: Int, minute: Int, orders: [Order]) 
 pub fn Play.new(level: Level, seed: Int) -> Play {
   claim result.is_at(level, seed, first_minute, [])
 
-  Play { season: Season(level, seed) }
+  season = Season(level, seed)
+
+  // Without this step, the type's first claim takes over a minute to prove.
+  prove identical(opening(level, seed), some(season))
+  Play { season }
 }
 
 pub fn Play.pass_minute(edit self) {
