@@ -41,16 +41,18 @@ Best scores are kept in the browser, and so is the unfinished season, at every m
 
 ## The rules that it keeps
 
-The proofs hold for any season and any orders. Each covers every call that returns, and it isn't proved that nothing panics. Where the compiler can't prove that a number stays in its range, that's checked at run time.
+The proofs hold for any season and any orders. It isn't proved that the game never stops on an error, such as a number that's out of its range.
+
+The rules on the queue, on what a minute burns and on a run home are proved for the tugs taken by themselves. It's only tested that a season moves the tugs on once a minute, and passes each order to them as it was given.
 
 **A berg's drift comes from the currents over its real depth, and it grounds where the bottom is shallower.**
 - Proved: drift is the average of the current in every meter from the surface to the keel. The top 25 m always flow seaward, and the water below always flows inland.
 - Proved: in each minute of a season, every berg moves once. A floating one goes by just that drift plus its own tug's pull, unless that would put it on land. A grounded one stays put unless a tug is alongside, and can only be pulled downhill.
-- Proved: a berg is pulled just when its tug has spent 15 minutes roping it, could still get home after the pull, and the tow isn't over. Giving or canceling an order moves no ice and ropes nothing, and nor does a Refuel or a Hurry.
-- Proved: no melting, roll or split drives a keel further into the bottom. A piece reaches no deeper than the berg that it came from, and either floats or lies where that berg does. That a floating piece starts out alongside is only tested.
+- Proved: a tug pulls its berg if its count of minutes alongside has reached 15, it could still get home after the pull, and the tow isn't over. Otherwise it doesn't. An order, a cast-off, a Refuel or a Hurry moves no ice and ropes nothing.
+- Proved: no melting, roll or split drives a keel further into the bottom. A piece reaches no deeper than the berg that it came from, and either floats or lies where that berg does. That it starts out alongside where there's room is only tested. Where there isn't, it starts on the very same spot, even if it floats.
 - Proved: a berg or a piece that's aground when it first appears is logged as grounding in that minute, as berg 5 is when a season opens. That later groundings and refloatings are logged is only tested.
 - A berg grounds only after the step that takes it over a ledge, so a few meters past the edge.
-- Only tested: the depth at each place and which way is downhill, the speed of the currents, and the draft that a berg's ice and posture give it. So are a pull's strength and direction, when a tow is over, and that a tug is sent and gets there.
+- Only tested: the depth at each place and which way is downhill, the speed of the currents, and the draft that a berg's ice and posture give it. So are a pull's strength and direction, when a tow is over, that a tug is sent and gets there, and that roping really takes 15 minutes.
 
 **Splitting conserves its ice in whole units.**
 - Proved: the two parts are whole numbers, each at least 1, that add up to what the berg had. A split or a roll leaves the same total in the fjord.
@@ -59,36 +61,39 @@ The proofs hold for any season and any orders. Each covers every call that retur
 - Only tested: that bergs do melt, split and roll, and how fast they melt.
 
 **A ferry sails only when its lane is clear at departure.**
-- Proved: in each minute of a season, it leaves exactly when a sailing is due or up to an hour overdue, and no berg reaches into the lane. Otherwise the sailing is canceled when that hour is up, and names just the bergs in the lane. That goes by all the season's bergs, where they are at the end of that minute.
+- Proved: in each minute of a season, it leaves exactly when a sailing is due or up to an hour overdue, and no berg reaches into the lane. Otherwise the sailing is canceled when that hour is up, and the bergs then in the lane are blamed. Every berg counts, where it lies at the end of that minute.
 - Proved: the log follows the timetable of 06:00, 11:00, 16:00 and 21:00, with no sailing skipped or repeated, and a season ends with all of them settled. The ferry never leaves while it's still crossing.
 - Only tested: a berg's radius, where the lane's edges are, and which quay the ferry leaves from.
 
 **The chart shows every drift track and canceled sailing.**
 - Proved: every berg in the fjord has a track in the logbook that ends where it now lies. No track is ever dropped, even once its berg has gone, and each keeps its start and its place at every twentieth minute. The logbook has exactly the ferry's sailings.
-- Proved: the chart passes each whole track and each sailing to the code that draws one, if the replay has reached its end. That assumes that pages behave as Stet's model says.
+- Proved: with the replay at its end, the chart hands every whole track and every sailing to the code that draws them. That assumes that pages behave as Stet's model says.
 - Only tested: the ink itself, that the replay starts at the present, a track that's partly replayed, a track's last step as its berg goes, and the list of sailings. One whole season's 32 tracks are read back by their pixels. So are another's sailings, its crosses, and the track of a berg that melted.
 
 **Orders, pulls and tracks go by a berg's number.**
 - Proved: no two bergs share a number, and a number is never used again in a season.
-- Proved: until the season is over, an order for a berg in the fjord is always taken. No order outlives its berg, a tug works only to an order, and the two tugs never work on the same berg.
-- Proved: a new order joins the end of the queue, a new goal keeps its berg's place, and a cast-off leaves the others in their order. No order is given a tug while an older one is left waiting.
-- Only tested: that a free tug takes an order at once, that a split or a roll ends an order, and that an order otherwise lasts until its tow is over.
+- Proved: until the season is over, an order for a berg in the fjord is always accepted. No order outlives its berg, a tug works only to an order, and the two tugs never work on the same berg.
+- Proved: a new order joins the end of the queue, a new goal keeps its berg's place, and a cast-off leaves the others in their order. When waiting orders are handed to free tugs, the oldest goes first.
+- Only tested: that a new order never jumps the queue by taking a busy tug, that a free tug takes an order at once, that a split or a roll ends an order, and that an order otherwise lasts until its tow is over.
 
 **Fuel is never made or lost.**
 - Proved: the two full tanks, and a ration for each day that has begun, always equal what's in the tanks, in the depot and burned. No tank has more than 600 liters, and neither a tank nor the depot has less than none.
 - Proved: a minute with a pull costs its tug 3 liters, and so does one that covers two minutes of the way home. Any other minute in which it moves costs 1. Standing by is free. A tug gains fuel only at its berth, and 20 liters a minute at most. An order, a cast-off, a Refuel or a Hurry costs nothing by itself.
-- Only tested: the size of each level's ration, that a tug at its berth takes all that it may, and that Puffin is served first.
+- Only tested: that the fuel counted as burned, which goes into the score, is only what the tugs used. So are the size of each level's ration, that a tug at its berth takes all that it may, and that Puffin is served first.
 
 **A tug is never stranded.**
-- Proved: a tug always has a liter for each minute that its run home would take at its usual speed, even after hurrying. Once it has turned for home it has no berg, is a minute nearer after each minute or two if it's hurrying, and is at its berth when those are up. It's free again just when it's there, and is full or has 100 liters with the depot dry.
+- Proved: a tug always has a liter for each minute that its run home would take at its usual speed, even after hurrying.
+- Proved: a tug that has turned for home has no berg. Each minute takes one minute off its way, or two if it's hurrying, and it's at its berth when none are left. It stays there until it's full, or has at least 100 liters with the depot dry, and is then free.
 - Proved: a turn for home never loses an order, or changes its goal or its place in the queue. A Refuel doesn't take the other tug off its berg.
-- Proved: until the season is over, a Hurry makes its tug hurry just if that's running home, and has a liter to spare or only a minute to go. It leaves the orders, the queue and the other tug as they were. No tug begins to hurry by itself, and one stops just when it reaches its berth or can't spare the fuel.
-- Only tested: that those minutes match the distance at the tug's usual speed, and that its way is over water. It's also only tested that a Refuel sends it home, that the button and the key give the right order, that the other tug keeps its berg in the minutes after a Hurry, that one which turns by itself arrives with at most 30 liters, and what the radio says.
+- Proved: until the season is over, a Hurry works if its tug is running home with a liter to spare or only a minute to go, and otherwise does nothing. It leaves the orders, the queue and the other tug as they were.
+- Proved: as the minutes pass, no tug begins to hurry by itself. One that's hurrying keeps on until it reaches its berth or can't spare the fuel.
+- Only tested: that a run home's minutes match the distance at the tug's usual speed, and that its way is over water. It's also only tested that a Refuel sends it home, that the button and the key give the right order, that the other tug keeps its berg in the minutes after a Hurry, that one which turns by itself arrives with at most 30 liters, and what the radio says.
+- Neither proved nor tested: that a Refuel for one tug leaves the other's Hurry alone.
 
 **A tag warns of the sailing that a berg will block.**
 - Proved: a berg that's keeping the ferry waiting is always named as a threat to that sailing.
-- Proved: going by the forecast, a berg stops a sailing just if it's in the lane in some minute of that sailing's hour, and the lane has had ice in it in every minute of the wait until then.
-- Only tested: that a forecast comes true, whatever is in the queue, the tanks and the depot, until ice splits, rolls or arrives. So every berg that delays or cancels a sailing was tagged beforehand, short of those, a change of orders, a Refuel or a Hurry. It's also only tested that the tags, the card, N and the words at an aim all go by that rule, and that an aim's burn and warnings come true.
+- Proved: the forecast counts a berg against a sailing if it will be in the lane while that ferry is due and still waiting, and not otherwise. The ferry is taken to wait until the first clear minute, for an hour at most.
+- Only tested: that a forecast comes true, whatever is in the queue, the tanks and the depot, until ice splits, rolls or arrives. So a berg that delays or cancels a sailing was tagged beforehand, unless one of those happened or you gave an order, a cast-off, a Refuel or a Hurry. It's also only tested that the tags, the card, N and the words at an aim all go by that rule, and that an aim's burn and warnings come true.
 
 **No number, tag, gauge or draft on the map covers another.**
 - Proved: the boxes that the layout gives out are all on the map, and no two touch.
