@@ -37,3 +37,44 @@ Places are in meters. On the page, each time of day was reached by resuming a ke
 - **If the browser's store fills up, nothing says so.** A season that was played on to 02:51, with an order, was offered at 02:10 after a reload.
 - **The nearer tug takes an order that it hasn't the fuel for, while a full one stands by.** In `?season=thaw&ice=1`, order berg 1 to (2300, 900), and at 05:00 berg 3 to (1180, 1370). Puffin takes it with 200 liters, pulls for 16 minutes and turns home at 06:52. Walrus had 600 all the while.
 - **A tag can come too late to act on,** since forecasts don't foresee splits, rolls or new ice. Left alone, `?season=thaw&ice=15` has day 3's 11:00 canceled by berg 34, which is first tagged at 11:11. In 25 thaws, two sailings were canceled by bergs tagged less than an hour before they were due.
+
+## 2027-01-08, of af0fd48 (a second look at the same code)
+
+### What was tried
+
+This looked where the review above didn't. Its three bugs are still open, and aren't repeated here.
+
+- What the browser can do to the built page, in Chromium: Back and Forward, a restart of its graphics process, being killed, and storage that's forbidden outright. With no storage, a whole thaw plays, and the page says that the score couldn't be saved.
+- A finished season's controls and link, and the chart's Trace, sorting and zoom, also while the window turns. Going between the fjord and the chart 75 times leaks nothing that matters.
+- Twelve sizes of window, long presses, a drag that leaves the map and returns, keys after each kind of click, and other keyboard layouts. A double click on a level never accepts "Give it up", even where that button opens under the pointer.
+- 1,019 random aims in 30 seasons, in the rules alone. In 170 of them, no berg under orders split or rolled in the next 11 hours. Each of those that said it would end aground did so if its tow ended, and none of those bergs canceled a sailing unless its aim said "Blocks".
+- Each Refuel with and without a Hurry, at every tenth minute until 15:00, for 15 pairs of tows.
+
+Places are in meters. On the page, most times of day were reached by resuming a kept season.
+
+### Bugs, worst first
+
+**1. The browser's Back button brings back a season that was given up, and that destroys the kept one.**
+- Input: in one tab, open `?season=thaw&ice=1` and start the thaw. Without pausing, go to the address `?season=surge&ice=42`, start the surge, and accept "Give it up". Order a tow, play to day 2, 08:24, and pause. Press Back once. Then close the tab, and open the game again.
+- Right: the surge is offered, at day 2, 08:24. The thaw was given up, and README.md says that the unfinished season is kept, and that starting a level asks before replacing it.
+- Seen: Back shows the thaw, already running, with no menu or question. Within half a second it's the kept season. The game then offers "Spring thaw, day 1, 02:41", and the surge is nowhere in the browser's store. Forward did still show the surge, in a run where the tab stayed open, but nothing tells the player that.
+- It also winds one season back. Leave a running thaw for another of the game's addresses, resume it there, play to 07:59 and press Back. It's then kept at 03:03.
+- Unlike the forgotten tab above, this needs no second tab, and nothing is pressed in the game.
+
+**2. "Cast off" in a finished season erases the unfinished one.**
+- Input: in `?season=thaw&ice=1`, order a tow for berg 2 at 23:50 on day 3, and let the season end. Click "A link to the same ice", which opens a tab. Start the thaw there, play to 06:16, pause, and close that tab. In the first, choose Fjord, and click the "Cast off" that's still beside "Fetching berg 2". Reload.
+- Right: the thaw is offered at day 1, 06:16. It's the only unfinished season, and the one that was played last. A season that's over can't be played, and its keys, Pause and Refuel are all off.
+- Seen: the click is obeyed, and Puffin goes to "Standing by". The kept season is erased with no question, and after the reload none is offered.
+
+**3. If the browser restarts its graphics, the fjord or the chart stays blank.** Nothing is lost.
+- Input: in a Chromium whose canvases are drawn by the graphics process, open a season and restart that process, as a driver's reset would. This review used the DevTools command `Browser.crashGpuProcess`. Do it again on a finished season's chart.
+- Right: both are drawn again once the browser has given the canvases back, as the bergs and the side view are.
+- Seen: the season runs on with no land, glacier, water or ledges, only bergs and boats on a dark ground. The chart is an empty box, and was still empty 12 seconds later. Going to the other screen and back draws it again, but nothing says so.
+
+### For the owner to decide
+
+- **A Hurry can cost a tug the rest of the day.** In `?season=thaw&ice=1`, order berg 4 to (600, 1000) and berg 1 to (2950, 1340). At 07:30 the depot is dry, and Puffin has 156 liters. Press 1 once, and it's home with 112 and sets out again at 08:14. Press 1 twice, and it's home at 07:52 with 90, which is under 100, so it waits until 00:14. Each rule is kept, but Hurry is meant to have the tug back sooner, can't be undone, and gives no warning. The same happened with many other tows once the depot was dry.
+- **A browser that's killed can lose most of a day, with its orders.** `?season=surge&ice=42` was played for 55 seconds, to 20:34, with an order 5 seconds before the kill. It was then offered at 03:39, with no order. README.md says that a season is kept "at every minute and every order", which is true of a reload.
+- **An aim can say "Misses the ferry" for an order that cancels a sailing.** In `?season=thaw&ice=1`, order berg 1 to (1700, 700), berg 4 to (600, 1000) and berg 2 to (2950, 1340), and then aim berg 1 at (3500, 1000). The aim is green, though it warns about fuel, and berg 2 has no tag. Once that's ordered, berg 2 is tagged 11:00, and goes on to cancel it.
+- **A best score's fuel is never shown,** and nor is how many of its sailings were on time. A thaw that burned nothing replaced a best of 2,000 liters. The menu said "best 6 of 12" before and after, and the result didn't mention it. So a player can't see the figure to beat.
+- **The keys go by their letters.** With a Russian layout, the F key does nothing. With a French one, 1 needs Shift.
