@@ -1,6 +1,6 @@
 import json
 import random { Rng }
-import test_tabs { BrowserTab, css, open_blank_tab, open_tab, wait }
+import test_tabs { BrowserTab, becomes_true, css, open_blank_tab, open_tab, wait }
 import ./helpers {
   clock, color_on, deep_berg, drag, duties, hex, idle_for, resume_season, shallow_berg,
   start_season, stocks,
@@ -280,6 +280,56 @@ test "no way of starting a season replaces another tab's without asking" {
   fresh.click("Keep it")
   fresh.click("Start Midsummer")
   expect fresh.is_visible(question) and kept_ice(fresh) == ("thaw", 1)
+}
+
+// Goes to another of the game's addresses, gives up the season that's offered there, and starts a
+// surge.
+fn give_up_for_surge(tab: BrowserTab) {
+  tab.visit("/?season=surge&ice=42")
+  tab.click("Start The surge")
+  tab.click("Give it up")
+}
+
+test "Back offers the kept season, paused, and not the one that was given up for it" {
+  set_time_limit(120s)
+  tab = start_season()
+  wait(1s)
+  give_up_for_surge(tab)
+  for key in ["n", "left", "left", "t"] { tab.press(key) }
+  wait(5s)
+  tab.press("p")
+  (time, orders) = (clock(tab), duties(tab))
+  expect time == "Day 1 of 7 03:40" and orders != ["Standing by", "Standing by"]
+
+  tab.back()
+  wait(5s)
+  expect offer_in(tab) == "The surge, day 1, 03:40"
+  tab.click("Back to this season")
+  wait(1s)
+  expect (clock(tab), duties(tab)) == (time, orders)
+  expect tab.is_visible("Paused. You can still give orders.")
+  expect offer_in(open_tab("/")) == "The surge, day 1, 03:40"
+}
+
+test "neither Back nor Forward winds back a season that was played on at another address" {
+  set_time_limit(120s)
+  tab = start_season()
+  wait(1s)
+  tab.visit("/?season=midsummer")
+  tab.click("Back to this season")
+  tab.press("p")
+  wait(16750ms)
+
+  // At this rate a frame is a minute.
+  tab.set_frame_rate(20)
+  expect becomes_true(1s, () => clock(tab) == "Day 1 of 3 07:59")
+  tab.press("p")
+  tab.back()
+  wait(1s)
+  expect offer_in(tab) == "Spring thaw, day 1, 07:59"
+  tab.forward()
+  wait(1s)
+  expect offer_in(tab) == "Spring thaw, day 1, 07:59"
 }
 
 // Returns the keys for an order, a new goal or a cast-off, for any of the first few bergs. They may
