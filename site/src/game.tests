@@ -332,6 +332,84 @@ test "neither Back nor Forward winds back a season that was played on at another
   expect offer_in(tab) == "Spring thaw, day 1, 07:59"
 }
 
+// A small window is quicker to draw.
+fn small_tab(browser: Str = "tab") -> BrowserTab {
+  tab = open_blank_tab(browser: browser)
+  tab.resize(390, 600)
+  tab.set_frame_rate(4)
+  tab
+}
+
+// What a page may be doing as it's left.
+type Doing = unstarted | running | paused | fast | aiming | charting | in_menu | asking | finished
+
+fn take_up(tab: BrowserTab, doing: Doing) {
+  if doing == :finished {
+    keep(tab, Diary { level: :thaw, seed: 1, minute: 4318, has_fuel: true })
+  }
+
+  tab.visit("/?ice=1")
+  if doing == :unstarted { return }
+  tab.click(if doing == :finished { "Back to this season" } else { "Start Spring thaw" })
+  wait(500ms)
+  match doing {
+    :unstarted | :running => {}
+    :paused | :finished => tab.press("p")
+    :fast => tab.press("f")
+    :aiming => for key in ["n", "left"] { tab.press(key) }
+    :charting => tab.click("Chart")
+    :in_menu => tab.click("Menu")
+    :asking => for label in ["Menu", "Start Midsummer"] { tab.click(label) }
+  }
+
+  wait(500ms)
+}
+
+fn keep(tab: BrowserTab, diary: Diary) { tab.store(:local, "season", json.encode(diary)) }
+
+// Returns what a page shows after its menu is closed and after a spell of play, and whether a new
+// thaw then has the address's ice.
+fn play_on(tab: BrowserTab) -> (List<Text>, Bool) {
+  var seen = List<Text>()
+  for key in ["escape", "p"] {
+    tab.press(key)
+    wait(500ms)
+    seen.push(tab.screen())
+  }
+
+  for label in ["Menu", "Start Spring thaw", "Give it up"] { tab.click(label) }
+  (seen, kept_ice(tab) == ("thaw", 1))
+}
+
+test "Back and Forward keep what's kept, and do as a reload does unless the season is over" {
+  set_time_limit(120s)
+  surge = Diary { level: :surge, seed: 42, minute: 200, has_fuel: true }
+  doing = each(Doing.all)
+  meanwhile: Text? = each(none, json.encode(surge))
+
+  // So a page that's doing each thing comes back once by Back, and once by Forward.
+  is_forward = (Int(doing) % 2 == 0) == (meanwhile is none)
+  tab = small_tab()
+  if is_forward { tab.visit("/?season=surge") }
+  take_up(tab, doing)
+  (left, own) = (tab.screen(), tab.stored(:local, "season"))
+  if is_forward { tab.back() } else { tab.visit("/?season=surge") }
+  tab.store(:local, "season", meanwhile)
+  if is_forward { tab.forward() } else { tab.back() }
+  wait(1s)
+  expect tab.stored(:local, "season") == meanwhile
+
+  if doing == :finished {
+    expect tab.screen() == left and clock(tab) == "Season over"
+  } else {
+    reloaded = small_tab(browser: "other")
+    reloaded.store(:local, "season", if meanwhile is none { own } else { meanwhile })
+    reloaded.visit("/?ice=1")
+    expect tab.screen() == reloaded.screen()
+    expect play_on(tab) == play_on(reloaded)
+  }
+}
+
 // Returns the keys for an order, a new goal or a cast-off, for any of the first few bergs. They may
 // begin with a Refuel and a Hurry.
 fn some_keys(edit rng: Rng) -> List<Text> {
