@@ -1,4 +1,5 @@
 // The season that's being played, and the clock that drives it.
+import browser
 import router
 import storage
 import widgets/dialog
@@ -28,7 +29,8 @@ pub live has_outdated_season = not @has_begun and @kept.value?.has_fuel == false
 
 // An address such as ?season=surge&ice=42 brings that ice when its level is first started.
 live address_level = Level.from_name(router.query("season") else "") else Level.thaw
-var address_seed = (router.query("ice") else "").to_int()
+live address_ice = (router.query("ice") else "").to_int()
+var address_seed = @address_ice
 
 // Until a season has begun, the opening ice is only a backdrop for the menu.
 var play = @resumable.map(diary => Play.resume(diary))
@@ -71,8 +73,8 @@ pub action play_again() {
 // Asks first if that would replace an unfinished season, which may be one that another tab kept.
 fn may_start(level: Level) -> Bool {
   own = if @has_begun { @play.diary() } else { none }
-  unfinished = (if own is none { @resumable } else { own }) else return true
-  progress = wording.progress(unfinished.level, unfinished.minute)
+  lost = (if own is none { @resumable } else { own }) else return true
+  progress = wording.progress(lost.level, lost.minute)
   await dialog.confirm(
     "Give up the unfinished season?",
     detail: "Starting {level.label} ends the one in progress: {progress}.",
@@ -83,12 +85,39 @@ fn may_start(level: Level) -> Bool {
 }
 
 fn begin(level: Level, seed: Int) {
-  @play = Play(level, seed)
+  set_out(Play(level, seed))
+  (@is_menu_open, @is_paused) = (false, false)
+  @kept.set(@play.diary())
+}
+
+fn set_out(take next: Play) {
+  @play = next
   @lookout = Lookout(@season)
   @part_minute = 0.0
-  (@has_begun, @is_menu_open, @is_paused, @is_fast) = (true, false, false, false)
-  @kept.set(@play.diary())
+  (@has_begun, @is_fast) = (true, false)
   show(:fjord)
+}
+
+// Back and Forward may show a page again just as it was left, without loading it.
+task watch_for_return {
+  loop {
+    if (await window.next_pageshow()).persisted and not @season.is_over() { do_as_after_reload() }
+  }
+}
+
+fn do_as_after_reload() {
+  start.stop()
+  @address_seed = @address_ice
+  diary = unfinished() else return
+  set_out(Play.resume(diary))
+  (@is_menu_open, @is_paused) = (true, true)
+}
+
+// The kept season, which may be another tab's, or else this page's own.
+fn unfinished() -> Diary? {
+  // A page that the browser has put by hears nothing of what's saved meanwhile.
+  @kept.read_again()
+  if @resumable is none and @has_begun { @play.diary() } else { @resumable }
 }
 
 pub fn open_menu() {
