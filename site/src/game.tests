@@ -1,10 +1,11 @@
 import json
 import random { Rng }
-import test_tabs { BrowserTab, becomes_true, css, open_blank_tab, open_tab, wait }
+import test_tabs { BrowserTab, css, open_blank_tab, open_tab, wait }
 import ./helpers {
-  clock, color_on, deep_berg, drag, duties, hex, idle_for, resume_season, shallow_berg,
-  start_season, stocks,
+  click_at, clock, color_on, deep_berg, drag, duties, hex, idle_for, resume_season, seal_bank,
+  shallow_berg, start_season, stocks,
 }
+import ./rules/season { Season }
 
 with test_tabs
 
@@ -282,6 +283,17 @@ test "no way of starting a season replaces another tab's without asking" {
   expect fresh.is_visible(question) and kept_ice(fresh) == ("thaw", 1)
 }
 
+// Lets a season that has just been set going run for this many minutes.
+fn pause_after(tab: BrowserTab, minutes: Int) {
+  wait(250ms * (minutes / 5))
+
+  // At this rate a frame is a minute.
+  tab.set_frame_rate(20)
+  wait(50ms * (minutes % 5))
+  tab.press("p")
+  tab.set_frame_rate(4)
+}
+
 // Goes to another of the game's addresses, gives up the season that's offered there, and starts a
 // surge.
 fn give_up_for_surge(tab: BrowserTab) {
@@ -318,12 +330,8 @@ test "neither Back nor Forward winds back a season that was played on at another
   tab.visit("/?season=midsummer")
   tab.click("Back to this season")
   tab.press("p")
-  wait(16750ms)
-
-  // At this rate a frame is a minute.
-  tab.set_frame_rate(20)
-  expect becomes_true(1s, () => clock(tab) == "Day 1 of 3 07:59")
-  tab.press("p")
+  pause_after(tab, 339)
+  expect clock(tab) == "Day 1 of 3 07:59"
   tab.back()
   wait(1s)
   expect offer_in(tab) == "Spring thaw, day 1, 07:59"
@@ -408,6 +416,39 @@ test "Back and Forward keep what's kept, and do as a reload does unless the seas
     expect tab.screen() == reloaded.screen()
     expect play_on(tab) == play_on(reloaded)
   }
+}
+
+test "a finished season takes no order, and leaves another tab's season kept" {
+  set_time_limit(120s)
+  first = resume_season("thaw", 1, 72 * 60 - 10)
+  var model = Season(:thaw, 1)
+  while model.minute < 72 * 60 - 10 { model.pass_minute() }
+  berg = model.ice.find(2)?.place.in_meters() else panic("it has gone")
+  drag(first, berg, mid_channel)
+  first.press("p")
+  wait(1s)
+  second = start_season()
+  pause_after(second, 256)
+  second.close()
+
+  first.click("Fjord")
+  card = first.texts(css(".tugs"))
+  expect clock(first) == "Season over" and duties(first).has("Fetching berg 2")
+
+  // The pointer tries every button, whether or not it's on.
+  for box in first.bounding_boxes(css(".tugs button")) {
+    first.point_at(css("html"), box.x + box.width / 2.0, box.y + box.height / 2.0)
+    first.pointer_down()
+    first.pointer_up()
+  }
+
+  drag(first, berg, seal_bank)
+  click_at(first, berg.0, berg.1)
+  for key in ["c", "1", "2", "n", "left", "t", "p"] { first.press(key) }
+  expect first.texts(css(".tugs")) == card
+  expect first.is_disabled("Cast off berg 2")
+  first.reload()
+  expect offer_in(first) == "Spring thaw, day 1, 06:16"
 }
 
 // Returns the keys for an order, a new goal or a cast-off, for any of the first few bergs. They may
