@@ -91,6 +91,8 @@ pub fn Play.pass_minute(edit self) {
 }
 
 pub fn Play.give_order(edit self, command: Command) {
+  // The page saves a season after each order, and a finished one would erase what's kept.
+  proved require not @season.is_over()
   spec start = old @season
   claim @is_at(
     start.level,

@@ -82,11 +82,13 @@ pub fn Season.next_due(self) -> Int? {
   if @ferry.log.size < @sailings_in_all() { @ferry.next_due() } else { none }
 }
 
-// An order changes only the fleet, and doesn't put a rope on anything.
+// An order changes only the fleet, and doesn't put a rope on anything. Once the season is over, it
+// changes nothing.
 spec fn only_directs_tugs(before: Season, after: Season) -> Bool {
   identical(after, Season { ..before, fleet: after.fleet })
     and ropes_nothing(before.fleet, after.fleet)
     and after.fleet.depot == before.fleet.depot
+    and (not before.is_over() or identical(after, before))
 }
 
 // An order for a berg that has gone is ignored.
