@@ -20,7 +20,7 @@ Should a tug that's low on fuel be able to hurry all the way home? The ticket fo
 - **Keep watch on what you've put aground.** Melting floats a berg off, and makes it split or roll, which also throws off its rope. A crack shows about three hours before.
 - **The side view** shows each keel in the two currents. Point at a berg to see the bottom along its way.
 - **The chart** can be zoomed and replayed at any time. Trace picks out the bergs that canceled a sailing.
-- P pauses, F speeds up, N chooses a berg, the arrows aim, T tows, C casts off and Escape abandons an aim. 1 refuels Puffin and 2 refuels Walrus, or hurries that tug if it's running home. A key that's held down counts as one press. You can give orders in a pause.
+- P pauses, F speeds up, N chooses a berg, the arrows aim, T tows, C casts off and Escape abandons an aim. 1 refuels Puffin and 2 refuels Walrus, or hurries that tug if it's running home. A key that's held down counts as one press. You can give orders in a pause, but not once the season is over.
 
 ### Fuel
 
@@ -74,7 +74,7 @@ The rules on the queue, on what a minute burns and on a run home are proved for 
 
 **Orders, pulls and tracks go by a berg's number.**
 - Proved: no two bergs share a number, and a number is never used again in a season.
-- Proved: until the season is over, an order for a berg in the fjord is always accepted. No order outlives its berg, a tug works only to an order, and the two tugs never work on the same berg.
+- Proved: until the season is over, an order for a berg in the fjord is always accepted. After that, no order, cast-off, Refuel or Hurry changes anything. No order outlives its berg, a tug works only to an order, and the two tugs never work on the same berg.
 - Proved: a new order joins the end of the queue, a new goal keeps its berg's place, and a cast-off leaves the others in their order. When waiting orders are handed to free tugs, the oldest goes first.
 - Only tested: that a new order never jumps the queue by taking a busy tug, that a free tug takes an order at once, that a split or a roll ends an order, and that an order otherwise lasts until its tow is over.
 

@@ -150,7 +150,9 @@ pub fn refuel_or_hurry(tug: Name) {
 }
 
 fn give_order(command: Command) {
-  @play.give_order(command)
+  edit current = @play
+  if current.season.is_over() { return }
+  current.give_order(command)
   catch_up()
 }
 

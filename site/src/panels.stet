@@ -84,7 +84,12 @@ view Tank(tug: Tug) {
 }
 
 view CastOff(berg: Int) {
-  <button class="link" aria-label="Cast off berg {berg}" on.click={game.cast_off(berg)}>
+  <button
+    class="link"
+    aria-label="Cast off berg {berg}"
+    disabled={game.season.is_over()}
+    on.click={game.cast_off(berg)}
+  >
     "Cast off"
   </button>
 }

@@ -101,9 +101,9 @@ pub fn Season.order_tow(edit self, berg: Int, goal: Point) {
 
 pub fn Season.cast_off(edit self, berg: Int) {
   claim only_directs_tugs(old self, self)
-  claim not @fleet.orders.has(berg)
+  claim @is_over() or not @fleet.orders.has(berg)
 
-  @fleet.cast_off(berg, @ice)
+  if not @is_over() { @fleet.cast_off(berg, @ice) }
 }
 
 pub fn Season.can_refuel(self, tug: Name) -> Bool { @fleet.can_refuel(tug) and not @is_over() }
