@@ -451,6 +451,38 @@ test "a finished season takes no order, and leaves another tab's season kept" {
   expect offer_in(first) == "Spring thaw, day 1, 06:16"
 }
 
+fn asks_about(tab: BrowserTab, progress: Str) -> Bool {
+  tab.is_visible("Starting Midsummer ends the one in progress: {progress}.")
+}
+
+test "the question names the kept season, though this tab has another" {
+  set_time_limit(120s)
+  first = start_season()
+  pause_after(first, 10)
+  second = small_tab()
+  give_up_for_surge(second)
+  second.press("f")
+  wait(10s)
+  second.press("p")
+  second.close()
+
+  for label in ["Menu", "Start Midsummer"] { first.click(label) }
+  expect asks_about(first, "The surge, day 1, 12:00")
+  first.click("Keep it")
+  first.reload()
+  expect offer_in(first) == "The surge, day 1, 12:00"
+}
+
+test "in a browser that stores nothing, the question names this tab's own season" {
+  tab = small_tab()
+  tab.set_storage_full(true)
+  tab.visit("/")
+  tab.click("Start Spring thaw")
+  pause_after(tab, 10)
+  for label in ["Menu", "Start Midsummer"] { tab.click(label) }
+  expect asks_about(tab, "Spring thaw, day 1, 02:10")
+}
+
 // Returns the keys for an order, a new goal or a cast-off, for any of the first few bergs. They may
 // begin with a Refuel and a Hurry.
 fn some_keys(edit rng: Rng) -> List<Text> {
