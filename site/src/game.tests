@@ -483,6 +483,63 @@ test "in a browser that stores nothing, the question names this tab's own season
   expect asks_about(tab, "Spring thaw, day 1, 02:10")
 }
 
+// Agrees to give up a season for as long as the page asks, and returns what it was last asked.
+fn give_up_all(tab: BrowserTab) -> Text {
+  var asked = ""
+  for _ in 0..2 {
+    if not tab.is_visible(question) { break }
+    asked = tab.screen()
+    tab.click("Give it up")
+    wait(1s)
+  }
+
+  asked
+}
+
+test "however a season is started, the last question names the one that it replaces" {
+  set_time_limit(120s)
+  (doing, steps) = each(
+    (Doing.unstarted, "Start Midsummer"),
+    (Doing.paused, "Menu, Start Midsummer"),
+    (Doing.finished, "Try again"),
+  )
+
+  // Another tab keeps a surge, before the question or while it's open. A frozen tab doesn't hear.
+  (is_while_asking, is_heard) = (each(false, true), each(false, true))
+  surge = json.encode(Diary { level: :surge, seed: 42, minute: 720, has_fuel: true })
+  tab = small_tab()
+  take_up(tab, doing)
+  keep(tab, Diary { level: :midsummer, seed: 5, minute: 300, has_fuel: true })
+  if not is_while_asking { tab.store(:local, "season", surge, is_heard: is_heard) }
+  for label in steps.split_text(", ") { tab.click(label) }
+  if is_while_asking { tab.store(:local, "season", surge, is_heard: is_heard) }
+  expect give_up_all(tab).contains("in progress: The surge, day 1, 12:00.")
+  expect not tab.is_visible(question) and kept_ice(tab) != ("surge", 42)
+}
+
+test "a tab whose season wouldn't fit in the store asks about the one that's there" {
+  tab = small_tab()
+  take_up(tab, :paused)
+  keep(tab, Diary { level: :surge, seed: 42, minute: 720, has_fuel: true })
+  tab.set_storage_full(true)
+  tab.press("p")
+  wait(500ms)
+  for label in ["Menu", "Start Midsummer"] { tab.click(label) }
+  expect kept_ice(tab) == ("surge", 42) and asks_about(tab, "The surge, day 1, 12:00")
+}
+
+test "one answer gives up a season that's still running in another window" {
+  set_time_limit(120s)
+  other = start_season()
+  tab = small_tab()
+  tab.visit("/")
+  tab.click("Start Midsummer")
+  drag(other, deep_berg, mid_channel)
+  wait(1s)
+  tab.click("Give it up")
+  expect clock(tab) == "Day 1 of 5 02:00"
+}
+
 // Returns the keys for an order, a new goal or a cast-off, for any of the first few bergs. They may
 // begin with a Refuel and a Hurry.
 fn some_keys(edit rng: Rng) -> List<Text> {
