@@ -37,7 +37,7 @@ Should a tug that's low on fuel be able to hurry all the way home? The ticket fo
 
 An address such as `?season=surge&ice=42` brings the same new ice, the first time that its level is started after the page loads. Starting that level again brings other ice, and "Try again" repeats it.
 
-Best scores are kept in the browser, and so is the unfinished season, at every minute and every order. After a reload, "Back to this season" resumes it paused, and so does closing the menu. Starting a level asks first if a season is unfinished, even another tab's. With two tabs, the one that was played last is kept. A season that's finished or can't be read isn't offered after a reload, and if the browser stores nothing, the game still plays. Nor is one offered that was kept before the tugs needed fuel, and the menu says so until a level is started.
+Best scores are kept in the browser, and so is the unfinished season, at every minute and every order. After a reload, "Back to this season" resumes it paused, and so does closing the menu. Starting a level asks first if a season is unfinished. The question names the kept season, even another tab's, or this tab's own if none is kept. If a different season is kept while it's open, it's asked again of that one. With two tabs, the one that was played last is kept. A season that's finished or can't be read isn't offered after a reload, and if the browser stores nothing, the game still plays. Nor is one offered that was kept before the tugs needed fuel, and the menu says so until a level is started.
 
 When Back or Forward brings back a page, it does as after a reload: the menu opens and offers the kept season, paused, and the address's ice can be had again. If none is kept, it offers the page's own. A finished season comes back as it was left, unless the browser has dropped the page and loads it afresh.
 

@@ -1,5 +1,6 @@
 // The season that's being played, and the clock that drives it.
 import browser
+import json
 import router
 import storage
 import widgets/dialog
@@ -14,6 +15,7 @@ import ./rules/tugs { Name }
 import ./wording
 
 const minutes_a_second = 20.0
+const kept_key = "season"
 
 pub table Screen | label: Str {
   fjord          | "Fjord"
@@ -21,7 +23,7 @@ pub table Screen | label: Str {
 }
 
 // The unfinished season that was played last, in any tab. The game goes on if it can't be saved.
-live kept = storage.slot<Diary?>("season", none, shows_notice: false)
+live kept = storage.slot<Diary?>(kept_key, none, shows_notice: false)
 
 // One that was played before the tugs needed fuel isn't offered, and the next season replaces it.
 live resumable: Diary? = if @kept.value is some(diary) and diary.has_fuel { diary } else { none }
@@ -70,10 +72,19 @@ pub action play_again() {
   if await may_start(@season.level) { begin(@season.level, @season.seed) }
 }
 
-// Asks first if that would replace an unfinished season, which may be one that another tab kept.
+// Asks first if that would replace an unfinished season. Another tab may keep a different one while
+// the question is open, and the answer doesn't cover that.
 fn may_start(level: Level) -> Bool {
-  own = if @has_begun { @play.diary() } else { none }
-  lost = (if own is none { @resumable } else { own }) else return true
+  var given_up: Diary? = none
+  loop {
+    lost = unfinished() else return true
+    if given_up is some(named) and lost.goes_on_from(named) { return true }
+    if not await agrees_to_give_up(lost, level) { return false }
+    given_up = lost
+  }
+}
+
+fn agrees_to_give_up(lost: Diary, level: Level) -> Bool {
   progress = wording.progress(lost.level, lost.minute)
   await dialog.confirm(
     "Give up the unfinished season?",
@@ -115,9 +126,13 @@ fn do_as_after_reload() {
 
 // The kept season, which may be another tab's, or else this page's own.
 fn unfinished() -> Diary? {
-  // A page that the browser has put by hears nothing of what's saved meanwhile.
-  @kept.read_again()
-  if @resumable is none and @has_begun { @play.diary() } else { @resumable }
+  // The slot may have missed another tab's save, or hold one of this page's that failed.
+  text = Storage.get(:local, kept_key)
+  if text is some(saved) and json.try_decode<Diary>(saved) is some(diary) and diary.has_fuel {
+    return diary
+  }
+
+  if @has_begun { @play.diary() } else { none }
 }
 
 pub fn open_menu() {

@@ -46,6 +46,13 @@ pub data Diary {
 
 pub Diary is Json { is_saved = true }
 
+// Whether this is the same season as `earlier`, at the same point or a later one.
+pub fn Diary.goes_on_from(self, earlier: Diary) -> Bool {
+  (@level, @seed) == (earlier.level, earlier.seed)
+    and @minute >= earlier.minute
+    and @orders.starts_with(earlier.orders)
+}
+
 // Saved text may say anything, and a goal too far off for an i32 could overflow a tug's sums.
 fn can_be_replayed(orders: [Order], until: Int) -> Bool {
   for i, order in orders {

@@ -68,6 +68,22 @@ test "whatever its seed and orders, a diary reads back as the season that wrote 
   expect (resumed.season.ice, resumed.season.fleet) == (play.season.ice, play.season.fleet)
 }
 
+test "a diary goes on from its own past, and not from other ice, other orders or its future" {
+  orders: List<Order> = [Order { minute: 130, command: :cast_off(1) }]
+  earlier = Diary { level: :thaw, seed: 1, minute: 200, orders }
+  more = orders + [Order { minute: 210, command: :refuel(:puffin) }]
+  expect earlier.goes_on_from(earlier)
+  expect Diary { ..earlier, minute: 300, orders: more }.goes_on_from(earlier)
+  for other in [
+    Diary { ..earlier, level: :surge },
+    Diary { ..earlier, seed: 2 },
+    Diary { ..earlier, minute: 199 },
+    Diary { ..earlier, minute: 300, orders: more[1..] },
+  ] {
+    expect not other.goes_on_from(earlier)
+  }
+}
+
 fn read_thaw(minute: Int, orders: Str) -> Diary? {
   json.try_decode<Diary>(
     "\{\"level\":\"thaw\",\"seed\":1,\"minute\":{minute},\"orders\":[{orders}]}"
