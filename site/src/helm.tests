@@ -1,7 +1,7 @@
 import test_tabs { BrowserTab, css, wait }
 import ./helpers {
-  anvil, click_at, clock, color_on, deep_berg, drag, duties, pixel_of, point_at, seal_bank,
-  shallow_berg, start_season,
+  anvil, click_at, clock, color_on, deep_berg, drag, duties, pixel_of, point_at, resume_season,
+  seal_bank, shallow_berg, start_season,
 }
 
 with test_tabs
@@ -102,4 +102,55 @@ test "a second finger doesn't disturb a drag" {
   tab.finger_move(css("#scene"), across, down)
   tab.finger_up()
   expect duties(tab) == ["Fetching berg 1", "Standing by"]
+}
+
+fn tap_at(tab: BrowserTab, place: (F64, F64)) {
+  touch(tab, place, 1)
+  tab.finger_up()
+}
+
+fn slide(tab: BrowserTab, from: (F64, F64), to: (F64, F64)) {
+  touch(tab, from, 1)
+  (across, down) = pixel_of(tab, "#scene", to.0, to.1)
+  tab.finger_move(css("#scene"), across, down)
+  tab.finger_up()
+}
+
+// Returns the number of the berg that has the card beside the map.
+fn berg_shown(tab: BrowserTab) -> Int? { tab.texts(css(".berg h2"))[0].words().list()[1].to_int() }
+
+// On day 3 at 12:40 of this thaw, bergs 9 and 33 are both here, and berg 11's edge reaches it.
+fn thaw_with_twins() -> BrowserTab { resume_season("thaw", 37, 60 * 60 + 40) }
+const twins = (1665.0, 781.0)
+
+test "of two bergs on one spot, a second drag takes the one that has no order" {
+  set_time_limit(120s)
+  tab = thaw_with_twins()
+  for _ in 0..2 { drag(tab, twins, (1700.0, 600.0)) }
+  expect duties(tab) == ["Fetching berg 9", "Fetching berg 33"]
+}
+
+test "clicks go through the bergs under the pointer and let go, and a drag takes the chosen one" {
+  set_time_limit(120s)
+  tab = thaw_with_twins()
+  in_turn: List<Int?> = [9, 33, 11, none, 9, 33]
+  for berg in in_turn {
+    click_at(tab, twins.0, twins.1)
+    expect berg_shown(tab) == berg
+  }
+
+  drag(tab, twins, (1700.0, 600.0))
+  expect duties(tab) == ["Fetching berg 33", "Standing by"]
+}
+
+test "on a phone, a second tap chooses the berg underneath, and a drag then orders it" {
+  set_time_limit(120s)
+  tab = resume_season("surge", 9, 49 * 60 + 20, width: 390)
+  for berg in [10, 43] {
+    tap_at(tab, (1597.0, 744.0))
+    expect berg_shown(tab) == berg
+  }
+
+  slide(tab, (1597.0, 744.0), (1500.0, 1000.0))
+  expect duties(tab) == ["Fetching berg 43", "Standing by"]
 }
