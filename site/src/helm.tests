@@ -1,8 +1,12 @@
+import json
 import test_tabs { BrowserTab, css, wait }
 import ./helpers {
   anvil, click_at, clock, color_on, deep_berg, drag, duties, pixel_of, point_at, resume_season,
   seal_bank, shallow_berg, start_season,
 }
+import ./rules/diary { Diary }
+import ./rules/season { Season }
+import ./rules/supply { Level }
 
 with test_tabs
 
@@ -153,4 +157,42 @@ test "on a phone, a second tap chooses the berg underneath, and a drag then orde
 
   slide(tab, (1597.0, 744.0), (1500.0, 1000.0))
   expect duties(tab) == ["Fetching berg 43", "Standing by"]
+}
+
+// Leaves one season after another alone, until two bergs lie on the very same spot.
+fn season_with_a_pile(level: Level) -> Season {
+  for seed in 100..200 {
+    var model = Season(level, seed)
+    while not model.is_over() {
+      if Set.of(model.ice.bergs.map(berg => berg.place)).size < model.ice.bergs.size {
+        return model
+      }
+
+      model.pass_minute()
+    }
+  }
+
+  panic("none of them has a pile")
+}
+
+fn last_towed(tab: BrowserTab) -> Int? {
+  diary = try json.try_decode<Diary>(try tab.stored(:local, "season"))
+  if diary.orders.last()?.command is some(:tow(berg, _)) { berg } else { none }
+}
+
+test "every berg in a crowded fjord can be given an order by mouse alone, and by finger alone" {
+  set_time_limit(300s)
+  (model, is_by_finger) = (season_with_a_pile(each(Level.all)), each(false, true))
+  width = if is_by_finger { 390 } else { 1024 }
+  tab = resume_season(model.level.name, model.seed, model.minute, width: width)
+  for berg in model.ice.bergs {
+    place = berg.place.in_meters()
+    for _ in model.ice.bergs {
+      if is_by_finger { tap_at(tab, place) } else { click_at(tab, place.0, place.1) }
+      if berg_shown(tab) == berg.id { break }
+    }
+
+    if is_by_finger { slide(tab, place, seal_bank) } else { drag(tab, place, seal_bank) }
+    expect last_towed(tab) == berg.id
+  }
 }
