@@ -15,6 +15,7 @@ Should a tug that's low on fuel be able to hurry all the way home? The ticket fo
 ## How to play
 
 - **Drag a berg** to where you want it, or click it and then click the place. The nearer free tug ropes it and tows it there. If both are busy, the order waits its turn.
+- **Where several bergs are under the pointer,** a click or drag takes the nearest. Of equally near ones, a berg with no order comes first, and then the lower number. Each further click there chooses the next, and one after the last lets go. A click counts as "there" if the same berg is nearest to it. A drag that begins on the chosen berg takes that berg.
 - **A tag such as 11:00** names the first sailing that a berg is holding up, or is going to. That counts any minute from the due time until the ferry is forecast to leave or be canceled. While you aim, time slows, the water that's too shallow for the berg turns sandy, and a tag says what the tow would achieve.
 - **A berg's number** is on the map if it's tagged, in the lane, under orders or chosen. In a crowd, numbers and tags move apart, each on a stem, and a draft that has no room is left out.
 - **Keep watch on what you've put aground.** Melting floats a berg off, and makes it split or roll, which also throws off its rope. A crack shows about three hours before.

@@ -7,18 +7,21 @@ import ./rules/point { Point }
 // A pointer over the map. It hits a berg if it's within `slack` centimeters of its edge.
 pub data Pointer { id: Int, place: Point, slack: Int }
 
-// `was_chosen` says that the press began on the berg that was already chosen.
-data Press { pointer: Pointer, was_chosen: Bool, is_drag: Bool }
+// `clicked` is the berg that the press will choose, unless it turns into a drag.
+data Press { pointer: Pointer, clicked: Int?, is_drag: Bool }
 
 var chosen_id: Int? = none
 var target: Point? = none
 var press: Press? = none
 var hover: Pointer? = none
 
+// Bergs drift and fingers wander, so two clicks count as in one place if the same berg is nearest.
+var last_nearest: Int? = none
+
 // A chosen berg may melt or go to sea at any time, and its aim then goes with it.
 pub live chosen: Berg? = if game.season.is_over() { none } else { find(@chosen_id) }
 pub live aim: Point? = if @chosen is none { none } else { @target }
-pub live hovered: Berg? = if @hover is some(pointer) { berg_under(pointer) } else { none }
+pub live hovered: Berg? = if @hover is some(pointer) { bergs_under(pointer).first() } else { none }
 pub live in_focus: Berg? = if @chosen is none { @hovered } else { @chosen }
 
 // What would become of the ice, if the tow that's being aimed for the chosen berg were ordered.
@@ -30,9 +33,12 @@ fn hits(pointer: Pointer, berg: Berg) -> Bool {
   berg.place.distance_to(pointer.place) <= berg.radius() + pointer.slack
 }
 
-fn berg_under(pointer: Pointer) -> Berg? {
+// The nearest comes first. Of equally near ones, that's one with no order, and then the lowest.
+fn bergs_under(pointer: Pointer) -> List<Berg> {
   near = game.season.ice.bergs.filter(berg => hits(pointer, berg))
-  near.min_by(berg => berg.place.distance_to(pointer.place))
+  near.sorted_by(
+    berg => (berg.place.distance_to(pointer.place), game.season.fleet.orders.has(berg.id), berg.id)
+  )
 }
 
 fn is_on_map(place: Point) -> Bool {
@@ -40,12 +46,20 @@ fn is_on_map(place: Point) -> Bool {
   0.0 <= x <= fjord.length and 0.0 <= y <= fjord.breadth
 }
 
-// A press on a berg chooses it, and a press anywhere else aims the one that's chosen.
+// A press on a berg takes hold of it, and a press anywhere else aims the one that's chosen. If
+// several are under the pointer, each further click there chooses the next.
 pub fn pointer_down(pointer: Pointer) {
   if @press is some(held) and held.pointer.id != pointer.id { return }
-  hit = berg_under(pointer)?.id
-  @press = Press { pointer, was_chosen: hit == @chosen_id, is_drag: hit is none }
-  if hit is not none { @chosen_id = hit }
+  ids = bergs_under(pointer).map(berg => berg.id)
+  nearest = ids.first()
+  chosen_at = ids.find_where(id => id == @chosen_id)
+  is_further = nearest == @last_nearest or nearest == @chosen_id
+  clicked = if is_further and chosen_at is some(at) { ids.get(at + 1) } else { nearest }
+  @press = Press { pointer, clicked, is_drag: nearest is none }
+  @last_nearest = nearest
+
+  // The chosen berg stays chosen for now, since a drag that begins on it takes it.
+  if chosen_at is none and nearest is not none { @chosen_id = nearest }
   pointer_move(pointer)
 }
 
@@ -63,7 +77,7 @@ pub fn pointer_move(pointer: Pointer) {
     }
   } else {
     @hover = pointer
-    @target = if berg_under(pointer) is none { pointer.place } else { none }
+    @target = if bergs_under(pointer).is_empty() { pointer.place } else { none }
   }
 }
 
@@ -72,7 +86,13 @@ pub fn pointer_up(pointer: Pointer) {
   held = @press else return
   if held.pointer.id != pointer.id { return }
   @press = none
-  if @aim is not none { order_tow() } else if held.is_drag or held.was_chosen { let_go() }
+  if @aim is not none {
+    order_tow()
+  } else if held.is_drag or held.clicked is none {
+    let_go()
+  } else {
+    @chosen_id = held.clicked
+  }
 }
 
 // The pointer has left the map, or the browser has taken it over.
@@ -103,5 +123,5 @@ pub fn order_tow() {
 }
 
 pub fn let_go() {
-  (@chosen_id, @press, @hover, @target) = (none, none, none, none)
+  (@chosen_id, @press, @hover, @target, @last_nearest) = (none, none, none, none, none)
 }

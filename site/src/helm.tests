@@ -147,6 +147,23 @@ test "clicks go through the bergs under the pointer and let go, and a drag takes
   expect duties(tab) == ["Fetching berg 33", "Standing by"]
 }
 
+test "a first click takes the nearest berg, though one that's chosen reaches there too" {
+  set_time_limit(120s)
+  tab = thaw_with_twins()
+  var model = Season(:thaw, 37)
+  while model.minute < 60 * 60 + 40 { model.pass_minute() }
+  (x, y) = model.ice.find(11)?.place.in_meters() else panic("it has gone")
+  click_at(tab, x, y)
+  expect berg_shown(tab) == 11
+  click_at(tab, twins.0, twins.1)
+  expect berg_shown(tab) == 9
+
+  // A drag takes the chosen berg even where another is nearer.
+  for _ in 0..2 { click_at(tab, twins.0, twins.1) }
+  drag(tab, twins, (1700.0, 600.0))
+  expect duties(tab) == ["Fetching berg 11", "Standing by"]
+}
+
 test "on a phone, a second tap chooses the berg underneath, and a drag then orders it" {
   set_time_limit(120s)
   tab = resume_season("surge", 9, 49 * 60 + 20, width: 390)
@@ -180,6 +197,8 @@ fn last_towed(tab: BrowserTab) -> Int? {
   if diary.orders.last()?.command is some(:tow(berg, _)) { berg } else { none }
 }
 
+const far_from_ice = (2000.0, 100.0)
+
 test "every berg in a crowded fjord can be given an order by mouse alone, and by finger alone" {
   set_time_limit(300s)
   (model, is_by_finger) = (season_with_a_pile(each(Level.all)), each(false, true))
@@ -192,7 +211,7 @@ test "every berg in a crowded fjord can be given an order by mouse alone, and by
       if berg_shown(tab) == berg.id { break }
     }
 
-    if is_by_finger { slide(tab, place, seal_bank) } else { drag(tab, place, seal_bank) }
+    if is_by_finger { slide(tab, place, far_from_ice) } else { drag(tab, place, far_from_ice) }
     expect last_towed(tab) == berg.id
   }
 }
