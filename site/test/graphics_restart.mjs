@@ -101,39 +101,58 @@ async function resume(minute) {
   return targetId;
 }
 
-// Returns a digest of a canvas's pixels, or "blank". It reads a copy, since Chromium takes a canvas
-// that's often read away from the graphics process.
-async function picture(id) {
+// Returns a digest of each canvas's pixels, or "blank". It reads copies, since Chromium takes a
+// canvas that's often read away from the graphics process.
+async function pictures() {
   await new Promise((drawn) => requestAnimationFrame(() => requestAnimationFrame(drawn)));
-  const canvas = document.getElementById(id);
-  const pen = new OffscreenCanvas(canvas.width, canvas.height).getContext("2d");
-  pen.drawImage(canvas, 0, 0);
-  const pixels = pen.getImageData(0, 0, canvas.width, canvas.height).data;
-  if (pixels.every((byte) => byte === 0)) return "blank";
-  return new Uint8Array(await crypto.subtle.digest("SHA-1", pixels)).join(".");
+  const digests = [];
+  for (const canvas of document.querySelectorAll("canvas")) {
+    const pen = new OffscreenCanvas(canvas.width, canvas.height).getContext("2d");
+    pen.drawImage(canvas, 0, 0);
+    const pixels = pen.getImageData(0, 0, canvas.width, canvas.height).data;
+    const digest = new Uint8Array(await crypto.subtle.digest("SHA-1", pixels)).join(".");
+    digests.push([canvas.id, pixels.every((byte) => byte === 0) ? "blank" : digest]);
+  }
+
+  return Object.fromEntries(digests);
 }
 
-async function comesBack(id) {
-  const before = await inPage(picture, id);
-  assert.notEqual(before, "blank");
-  await inPage((id) => {
-    window.wasLost = false;
-    document.getElementById(id).addEventListener("contextlost", () => (window.wasLost = true));
-  }, id);
+function watchForLosses() {
+  window.unharmed = new Set(document.querySelectorAll("canvas"));
+  for (const canvas of unharmed) canvas.oncontextlost = () => unharmed.delete(canvas);
+}
+
+// Every canvas that's showing has to be lost, and then come back just as it was.
+async function restartGraphics() {
+  const before = await inPage(pictures);
+  assert.ok(Object.keys(before).length > 0 && !Object.values(before).includes("blank"));
+  await inPage(watchForLosses);
   await send("Browser.crashGpuProcess");
-  await until(`#${id} is lost`, () => inPage(() => window.wasLost));
-  await until(`#${id} is as it was`, async () => (await inPage(picture, id)) === before);
+  await until("every canvas is lost", () => inPage(() => unharmed.size === 0));
+  for (const [id, digest] of Object.entries(before)) {
+    await until(`#${id} is as it was`, async () => (await inPage(pictures))[id] === digest);
+  }
 }
 
 try {
-  const fjord = await resume(130);
-  await comesBack("scenery");
-  await send("Target.closeTarget", { targetId: fjord });
+  const paused = await resume(130);
+  const screens = await inPage(() =>
+    [...document.querySelectorAll("[role=tab]")].map((tab) => tab.textContent),
+  );
+  assert.ok(screens.length >= 2);
+  for (const screen of screens) {
+    await click(screen);
 
+    // The second time shows that it goes on listening.
+    await restartGraphics();
+    await restartGraphics();
+  }
+
+  await send("Target.closeTarget", { targetId: paused });
   await resume(72 * 60 - 2);
   await click("Pause");
   await click("Trace the ice that canceled");
-  await comesBack("chart");
+  await restartGraphics();
 } finally {
   server.close();
   if (chromium.kill()) await once(chromium, "exit");
