@@ -7,6 +7,7 @@ It's written in Stet, whose pages are experimental. It has been tried only in Ch
     stet run --watch    # serves it, and needs Node 22.15 or later
     stet prove          # proves the claims
     stet test           # runs the tests, many of them in Chromium
+    stet test --scripts # also restarts Chromium's graphics under the built page
 
 ## An open question
 
@@ -106,7 +107,7 @@ The rules on the queue, on what a minute burns and on a run home are proved for 
 - Proved: a season's diary has its level, seed, minute and orders, including each Refuel and Hurry, and playing that again gives the very same season, with its ice, tugs, fuel, queue, sailings, logbook and random numbers. That assumes that the browser does its sums the same way both times.
 - Only tested: that the page saves the diary and reads it back, and that a level, a seed and some orders give the tracks and sailings that they always have. Until a tug first turns for home, those are the same as before there was fuel. With no Hurry, the tugs' places and fuel are the same as before there was one. A change to the drift or the fuel would change kept seasons as well as links.
 
-It's proved that saving fuel never makes up for a sailing in a score. Otherwise the scores and the controls are only tested. So are the other drawings, whose bergs, ledges, dusk, berths, gauges and ferry are read back by their pixels. Their ornament, such as splashes, has only been looked at, and so have the chart's symbols for a roll and a split.
+It's proved that saving fuel never makes up for a sailing in a score. Otherwise the scores and the controls are only tested. So are the other drawings, whose bergs, ledges, dusk, berths, gauges and ferry are read back by their pixels. Their ornament, such as splashes, has only been looked at, and so have the chart's symbols for a roll and a split. It's tested that every canvas is drawn again, just as it was, after the browser restarts its graphics.
 
 ## Where the brief was silent
 

@@ -21,14 +21,18 @@ pub view ChartRoom() {
   // The departure time of a canceled sailing whose bergs are picked out.
   var traced: Int? = none
 
+  // The size, the minute and the trace that the canvas shows.
+  var painted: (Int, Int, Int, Int?)? = none
+
   fn keep_painted(canvas: HTMLCanvasElement) {
-    var painted: (Int, Int, Int, Int?)? = none
+    // A canvas is wiped when the browser restarts its graphics.
+    canvas.on_contextrestored(_ => @painted = none)
     loop {
       wanted = (canvas.client_width, canvas.client_height, @until, @traced)
-      if painted != wanted and Surface.fit(canvas, fjord.length, detail: 2.0) is some(surface) {
+      if @painted != wanted and Surface.fit(canvas, fjord.length, detail: 2.0) is some(surface) {
         picked = (sailing_at(@traced)?.blockers() else []).map(berg => berg.id)
         chart.paint(surface, map.ledges, game.season, @until, picked)
-        painted = wanted
+        @painted = wanted
       }
 
       _ = await Window.next_frame()

@@ -26,6 +26,12 @@ fn paint_scenery(canvas: HTMLCanvasElement) {
   scenery.paint(Surface.fit(canvas, fjord.length) else return, @ledges)
 }
 
+// A canvas is wiped when the browser restarts its graphics.
+fn keep_scenery_painted(canvas: HTMLCanvasElement) {
+  ResizeObserver(_ => paint_scenery(canvas)).observe(canvas)
+  canvas.on_contextrestored(_ => paint_scenery(canvas))
+}
+
 fn animate(canvas: HTMLCanvasElement) {
   loop {
     _ = await Window.next_frame()
@@ -82,11 +88,7 @@ fn pointer_of(event: PointerEvent) -> Pointer {
 
 pub view FjordMap() {
   <div class="map" class.over-berg={helm.hovered is not none} class.aiming={helm.aim is not none}>
-    <canvas
-      id="scenery"
-      aria-hidden="true"
-      on.mount={ResizeObserver(_ => paint_scenery(element)).observe(element)}
-    ></canvas>
+    <canvas id="scenery" aria-hidden="true" on.mount={keep_scenery_painted(element)}></canvas>
     <canvas
       id="scene"
       tabindex="-1"
