@@ -9,20 +9,16 @@ It's written in Stet, whose pages are experimental. It has been tried only in Ch
     stet test           # runs the tests, many of them in Chromium
     stet test --scripts # also restarts Chromium's graphics under the built page
 
-## An open question
-
-Should a tug that's low on fuel be able to hurry all the way home? The ticket for Hurry says that it hurries until it reaches its berth, but one that turned by itself has little more than a liter for each minute of the way, and would run dry. "A tug is never stranded" was kept, so it hurries only as far as its spare fuel goes. For more, tugs would have to turn for home sooner, which would change every kept season.
-
 ## How to play
 
 - **Drag a berg** to where you want it, or click it and then click the place. The nearer free tug ropes it and tows it there. If both are busy, the order waits its turn.
 - **Where several bergs are under the pointer,** a click or drag takes the nearest. Of equally near ones, a berg with no order comes first, and then the lower number. Each further click there chooses the next, and one after the last lets go. A click counts as "there" if the same berg is nearest to it. A drag that begins on the chosen berg takes that berg.
-- **A tag such as 11:00** names the first sailing that a berg is holding up, or is going to. That counts any minute from the due time until the ferry is forecast to leave or be canceled. While you aim, time slows, the water that's too shallow for the berg turns sandy, and a tag says what the tow would achieve.
+- **A tag such as 11:00** names the first sailing that a berg is holding up, or is going to. That counts any minute from the due time until the ferry is forecast to leave or be canceled. While you aim, time slows, the water that's too shallow for the berg turns sandy, and a tag says what the tow would achieve. It speaks of that berg alone, though the order may keep a tug from another.
 - **A berg's number** is on the map if it's tagged, in the lane, under orders or chosen. In a crowd, numbers and tags move apart, each on a stem, and a draft that has no room is left out.
 - **Keep watch on what you've put aground.** Melting floats a berg off, and makes it split or roll, which also throws off its rope. A crack shows about three hours before.
 - **The side view** shows each keel in the two currents. Point at a berg to see the bottom along its way.
 - **The chart** can be zoomed and replayed at any time. Trace picks out the bergs that canceled a sailing.
-- P pauses, F speeds up, N chooses a berg, the arrows aim, T tows, C casts off and Escape abandons an aim. 1 refuels Puffin and 2 refuels Walrus, or hurries that tug if it's running home. A key that's held down counts as one press. You can give orders in a pause, but not once the season is over.
+- P pauses, F speeds up, N chooses a berg, the arrows aim, T tows, C casts off and Escape abandons an aim. 1 refuels Puffin and 2 refuels Walrus, or hurries that tug if it's running home. A held N or arrow repeats, and any other key that's held counts as one press. Keys go by their letters, wherever a keyboard has those, and a double click is two clicks. You can give orders in a pause, but not once the season is over.
 
 ### Fuel
 
@@ -30,8 +26,8 @@ Should a tug that's low on fuel be able to hurry all the way home? The ticket fo
 - **The depot** opens with a day's ration, and gets another at each midnight: 600 liters in the thaw, 900 at midsummer and 1,200 in the surge. What's left carries over. A tug that's lying at its berth takes 20 liters a minute, and Puffin is served first.
 - **A working tug keeps enough to get home.** When that's all it has, it drops its berg and runs home. Refuel sends it home in the same way, unless it's full or already refueling. The order keeps its goal and its place in the queue, and the next free tug fetches and ropes the berg afresh.
 - **Hurry takes Refuel's place while a tug is running home.** The tug then covers two minutes of its way in each minute, for 3 liters. A last odd minute is an ordinary one, at 1 liter. A Hurry can't be undone, and ends at the berth.
-- **A Hurry never spends the fuel that a tug needs to get home.** Each minute that it saves costs one spare liter. When those run out, the tug is "Running home" again at its usual speed, and with none to spare the button is off. So a tug that turned for home by itself can hurry little, if at all.
-- **A tug that has turned for home takes no order** until it's there, and either is full or has at least 100 liters with the depot dry. With less, it waits for midnight.
+- **A Hurry never spends the fuel that a tug needs to get home.** Each minute that it saves costs one spare liter. When those run out, the tug is "Running home" again at its usual speed, and with none to spare the button is off. A tug turns for home no sooner to allow for a Hurry, so one that turned by itself can hurry little, if at all.
+- **A tug that has turned for home takes no order** until it's there, and either is full or has at least 100 liters with the depot dry. With less, it waits for midnight, and what a Hurry burns may bring it to that.
 - **An aim says what its order would burn** within the forecast, to the nearest 10 liters and without the runs home. It warns if the tow would be broken off, or would wait for fuel.
 - **Less fuel makes the better score,** between seasons with as many sailings run and as many on time. A best score from before the tugs needed fuel stays until it's equaled or beaten.
 
@@ -39,7 +35,9 @@ Should a tug that's low on fuel be able to hurry all the way home? The ticket fo
 
 An address such as `?season=surge&ice=42` brings the same new ice, the first time that its level is started after the page loads. Starting that level again brings other ice, and "Try again" repeats it.
 
-Best scores are kept in the browser, and so is the unfinished season, at every minute and every order. After a reload, "Back to this season" resumes it paused, and so does closing the menu. Starting a level asks first if a season is unfinished. The question names the kept season, even another tab's, or this tab's own if none is kept. If a different season is kept while it's open, it's asked again of that one. With two tabs, the one that was played last is kept. A season that's finished or can't be read isn't offered after a reload, and if the browser stores nothing, the game still plays. Nor is one offered that was kept before the tugs needed fuel, and the menu says so until a level is started.
+Best scores are kept in the browser, and so is the unfinished season, at every minute and every order. After a reload, "Back to this season" resumes it paused, and so does closing the menu. Nothing says so if the store is too full to keep the season, and a browser that's killed may lose the last of the play.
+
+Starting a level asks first if a season is unfinished. The question names the kept season, even another tab's, or this tab's own if none is kept. If a different season is kept while it's open, it's asked again of that one. With two tabs, the one that was played last is kept. A season that's finished or can't be read isn't offered after a reload, and if the browser stores nothing, the game still plays. Nor is one offered that was kept before the tugs needed fuel, and the menu says so until a level is started.
 
 When Back or Forward brings back a page, it does as after a reload: the menu opens and offers the kept season, paused, and the address's ice can be had again. If none is kept, it offers the page's own. A finished season comes back as it was left, unless the browser has dropped the page and loads it afresh.
 
@@ -106,6 +104,13 @@ The rules on the queue, on what a minute burns and on a run home are proved for 
 **A season that you come back to goes on as it would have.**
 - Proved: a season's diary has its level, seed, minute and orders, including each Refuel and Hurry, and playing that again gives the very same season, with its ice, tugs, fuel, queue, sailings, logbook and random numbers. That assumes that the browser does its sums the same way both times.
 - Only tested: that the page saves the diary and reads it back, and that a level, a seed and some orders give the tracks and sailings that they always have. Until a tug first turns for home, those are the same as before there was fuel. With no Hurry, the tugs' places and fuel are the same as before there was one. A change to the drift or the fuel would change kept seasons as well as links.
+
+**The kept season is replaced or erased only by playing an unfinished season, or after a question that names it.**
+- Proved: the page never adds an order to a finished season's diary.
+- Only tested: the rest of it. That covers Back and Forward whatever the page was doing, the controls of a finished season, and the question when another tab has saved, even unheard or while it's open.
+
+**Every berg in the fjord can be given an order by mouse alone, and by finger alone.**
+- Only tested, on every berg of three seasons in which two lie on the very same spot.
 
 It's proved that saving fuel never makes up for a sailing in a score. Otherwise the scores and the controls are only tested. So are the other drawings, whose bergs, ledges, dusk, berths, gauges and ferry are read back by their pixels. Their ornament, such as splashes, has only been looked at, and so have the chart's symbols for a roll and a split. It's tested that every canvas is drawn again, just as it was, after the browser restarts its graphics.
 

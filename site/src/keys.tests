@@ -41,6 +41,20 @@ test "N goes round all the bergs, and C casts one off" {
   expect duties(tab)[0] == "Standing by"
 }
 
+test "a held N repeats, and so does a held arrow" {
+  (held, pressed) = (start_season(), start_season(browser: "other"))
+  for key in ["n", "left"] {
+    held.key_down(key)
+    for _ in 0..2 { held.key_repeat(key) }
+    held.key_up(key)
+    for _ in 0..3 { pressed.press(key) }
+  }
+
+  for tab in [held, pressed] { tab.press("t") }
+  expect duties(held).has("Fetching berg 3")
+  expect held.stored(:local, "season") == pressed.stored(:local, "season")
+}
+
 test "2 sends Walrus home, and holding it down doesn't send it back again" {
   set_time_limit(120s)
   tab = resume_season("thaw", 1, 125, tows: [(1, 1700.0, 700.0), (2, 2950.0, 1340.0)])
