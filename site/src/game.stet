@@ -165,6 +165,7 @@ pub fn refuel_or_hurry(tug: Name) {
 }
 
 fn give_order(command: Command) {
+  // The prover takes each read of a var to be a new value, so this has a name.
   edit current = @play
   if current.season.is_over() { return }
   current.give_order(command)
