@@ -1,4 +1,5 @@
 import ./rules/point { Point }
+import ./rules/season_helpers { long_tows, place_at, run_to, seal_bank, season_at }
 
 fn numbered(id: Int) -> Berg { Berg { id, ice: 1000, posture: :tilted, place: Point {} } }
 
@@ -20,8 +21,8 @@ test "reports give the figures from before and after" {
 test "a berg's course is about how far it then goes in an hour, unless it's in tow" {
   var season = Season(:thaw, 1)
   expect course(season.ice.bergs[0], season) == "159 m an hour seaward"
-  season.order_tow(2, Point.from_meters(3500.0, 1000.0))
-  for _ in 0..60 { season.pass_minute() }
+  season.order_tow(2, place_at(3500.0, 1000.0))
+  run_to(edit season, season.minute + 60)
   expect season.ice.bergs[0].place.in_meters().0.is_near(1080.0 + 159.0, 6.0)
   expect course(season.ice.bergs[1], season) == "in tow"
 }
@@ -40,10 +41,7 @@ fn fuel_calls(season: Season) -> List<Text> {
 }
 
 test "the radio tells when a tug turns for home by itself, the depot runs dry or a ration comes" {
-  var season = Season(:thaw, 1)
-  season.order_tow(4, Point.from_meters(600.0, 1000.0))
-  season.order_tow(3, Point.from_meters(3000.0, 1000.0))
-  while season.minute < 24 * 60 + 20 { season.pass_minute() }
+  season = season_at(:thaw, 1, 24 * 60 + 20, tows: long_tows)
   expect fuel_calls(season) == [
     "06:02 Walrus is low on fuel. It has dropped berg 4 and is running home.",
     "06:08 Puffin is low on fuel. It has dropped berg 3 and is running home.",
@@ -56,10 +54,8 @@ test "the radio tells when a tug turns for home by itself, the depot runs dry or
 }
 
 test "the radio says nothing of a Refuel" {
-  var season = Season(:thaw, 1)
-  season.order_tow(1, Point.from_meters(1700.0, 700.0))
-  while season.minute < 150 { season.pass_minute() }
+  var season = season_at(:thaw, 1, 150, tows: [(1, seal_bank)])
   season.refuel(:puffin)
-  while season.minute < 300 { season.pass_minute() }
+  run_to(edit season, 300)
   expect fuel_calls(season).is_empty() and season.fleet.depot.liters == 540
 }

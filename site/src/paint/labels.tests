@@ -1,16 +1,12 @@
 import ../rules/calendar { day, hour }
 import ../rules/forecast { Cost }
-import ../rules/point { Point }
+import ../rules/season_helpers { anvil, place_at, run_to, season_at }
 import ./plans { fuel_notes }
 
 const laptop: (Size, Size) = (964, 482)
 
 // The map in windows 320, 390, 560 and 1280 wide.
 const sizes: List<(Size, Size)> = [(229, 458), (326, 652), (528, 264), laptop]
-
-fn run_until(edit season: Season, minute: Int) {
-  while season.minute < minute { season.pass_minute() }
-}
 
 fn labels_for(season: Season, size: (Size, Size), chosen: Int? = none) -> Labels {
   Labels(size, season, Lookout(season), chosen, F64(season.minute))
@@ -27,7 +23,7 @@ fn Labels.pills(self) -> List<Text> {
 test "a berg has its number if it's tagged, under orders or chosen, and otherwise just its draft" {
   var season = Season(:thaw, 1)
   expect labels_for(season, laptop).pills() == ["1 11:00", "2 11:00"]
-  season.order_tow(2, Point.from_meters(2950.0, 1340.0))
+  season.order_tow(2, anvil)
   labels = labels_for(season, laptop, chosen: 6)
   expect labels.pills() == ["1 11:00", "2", "6"]
 
@@ -37,16 +33,14 @@ test "a berg has its number if it's tagged, under orders or chosen, and otherwis
 }
 
 test "a berg in the lane has its number, though it will be gone before the next sailing" {
-  var season = Season(:surge, 2)
-  run_until(edit season, 3 * day + 10 * hour + 20)
+  season = season_at(:surge, 2, 3 * day + 10 * hour + 20)
   expect season.ice.bergs.filter(blocks_lane).map(berg => berg.id) == [33, 49, 52]
   pills = labels_for(season, laptop).pills()
   expect pills[..2] == ["33 11:00", "52 11:00"] and pills.has("49")
 }
 
 test "the berg that will hold the 16:00 and the one that will cancel it both have number and tag" {
-  var season = Season(:thaw, 44)
-  run_until(edit season, 2 * day + 13 * hour)
+  season = season_at(:thaw, 44, 2 * day + 13 * hour)
   expect labels_for(season, laptop).pills().filter(it => it.ends_with("16:00"))
     == ["13 16:00", "30 16:00"]
 }
@@ -59,11 +53,9 @@ test "in any crowd, on any map, every tag is shown, and no pixel belongs to two 
   set_time_limit(180s)
   var season = Season(:surge, 2), tags_seen = 0
   for minute in 10 * hour + 20..7 * day by 12 * hour {
-    run_until(edit season, minute)
+    run_to(edit season, minute)
     var all_ordered = copy season
-    for berg in season.ice.bergs {
-      all_ordered.order_tow(berg.id, Point.from_meters(2300.0, 1000.0))
-    }
+    for berg in season.ice.bergs { all_ordered.order_tow(berg.id, place_at(2300.0, 1000.0)) }
 
     // The longest words that an aim can have, right on top of another berg.
     aim = AimTag {

@@ -1,4 +1,5 @@
 import ./point { meter }
+import ./season_helpers { mid_channel }
 
 fn through_text(play: Play) -> Play {
   text = json.encode(play.diary() else panic("it's over"))
@@ -7,7 +8,7 @@ fn through_text(play: Play) -> Play {
 
 test "a season that's resumed in mid-tow ends with the same tracks and sailings" {
   var play = Play(:thaw, 1)
-  for id in [1, 2, 3] { play.give_order(:tow(id, Point.from_meters(1500.0, 1000.0))) }
+  for id in [1, 2, 3] { play.give_order(:tow(id, mid_channel)) }
   play.run_until(200)
   expect play.season.fleet.tugs[0].duty() == :towing
 
@@ -25,7 +26,7 @@ test "a season that's resumed in mid-tow ends with the same tracks and sailings"
 test "a season that's resumed while a tug runs home goes on just as it would have" {
   hurries = each(false, true)
   var play = Play(:thaw, 1)
-  for id in [1, 2, 3] { play.give_order(:tow(id, Point.from_meters(1500.0, 1000.0))) }
+  for id in [1, 2, 3] { play.give_order(:tow(id, mid_channel)) }
   play.run_until(150)
   play.give_order(:refuel(:puffin))
   play.run_until(160)

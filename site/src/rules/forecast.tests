@@ -2,10 +2,12 @@ import random { Rng }
 import ./calendar { day }
 import ./fjord
 import ./logbook { Entry }
+import ./season_helpers {
+  anvil, at, berg_in, cod_ledge, long_tows, mid_channel, place_at, run_to, run_until, seal_bank,
+  season_at, thaw_with,
+}
 import ./supply { Level }
 import ./tugs { Name }
-
-fn berg_in(season: Season, id: Int) -> Berg { season.ice.find(id) else panic("it has gone") }
 
 test "the outlook names the sailing that each opening berg will block" {
   season = Season(:thaw, 1)
@@ -15,8 +17,7 @@ test "the outlook names the sailing that each opening berg will block" {
 }
 
 test "a berg is still a threat to a sailing that's waiting for it" {
-  var season = Season(:thaw, 1)
-  while season.minute < 670 { season.pass_minute() }
+  season = season_at(:thaw, 1, 670)
   expect Lookout(season).blocked_sailings(season, 2).first() == 660
 }
 
@@ -24,37 +25,34 @@ test "a berg that doesn't give way goes exactly where its outlook said" {
   var season = Season(:thaw, 1)
   id = each(1, 2, 4)
   expected = follow(season, berg_in(season, id))
-  for _ in 0..horizon { season.pass_minute() }
+  run_to(edit season, season.minute + horizon)
   expect expected.drift.last() == berg_in(season, id).place
 }
 
 test "an order changes the outlook at once, and the tow ends about where that says" {
   var season = Season(:thaw, 1), lookout = Lookout(season)
-  season.order_tow(1, Point.from_meters(1700.0, 700.0))
+  season.order_tow(1, seal_bank)
   lookout.refresh(season)
   planned = lookout.on(1) else panic("berg 1 has no outlook")
   expect planned.is_left_aground and lookout.threat(season, berg_in(season, 1)) is none
-  while not season.fleet.orders.is_empty() { season.pass_minute() }
+  run_until(edit season, it => it.fleet.orders.is_empty())
   expect planned.tow.last() is some(end) and end.distance_to(berg_in(season, 1).place) < 1000
 }
 
 test "a tow that no tug will be free for in time doesn't promise to save the sailing" {
   var season = Season(:thaw, 1)
-  for id in [6, 4] { season.order_tow(id, Point.from_meters(500.0, 1000.0)) }
-  anvil = Point.from_meters(2950.0, 1340.0)
+  for id in [6, 4] { season.order_tow(id, place_at(500.0, 1000.0)) }
   berg = berg_in(season, 2)
   foreseen = Lookout(season).supposing(season, berg, anvil).threat(season, berg)
 
   season.order_tow(2, anvil)
-  while season.minute < 12 * hour { season.pass_minute() }
+  run_to(edit season, 12 * hour)
   expect season.ferry.log[1].blockers().any(blamed => blamed.id == 2)
   expect foreseen == 11 * hour
 }
 
 test "a Refuel changes the outlooks at once, and in the same minute" {
-  var season = Season(:thaw, 1)
-  season.order_tow(1, Point.from_meters(1700.0, 700.0))
-  while season.minute < 190 { season.pass_minute() }
+  var season = season_at(:thaw, 1, 190, tows: [(1, seal_bank)])
   var lookout = Lookout(season)
   before = copy lookout
   season.refuel(:puffin)
@@ -64,12 +62,10 @@ test "a Refuel changes the outlooks at once, and in the same minute" {
 
 test "a Hurry that will save a sailing takes its tag away at once, and the ferry leaves on time" {
   hurries = each(false, true)
-  var season = Season(:thaw, 1), arrivals = Map<Text, Int>()
-  season.order_tow(1, Point.from_meters(1700.0, 700.0))
-  season.order_tow(4, Point.from_meters(3350.0, 640.0))
-  while season.minute < 9 * hour + 15 { season.pass_minute() }
+  var season = season_at(:thaw, 1, at(9, 15), tows: [(1, seal_bank), (4, cod_ledge)])
+  var arrivals = Map<Text, Int>()
   for name in Name.all { season.refuel(name) }
-  season.order_tow(2, Point.from_meters(2950.0, 1340.0))
+  season.order_tow(2, anvil)
   var lookout = Lookout(season)
   expect lookout.threat(season, berg_in(season, 2)) == 11 * hour
   if hurries { season.hurry(:puffin) }
@@ -90,11 +86,7 @@ test "a Hurry that will save a sailing takes its tag away at once, and the ferry
 }
 
 // On its third day, berg 30 holds the 16:00 until 16:48, and berg 13 enters the lane at 16:15.
-fn thaw_44_at_one_oclock() -> Season {
-  var season = Season(:thaw, 44)
-  while season.minute < 2 * day + 13 * hour { season.pass_minute() }
-  season
-}
+fn thaw_44_at_one_oclock() -> Season { season_at(:thaw, 44, 2 * day + 13 * hour) }
 
 const four_oclock = 2 * day + 16 * hour
 
@@ -103,7 +95,7 @@ test "a berg that will enter the lane while another holds the ferry is tagged fo
   lookout = Lookout(season)
   expect [30, 13].map(id => lookout.threat(season, berg_in(season, id)))
     == [four_oclock, four_oclock]
-  while season.minute < four_oclock + 59 { season.pass_minute() }
+  run_to(edit season, four_oclock + 59)
   expect season.next_due() == four_oclock
   season.pass_minute()
   expect season.ferry.log[10].blockers().map(berg => berg.id) == [13]
@@ -111,10 +103,10 @@ test "a berg that will enter the lane while another holds the ferry is tagged fo
 
 test "a berg that will only enter the lane once the ferry has left isn't" {
   var season = thaw_44_at_one_oclock(), lookout = Lookout(season)
-  season.order_tow(30, Point.from_meters(1500.0, 1000.0))
+  season.order_tow(30, mid_channel)
   lookout.refresh(season)
   expect [30, 13].all(id => lookout.threat(season, berg_in(season, id)) != four_oclock)
-  while not blocks_lane(berg_in(season, 13)) { season.pass_minute() }
+  run_until(edit season, it => blocks_lane(berg_in(it, 13)))
   expect season.minute == four_oclock + 15 and season.ferry.log[10].verdict() == :on_time
 }
 
@@ -125,7 +117,7 @@ fn change_an_order(edit season: Season, edit rng: Rng) {
   season.hurry(Name.all[season.minute % 2])
   id = rng.choice(season.ice.bergs)?.id else return
   x = F64(rng.between(500, 4000))
-  goal = Point.from_meters(x, fjord.across(x, rng.float()))
+  goal = place_at(x, fjord.across(x, rng.float()))
   if rng.chance(0.2) { season.cast_off(id) } else { season.order_tow(id, goal) }
 }
 
@@ -139,7 +131,7 @@ test "whatever is ordered, each outlook comes true until a berg that it rests on
   for seed in 1..=16 {
     var season = Season(:surge, seed), rng = random.new(seed), lookout = Lookout(season)
     for _ in 0..3 {
-      for _ in 0..rng.between(0, 90) { season.pass_minute() }
+      run_to(edit season, season.minute + rng.between(0, 90))
       for _ in 0..3 {
         change_an_order(edit season, edit rng)
         lookout.refresh(season)
@@ -208,7 +200,7 @@ test "whatever is ordered, the tags are just those of the bergs that go on to st
     shown = tags(Lookout(season), season)
     expect shown == sailings_stopped(season)
     tags_seen += shown.size
-    for _ in 0..rng.between(20, 100) { season.pass_minute() }
+    run_to(edit season, season.minute + rng.between(20, 100))
   }
 
   expect tags_seen > 50
@@ -227,14 +219,14 @@ test "an aim foresees every tag that its order brings, even on the bergs that wa
       // A tow that's under way has the most bergs behind it.
       towed = season.fleet.tugs.filter_map(tug => tug.berg)
       id = rng.choice(towed + [season.ice.bergs[0].id]) else panic("there's always some ice")
-      goal = Point.from_meters(F64(rng.between(500, 4000)), 1000.0)
+      goal = place_at(F64(rng.between(500, 4000)), 1000.0)
       before = Lookout(season)
       foreseen = tags(before.supposing(season, berg_in(season, id), goal), season)
       shown = tags(before, season)
       season.order_tow(id, goal)
       expect foreseen == sailings_stopped(season)
       other_tags_changed += foreseen.count((other, due) => other != id and shown.get(other) != due)
-      for _ in 0..100 { season.pass_minute() }
+      run_to(edit season, season.minute + 100)
     }
   }
 
@@ -287,14 +279,14 @@ fn give_an_order(edit season: Season) {
   if due > season.minute + 5 * hour { return }
   (x, y) = berg.place.in_meters()
   goals = [
-    (x, fjord.across(x, 0.0)),
-    (x, fjord.across(x, 1.0)),
-    (2650.0, y),
-    (1950.0, y),
-    (2950.0, 1340.0),
-    (1700.0, 700.0),
+    place_at(x, fjord.across(x, 0.0)),
+    place_at(x, fjord.across(x, 1.0)),
+    place_at(2650.0, y),
+    place_at(1950.0, y),
+    anvil,
+    seal_bank,
   ]
-  best = goals.map(goal => Point.from_meters(goal.0, goal.1)).min_by(goal => {
+  best = goals.min_by(goal => {
     plan = lookout.supposing(season, berg, goal)
     (plan.blocked_sailings(season, berg.id).size, plan.on(berg.id)?.tow.size else 0)
   })
@@ -323,9 +315,7 @@ test "the first season goes badly if it's left alone, and can be won by heeding 
 }
 
 test "a tow that's broken off for good is drawn to where it's dropped, and then drifts" {
-  var season = Season(:thaw, 1), dropped_at = Point {}
-  season.order_tow(4, Point.from_meters(600.0, 1000.0))
-  season.order_tow(3, Point.from_meters(3000.0, 1000.0))
+  var season = thaw_with(long_tows), dropped_at = Point {}
   outlook = Lookout(season).on(4) else panic("berg 4 has no outlook")
   for _ in 0..horizon {
     season.pass_minute()
@@ -342,9 +332,7 @@ test "a forecast counts on the midnight ration, unless the season ends there" {
   evening = 23 * hour + if last_day { 2 * day } else { 0 }
   while season.minute < evening {
     // These tows use up all the fuel.
-    for berg in copy season.ice.bergs {
-      season.order_tow(berg.id, Point.from_meters(500.0, 1000.0))
-    }
+    for berg in copy season.ice.bergs { season.order_tow(berg.id, place_at(500.0, 1000.0)) }
 
     season.pass_minute()
   }
@@ -390,7 +378,7 @@ test "whatever is ordered, an aim's cost is what its order goes on to burn, and 
     while not season.is_over() {
       if rng.chance(0.3) { change_an_order(edit season, edit rng) }
       berg = copy rng.choice(season.ice.bergs) else panic("there's always some ice")
-      goal = Point.from_meters(F64(rng.between(500, 4000)), F64(rng.between(400, 1600)))
+      goal = place_at(F64(rng.between(500, 4000)), F64(rng.between(400, 1600)))
       foreseen = Lookout {}.supposing(season, berg, goal).on(berg.id)?.cost
       var ordered = copy season
       ordered.order_tow(berg.id, goal)
@@ -399,7 +387,7 @@ test "whatever is ordered, an aim's cost is what its order goes on to burn, and 
         costs.push(cost)
       }
 
-      for _ in 0..260 { season.pass_minute() }
+      run_to(edit season, season.minute + 260)
     }
   }
 

@@ -3,26 +3,10 @@ import ./calendar { hour }
 import ./fjord
 import ./point { Point, meter }
 import ./season { Season }
+import ./season_helpers {
+  anvil, at, old_moraine, place_at, run_to, run_until, seal_bank, thaw_with, three_tows, too_much,
+}
 import ./tugs { Duty, Name, Tug }
-
-fn at(hours: Int, minutes: Int) -> Int { hours * hour + minutes }
-
-fn thaw_with(orders: [(Int, F64, F64)]) -> Season {
-  var season = Season(:thaw, 1)
-  for (id, x, y) in orders { season.order_tow(id, Point.from_meters(x, y)) }
-  season
-}
-
-fn run_to(edit season: Season, minute: Int) {
-  while season.minute < minute { season.pass_minute() }
-}
-
-fn run_until(edit season: Season, is_done: fn(Season) -> Bool) {
-  while not is_done(season) {
-    expect not season.is_over()
-    season.pass_minute()
-  }
-}
 
 fn puffin(season: Season) -> Tug { season.fleet.tugs[0] }
 fn walrus(season: Season) -> Tug { season.fleet.tugs[1] }
@@ -36,7 +20,7 @@ fn stocks(season: Season) -> List<Int> {
 fn is_about(figure: Int, expected: Int, slack: Int) -> Bool { (figure - expected).abs() <= slack }
 
 test "a short tow burns a third of a tank, and standing by is free" {
-  var season = thaw_with([(1, 1700.0, 700.0)])
+  var season = thaw_with([(1, seal_bank)])
   run_until(edit season, it => it.fleet.orders.is_empty())
   expect season.minute == at(3, 51) and stocks(season) == [409, 600, 600]
   run_to(edit season, at(5, 0))
@@ -44,7 +28,7 @@ test "a short tow burns a third of a tank, and standing by is free" {
 }
 
 test "Refuel sends a tug home to fill up, and does nothing for one that's full or refueling" {
-  var season = thaw_with([(1, 1700.0, 700.0)])
+  var season = thaw_with([(1, seal_bank)])
   run_to(edit season, at(5, 0))
   season.refuel(:puffin)
   while puffin(season).fuel < 600 {
@@ -62,7 +46,7 @@ test "Refuel sends a tug home to fill up, and does nothing for one that's full o
 }
 
 test "a dropped order keeps its place in the queue, and no tug is taken off a berg for it" {
-  var season = thaw_with([(1, 1700.0, 700.0), (2, 2950.0, 1340.0), (3, 1180.0, 1370.0)])
+  var season = thaw_with(three_tows)
   run_to(edit season, at(2, 30))
   season.refuel(:puffin)
   while season.minute < at(3, 3) {
@@ -74,17 +58,17 @@ test "a dropped order keeps its place in the queue, and no tug is taken off a be
 }
 
 test "Refuel hands a berg to a free tug at once, even in a pause" {
-  var season = thaw_with([(1, 1700.0, 700.0)])
+  var season = thaw_with([(1, seal_bank)])
   run_to(edit season, at(3, 30))
   season.refuel(:puffin)
   expect duties(season) == [:running_home, :fetching] and walrus(season).berg == 1
 }
 
 test "a tug that has just enough to get home drops its berg, and the other ropes it afresh" {
-  var season = thaw_with([(4, 600.0, 1000.0)])
+  var season = thaw_with([(4, place_at(600.0, 1000.0))])
   run_until(edit season, it => walrus(it).berg is none)
   expect is_about(season.minute, at(6, 0), 15) and duties(season) == [:fetching, :running_home]
-  expect puffin(season).berg == 4 and season.fleet.orders.get(4) == Point.from_meters(600.0, 1000.0)
+  expect puffin(season).berg == 4 and season.fleet.orders.get(4) == place_at(600.0, 1000.0)
 
   var later = copy season
   run_until(edit later, it => puffin(it).is_alongside())
@@ -96,10 +80,6 @@ test "a tug that has just enough to get home drops its berg, and the other ropes
   run_until(edit season, it => walrus(it).fuel == 600)
   expect is_about(season.minute, at(6, 53), 15) and season.fleet.depot.liters <= 30
 }
-
-const too_much: List<(Int, F64, F64)> = [
-  (4, 600.0, 1000.0), (3, 3000.0, 1000.0), (2, 2950.0, 1340.0),
-]
 
 test "two long tows drain the depot, and the berg that waits behind them cancels the 11:00" {
   var season = thaw_with(too_much)
@@ -146,7 +126,7 @@ test "a tug that isn't full tops up at midnight, and can be sent out meanwhile" 
   expect season.fleet.tugs.all(
     tug => season.fleet.is_filling(tug) and not season.can_refuel(tug.name)
   )
-  season.order_tow(season.ice.bergs[0].id, Point.from_meters(2000.0, 1000.0))
+  season.order_tow(season.ice.bergs[0].id, place_at(2000.0, 1000.0))
   expect duties(season).has(:fetching)
 }
 
@@ -173,7 +153,7 @@ fn bring_puffin_home(edit season: Season) -> (Int, Int) {
 
 // Puffin has 409 liters, and is 54 minutes from home.
 fn sent_home_at_five() -> Season {
-  var season = thaw_with([(1, 1700.0, 700.0)])
+  var season = thaw_with([(1, seal_bank)])
   run_to(edit season, at(5, 0))
   season.refuel(:puffin)
   season
@@ -187,8 +167,8 @@ test "Hurry halves a run home, for half as much fuel again, and the next run is 
   expect season.minute == at(5, 41) and stocks(season)[2] == 328 and season.fleet.burned == 272
 
   run_to(edit season, at(6, 0))
-  season.order_tow(2, Point.from_meters(2950.0, 1340.0))
-  season.order_tow(7, Point.from_meters(1180.0, 1370.0))
+  season.order_tow(2, anvil)
+  season.order_tow(7, old_moraine)
   run_to(edit season, at(6, 20))
   season.refuel(:puffin)
   expect season.can_hurry(:puffin) and bring_puffin_home(edit season) == (at(6, 40), 560)
@@ -204,7 +184,7 @@ test "the odd minute at the end of a hurried run is an ordinary one" {
 }
 
 test "Hurry does nothing for a tug that isn't running home, or is hurrying already" {
-  var season = thaw_with([(1, 1700.0, 700.0)])
+  var season = thaw_with([(1, seal_bank)])
   while season.minute < at(6, 0) {
     if season.minute == at(5, 0) {
       season.refuel(:puffin)
@@ -219,7 +199,7 @@ test "Hurry does nothing for a tug that isn't running home, or is hurrying alrea
 }
 
 test "nor does it once the season is over" {
-  var season = thaw_with([(1, 1700.0, 700.0)])
+  var season = thaw_with([(1, seal_bank)])
   run_to(edit season, 3 * day - 10)
   season.refuel(:puffin)
   run_until(edit season, it => it.is_over())
@@ -228,7 +208,7 @@ test "nor does it once the season is over" {
 }
 
 test "Hurry leaves the queue as it is, and the other tug on its berg" {
-  var season = thaw_with([(1, 1700.0, 700.0), (2, 2950.0, 1340.0), (3, 1180.0, 1370.0)])
+  var season = thaw_with(three_tows)
   run_to(edit season, at(2, 30))
   orders = copy season.fleet.orders
   season.refuel(:puffin)
@@ -243,12 +223,13 @@ test "Hurry leaves the queue as it is, and the other tug on its berg" {
   expect puffin(season).berg == 1 and puffin(season).fuel == 600 and season.fleet.orders == orders
 }
 
-// Holds one minute to the ticket's words. Returns how many tugs got home in it.
+// A slow model of README.md's rules on fuel, to which it holds one minute. It has its own figures,
+// so that a slip in the code can't change both. Returns how many tugs got home in that minute.
 fn check_minute(before: Season, after: Season) -> Int {
   var depot = before.fleet.depot.liters, arrivals = 0
   if after.minute % 1440 == 0 { depot += [600, 900, 1200][Int(after.level)] }
   for i, was in before.fleet.tugs {
-    (tug, berth) = (after.fleet.tugs[i], Point.from_meters([2100.0, 2500.0][i], 1520.0))
+    (tug, berth) = (after.fleet.tugs[i], place_at([2100.0, 2500.0][i], 1520.0))
     is_racing = was.is_hurrying and was.run_home != 1
     if was.berg is none and was.place == berth {
       taken = min(20, min(depot, 600 - was.fuel))

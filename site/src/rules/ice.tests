@@ -1,3 +1,5 @@
+import ./season_helpers { seal_bank }
+
 // Drops in one berg, and returns the ice and all that was seen after this many hours.
 fn follow(
   units: Units,
@@ -44,8 +46,7 @@ test "melting makes a large berg both split and roll, and each piece has its own
 
 test "a berg that breaks up on a shoal never reaches deeper there, and nor do its pieces" {
   var ice = Ice(), rng = random.new(each(1..4)), splits = 0
-  var berg =
-    ice.add(2000, each(Posture.flat, Posture.tilted), Point.from_meters(1700.0, 700.0), edit rng)
+  var berg = ice.add(2000, each(Posture.flat, Posture.tilted), seal_bank, edit rng)
   for minute in 0..72 * 60 {
     seen = ice.pass_minute(minute, Map(), edit rng)
     for sighting in seen.filter(it => it.berg.id == berg.id) {

@@ -3,22 +3,15 @@ import ./currents { column_at }
 import ./ferry { Verdict }
 import ./fjord
 import ./point { meter }
-
-fn Season.run_until(edit self, minute: Int) {
-  while @minute < minute and not @is_over() { @pass_minute() }
-}
+import ./season_helpers { anvil, place_at, run_to, seal_bank, season_at }
 
 test "left alone, the opening ice lets the first sailing go and cancels the second" {
-  var season = Season(each(Level.thaw, Level.surge), each(1..6))
-  season.run_until(12 * hour)
+  season = season_at(each(Level.thaw, Level.surge), each(1..6), 12 * hour)
   expect season.ferry.log.map(it => it.verdict()) == [:on_time, :canceled]
 }
 
 test "putting the two nearest bergs aground saves the second sailing" {
-  var season = Season(:thaw, 1)
-  season.order_tow(1, Point.from_meters(1700.0, 700.0))
-  season.order_tow(2, Point.from_meters(2950.0, 1340.0))
-  season.run_until(11 * hour)
+  season = season_at(:thaw, 1, 11 * hour, tows: [(1, seal_bank), (2, anvil)])
   expect season.ferry.count(:on_time) == 2
   expect season.ice.bergs[0].is_aground() and season.ice.bergs[1].is_aground()
   expect season.logbook.tracks.count((_, track) => track.any(fix => fix.is_towed)) == 2
@@ -34,7 +27,7 @@ test "each sailing leaves in the first clear minute of its hour, or is canceled 
   var season = Season(:midsummer, 2), settled = 0
   for midnight in 0..5 * day by day {
     for due in [6, 11, 16, 21].map(hours => midnight + hours * hour) {
-      season.run_until(due - 1)
+      run_to(edit season, due - 1)
       for minute in due..=due + 60 {
         expect season.ferry.log.size == settled
         season.pass_minute()
@@ -53,8 +46,7 @@ test "each sailing leaves in the first clear minute of its hour, or is canceled 
 }
 
 test "a season ends with every sailing settled, and then nothing moves" {
-  var season = Season(:thaw, 1)
-  season.run_until(9 * day)
+  var season = season_at(:thaw, 1, 9 * day)
   expect season.minute == 3 * day - 1 and season.ferry.log.size == 12 and season.next_due() is none
   ended = copy season
   season.order_tow(season.ice.bergs[0].id, Point {})
@@ -63,8 +55,7 @@ test "a season ends with every sailing settled, and then nothing moves" {
 }
 
 test "every berg has an unbroken track, to where it is or was last seen" {
-  var season = Season(:thaw, 2)
-  season.run_until(3 * day)
+  season = season_at(:thaw, 2, 3 * day)
   var last_seen = Map.of(season.ice.bergs, berg => (berg.id, berg.place))
   for entry in season.logbook.entries {
     if entry.event is :sighting(seen) and seen.change is :melted | :went_to_sea {
@@ -137,7 +128,7 @@ test "in each minute of a day of orders, only a berg on a rope is pulled, and to
   while season.minute < day {
     if season.minute % 45 == 0 and rng.choice(season.ice.bergs) is some(berg) {
       x = F64(rng.between(700, 3800))
-      goal = Point.from_meters(x, fjord.across(x, rng.float()))
+      goal = place_at(x, fjord.across(x, rng.float()))
       if rng.chance(0.2) { season.cast_off(berg.id) } else { season.order_tow(berg.id, goal) }
     }
 
@@ -178,7 +169,7 @@ test "whatever is ordered, the ice stays on the water and no order outlives its 
       :tow(berg, x, y) =>
         season.order_tow(berg % 12, Point { x: Int(x) * 16 * meter, y: Int(y) * 8 * meter })
       :cast_off(berg) => season.cast_off(berg % 12)
-      :wait(minutes) => season.run_until(season.minute + minutes)
+      :wait(minutes) => run_to(edit season, season.minute + minutes)
     }
 
     expect season.ice.bergs.all(berg => fjord.is_water(berg.place))
@@ -195,7 +186,7 @@ test "a berg that gives way under tow throws off its rope" {
     expect not season.is_over()
     season.order_tow(
       2,
-      Point.from_meters(if season.minute / 100 % 2 == 0 { 1000.0 } else { 3900.0 }, 1000.0),
+      place_at(if season.minute / 100 % 2 == 0 { 1000.0 } else { 3900.0 }, 1000.0),
     )
     season.pass_minute()
   }
@@ -237,7 +228,7 @@ fn played(level: Level, seed: Int, until: Int = 7 * day) -> Season {
     id = rng.choice(season.ice.bergs)?.id else panic("there's always some ice")
     goal = Point { x: rng.between(500, 4000) * meter, y: rng.between(300, 1700) * meter }
     if rng.chance(0.2) { season.cast_off(id) } else { season.order_tow(id, goal) }
-    season.run_until(min(season.minute + 100, until))
+    run_to(edit season, min(season.minute + 100, until))
   }
 
   season
@@ -276,9 +267,7 @@ test "until a tug first turns for home, the tracks and sailings are as they were
 }
 
 test "with no orders, a whole season's tracks and sailings are as they were without fuel" {
-  var season = Season(:thaw, 1)
-  season.run_until(3 * day)
-  expect outcome_of(season) == (431686737, "0 x x x x 28 0 0 x 0 0 x")
+  expect outcome_of(season_at(:thaw, 1, 3 * day)) == (431686737, "0 x x x x 28 0 0 x 0 0 x")
 }
 
 // People share links to a season's ice, so these figures mustn't change.

@@ -1,7 +1,6 @@
 import random
 import ./season { Season }
-
-fn at(x: F64, y: F64) -> Point { Point.from_meters(x, y) }
+import ./season_helpers { mid_channel, place_at, seal_bank }
 
 // Each berg draws 70 m, and they're numbered from 1.
 fn bergs_at(places: [Point]) -> Ice {
@@ -23,28 +22,28 @@ fn finish(edit fleet: Fleet, edit ice: Ice) -> Int {
 }
 
 test "the nearer tug fetches a berg, ropes it and tows it to its goal" {
-  var fleet = Fleet(:thaw), ice = bergs_at([at(2500.0, 1000.0)])
-  fleet.order(1, at(2500.0, 750.0), ice)
+  var fleet = Fleet(:thaw), ice = bergs_at([place_at(2500.0, 1000.0)])
+  fleet.order(1, place_at(2500.0, 750.0), ice)
   expect fleet.tugs.map(tug => tug.duty()) == [:standing_by, :fetching]
 
   // That's 23 minutes to get there, 14 more to rope it, and 238 m at about 5.6 m a minute.
   expect 77 <= finish(edit fleet, edit ice) <= 85
 
   // It's let go within 12 m, and then drifts less than half a meter in the rest of that minute.
-  expect ice.bergs[0].place.distance_to(at(2500.0, 750.0)) <= 1250
+  expect ice.bergs[0].place.distance_to(place_at(2500.0, 750.0)) <= 1250
 }
 
 test "a tow onto a shoal ends where the berg grounds" {
-  var fleet = Fleet(:thaw), ice = bergs_at([at(1700.0, 1000.0)])
-  fleet.order(1, at(1700.0, 700.0), ice)
+  var fleet = Fleet(:thaw), ice = bergs_at([place_at(1700.0, 1000.0)])
+  fleet.order(1, seal_bank, ice)
   _ = finish(edit fleet, edit ice)
   expect ice.bergs[0].is_aground() and ice.bergs[0].place.y > 800 * meter
 }
 
 test "a third order waits for a tug, and a repeated order doesn't take a second one" {
   var fleet = Fleet(:thaw)
-  var ice = bergs_at([at(2000.0, 1000.0), at(2100.0, 900.0), at(2600.0, 1000.0)])
-  for id in [1, 1, 2, 3] { fleet.order(id, at(1500.0, 1000.0), ice) }
+  var ice = bergs_at([place_at(2000.0, 1000.0), place_at(2100.0, 900.0), place_at(2600.0, 1000.0)])
+  for id in [1, 1, 2, 3] { fleet.order(id, mid_channel, ice) }
   expect fleet.tugs.map(tug => tug.berg) == [1, 2] and fleet.waiting() == [3]
   fleet.cast_off(1, ice)
   expect fleet.tugs.map(tug => tug.berg) == [3, 2] and fleet.waiting().is_empty()
@@ -53,17 +52,17 @@ test "a third order waits for a tug, and a repeated order doesn't take a second 
 test "the oldest waiting order goes first, even if it has been given a new goal" {
   var fleet = Fleet(:thaw)
   ice = Season(:thaw, 1).ice
-  for id in 1..=5 { fleet.order(id, at(1500.0, 1000.0), ice) }
-  if each(false, true) { fleet.order(3, at(1400.0, 900.0), ice) }
+  for id in 1..=5 { fleet.order(id, mid_channel, ice) }
+  if each(false, true) { fleet.order(3, place_at(1400.0, 900.0), ice) }
   fleet.cast_off(1, ice)
   expect fleet.tugs.map(tug => tug.berg) == [3, 2] and fleet.waiting() == [4, 5]
 }
 
 test "as each tow ends, its tug takes the order that has waited longest" {
   var fleet = Fleet(:thaw)
-  var ice = bergs_at(List.filled_by(5, i => at(1800.0 + 200.0 * F64(i), 1000.0)))
+  var ice = bergs_at(List.filled_by(5, i => place_at(1800.0 + 200.0 * F64(i), 1000.0)))
   var rng = random.new(1), served = Set<Int>()
-  for id in [4, 1, 5, 2, 3] { fleet.order(id, at(2200.0, 900.0), ice) }
+  for id in [4, 1, 5, 2, 3] { fleet.order(id, place_at(2200.0, 900.0), ice) }
   for minute in 0..600 {
     for id in 1..=5 {
       if fleet.tug_on(id) is not none { _ = served.add(id) }
@@ -78,8 +77,8 @@ test "as each tow ends, its tug takes the order that has waited longest" {
 
 test "a heavy berg is slower to tow" {
   light = Berg { id: 1, ice: 64, posture: :flat, place: Point {} }
-  expect pull_on(light, at(500.0, 0.0)).x == 900
-  expect pull_on(Berg { ..light, ice: 1728 }, at(500.0, 0.0)).x == 500
+  expect pull_on(light, place_at(500.0, 0.0)).x == 900
+  expect pull_on(Berg { ..light, ice: 1728 }, place_at(500.0, 0.0)).x == 500
 }
 
 // Its depot has had all seven of the surge's rations.
@@ -93,17 +92,17 @@ test "a tow between any two places comes to an end, if the depot holds out" (
   from: (u8, u8),
   to: (u8, u8),
 ) {
-  start = fjord.off_the_rocks(at(F64(from.0) * 14.0, F64(from.1) * 8.0))
+  start = fjord.off_the_rocks(place_at(F64(from.0) * 14.0, F64(from.1) * 8.0))
   var fleet = well_stocked(), ice = bergs_at([start])
-  fleet.order(1, at(F64(to.0) * 15.0, F64(to.1) * 8.0), ice)
+  fleet.order(1, place_at(F64(to.0) * 15.0, F64(to.1) * 8.0), ice)
   _ = finish(edit fleet, edit ice)
 }
 
 test "a tow that takes more than the day's fuel keeps its order, and goes on after midnight" {
   var fleet = Fleet(:thaw)
-  var ice = bergs_at([fjord.off_the_rocks(at(3374.0, 0.0))])
+  var ice = bergs_at([fjord.off_the_rocks(place_at(3374.0, 0.0))])
   var rng = random.new(1)
-  fleet.order(1, at(405.0, 1328.0), ice)
+  fleet.order(1, place_at(405.0, 1328.0), ice)
   for minute in 0..1560 {
     _ = ice.pass_minute(minute, fleet.pass_minute(minute, ice).pulls, edit rng)
     if 900 <= minute <= 1440 { expect fleet.waiting() == [1] }
@@ -116,7 +115,7 @@ test "from anywhere, a tug gets home over the water at its usual speed" {
   name = each(Name.puffin, Name.walrus)
   for x in 300..=4100 by 50 {
     for y in 100..=1900 by 100 {
-      var tug = Tug { name, place: fjord.off_the_rocks(at(F64(x), F64(y))) }
+      var tug = Tug { name, place: fjord.off_the_rocks(place_at(F64(x), F64(y))) }
 
       meters = tug.place.distance_to(tug.name.berth()) / meter
       tug.turn_for_home()
@@ -138,7 +137,7 @@ test "from anywhere, a tug gets home over the water at its usual speed" {
 // Returns the tug as it was at the start of each minute, and then at its berth.
 fn run_home_with(fuel: Int, minutes: Size, hurries: Bool) -> List<Tug> {
   var fleet = Fleet(:thaw), run = List<Tug>()
-  fleet.tugs[0] = Tug { name: :puffin, place: at(3300.0, 320.0), fuel, run_home: minutes }
+  fleet.tugs[0] = Tug { name: :puffin, place: place_at(3300.0, 320.0), fuel, run_home: minutes }
   fleet.burned = tank_size - fuel
   loop {
     if hurries { fleet.hurry(:puffin) }
