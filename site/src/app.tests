@@ -1,5 +1,6 @@
 import test_tabs { css, wait }
-import ./helpers { clock, color_on, duties, hex, pixel_of, start_season }
+import ./helpers { clock, color_on, duties, hex, shallow_berg, start_season, tap_at }
+import ./rules/season_helpers { seal_bank }
 
 with test_tabs
 
@@ -21,12 +22,7 @@ test "on a phone the map stands on end, and two taps order a tow" {
   expect box.height > box.width and box.y + box.height <= 800.0
   expect not tab.overflows_horizontally(css("html"))
   expect hex(color_on(tab, "#scene", 1080.0, 930.0)) == "#f8fdff"
-  for (x, y) in [(1080.0, 930.0), (1700.0, 700.0)] {
-    (across, down) = pixel_of(tab, "#scene", x, y)
-    tab.finger_down(css("#scene"), across, down)
-    tab.finger_up()
-  }
-
+  for place in [shallow_berg, seal_bank] { tap_at(tab, place) }
   expect duties(tab) == ["Fetching berg 1", "Standing by"]
   tab.click("Chart")
   expect not tab.overflows_horizontally(css("html"))

@@ -1,10 +1,11 @@
 import test_tabs { BoundingBox, BrowserTab, css, wait }
 import ./helpers {
-  anvil, clock, color_on, deep_berg, drag, hex, idle_for, resume_season, start_season, windows,
+  clock, color_on, deep_berg, drag, hex, idle_for, resume_season, start_season, windows,
 }
 import ./rules/berg { Berg }
 import ./rules/ice { Change }
 import ./rules/point { Point, meter }
+import ./rules/season_helpers { Tow, anvil, berg_in, season_at }
 
 with test_tabs
 
@@ -32,11 +33,8 @@ fn has_ink(tab: BrowserTab, x: F64, y: F64, ink: Str) -> Bool {
 }
 
 // Returns where a berg is at this minute, from a season that's played without the page.
-fn place_of(id: Int, minute: Int, tows_to_anvil: Bool = false) -> (F64, F64) {
-  var model = season.Season(:thaw, 1)
-  if tows_to_anvil { model.order_tow(id, Point.from_meters(anvil.0, anvil.1)) }
-  while model.minute < minute { model.pass_minute() }
-  model.ice.find(id)?.place.in_meters() else panic("it has gone")
+fn place_of(id: Int, minute: Int, tows: [Tow] = []) -> (F64, F64) {
+  berg_in(season_at(:thaw, 1, minute, tows: tows), id).place.in_meters()
 }
 
 test "tracks are inked where the bergs went, in the color of their depth or of a tow" {
@@ -46,7 +44,7 @@ test "tracks are inked where the bergs went, in the color of their depth or of a
   idle_for(tab, 8)
   tab.click("Chart")
   (shallow, deep, towed) =
-    (place_of(1, 300), place_of(4, 400), place_of(2, 185, tows_to_anvil: true))
+    (place_of(1, 300), place_of(4, 400), place_of(2, 185, tows: [(2, anvil)]))
   expect has_ink(tab, shallow.0, shallow.1, Reach.shallow.ink)
   expect has_ink(tab, deep.0, deep.1, Reach.deep.ink)
   expect has_ink(tab, towed.0, towed.1, chart.tow_ink)
@@ -84,7 +82,7 @@ const more_below = "↓ Scroll for more of the 12 sailings"
 
 test "in a window of any shape, the list says so just when it has more sailings below" {
   set_time_limit(180s)
-  tab = resume_season("thaw", 1, 72 * 60 - 2)
+  tab = resume_season(:thaw, 1, 72 * 60 - 2)
   tab.press("p")
   wait(1s)
   expect tab.is_visible(more_below) and tab.bounding_box(css(".more")).y < 780.0

@@ -2,15 +2,12 @@ import json
 import random { Rng }
 import test_tabs { BrowserTab, css, open_blank_tab, open_tab, wait }
 import ./helpers {
-  click_at, clock, color_on, deep_berg, drag, duties, hex, idle_for, resume_season, seal_bank,
-  shallow_berg, start_season, stocks,
+  blank_tab, click_at, clock, color_on, deep_berg, diary_of, drag, duties, hex, keep, kept_diary,
+  kept_text, pause_after, press_each, resume_season, shallow_berg, start_season, stocks, third_berg,
 }
-import ./rules/season { Season }
+import ./rules/season_helpers { berg_in, mid_channel, place_at, seal_bank, season_at, three_tows }
 
 with test_tabs
-
-const third_berg = (720.0, 1120.0)
-const mid_channel = (1500.0, 1000.0)
 
 fn come_back(tab: BrowserTab) {
   tab.reload()
@@ -33,10 +30,8 @@ test "after a reload, a season comes back paused, with its orders in their turn"
 
 test "1 sends Puffin home, and a reload on the way changes nothing" {
   set_time_limit(120s)
-  tab = resume_season("thaw", 1, 150, tows: [
-    (1, 1700.0, 700.0), (2, 2950.0, 1340.0), (3, 1180.0, 1370.0),
-  ])
-  for key in ["1", "p"] { tab.press(key) }
+  tab = resume_season(:thaw, 1, 150, tows: three_tows)
+  press_each(tab, "1 p")
   wait(750ms)
   come_back(tab)
   expect clock(tab) == "Day 1 of 3 02:45"
@@ -49,10 +44,8 @@ test "1 sends Puffin home, and a reload on the way changes nothing" {
 
 test "a reload changes nothing for a tug that has just been hurried, or is on its way" {
   set_time_limit(120s)
-  tab = resume_season("thaw", 1, 150, tows: [
-    (1, 1700.0, 700.0), (2, 2950.0, 1340.0), (3, 1180.0, 1370.0),
-  ])
-  for key in ["1", "1"] { tab.press(key) }
+  tab = resume_season(:thaw, 1, 150, tows: three_tows)
+  press_each(tab, "1 1")
   for time in ["02:30", "02:40"] {
     come_back(tab)
     expect clock(tab) == "Day 1 of 3 {time}" and duties(tab)[0] == "Hurrying home"
@@ -75,8 +68,7 @@ test "a season that was kept before there was a Hurry resumes, and its tug can b
   set_time_limit(120s)
   (hurries, at_05_41, depot) =
     each((false, "368 liters", "355 liters"), (true, "399 liters", "339 liters"))
-  tab = open_blank_tab()
-  tab.set_frame_rate(4)
+  tab = blank_tab()
   tab.store(:local, "season", kept_on_the_way_home)
   tab.visit("/")
   expect offer_in(tab) == "Spring thaw, day 1, 05:21"
@@ -102,7 +94,7 @@ test "a season is kept from its first moment, and so is each order and cast-off 
   expect offer_in(tab) == "Spring thaw, day 1, 02:00"
 
   // No key reaches the season from the menu, and Escape goes back to it too.
-  for key in ["p", "n", "left", "t", "escape"] { tab.press(key) }
+  press_each(tab, "p n left t escape")
   for berg in [shallow_berg, deep_berg, third_berg] { drag(tab, berg, mid_channel) }
   tab.click("Cast off berg 1")
   come_back(tab)
@@ -112,14 +104,14 @@ test "a season is kept from its first moment, and so is each order and cast-off 
 
 test "opening the page starts no season, whatever is pressed in the menu" {
   tab = open_tab("/")
-  for key in ["n", "left", "t", "c"] { tab.press(key) }
+  press_each(tab, "n left t c")
   tab.reload()
   expect offer_in(tab) is none
 }
 
 test "a finished season isn't offered, and its score is kept though it was resumed" {
   set_time_limit(120s)
-  tab = resume_season("thaw", 1, 72 * 60 - 10)
+  tab = resume_season(:thaw, 1, 72 * 60 - 10)
   tab.press("p")
   wait(1s)
   expect clock(tab) == "Season over"
@@ -178,24 +170,22 @@ test "a season from before the tugs needed fuel isn't offered, and the menu says
 
 test "if the browser stores nothing, the game plays just as it otherwise would" {
   set_time_limit(120s)
-  full = open_blank_tab(browser: "full")
+  full = blank_tab(browser: "full")
   full.set_storage_full(true)
-  full.set_frame_rate(4)
   full.visit("/?ice=1")
   full.click("Start Spring thaw")
   roomy = start_season()
   for tab in [full, roomy] { drag(tab, deep_berg, mid_channel) }
   wait(3s)
   expect clock(full) == "Day 1 of 3 03:00" and full.screen() == roomy.screen()
-  expect full.stored(:local, "season") is none
+  expect kept_text(full) is none
 }
 
 test "of two tabs, the one that was played last is kept" {
   set_time_limit(120s)
   first = start_season()
   wait(1s)
-  second = open_blank_tab()
-  second.set_frame_rate(4)
+  second = blank_tab()
   second.visit("/")
   second.click("Back to this season")
   second.press("p")
@@ -211,7 +201,7 @@ test "of two tabs, the one that was played last is kept" {
   onlooker = open_tab("/")
   expect offer_in(onlooker) == "Spring thaw, day 1, 02:50"
 
-  drag(first, (1187.0, 910.0), mid_channel)
+  drag(first, place_at(1187.0, 910.0), mid_channel)
   come_back(second)
   expect clock(second) == "Day 1 of 3 02:40"
     and duties(second) == ["Fetching berg 1", "Standing by"]
@@ -221,16 +211,16 @@ const question = "Give up the unfinished season?"
 
 test "one click on a level doesn't end the season, but agreeing to give it up does" {
   set_time_limit(120s)
-  tab = resume_season("thaw", 1, 30 * 60)
-  for key in ["n", "left", "left", "t"] { tab.press(key) }
-  before = (tab.screen(), tab.stored(:local, "season"))
+  tab = resume_season(:thaw, 1, 30 * 60)
+  press_each(tab, "n left left t")
+  before = (tab.screen(), kept_text(tab))
   for uses_escape in [false, true] {
     tab.click("Menu")
     tab.click("Start Midsummer")
     expect tab.is_visible(question) and tab.is_focused("Keep it")
     if uses_escape { tab.press("escape") } else { tab.click("Keep it") }
     tab.click("Back to this season")
-    expect (tab.screen(), tab.stored(:local, "season")) == before
+    expect (tab.screen(), kept_text(tab)) == before
   }
 
   tab.click("Menu")
@@ -242,7 +232,7 @@ test "one click on a level doesn't end the season, but agreeing to give it up do
 }
 
 fn kept_ice(tab: BrowserTab) -> (Text, Int)? {
-  diary = try json.try_decode<Diary>(try tab.stored(:local, "season"))
+  diary = try kept_diary(tab)
   (diary.level.name, diary.seed)
 }
 
@@ -267,11 +257,10 @@ test "an address's ice waits behind a kept season, until its level is started" {
 
 test "no way of starting a season replaces another tab's without asking" {
   set_time_limit(120s)
-  finished = resume_season("thaw", 2, 72 * 60 - 2)
+  finished = resume_season(:thaw, 2, 72 * 60 - 2)
   finished.press("p")
   wait(500ms)
-  fresh = open_blank_tab()
-  fresh.set_frame_rate(4)
+  fresh = blank_tab()
   fresh.visit("/")
   start_season().close()
 
@@ -281,17 +270,6 @@ test "no way of starting a season replaces another tab's without asking" {
   fresh.click("Keep it")
   fresh.click("Start Midsummer")
   expect fresh.is_visible(question) and kept_ice(fresh) == ("thaw", 1)
-}
-
-// Lets a season that has just been set going run for this many minutes.
-fn pause_after(tab: BrowserTab, minutes: Int) {
-  wait(250ms * (minutes / 5))
-
-  // At this rate a frame is a minute.
-  tab.set_frame_rate(20)
-  wait(50ms * (minutes % 5))
-  tab.press("p")
-  tab.set_frame_rate(4)
 }
 
 // Goes to another of the game's addresses, gives up the season that's offered there, and starts a
@@ -307,7 +285,7 @@ test "Back offers the kept season, paused, and not the one that was given up for
   tab = start_season()
   wait(1s)
   give_up_for_surge(tab)
-  for key in ["n", "left", "left", "t"] { tab.press(key) }
+  press_each(tab, "n left left t")
   wait(5s)
   tab.press("p")
   (time, orders) = (clock(tab), duties(tab))
@@ -342,19 +320,14 @@ test "neither Back nor Forward winds back a season that was played on at another
 
 // A small window is quicker to draw.
 fn small_tab(browser: Str = "tab") -> BrowserTab {
-  tab = open_blank_tab(browser: browser)
-  tab.resize(390, 600)
-  tab.set_frame_rate(4)
-  tab
+  blank_tab(width: 390, height: 600, browser: browser)
 }
 
 // What a page may be doing as it's left.
 type Doing = unstarted | running | paused | fast | aiming | charting | in_menu | asking | finished
 
 fn take_up(tab: BrowserTab, doing: Doing) {
-  if doing == :finished {
-    keep(tab, Diary { level: :thaw, seed: 1, minute: 4318, has_fuel: true })
-  }
+  if doing == :finished { keep(tab, diary_of(:thaw, 1, 4318)) }
 
   tab.visit("/?ice=1")
   if doing == :unstarted { return }
@@ -364,7 +337,7 @@ fn take_up(tab: BrowserTab, doing: Doing) {
     :unstarted | :running => {}
     :paused | :finished => tab.press("p")
     :fast => tab.press("f")
-    :aiming => for key in ["n", "left"] { tab.press(key) }
+    :aiming => press_each(tab, "n left")
     :charting => tab.click("Chart")
     :in_menu => tab.click("Menu")
     :asking => for label in ["Menu", "Start Midsummer"] { tab.click(label) }
@@ -372,8 +345,6 @@ fn take_up(tab: BrowserTab, doing: Doing) {
 
   wait(500ms)
 }
-
-fn keep(tab: BrowserTab, diary: Diary) { tab.store(:local, "season", json.encode(diary)) }
 
 // Returns what a page shows after its menu is closed and after a spell of play, and whether a new
 // thaw then has the address's ice.
@@ -391,7 +362,7 @@ fn play_on(tab: BrowserTab) -> (List<Text>, Bool) {
 
 test "Back and Forward keep what's kept, and do as a reload does unless the season is over" {
   set_time_limit(120s)
-  surge = Diary { level: :surge, seed: 42, minute: 200, has_fuel: true }
+  surge = diary_of(:surge, 42, 200)
   doing = each(Doing.all)
   meanwhile: Text? = each(none, json.encode(surge))
 
@@ -400,12 +371,12 @@ test "Back and Forward keep what's kept, and do as a reload does unless the seas
   tab = small_tab()
   if is_forward { tab.visit("/?season=surge") }
   take_up(tab, doing)
-  (left, own) = (tab.screen(), tab.stored(:local, "season"))
+  (left, own) = (tab.screen(), kept_text(tab))
   if is_forward { tab.back() } else { tab.visit("/?season=surge") }
   tab.store(:local, "season", meanwhile)
   if is_forward { tab.forward() } else { tab.back() }
   wait(1s)
-  expect tab.stored(:local, "season") == meanwhile
+  expect kept_text(tab) == meanwhile
 
   if doing == :finished {
     expect tab.screen() == left and clock(tab) == "Season over"
@@ -420,10 +391,8 @@ test "Back and Forward keep what's kept, and do as a reload does unless the seas
 
 test "a finished season takes no order, and leaves another tab's season kept" {
   set_time_limit(120s)
-  first = resume_season("thaw", 1, 72 * 60 - 10)
-  var model = Season(:thaw, 1)
-  while model.minute < 72 * 60 - 10 { model.pass_minute() }
-  berg = model.ice.find(2)?.place.in_meters() else panic("it has gone")
+  first = resume_season(:thaw, 1, 72 * 60 - 10)
+  berg = berg_in(season_at(:thaw, 1, 72 * 60 - 10), 2).place
   drag(first, berg, mid_channel)
   first.press("p")
   wait(1s)
@@ -443,8 +412,8 @@ test "a finished season takes no order, and leaves another tab's season kept" {
   }
 
   drag(first, berg, seal_bank)
-  click_at(first, berg.0, berg.1)
-  for key in ["c", "1", "2", "n", "left", "t", "p"] { first.press(key) }
+  click_at(first, berg)
+  press_each(first, "c 1 2 n left t p")
   expect first.texts(css(".tugs")) == card
   expect first.is_disabled("Cast off berg 2")
   first.reload()
@@ -506,13 +475,13 @@ test "however a season is started, the last question names the one that it repla
 
   // Another tab keeps a surge, before the question or while it's open. A frozen tab doesn't hear.
   (is_while_asking, is_heard) = (each(false, true), each(false, true))
-  surge = json.encode(Diary { level: :surge, seed: 42, minute: 720, has_fuel: true })
+  surge = diary_of(:surge, 42, 720)
   tab = small_tab()
   take_up(tab, doing)
-  keep(tab, Diary { level: :midsummer, seed: 5, minute: 300, has_fuel: true })
-  if not is_while_asking { tab.store(:local, "season", surge, is_heard: is_heard) }
+  keep(tab, diary_of(:midsummer, 5, 300))
+  if not is_while_asking { keep(tab, surge, is_heard: is_heard) }
   for label in steps.split_text(", ") { tab.click(label) }
-  if is_while_asking { tab.store(:local, "season", surge, is_heard: is_heard) }
+  if is_while_asking { keep(tab, surge, is_heard: is_heard) }
   expect give_up_all(tab).contains("in progress: The surge, day 1, 12:00.")
   expect not tab.is_visible(question) and kept_ice(tab) != ("surge", 42)
 }
@@ -520,7 +489,7 @@ test "however a season is started, the last question names the one that it repla
 test "a tab whose season wouldn't fit in the store asks about the one that's there" {
   tab = small_tab()
   take_up(tab, :paused)
-  keep(tab, Diary { level: :surge, seed: 42, minute: 720, has_fuel: true })
+  keep(tab, diary_of(:surge, 42, 720))
   tab.set_storage_full(true)
   tab.press("p")
   wait(500ms)

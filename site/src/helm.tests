@@ -1,11 +1,10 @@
-import json
 import test_tabs { BrowserTab, css, wait }
 import ./helpers {
-  anvil, click_at, clock, color_on, deep_berg, drag, duties, pixel_of, point_at, resume_season,
-  seal_bank, shallow_berg, start_season,
+  click_at, clock, color_on, deep_berg, drag, duties, kept_diary, point_at, resume_season,
+  shallow_berg, slide_to, start_season, tap_at, touch,
 }
-import ./rules/diary { Diary }
 import ./rules/season { Season }
+import ./rules/season_helpers { anvil, berg_in, mid_channel, place_at, seal_bank, season_at }
 import ./rules/supply { Level }
 
 with test_tabs
@@ -26,19 +25,19 @@ test "dragging a berg sends the nearer tug, which ropes it, tows it and stands b
 
 test "a click on a berg and one on the water do the same, and a further click does nothing" {
   tab = start_season()
-  click_at(tab, 1080.0, 930.0)
+  click_at(tab, shallow_berg)
   expect duties(tab) == idle
-  click_at(tab, 1700.0, 700.0)
+  click_at(tab, seal_bank)
   expect duties(tab) == ["Fetching berg 1", "Standing by"]
   tab.click("Cast off berg 1")
-  click_at(tab, 1700.0, 700.0)
+  click_at(tab, seal_bank)
   expect duties(tab) == idle
 }
 
 test "a third order waits its turn, and casting off frees a tug for it" {
   tab = start_season()
   tab.click("Pause")
-  for berg in [shallow_berg, shallow_berg, deep_berg, (3620.0, 1180.0)] {
+  for berg in [shallow_berg, shallow_berg, deep_berg, place_at(3620.0, 1180.0)] {
     drag(tab, berg, seal_bank)
   }
 
@@ -49,18 +48,18 @@ test "a third order waits its turn, and casting off frees a tug for it" {
 
 test "a drag that ends off the map, or back on its berg, orders nothing" {
   tab = start_season()
-  point_at(tab, 1080.0, 930.0)
+  point_at(tab, shallow_berg)
   tab.pointer_down()
-  point_at(tab, 1700.0, 700.0)
-  point_at(tab, 1080.0, each(-100.0, 930.0))
+  point_at(tab, seal_bank)
+  point_at(tab, place_at(1080.0, each(-100.0, 930.0)))
   tab.pointer_up()
-  click_at(tab, 1700.0, 700.0)
+  click_at(tab, seal_bank)
   expect duties(tab) == idle
 }
 
 test "a press that's held still orders nothing, though the berg drifts out from under it" {
   tab = start_season()
-  point_at(tab, 1080.0, 930.0)
+  point_at(tab, shallow_berg)
   tab.pointer_down()
   wait(4s)
   tab.pointer_up()
@@ -73,64 +72,50 @@ test "choosing a berg shades just the water that's too shallow for it, until it'
   wait(500ms)
   (shallower, deeper) =
     (color_on(tab, "#scene", 2440.0, 700.0), color_on(tab, "#scene", 2440.0, 775.0))
-  click_at(tab, 2980.0, 930.0)
+  click_at(tab, deep_berg)
   wait(500ms)
 
   // It draws 142 m, and these are on the ledges of 110 m and 160 m.
   expect color_on(tab, "#scene", 2440.0, 700.0) != shallower
     and color_on(tab, "#scene", 2440.0, 775.0) == deeper
-  click_at(tab, 2980.0, 930.0)
+  click_at(tab, deep_berg)
   wait(500ms)
   expect color_on(tab, "#scene", 2440.0, 700.0) == shallower
 }
 
 test "time runs at a quarter speed while a tow is aimed" {
   tab = start_season()
-  click_at(tab, 1080.0, 930.0)
-  point_at(tab, 1700.0, 700.0)
+  click_at(tab, shallow_berg)
+  point_at(tab, seal_bank)
   wait(4s)
   expect clock(tab) == "Day 1 of 3 02:20"
 }
 
-fn touch(tab: BrowserTab, place: (F64, F64), finger: Int) {
-  (across, down) = pixel_of(tab, "#scene", place.0, place.1)
-  tab.finger_down(css("#scene"), across, down, finger: finger)
-}
-
 test "a second finger doesn't disturb a drag" {
   tab = start_season()
-  touch(tab, shallow_berg, 1)
-  touch(tab, deep_berg, 2)
+  touch(tab, shallow_berg)
+  touch(tab, deep_berg, finger: 2)
   tab.finger_up(finger: 2)
-  (across, down) = pixel_of(tab, "#scene", 1700.0, 700.0)
-  tab.finger_move(css("#scene"), across, down)
-  tab.finger_up()
+  slide_to(tab, seal_bank)
   expect duties(tab) == ["Fetching berg 1", "Standing by"]
 }
 
-fn tap_at(tab: BrowserTab, place: (F64, F64)) {
-  touch(tab, place, 1)
-  tab.finger_up()
-}
-
-fn slide(tab: BrowserTab, from: (F64, F64), to: (F64, F64)) {
-  touch(tab, from, 1)
-  (across, down) = pixel_of(tab, "#scene", to.0, to.1)
-  tab.finger_move(css("#scene"), across, down)
-  tab.finger_up()
+fn slide(tab: BrowserTab, from: Point, to: Point) {
+  touch(tab, from)
+  slide_to(tab, to)
 }
 
 // Returns the number of the berg that has the card beside the map.
 fn berg_shown(tab: BrowserTab) -> Int? { tab.texts(css(".berg h2"))[0].words().list()[1].to_int() }
 
 // On day 3 at 12:40 of this thaw, bergs 9 and 33 are both here, and berg 11's edge reaches it.
-fn thaw_with_twins() -> BrowserTab { resume_season("thaw", 37, 60 * 60 + 40) }
-const twins = (1665.0, 781.0)
+fn thaw_with_twins() -> BrowserTab { resume_season(:thaw, 37, 60 * 60 + 40) }
+const twins = place_at(1665.0, 781.0)
 
 test "of two bergs on one spot, a second drag takes the one that has no order" {
   set_time_limit(120s)
   tab = thaw_with_twins()
-  for _ in 0..2 { drag(tab, twins, (1700.0, 600.0)) }
+  for _ in 0..2 { drag(tab, twins, place_at(1700.0, 600.0)) }
   expect duties(tab) == ["Fetching berg 9", "Fetching berg 33"]
 }
 
@@ -139,40 +124,37 @@ test "clicks go through the bergs under the pointer and let go, and a drag takes
   tab = thaw_with_twins()
   in_turn: List<Int?> = [9, 33, 11, none, 9, 33]
   for berg in in_turn {
-    click_at(tab, twins.0, twins.1)
+    click_at(tab, twins)
     expect berg_shown(tab) == berg
   }
 
-  drag(tab, twins, (1700.0, 600.0))
+  drag(tab, twins, place_at(1700.0, 600.0))
   expect duties(tab) == ["Fetching berg 33", "Standing by"]
 }
 
 test "a first click takes the nearest berg, though one that's chosen reaches there too" {
   set_time_limit(120s)
   tab = thaw_with_twins()
-  var model = Season(:thaw, 37)
-  while model.minute < 60 * 60 + 40 { model.pass_minute() }
-  (x, y) = model.ice.find(11)?.place.in_meters() else panic("it has gone")
-  click_at(tab, x, y)
+  click_at(tab, berg_in(season_at(:thaw, 37, 60 * 60 + 40), 11).place)
   expect berg_shown(tab) == 11
-  click_at(tab, twins.0, twins.1)
+  click_at(tab, twins)
   expect berg_shown(tab) == 9
 
   // A drag takes the chosen berg even where another is nearer.
-  for _ in 0..2 { click_at(tab, twins.0, twins.1) }
-  drag(tab, twins, (1700.0, 600.0))
+  for _ in 0..2 { click_at(tab, twins) }
+  drag(tab, twins, place_at(1700.0, 600.0))
   expect duties(tab) == ["Fetching berg 11", "Standing by"]
 }
 
 test "on a phone, a second tap chooses the berg underneath, and a drag then orders it" {
   set_time_limit(120s)
-  tab = resume_season("surge", 9, 49 * 60 + 20, width: 390)
+  tab = resume_season(:surge, 9, 49 * 60 + 20, width: 390)
   for berg in [10, 43] {
-    tap_at(tab, (1597.0, 744.0))
+    tap_at(tab, place_at(1597.0, 744.0))
     expect berg_shown(tab) == berg
   }
 
-  slide(tab, (1597.0, 744.0), (1500.0, 1000.0))
+  slide(tab, place_at(1597.0, 744.0), mid_channel)
   expect duties(tab) == ["Fetching berg 43", "Standing by"]
 }
 
@@ -193,21 +175,20 @@ fn season_with_a_pile(level: Level) -> Season {
 }
 
 fn last_towed(tab: BrowserTab) -> Int? {
-  diary = try json.try_decode<Diary>(try tab.stored(:local, "season"))
-  if diary.orders.last()?.command is some(:tow(berg, _)) { berg } else { none }
+  if (try kept_diary(tab)).orders.last()?.command is some(:tow(berg, _)) { berg } else { none }
 }
 
-const far_from_ice = (2000.0, 100.0)
+const far_from_ice = place_at(2000.0, 100.0)
 
 test "every berg in a crowded fjord can be given an order by mouse alone, and by finger alone" {
   set_time_limit(300s)
   (model, is_by_finger) = (season_with_a_pile(each(Level.all)), each(false, true))
   width = if is_by_finger { 390 } else { 1024 }
-  tab = resume_season(model.level.name, model.seed, model.minute, width: width)
+  tab = resume_season(model.level, model.seed, model.minute, width: width)
   for berg in model.ice.bergs {
-    place = berg.place.in_meters()
+    place = berg.place
     for _ in model.ice.bergs {
-      if is_by_finger { tap_at(tab, place) } else { click_at(tab, place.0, place.1) }
+      if is_by_finger { tap_at(tab, place) } else { click_at(tab, place) }
       if berg_shown(tab) == berg.id { break }
     }
 

@@ -1,13 +1,11 @@
 import test_tabs { BrowserTab, css, wait }
 import ./helpers {
-  click_at, clock, duties, hex, idle_for, pixel_of, point_at, resume_season, start_season, windows,
+  click_at, clock, duties, hex, idle_for, kept_text, pixel_of, point_at, press_each, resume_season,
+  shallow_berg, start_season, windows,
 }
+import ./rules/season_helpers { anvil, place_at, seal_bank }
 
 with test_tabs
-
-fn press_each(tab: BrowserTab, names: Str) {
-  for name in names.split(' ') { tab.press(name) }
-}
 
 test "P pauses and F speeds up" {
   tab = start_season()
@@ -36,7 +34,7 @@ test "N goes round all the bergs, and C casts one off" {
   expect tab.has_text(css(".berg h2"), "Berg 1 ")
   press_each(tab, "left t")
   expect duties(tab)[0] == "Fetching berg 1"
-  click_at(tab, 1080.0, 930.0)
+  click_at(tab, shallow_berg)
   tab.press("c")
   expect duties(tab)[0] == "Standing by"
 }
@@ -52,12 +50,12 @@ test "a held N repeats, and so does a held arrow" {
 
   for tab in [held, pressed] { tab.press("t") }
   expect duties(held).has("Fetching berg 3")
-  expect held.stored(:local, "season") == pressed.stored(:local, "season")
+  expect kept_text(held) == kept_text(pressed)
 }
 
 test "2 sends Walrus home, and holding it down doesn't send it back again" {
   set_time_limit(120s)
-  tab = resume_season("thaw", 1, 125, tows: [(1, 1700.0, 700.0), (2, 2950.0, 1340.0)])
+  tab = resume_season(:thaw, 1, 125, tows: [(1, seal_bank), (2, anvil)])
   tab.press("p")
   tab.key_down("2")
   expect duties(tab) == ["Fetching berg 1", "Running home", "Berg 2"]
@@ -68,21 +66,21 @@ test "2 sends Walrus home, and holding it down doesn't send it back again" {
 
 test "a second press of 1 hurries Puffin, but holding it down doesn't, and a third does nothing" {
   set_time_limit(120s)
-  tab = resume_season("thaw", 1, 5 * 60, tows: [(1, 1700.0, 700.0)])
+  tab = resume_season(:thaw, 1, 5 * 60, tows: [(1, seal_bank)])
   tab.key_down("1")
   for _ in 0..3 { tab.key_repeat("1") }
   tab.key_up("1")
   expect duties(tab)[0] == "Running home" and not tab.is_disabled("Hurry Puffin")
   tab.press("1")
   expect duties(tab) == ["Hurrying home", "Standing by"]
-  before = (tab.screen(), tab.stored(:local, "season"))
+  before = (tab.screen(), kept_text(tab))
   tab.press("1")
-  expect (tab.screen(), tab.stored(:local, "season")) == before
+  expect (tab.screen(), kept_text(tab)) == before
 }
 
 test "holding Enter on Refuel doesn't go on to press Hurry" {
   set_time_limit(120s)
-  tab = resume_season("thaw", 1, 5 * 60, tows: [(1, 1700.0, 700.0)])
+  tab = resume_season(:thaw, 1, 5 * 60, tows: [(1, seal_bank)])
   tab.focus("Refuel Puffin")
   tab.key_down("enter")
   tab.key_repeat("enter")
@@ -101,9 +99,9 @@ test "the menu's list of keys mentions Hurry" {
 
 test "Escape abandons a drag" {
   tab = start_season()
-  point_at(tab, 1080.0, 930.0)
+  point_at(tab, shallow_berg)
   tab.pointer_down()
-  point_at(tab, 1700.0, 700.0)
+  point_at(tab, seal_bank)
   tab.press("escape")
   tab.pointer_up()
   expect duties(tab) == ["Standing by", "Standing by"]
@@ -111,7 +109,7 @@ test "Escape abandons a drag" {
 
 test "a chosen berg that goes to sea can no longer be ordered about" {
   tab = start_season()
-  click_at(tab, 2640.0, 720.0)
+  click_at(tab, place_at(2640.0, 720.0))
   expect tab.has_text(css(".berg h2"), "Berg 6 ")
   idle_for(tab, 14)
   expect tab.is_visible("Drag a berg to tow it")
@@ -126,7 +124,7 @@ test "where the map stands on end, Down aims down it and toward the sea" {
   tab.press("p")
 
   // Berg 1 began at (1080, 930), so the aim was 300 m further along the channel.
-  point_at(tab, 1420.0, 910.0)
+  point_at(tab, place_at(1420.0, 910.0))
   expect tab.has_text(css(".berg h2"), "Berg 1 ") and duties(tab)[0] == "Standing by"
 }
 
@@ -195,7 +193,7 @@ test "once the season is over, no key changes anything" {
 }
 
 test "N comes first to the bergs that will stop the next sailing, at whatever minute of its wait" {
-  tab = resume_season("thaw", 44, 61 * 60)
+  tab = resume_season(:thaw, 44, 61 * 60)
   expect clock(tab) == "Day 3 of 3 13:00"
   for id in [13, 30] {
     tab.press("n")

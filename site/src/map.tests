@@ -1,11 +1,12 @@
 import test_tabs { BoundingBox, BrowserTab, css, wait }
 import ./helpers {
-  click_at, color_on, hex, idle_for, pixel_of, point_at, resume_season, start_season, windows,
+  click_at, color_on, deep_berg, hex, idle_for, pixel_of, point_at, resume_season, start_season,
+  windows,
 }
 import ./paint/boats
 import ./paint/labels { Label }
 import ./rules/forecast { Lookout }
-import ./rules/season { Season }
+import ./rules/season_helpers { anvil, long_tows, place_at, seal_bank, season_at }
 import ./rules/tugs { Name }
 
 with test_tabs
@@ -55,28 +56,28 @@ test "a berg is tagged if it will block a sailing, until a tow that prevents it 
   expect tag_color(tab, 1080.0, 848.0, 12.0) == scene.warning_color
   expect tag_color(tab, 2980.0, 866.0, 12.0) == scene.warning_color
   expect tag_color(tab, 3620.0, 1124.0, 12.0) != scene.warning_color
-  click_at(tab, 2980.0, 930.0)
-  click_at(tab, 2950.0, 1340.0)
+  click_at(tab, deep_berg)
+  click_at(tab, anvil)
   expect tag_color(tab, 2980.0, 866.0, 12.0) != scene.warning_color
 }
 
 test "the tag on an aim tells a tow that blocks a sailing from one that grounds or misses" {
   tab = start_season()
   tab.press("p")
-  click_at(tab, 2980.0, 930.0)
+  click_at(tab, deep_berg)
   for (x, y, color) in [
     (2650.0, 1000.0, "#ffc247"), (2950.0, 1400.0, "#f3dfa8"), (3600.0, 950.0, "#8ff0d8"),
   ] {
-    point_at(tab, x, y)
+    point_at(tab, place_at(x, y))
     expect tag_color(tab, x, y - 64.0, 22.0 + 17.0) == color
     expect tag_color(tab, x, y - 64.0, 22.0) == plans.burn_color
   }
 }
 
 test "an aim that would wait for fuel has a line that warns of it" {
-  tab = resume_season("thaw", 1, 120, tows: [(4, 600.0, 1000.0), (3, 3000.0, 1000.0)])
-  click_at(tab, 2980.0, 930.0)
-  point_at(tab, 2950.0, 1340.0)
+  tab = resume_season(:thaw, 1, 120, tows: long_tows)
+  click_at(tab, deep_berg)
+  point_at(tab, anvil)
   expect [2.0, 1.0, 0.0].map(line => tag_color(tab, 2950.0, 1340.0 - 64.0, 22.0 + 17.0 * line))
     == [scene.warning_color, plans.burn_color, plans.shortage_color]
 }
@@ -89,8 +90,8 @@ test "a berg that's holding the ferry keeps its tag, and no aim for it says that
 
   // Berg 1 has a radius of 79 m, and is about to drift clear.
   expect tag_color(tab, 2484.0, 895.0 - 79.0, 12.0) == scene.danger_color
-  click_at(tab, 2484.0, 895.0)
-  point_at(tab, 3000.0, 700.0)
+  click_at(tab, place_at(2484.0, 895.0))
+  point_at(tab, place_at(3000.0, 700.0))
   expect tag_color(tab, 3000.0, 700.0 - 79.0, 22.0 + 17.0) == scene.warning_color
 }
 
@@ -110,9 +111,8 @@ fn has_tag(tab: BrowserTab, label: Label) -> Bool {
 test "in a crowd, each tag is drawn whole in its own place, and clear of the notice of a pause" {
   set_time_limit(180s)
   (minute, width) = (82 * 60 + 20, each(390, 1280))
-  tab = resume_season("surge", 2, minute, width: width)
-  var model = Season(:surge, 2)
-  while model.minute < minute { model.pass_minute() }
+  tab = resume_season(:surge, 2, minute, width: width)
+  model = season_at(:surge, 2, minute)
 
   (map, notice) = (tab.bounding_box(css("#scene")), tab.bounding_box(css(".paused")))
   size = (Size(map.width.to_int_clamped()), Size(map.height.to_int_clamped()))
@@ -137,7 +137,7 @@ fn gauge_at(tab: BrowserTab, tug: Name, x: F64, y: F64) -> Int {
 
 test "each tug has a gauge of its fuel, which is just as large on a phone" {
   set_time_limit(180s)
-  tab = resume_season("thaw", 1, 5 * 60, width: each(390, 1280), tows: [(1, 1700.0, 700.0)])
+  tab = resume_season(:thaw, 1, 5 * 60, width: each(390, 1280), tows: [(1, seal_bank)])
   tab.press("1")
   tab.press("p")
   wait(2750ms)
@@ -150,7 +150,7 @@ test "each tug has a gauge of its fuel, which is just as large on a phone" {
 }
 
 test "each berth is ringed in its tug's color, while the tugs are away" {
-  tab = resume_season("thaw", 1, 3 * 60, tows: [(1, 1700.0, 700.0), (2, 2950.0, 1340.0)])
+  tab = resume_season(:thaw, 1, 3 * 60, tows: [(1, seal_bank), (2, anvil)])
   expect shown(tab, 2100.0 - 58.0, 1520.0) == boats.color_of(:puffin)
   expect shown(tab, 2500.0 + 58.0, 1520.0) == boats.color_of(:walrus)
 }
@@ -199,7 +199,7 @@ fn brightness(tab: BrowserTab, x: F64, y: F64) -> F64 {
 
 test "each shoal's name stands out, at noon and in the darkest hour" {
   set_time_limit(180s)
-  tab = resume_season("thaw", 1, each(12, 23) * 60)
+  tab = resume_season(:thaw, 1, each(12, 23) * 60)
   for shoal in fjord.shoals {
     row = List.filled_by(24, i => brightness(tab, shoal.x + 4.15 * F64(i), shoal.y + 4.0))
 

@@ -1,6 +1,8 @@
 import test_tabs { css, open_tab, wait }
-import ./helpers { anvil, clock, deep_berg, drag, duties, idle_for, resume_season, start_season }
-import ./rules/season
+import ./helpers {
+  clock, deep_berg, drag, duties, idle_for, press_each, resume_season, start_season,
+}
+import ./rules/season_helpers { anvil, seal_bank, season_at }
 import ./wording
 
 with test_tabs
@@ -42,8 +44,7 @@ test "a season ends on its chart, and its score is kept if it's the best" {
   tab.store(:local, "records", `{"best":{"thaw":{"sailed":2,"on_time":2}}}`)
   idle_for(tab, 71)
 
-  var model = season.Season(:thaw, 1)
-  while not model.is_over() { model.pass_minute() }
+  model = season_at(:thaw, 1, 72 * 60)
   ran = model.ferry.log.count(it => it.outcome is :sailed(_))
   on_time = model.ferry.log.count(it => it.outcome == :sailed(it.due))
   expect 2 < on_time < ran < 8
@@ -70,7 +71,7 @@ test "a season ends on its chart, and its score is kept if it's the best" {
 
 test "the result gives the fuel burned, and that's kept with the score" {
   set_time_limit(120s)
-  tab = resume_season("thaw", 1, 72 * 60 - 2, tows: [(1, 1700.0, 700.0)])
+  tab = resume_season(:thaw, 1, 72 * 60 - 2, tows: [(1, seal_bank)])
   tab.press("p")
   wait(500ms)
   expect tab.is_visible("The tugs burned 191 liters of fuel.")
@@ -79,8 +80,8 @@ test "the result gives the fuel burned, and that's kept with the score" {
 
 test "what a Hurry burns counts in the result and the score" {
   set_time_limit(180s)
-  tab = resume_season("thaw", 1, 70 * 60, tows: [(1, 1700.0, 700.0)])
-  for key in ["1", "1", "p"] { tab.press(key) }
+  tab = resume_season(:thaw, 1, 70 * 60, tows: [(1, seal_bank)])
+  press_each(tab, "1 1 p")
   idle_for(tab, 3)
   expect tab.is_visible("The tugs burned 272 liters of fuel.")
   expect tab.stored(:local, "records") is some(kept) and kept.contains(`"fuel":272`)

@@ -1,9 +1,10 @@
 import test_tabs { css, wait }
 import ./helpers {
-  anvil, clock, color_on, deep_berg, drag, duties, hex, idle_for, point_at, resume_season,
-  seal_bank, shallow_berg, start_season, stocks,
+  clock, color_on, deep_berg, drag, duties, hex, idle_for, point_at, press_each, resume_season,
+  shallow_berg, start_season, stocks,
 }
 import ./paint/chart
+import ./rules/season_helpers { anvil, cod_ledge, place_at, seal_bank, too_much }
 
 with test_tabs
 
@@ -36,13 +37,13 @@ test "putting the two tagged bergs aground, as the page advises, saves that sail
 
 test "pointing at a berg gives its figures" {
   tab = start_season()
-  point_at(tab, 2980.0, 930.0)
+  point_at(tab, deep_berg)
 
   // 1700 units make a cube of 119 m, and an upright berg draws 1.2 times that.
   expect tab.texts(css(".berg dd")) == ["142 m", "220 m", "1700 units"]
   expect tab.has_text(css(".berg h2"), "m an hour inland")
   expect tab.texts(css(".berg p")) == ["On course to block the 11:00"]
-  point_at(tab, 1090.0, 1300.0)
+  point_at(tab, place_at(1090.0, 1300.0))
   expect tab.texts(css(".berg h2")) == ["Berg 5 aground"]
   expect tab.texts(css(".berg dd")) == ["67 m", "40 m", "900 units"]
   expect tab.texts(css(".berg p")) == ["On course to miss the ferry."]
@@ -54,7 +55,7 @@ test "a berg that's holding the ferry isn't said to miss it, though it will clea
   wait(1s)
   tab.press("p")
   expect tab.is_visible("Held by bergs 1 and 2. It waits until 12:00.")
-  point_at(tab, 2480.0, 895.0)
+  point_at(tab, place_at(2480.0, 895.0))
   expect tab.has_text(css(".berg h2"), "Berg 1 ")
   expect tab.texts(css(".berg p")) == ["On course to block the 11:00"]
 }
@@ -75,7 +76,7 @@ test "a berg that's calved aground is reported aground, and marked so on the cha
 
 test "the tugs' card follows a tug home and through its refill" {
   set_time_limit(120s)
-  tab = resume_season("thaw", 1, 5 * 60, tows: [(1, 1700.0, 700.0)])
+  tab = resume_season(:thaw, 1, 5 * 60, tows: [(1, seal_bank)])
   expect stocks(tab) == ["600 liters", "409 liters", "600 liters"]
   expect tab.is_disabled("Refuel Walrus")
   tab.click("Refuel Puffin")
@@ -92,7 +93,7 @@ test "the tugs' card follows a tug home and through its refill" {
 
 test "Refuel turns into Hurry for the run home, which is off once it has been pressed" {
   set_time_limit(120s)
-  tab = resume_season("thaw", 1, 5 * 60, tows: [(1, 1700.0, 700.0)])
+  tab = resume_season(:thaw, 1, 5 * 60, tows: [(1, seal_bank)])
   tab.click("Refuel Puffin")
   expect tab.texts(css(".tank button")) == ["Hurry", "Refuel"]
   tab.click("Hurry Puffin")
@@ -111,23 +112,19 @@ test "Refuel turns into Hurry for the run home, which is off once it has been pr
 
 test "a Hurry that will save a sailing changes the berg's card at once, in a pause" {
   set_time_limit(120s)
-  tab = resume_season("thaw", 1, 9 * 60 + 15, tows: [(1, 1700.0, 700.0), (4, 3350.0, 640.0)])
-  for key in ["1", "2"] { tab.press(key) }
-  drag(tab, (2585.0, 995.0), anvil)
-  point_at(tab, 2585.0, 995.0)
+  tab = resume_season(:thaw, 1, 9 * 60 + 15, tows: [(1, seal_bank), (4, cod_ledge)])
+  press_each(tab, "1 2")
+  drag(tab, place_at(2585.0, 995.0), anvil)
+  point_at(tab, place_at(2585.0, 995.0))
   expect tab.texts(css(".berg p")) == ["On course to block the 11:00"]
   tab.press("1")
   expect tab.texts(css(".berg p")) == ["On course to miss the ferry."]
   expect duties(tab) == ["Hurrying home", "Running home", "Berg 2"]
 }
 
-const too_much: List<(Int, F64, F64)> = [
-  (4, 600.0, 1000.0), (3, 3000.0, 1000.0), (2, 2950.0, 1340.0),
-]
-
 test "the tugs' card says when they're waiting for fuel" {
   set_time_limit(120s)
-  tab = resume_season("thaw", 1, 10 * 60 + 30, tows: too_much)
+  tab = resume_season(:thaw, 1, 10 * 60 + 30, tows: too_much)
   expect duties(tab) == ["Waiting for fuel", "Waiting for fuel", "Berg 4", "Berg 3", "Berg 2"]
   expect stocks(tab)[0] == "0 liters" and tab.is_visible("The depot has run dry.")
 }
@@ -136,9 +133,9 @@ test "a tug that's low on fuel hurries only as far as it can spare, and the card
   set_time_limit(120s)
 
   // Puffin has 28 liters for 27 minutes of the way, and Walrus has 16 for 16.
-  tab = resume_season("thaw", 1, 6 * 60 + 10, tows: too_much)
+  tab = resume_season(:thaw, 1, 6 * 60 + 10, tows: too_much)
   expect tab.is_disabled("Hurry Walrus")
-  for key in ["1", "2"] { tab.press(key) }
+  press_each(tab, "1 2")
   expect duties(tab)[..2] == ["Hurrying home", "Running home"]
   tab.press("p")
   wait(250ms)
@@ -147,5 +144,5 @@ test "a tug that's low on fuel hurries only as far as it can spare, and the card
 }
 
 test "the tugs' card gives a large stock with a comma" {
-  expect stocks(resume_season("surge", 1, 120))[0] == "1,200 liters"
+  expect stocks(resume_season(:surge, 1, 120))[0] == "1,200 liters"
 }

@@ -1,5 +1,6 @@
 import test_tabs { BrowserTab, css, wait }
 import ./helpers { hex, point_at, start_season }
+import ./rules/season_helpers { place_at }
 
 with test_tabs
 
@@ -23,7 +24,7 @@ test "each berg is drawn down to its own draft" {
 test "pointing at a grounded berg shows the ledge that it's on" {
   tab = start_season()
   expect shown(tab, 1010.0, 100.0) != rock and shown(tab, 1010.0, 226.0) == rock
-  point_at(tab, 1090.0, 1300.0)
+  point_at(tab, place_at(1090.0, 1300.0))
   wait(500ms)
   expect shown(tab, 1180.0, 44.0) == rock and shown(tab, 1180.0, 16.0) != rock
 }
