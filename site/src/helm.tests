@@ -132,6 +132,18 @@ test "clicks go through the bergs under the pointer and let go, and a drag takes
   expect duties(tab) == ["Fetching berg 33", "Standing by"]
 }
 
+test "clicks still reach a berg that has an order, after its twin that has none" {
+  set_time_limit(120s)
+  tab = thaw_with_twins()
+  drag(tab, twins, place_at(1700.0, 600.0))
+  expect duties(tab) == ["Fetching berg 9", "Standing by"]
+  in_turn: List<Int?> = [33, 9, 11, none]
+  for berg in in_turn {
+    click_at(tab, twins)
+    expect berg_shown(tab) == berg
+  }
+}
+
 test "a first click takes the nearest berg, though one that's chosen reaches there too" {
   set_time_limit(120s)
   tab = thaw_with_twins()

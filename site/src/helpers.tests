@@ -88,6 +88,14 @@ pub fn pause_after(tab: BrowserTab, minutes: Int) {
   tab.set_frame_rate(4)
 }
 
+// Takes a paused season on to this minute, and pauses it again.
+pub fn play_to(tab: BrowserTab, minute: Int) {
+  now = kept_diary(tab)?.minute else panic("no season is kept")
+  tab.press("p")
+  pause_after(tab, minute - now)
+  expect kept_diary(tab)?.minute == minute
+}
+
 // Returns the pixel of a map at which this place is drawn, given in meters.
 pub fn pixel_of(tab: BrowserTab, canvas: Str, x: F64, y: F64) -> (F64, F64) {
   box = tab.bounding_box(css(canvas))

@@ -1,4 +1,4 @@
-import test_tabs { css, open_tab, wait }
+import test_tabs { css, open_blank_tab, open_tab, wait }
 import ./helpers {
   clock, deep_berg, drag, duties, idle_for, press_each, resume_season, start_season,
 }
@@ -85,4 +85,19 @@ test "what a Hurry burns counts in the result and the score" {
   idle_for(tab, 3)
   expect tab.is_visible("The tugs burned 272 liters of fuel.")
   expect tab.stored(:local, "records") is some(kept) and kept.contains(`"fuel":272`)
+}
+
+test "the menu gives each level the stars of its best score" {
+  tab = open_blank_tab()
+  best = `"thaw":{"sailed":12,"on_time":12},"midsummer":{"sailed":16,"on_time":16},`
+    + `"surge":{"sailed":18,"on_time":18}`
+  tab.store(:local, "records", `{"best":{` + best + "}}")
+  tab.visit("/")
+  expect tab.texts(css(".levels span[id]"))
+    == ["3 days, best 12 of 12", "5 days, best 16 of 20", "7 days, best 18 of 28"]
+  for (level, stars) in [(1, 3), (2, 2), (3, 0)] {
+    rating = ".levels button:nth-child({level}) .stars"
+    expect tab.attribute(css(rating), "aria-label") == "{stars} of 3 stars"
+    expect tab.count(css("{rating} .unearned")) == 3 - stars
+  }
 }

@@ -39,6 +39,13 @@ test "an aim says what a short tow burns, and warns that a long one would be bro
   expect notes_at(season, 4, place_at(600.0, 1000.0))[1] == "Would be broken off"
 }
 
+test "an aim that would pull a grounded berg further on says that it's stuck, and what that burns" {
+  (season, uphill) = (Season(:thaw, 1), place_at(1180.0, 1450.0))
+  expect berg_in(season, 5).is_aground()
+  expect words_at(season, 5, uphill) == "Stuck that way"
+  expect notes_at(season, 5, uphill) == ["Burns 70 liters"]
+}
+
 test "behind two long tows, an aim blocks the 11:00 and would wait for fuel, as its tag then says" {
   var season = thaw_with(long_tows)
   expect words_at(season, 2, anvil) == "Blocks the 11:00"
