@@ -1,10 +1,9 @@
 // The season that's being played, and the clock that drives it.
 import browser
-import json
 import router
-import storage
 import widgets/dialog
 import ./helm
+import ./kept
 import ./records
 import ./rules/diary { Command, Diary, Play }
 import ./rules/forecast { Lookout }
@@ -15,19 +14,11 @@ import ./rules/tugs { Name }
 import ./wording
 
 const minutes_a_second = 20.0
-const kept_key = "season"
 
 pub table Screen | label: Str {
   fjord          | "Fjord"
   chart          | "Chart"
 }
-
-// The unfinished season that was played last, in any tab. The game goes on if it can't be saved.
-live kept = storage.slot<Diary?>(kept_key, none, shows_notice: false)
-
-// One that was played before the tugs needed fuel isn't offered, and the next season replaces it.
-live resumable: Diary? = if @kept.value is some(diary) and diary.has_fuel { diary } else { none }
-pub live has_outdated_season = not @has_begun and @kept.value?.has_fuel == false
 
 // An address such as ?season=surge&ice=42 brings that ice when its level is first started.
 live address_level = Level.from_name(router.query("season") else "") else Level.thaw
@@ -35,10 +26,10 @@ live address_ice = (router.query("ice") else "").to_int()
 var address_seed = @address_ice
 
 // Until a season has begun, the opening ice is only a backdrop for the menu.
-var play = @resumable.map(diary => Play.resume(diary))
+var play = kept.read().map(diary => Play.resume(diary))
   else Play(@address_level, @address_seed else new_seed())
 
-pub var has_begun = @resumable is not none
+pub var has_begun = kept.read() is not none
 pub live season = @play.season
 
 pub var screen = Screen.fjord
@@ -98,7 +89,7 @@ fn agrees_to_give_up(lost: Diary, level: Level) -> Bool {
 fn begin(level: Level, seed: Int) {
   set_out(Play(level, seed))
   (@is_menu_open, @is_paused) = (false, false)
-  @kept.set(@play.diary())
+  kept.save(@play.diary())
 }
 
 fn set_out(take next: Play) {
@@ -126,12 +117,7 @@ fn do_as_after_reload() {
 
 // The kept season, which may be another tab's, or else this page's own.
 fn unfinished() -> Diary? {
-  // The slot may have missed another tab's save, or hold one of this page's that failed.
-  text = Storage.get(:local, kept_key)
-  if text is some(saved) and json.try_decode<Diary>(saved) is some(diary) and diary.has_fuel {
-    return diary
-  }
-
+  if kept.read() is some(diary) { return diary }
   if @has_begun { @play.diary() } else { none }
 }
 
@@ -175,7 +161,7 @@ fn give_order(command: Command) {
 // Follows every change to the season.
 fn catch_up() {
   @lookout.refresh(@season)
-  @kept.set(@play.diary())
+  kept.save(@play.diary())
 }
 
 task keep_time {

@@ -53,7 +53,7 @@ pub fn resume_season(
 
 pub fn diary_of(level: Level, seed: Int, minute: Int, tows: [Tow] = []) -> Diary {
   orders = tows.map(((berg, goal)) => Order { minute: first_minute, command: :tow(berg, goal) })
-  Diary { level, seed, minute, orders, has_fuel: true }
+  Diary { level, seed, minute, orders, is_current_format: true }
 }
 
 // Puts a season in the store, as another tab would.
@@ -64,6 +64,19 @@ pub fn keep(tab: BrowserTab, diary: Diary, is_heard: Bool = true) {
 pub fn kept_text(tab: BrowserTab) -> Text? { tab.stored(:local, "season") }
 
 pub fn kept_diary(tab: BrowserTab) -> Diary? { json.try_decode<Diary>(try kept_text(tab)) }
+
+pub fn kept_ice(tab: BrowserTab) -> (Text, Int)? {
+  diary = try kept_diary(tab)
+  (diary.level.name, diary.seed)
+}
+
+// What the page asks before it replaces an unfinished season.
+pub const question = "Give up the unfinished season?"
+
+// Returns what the menu says of the season that it offers, if it offers one.
+pub fn offer_in(tab: BrowserTab) -> Text? {
+  if tab.is_visible("Back to this season") { tab.texts(css("#this-season"))[0] } else { none }
+}
 
 // The keys' names are separated by spaces.
 pub fn press_each(tab: BrowserTab, keys: Str) {

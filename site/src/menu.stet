@@ -2,6 +2,7 @@
 import widgets/dialog
 import widgets/shortcuts
 import ./game
+import ./kept
 import ./keys
 import ./records
 import ./rules/ferry { sailings_a_day }
@@ -22,7 +23,7 @@ pub view Menu() {
       <li><b>"Keep watch."</b> " As it melts it may float off, split, or roll and turn round."</li>
       <li><b>"Mind the fuel."</b> " Every tow burns it, and the depot gets one ration a day."</li>
     </ul>
-    if game.has_outdated_season {
+    if kept.is_outdated and not game.has_begun {
       <p class="alert warning" role="status">
         "Your unfinished season can't be resumed, since it was played before the tugs needed fuel."
       </p>

@@ -34,17 +34,20 @@ Order is Json {
 data OrderV1 { minute: Int, berg: Int, goal: Point? }
 OrderV1 is Json
 
-// A season that's unfinished, and has got as far as `minute`. One that was played before the tugs
-// needed fuel can be read, but its orders would no longer bring it back.
+// A season that's unfinished, and has got as far as `minute`. The current format began when the
+// tugs came to need fuel. An older diary can be read, but its orders would no longer bring it back.
 pub data Diary {
   level: Level,
   seed: Int,
   minute: Int,
   orders: List<Order> = [],
-  has_fuel: Bool = false,
+  is_current_format: Bool = false,
 } where first_minute <= minute < level.days * day - 1 and can_be_replayed(orders, minute)
 
-pub Diary is Json { is_saved = true }
+pub Diary is Json {
+  is_saved = true
+  is_current_format as "has_fuel"
+}
 
 // Whether this is the same season as `earlier`, at the same point or a later one.
 pub fn Diary.goes_on_from(self, earlier: Diary) -> Bool {
@@ -127,7 +130,7 @@ fn obey(edit season: Season, order: Order) {
 pub fn Play.diary(self) -> Diary? {
   claim (result is none) == @season.is_over()
   claim if result is some(it) {
-    it.has_fuel and @is_at(it.level, it.seed, it.minute, it.orders)
+    it.is_current_format and @is_at(it.level, it.seed, it.minute, it.orders)
   }
 
   if @season.is_over() { return none }
@@ -136,7 +139,7 @@ pub fn Play.diary(self) -> Diary? {
     seed: @season.seed,
     minute: @season.minute,
     orders: @orders,
-    has_fuel: true,
+    is_current_format: true,
   }
 }
 
@@ -145,11 +148,11 @@ pub fn Play.resume(diary: Diary) -> Play {
 
   var play = Play(diary.level, diary.seed)
   for order in diary.orders {
-    play.run_until(order.minute)
+    play.run_to(order.minute)
     play.give_order(order.command)
   }
 
-  play.run_until(diary.minute)
+  play.run_to(diary.minute)
   play
 }
 
@@ -160,7 +163,7 @@ pub proof fn comes_back_the_same(left: Play, diary: Diary, resumed: Play) {
   claim identical(resumed, left)
 }
 
-fn Play.run_until(edit self, minute: Int) {
+fn Play.run_to(edit self, minute: Int) {
   proved require @season.minute <= minute < @season.level.days * day
   claim @is_at(old @season.level, old @season.seed, minute, old @orders)
 

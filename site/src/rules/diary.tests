@@ -9,7 +9,7 @@ fn through_text(play: Play) -> Play {
 test "a season that's resumed in mid-tow ends with the same tracks and sailings" {
   var play = Play(:thaw, 1)
   for id in [1, 2, 3] { play.give_order(:tow(id, mid_channel)) }
-  play.run_until(200)
+  play.run_to(200)
   expect play.season.fleet.tugs[0].duty() == :towing
 
   var resumed = through_text(play)
@@ -27,16 +27,16 @@ test "a season that's resumed while a tug runs home goes on just as it would hav
   hurries = each(false, true)
   var play = Play(:thaw, 1)
   for id in [1, 2, 3] { play.give_order(:tow(id, mid_channel)) }
-  play.run_until(150)
+  play.run_to(150)
   play.give_order(:refuel(:puffin))
-  play.run_until(160)
+  play.run_to(160)
   if hurries { play.give_order(:hurry(:puffin)) }
-  play.run_until(165)
+  play.run_to(165)
   var resumed = through_text(play)
   expect resumed.season.fleet.tugs[0].duty() == :running_home
   expect resumed.season.fleet.tugs[0].is_hurrying == hurries
-  play.run_until(day + 200)
-  resumed.run_until(day + 200)
+  play.run_to(day + 200)
+  resumed.run_to(day + 200)
   expect (resumed.season.fleet, resumed.season.logbook) == (play.season.fleet, play.season.logbook)
 }
 
@@ -60,7 +60,7 @@ test "whatever its seed and orders, a diary reads back as the season that wrote 
       :cast_off(berg) => play.give_order(:cast_off(berg % 9))
       :refuel(tug) => play.give_order(:refuel(tug))
       :hurry(tug) => play.give_order(:hurry(tug))
-      :wait(minutes) => play.run_until(min(play.season.minute + minutes % 40, 2 * day))
+      :wait(minutes) => play.run_to(min(play.season.minute + minutes % 40, 2 * day))
     }
   }
 
