@@ -1,7 +1,5 @@
 // The season that's being played, and the clock that drives it.
-import browser
-import router
-import widgets/dialog
+import ./address
 import ./helm
 import ./kept
 import ./records
@@ -11,7 +9,6 @@ import ./rules/point { Point }
 import ./rules/score { Score }
 import ./rules/supply { Level }
 import ./rules/tugs { Name }
-import ./wording
 
 const minutes_a_second = 20.0
 
@@ -20,22 +17,15 @@ pub table Screen | label: Str {
   chart          | "Chart"
 }
 
-// An address such as ?season=surge&ice=42 brings that ice when its level is first started.
-live address_level = Level.from_name(router.query("season") else "") else Level.thaw
-live address_ice = (router.query("ice") else "").to_int()
-var address_seed = @address_ice
-
 // Until a season has begun, the opening ice is only a backdrop for the menu.
-var play = kept.read().map(diary => Play.resume(diary))
-  else Play(@address_level, @address_seed else new_seed())
-
-pub var has_begun = kept.read() is not none
+var play = Play(address.level, address.backdrop_seed())
+pub var has_begun = false
 pub live season = @play.season
 
 pub var screen = Screen.fjord
-pub var lookout = Lookout(@season)
+pub var lookout = Lookout.empty()
 pub var is_menu_open = true
-pub var is_paused = @has_begun
+pub var is_paused = false
 pub var is_fast = false
 
 // How much of the next minute has passed.
@@ -47,49 +37,19 @@ pub live now = F64(@season.minute) + @part_minute
 // Time slows while a tow is being aimed.
 live pace = if helm.aim is not none { 0.25 } else if @is_fast { 3.0 } else { 1.0 }
 
-fn new_seed() -> Int { 1 + Random.below(99_999) }
+// A page that resumes a season never shows the backdrop, so its forecast waits until it's wanted.
+pub fn show_backdrop() { @lookout.refresh(@season) }
 
-pub action start(level: Level) {
-  skip if running
-
-  if not await may_start(level) { return }
-  asked_for = if level == @address_level { @address_seed.take() } else { none }
-  begin(level, asked_for else new_seed())
-}
-
-pub action play_again() {
-  skip if running
-
-  if await may_start(@season.level) { begin(@season.level, @season.seed) }
-}
-
-// Asks first if that would replace an unfinished season. Another tab may keep a different one while
-// the question is open, and the answer doesn't cover that.
-fn may_start(level: Level) -> Bool {
-  var given_up: Diary? = none
-  loop {
-    lost = unfinished() else return true
-    if given_up is some(named) and lost.goes_on_from(named) { return true }
-    if not await agrees_to_give_up(lost, level) { return false }
-    given_up = lost
-  }
-}
-
-fn agrees_to_give_up(lost: Diary, level: Level) -> Bool {
-  progress = wording.progress(lost.level, lost.minute)
-  await dialog.confirm(
-    "Give up the unfinished season?",
-    detail: "Starting {level.label} ends the one in progress: {progress}.",
-    accept: "Give it up",
-    decline: "Keep it",
-    is_destructive: true,
-  )
-}
-
-fn begin(level: Level, seed: Int) {
+pub fn begin(level: Level, seed: Int) {
   set_out(Play(level, seed))
   (@is_menu_open, @is_paused) = (false, false)
   kept.save(@play.diary())
+}
+
+// It comes back paused, behind the menu that offers it.
+pub fn resume(diary: Diary) {
+  set_out(Play.resume(diary))
+  (@is_menu_open, @is_paused) = (true, true)
 }
 
 fn set_out(take next: Play) {
@@ -100,24 +60,8 @@ fn set_out(take next: Play) {
   show(:fjord)
 }
 
-// Back and Forward may show a page again just as it was left, without loading it.
-task watch_for_return {
-  loop {
-    if (await window.next_pageshow()).persisted and not @season.is_over() { do_as_after_reload() }
-  }
-}
-
-fn do_as_after_reload() {
-  start.stop()
-  @address_seed = @address_ice
-  diary = unfinished() else return
-  set_out(Play.resume(diary))
-  (@is_menu_open, @is_paused) = (true, true)
-}
-
-// The kept season, which may be another tab's, or else this page's own.
-fn unfinished() -> Diary? {
-  if kept.read() is some(diary) { return diary }
+// Returns none unless a season has begun, and is unfinished.
+pub fn diary() -> Diary? {
   if @has_begun { @play.diary() } else { none }
 }
 
@@ -126,9 +70,7 @@ pub fn open_menu() {
   helm.let_go()
 }
 
-pub fn close_menu() {
-  if @has_begun { @is_menu_open = false } else { start(@season.level) }
-}
+pub fn close_menu() { @is_menu_open = false }
 
 pub fn show(next: Screen) {
   @screen = next

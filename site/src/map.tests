@@ -1,7 +1,7 @@
 import test_tabs { BoundingBox, BrowserTab, css, wait }
 import ./helpers {
-  click_at, color_on, deep_berg, hex, idle_for, pixel_of, point_at, resume_season, start_season,
-  windows,
+  blank_tab, click_at, color_on, deep_berg, hex, idle_for, pixel_of, point_at, resume_season,
+  start_season, windows,
 }
 import ./paint/boats
 import ./paint/labels { Label }
@@ -59,6 +59,12 @@ test "a berg is tagged if it will block a sailing, until a tow that prevents it 
   click_at(tab, deep_berg)
   click_at(tab, anvil)
   expect tag_color(tab, 2980.0, 866.0, 12.0) != scene.warning_color
+}
+
+test "the ice behind the menu has its tags before any season has begun" {
+  tab = blank_tab()
+  tab.visit("/?ice=1")
+  expect tag_color(tab, 1080.0, 848.0, 12.0) == scene.warning_color
 }
 
 test "the tag on an aim tells a tow that blocks a sailing from one that grounds or misses" {

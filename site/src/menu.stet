@@ -8,10 +8,16 @@ import ./records
 import ./rules/ferry { sailings_a_day }
 import ./rules/score { Rating, Score }
 import ./rules/supply { Level }
+import ./starting
 import ./wording
 
+// With no season to go back to, it starts the level that it suggests.
+fn leave_menu() {
+  if game.has_begun { game.close_menu() } else { starting.start(game.season.level) }
+}
+
 pub view Menu() {
-  <dialog.Dialog class="menu" aria-label="Seasons" on.close={game.close_menu()}>
+  <dialog.Dialog class="menu" aria-label="Seasons" on.close={leave_menu()}>
     <Diagram/>
     <h2>"Keep the ferry running"</h2>
     <p>
@@ -59,7 +65,7 @@ view LevelButton(level: Level) {
     autofocus={@is_suggested}
     aria-label="Start {level.label}"
     aria-describedby="about-{level.name}"
-    on.click={game.start(level)}
+    on.click={starting.start(level)}
   >
     <b>{level.label}</b>
     <span id="about-{level.name}">
@@ -113,7 +119,7 @@ pub view Result() {
     <p>{wording.fuel_burned(game.season.fleet.burned)}</p>
     <div class="row">
       <button class="primary" autofocus on.click={game.open_menu()}>"New season"</button>
-      <button on.click={game.play_again()}>"Try again"</button>
+      <button on.click={starting.play_again()}>"Try again"</button>
     </div>
     <a target="_blank" href="?season={game.season.level.name}&ice={game.season.seed}">
       "A link to the same ice"

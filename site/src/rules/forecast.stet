@@ -136,8 +136,11 @@ fn basis_for(berg: Berg, season: Season) -> Basis {
 // Keeps an outlook for each berg, since making them all for each frame would be slow.
 pub type Lookout { outlooks: Map<Int, (Basis, Outlook)> = Map() }
 
+// It has no outlooks until it's refreshed.
+pub fn Lookout.empty() -> Lookout { Lookout {} }
+
 pub fn Lookout.new(season: Season) -> Lookout {
-  var lookout = Lookout {}
+  var lookout = Lookout.empty()
   lookout.refresh(season)
   lookout
 }

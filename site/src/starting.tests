@@ -1,5 +1,5 @@
 import json
-import test_tabs { BrowserTab, css, open_blank_tab, open_tab, wait }
+import test_tabs { BrowserTab, open_tab, wait }
 import ./helpers {
   blank_tab, clock, deep_berg, diary_of, drag, duties, keep, kept_ice, kept_text, offer_in,
   pause_after, press_each, question, resume_season, start_season,
@@ -7,6 +7,73 @@ import ./helpers {
 import ./rules/season_helpers { mid_channel }
 
 with test_tabs
+
+// A small window is quicker to draw.
+fn small_tab(browser: Str = "tab") -> BrowserTab {
+  blank_tab(width: 390, height: 600, browser: browser)
+}
+
+// Goes to another of the game's addresses, gives up the season that's offered there, and starts a
+// surge.
+fn give_up_for_surge(tab: BrowserTab) {
+  tab.visit("/?season=surge&ice=42")
+  tab.click("Start The surge")
+  tab.click("Give it up")
+}
+
+// What a page may be doing as it's left.
+type Doing = unstarted | running | paused | fast | aiming | charting | in_menu | asking | finished
+
+fn take_up(tab: BrowserTab, doing: Doing) {
+  if doing == :finished { keep(tab, diary_of(:thaw, 1, 4318)) }
+
+  tab.visit("/?ice=1")
+  if doing == :unstarted { return }
+  tab.click(if doing == :finished { "Back to this season" } else { "Start Spring thaw" })
+  wait(500ms)
+  match doing {
+    :unstarted | :running => {}
+    :paused | :finished => tab.press("p")
+    :fast => tab.press("f")
+    :aiming => press_each(tab, "n left")
+    :charting => tab.click("Chart")
+    :in_menu => tab.click("Menu")
+    :asking => for label in ["Menu", "Start Midsummer"] { tab.click(label) }
+  }
+
+  wait(500ms)
+}
+
+// Returns what a page shows after its menu is closed and after a spell of play, and whether a new
+// thaw then has the address's ice.
+fn play_on(tab: BrowserTab) -> (List<Text>, Bool) {
+  var seen = List<Text>()
+  for key in ["escape", "p"] {
+    tab.press(key)
+    wait(500ms)
+    seen.push(tab.screen())
+  }
+
+  for label in ["Menu", "Start Spring thaw", "Give it up"] { tab.click(label) }
+  (seen, kept_ice(tab) == ("thaw", 1))
+}
+
+fn asks_about(tab: BrowserTab, progress: Str) -> Bool {
+  tab.is_visible("Starting Midsummer ends the one in progress: {progress}.")
+}
+
+// Agrees to give up a season for as long as the page asks, and returns what it was last asked.
+fn give_up_all(tab: BrowserTab) -> Text {
+  var asked = ""
+  for _ in 0..2 {
+    if not tab.is_visible(question) { break }
+    asked = tab.screen()
+    tab.click("Give it up")
+    wait(1s)
+  }
+
+  asked
+}
 
 test "one click on a level doesn't end the season, but agreeing to give it up does" {
   set_time_limit(120s)
@@ -66,127 +133,6 @@ test "no way of starting a season replaces another tab's without asking" {
   expect fresh.is_visible(question) and kept_ice(fresh) == ("thaw", 1)
 }
 
-// Goes to another of the game's addresses, gives up the season that's offered there, and starts a
-// surge.
-fn give_up_for_surge(tab: BrowserTab) {
-  tab.visit("/?season=surge&ice=42")
-  tab.click("Start The surge")
-  tab.click("Give it up")
-}
-
-test "Back offers the kept season, paused, and not the one that was given up for it" {
-  set_time_limit(120s)
-  tab = start_season()
-  wait(1s)
-  give_up_for_surge(tab)
-  press_each(tab, "n left left t")
-  wait(5s)
-  tab.press("p")
-  (time, orders) = (clock(tab), duties(tab))
-  expect time == "Day 1 of 7 03:40" and orders != ["Standing by", "Standing by"]
-
-  tab.back()
-  wait(5s)
-  expect offer_in(tab) == "The surge, day 1, 03:40"
-  tab.click("Back to this season")
-  wait(1s)
-  expect (clock(tab), duties(tab)) == (time, orders)
-  expect tab.is_visible("Paused. You can still give orders.")
-  expect offer_in(open_tab("/")) == "The surge, day 1, 03:40"
-}
-
-test "neither Back nor Forward winds back a season that was played on at another address" {
-  set_time_limit(120s)
-  tab = start_season()
-  wait(1s)
-  tab.visit("/?season=midsummer")
-  tab.click("Back to this season")
-  tab.press("p")
-  pause_after(tab, 339)
-  expect clock(tab) == "Day 1 of 3 07:59"
-  tab.back()
-  wait(1s)
-  expect offer_in(tab) == "Spring thaw, day 1, 07:59"
-  tab.forward()
-  wait(1s)
-  expect offer_in(tab) == "Spring thaw, day 1, 07:59"
-}
-
-// A small window is quicker to draw.
-fn small_tab(browser: Str = "tab") -> BrowserTab {
-  blank_tab(width: 390, height: 600, browser: browser)
-}
-
-// What a page may be doing as it's left.
-type Doing = unstarted | running | paused | fast | aiming | charting | in_menu | asking | finished
-
-fn take_up(tab: BrowserTab, doing: Doing) {
-  if doing == :finished { keep(tab, diary_of(:thaw, 1, 4318)) }
-
-  tab.visit("/?ice=1")
-  if doing == :unstarted { return }
-  tab.click(if doing == :finished { "Back to this season" } else { "Start Spring thaw" })
-  wait(500ms)
-  match doing {
-    :unstarted | :running => {}
-    :paused | :finished => tab.press("p")
-    :fast => tab.press("f")
-    :aiming => press_each(tab, "n left")
-    :charting => tab.click("Chart")
-    :in_menu => tab.click("Menu")
-    :asking => for label in ["Menu", "Start Midsummer"] { tab.click(label) }
-  }
-
-  wait(500ms)
-}
-
-// Returns what a page shows after its menu is closed and after a spell of play, and whether a new
-// thaw then has the address's ice.
-fn play_on(tab: BrowserTab) -> (List<Text>, Bool) {
-  var seen = List<Text>()
-  for key in ["escape", "p"] {
-    tab.press(key)
-    wait(500ms)
-    seen.push(tab.screen())
-  }
-
-  for label in ["Menu", "Start Spring thaw", "Give it up"] { tab.click(label) }
-  (seen, kept_ice(tab) == ("thaw", 1))
-}
-
-test "Back and Forward keep what's kept, and do as a reload does unless the season is over" {
-  set_time_limit(120s)
-  surge = diary_of(:surge, 42, 200)
-  doing = each(Doing.all)
-  meanwhile: Text? = each(none, json.encode(surge))
-
-  // So a page that's doing each thing comes back once by Back, and once by Forward.
-  is_forward = (Int(doing) % 2 == 0) == (meanwhile is none)
-  tab = small_tab()
-  if is_forward { tab.visit("/?season=surge") }
-  take_up(tab, doing)
-  (left, own) = (tab.screen(), kept_text(tab))
-  if is_forward { tab.back() } else { tab.visit("/?season=surge") }
-  tab.store(:local, "season", meanwhile)
-  if is_forward { tab.forward() } else { tab.back() }
-  wait(1s)
-  expect kept_text(tab) == meanwhile
-
-  if doing == :finished {
-    expect tab.screen() == left and clock(tab) == "Season over"
-  } else {
-    reloaded = small_tab(browser: "other")
-    reloaded.store(:local, "season", if meanwhile is none { own } else { meanwhile })
-    reloaded.visit("/?ice=1")
-    expect tab.screen() == reloaded.screen()
-    expect play_on(tab) == play_on(reloaded)
-  }
-}
-
-fn asks_about(tab: BrowserTab, progress: Str) -> Bool {
-  tab.is_visible("Starting Midsummer ends the one in progress: {progress}.")
-}
-
 test "the question names the kept season, though this tab has another" {
   set_time_limit(120s)
   first = start_season()
@@ -213,19 +159,6 @@ test "in a browser that stores nothing, the question names this tab's own season
   pause_after(tab, 10)
   for label in ["Menu", "Start Midsummer"] { tab.click(label) }
   expect asks_about(tab, "Spring thaw, day 1, 02:10")
-}
-
-// Agrees to give up a season for as long as the page asks, and returns what it was last asked.
-fn give_up_all(tab: BrowserTab) -> Text {
-  var asked = ""
-  for _ in 0..2 {
-    if not tab.is_visible(question) { break }
-    asked = tab.screen()
-    tab.click("Give it up")
-    wait(1s)
-  }
-
-  asked
 }
 
 test "however a season is started, the last question names the one that it replaces" {
@@ -270,4 +203,71 @@ test "one answer gives up a season that's still running in another window" {
   wait(1s)
   tab.click("Give it up")
   expect clock(tab) == "Day 1 of 5 02:00"
+}
+
+test "Back offers the kept season, paused, and not the one that was given up for it" {
+  set_time_limit(120s)
+  tab = start_season()
+  wait(1s)
+  give_up_for_surge(tab)
+  press_each(tab, "n left left t")
+  wait(5s)
+  tab.press("p")
+  (time, orders) = (clock(tab), duties(tab))
+  expect time == "Day 1 of 7 03:40" and orders != ["Standing by", "Standing by"]
+
+  tab.back()
+  wait(5s)
+  expect offer_in(tab) == "The surge, day 1, 03:40"
+  tab.click("Back to this season")
+  wait(1s)
+  expect (clock(tab), duties(tab)) == (time, orders)
+  expect tab.is_visible("Paused. You can still give orders.")
+  expect offer_in(open_tab("/")) == "The surge, day 1, 03:40"
+}
+
+test "neither Back nor Forward winds back a season that was played on at another address" {
+  set_time_limit(120s)
+  tab = start_season()
+  wait(1s)
+  tab.visit("/?season=midsummer")
+  tab.click("Back to this season")
+  tab.press("p")
+  pause_after(tab, 339)
+  expect clock(tab) == "Day 1 of 3 07:59"
+  tab.back()
+  wait(1s)
+  expect offer_in(tab) == "Spring thaw, day 1, 07:59"
+  tab.forward()
+  wait(1s)
+  expect offer_in(tab) == "Spring thaw, day 1, 07:59"
+}
+
+test "Back and Forward keep what's kept, and do as a reload does unless the season is over" {
+  set_time_limit(120s)
+  surge = diary_of(:surge, 42, 200)
+  doing = each(Doing.all)
+  meanwhile: Text? = each(none, json.encode(surge))
+
+  // So a page that's doing each thing comes back once by Back, and once by Forward.
+  is_forward = (Int(doing) % 2 == 0) == (meanwhile is none)
+  tab = small_tab()
+  if is_forward { tab.visit("/?season=surge") }
+  take_up(tab, doing)
+  (left, own) = (tab.screen(), kept_text(tab))
+  if is_forward { tab.back() } else { tab.visit("/?season=surge") }
+  tab.store(:local, "season", meanwhile)
+  if is_forward { tab.forward() } else { tab.back() }
+  wait(1s)
+  expect kept_text(tab) == meanwhile
+
+  if doing == :finished {
+    expect tab.screen() == left and clock(tab) == "Season over"
+  } else {
+    reloaded = small_tab(browser: "other")
+    reloaded.store(:local, "season", if meanwhile is none { own } else { meanwhile })
+    reloaded.visit("/?ice=1")
+    expect tab.screen() == reloaded.screen()
+    expect play_on(tab) == play_on(reloaded)
+  }
 }
