@@ -8,7 +8,7 @@ import ./rules/forecast { Lookout }
 import ./rules/point { Point }
 import ./rules/score { Score }
 import ./rules/supply { Level }
-import ./rules/tugs { Name }
+import ./rules/tug { Name }
 
 const minutes_a_second = 20.0
 

@@ -4,7 +4,7 @@ import ./game
 import ./helm
 import ./map
 import ./rules/point { meter }
-import ./rules/tugs { Name }
+import ./rules/tug { Name }
 
 const aim_step = 60 * meter
 

@@ -7,7 +7,7 @@ import ./paint/boats
 import ./paint/labels { Label }
 import ./rules/forecast { Lookout }
 import ./rules/season_helpers { anvil, long_tows, place_at, seal_bank, season_at }
-import ./rules/tugs { Name }
+import ./rules/tug { Name }
 
 with test_tabs
 

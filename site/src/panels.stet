@@ -8,7 +8,7 @@ import ./rules/ferry { Verdict }
 import ./rules/fjord
 import ./rules/fuel { tank_size }
 import ./rules/logbook { Event }
-import ./rules/tugs { Tug }
+import ./rules/tug { Tug }
 import ./wording
 
 const calls_shown = 14

@@ -2,11 +2,12 @@
 import ./rules/berg { Berg }
 import ./rules/calendar { day_number, time_of_day }
 import ./rules/ferry { Sailing, blocks_lane, patience }
+import ./rules/fleet { Fleet }
 import ./rules/ice { Sighting }
 import ./rules/logbook { Event }
 import ./rules/season { Season }
 import ./rules/supply { Level }
-import ./rules/tugs { Fleet, News, Tug }
+import ./rules/tug { News, Tug }
 
 // Returns a phrase such as "berg 4" or "bergs 1, 2 and 7".
 pub fn names_of(bergs: [Berg]) -> Text {

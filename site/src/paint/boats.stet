@@ -1,7 +1,7 @@
 // The tugs and the ferry from above. They're drawn larger than life, with their bows along x.
 import math { pi }
 import ../rules/ferry { Ferry, crossing_minutes }
-import ../rules/tugs { Name }
+import ../rules/tug { Name }
 import ./scenery { lane_middle, off_shore }
 import ./surface { Spot, Surface, on_map }
 

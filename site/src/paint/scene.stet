@@ -6,7 +6,7 @@ import ../rules/fjord
 import ../rules/forecast { Lookout }
 import ../rules/point { Point }
 import ../rules/season { Season }
-import ../rules/tugs { Name, Tug, pull_on }
+import ../rules/tug { Name, Tug, pull_on }
 import ./atmosphere
 import ./bergs
 import ./boats

@@ -5,7 +5,7 @@ import ./calendar { day }
 import ./point { Point }
 import ./season { Season, first_minute }
 import ./supply { Level }
-import ./tugs { Name }
+import ./tug { Name }
 
 pub type Command =
   | tow(berg: Int, goal: Point)

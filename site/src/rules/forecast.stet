@@ -3,10 +3,11 @@
 import ./berg { Berg }
 import ./calendar { day, hour }
 import ./ferry { blocks_lane, is_clear, patience, timetable }
+import ./fleet { Fleet }
 import ./ice { is_gone }
 import ./point { Point }
 import ./season { Season }
-import ./tugs { Fleet, Tug }
+import ./tug { Tug }
 
 pub const horizon = 12 * hour
 const minutes_between_points = 10

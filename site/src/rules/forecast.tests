@@ -7,7 +7,7 @@ import ./season_helpers {
   season_at, thaw_with,
 }
 import ./supply { Level }
-import ./tugs { Name }
+import ./tug { Name }
 
 test "the outlook names the sailing that each opening berg will block" {
   season = Season(:thaw, 1)

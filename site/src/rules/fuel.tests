@@ -6,7 +6,7 @@ import ./season { Season }
 import ./season_helpers {
   anvil, at, old_moraine, place_at, run_to, run_until, seal_bank, thaw_with, three_tows, too_much,
 }
-import ./tugs { Duty, Name, Tug }
+import ./tug { Duty, Name, Tug }
 
 fn puffin(season: Season) -> Tug { season.fleet.tugs[0] }
 fn walrus(season: Season) -> Tug { season.fleet.tugs[1] }

@@ -3,7 +3,7 @@ import ./berg { Berg }
 import ./ferry { Sailing }
 import ./ice { Sighting }
 import ./point { Point }
-import ./tugs { News }
+import ./tug { News }
 
 const minutes_between_fixes = 20
 

@@ -3,6 +3,7 @@ import random { Rng }
 import ./berg { Berg }
 import ./calendar { day, hour }
 import ./ferry { Ferry, Sailing, are_to_blame, is_clear, patience, sailings_a_day, timetable }
+import ./fleet { Fleet, only_hurries, ropes_nothing }
 import ./fuel { gets_its_ration }
 import ./ice {
   Change, Ice, Sighting, becomes, has_number, is_followed, keeps_numbers, pull_in, sheds,
@@ -10,7 +11,7 @@ import ./ice {
 import ./logbook { Logbook, keeps_tracks, tracks_stay_kept }
 import ./point { Point }
 import ./supply { Level, Supply }
-import ./tugs { Fleet, Name, News, Work, only_hurries, ropes_nothing }
+import ./tug { MinuteReport, Name, News }
 
 pub const first_minute = 2 * hour
 
@@ -244,7 +245,7 @@ fn Season.move_ice(edit self, minute: Int) {
   claim has_new_groundings(@logbook, minute, @ice.bergs, old @ice.next_id)
 
   first_new = @ice.next_id
-  Work { pulls, news } = @fleet.pass_minute(minute, @ice)
+  MinuteReport { pulls, news } = @fleet.pass_minute(minute, @ice)
   note_news(edit @logbook, minute, news)
   var seen = @ice.pass_minute(minute, pulls, edit @rng)
   spec drifted = @ice

@@ -1,4 +1,6 @@
 import random
+import ./fjord
+import ./point { meter }
 import ./season { Season }
 import ./season_helpers { mid_channel, place_at, seal_bank }
 
@@ -75,12 +77,6 @@ test "as each tow ends, its tug takes the order that has waited longest" {
   expect fleet.orders.is_empty() and served.keys() == [1, 4, 5, 2, 3]
 }
 
-test "a heavy berg is slower to tow" {
-  light = Berg { id: 1, ice: 64, posture: :flat, place: Point {} }
-  expect pull_on(light, place_at(500.0, 0.0)).x == 900
-  expect pull_on(Berg { ..light, ice: 1728 }, place_at(500.0, 0.0)).x == 500
-}
-
 // Its depot has had all seven of the surge's rations.
 fn well_stocked() -> Fleet {
   var depot = Depot(:surge)
@@ -109,28 +105,6 @@ test "a tow that takes more than the day's fuel keeps its order, and goes on aft
   }
 
   expect fleet.tug_on(1)?.duty() == :towing
-}
-
-test "from anywhere, a tug gets home over the water at its usual speed" {
-  name = each(Name.puffin, Name.walrus)
-  for x in 300..=4100 by 50 {
-    for y in 100..=1900 by 100 {
-      var tug = Tug { name, place: fjord.off_the_rocks(place_at(F64(x), F64(y))) }
-
-      meters = tug.place.distance_to(tug.name.berth()) / meter
-      tug.turn_for_home()
-      expect tug.run_home is some(minutes) and (minutes * 17 - meters).abs() <= 17
-      while tug.run_home is some(minutes) and minutes > 0 {
-        last_place = tug.place
-        tug.head_home(minutes)
-
-        // The shore may nudge it a little further than its own 17 m.
-        expect fjord.is_water(tug.place) and tug.place.distance_to(last_place) <= 19 * meter
-      }
-
-      expect tug.place == tug.name.berth()
-    }
-  }
 }
 
 // Gives Puffin a run home of so many minutes, and presses Hurry in each of them if it `hurries`.
