@@ -227,7 +227,7 @@ pub fn Season.pass_minute(edit self) {
   claim has_new_groundings(@logbook, @minute, @ice.bergs, old @ice.next_id)
 
   if @is_over() { return }
-  @move_ice(@minute + 1)
+  @run_all_but_the_ferry(@minute + 1)
   @minute += 1
   if @ferry.pass_minute(@minute, @ice.bergs) is some(sailing) {
     @logbook.note(@minute, :sailing(sailing))
@@ -236,7 +236,8 @@ pub fn Season.pass_minute(edit self) {
   proof grounded_bergs_stay(old self, self, @minute)
 }
 
-fn Season.move_ice(edit self, minute: Int) {
+// The tugs take fuel and move, the ice moves and more arrives, and all of that is logged.
+fn Season.run_all_but_the_ferry(edit self, minute: Int) {
   claim gets_its_ration(old @fleet.depot, @fleet.depot, minute)
   claim keeps_numbers(old @ice, @ice)
   claim moves_each_berg(old self, self, minute) and explains_each_new_berg(old self, self, minute)
@@ -265,8 +266,10 @@ fn Season.move_ice(edit self, minute: Int) {
           or seen.has(Sighting { berg, change: :strayed_in })))
   }
 
-  report(edit @logbook, edit @fleet, minute, @ice, seen, pulls)
+  extend_tracks(edit @logbook, minute, seen, @ice, pulls)
+  note_sightings(edit @logbook, minute, seen, @fleet)
   note_new_groundings(edit @logbook, minute, @ice.bergs, first_new)
+  cast_off_lost_tows(edit @fleet, seen, @ice)
 }
 
 fn note_news(edit logbook: Logbook, minute: Int, news: [News]) {
@@ -274,6 +277,23 @@ fn note_news(edit logbook: Logbook, minute: Int, news: [News]) {
   claim identical(logbook.tracks, old logbook.tracks)
 
   for item in news { logbook.note(minute, :fuel(item)) }
+}
+
+// `fleet` still has the orders that these sightings will end.
+fn note_sightings(edit logbook: Logbook, minute: Int, seen: [Sighting], fleet: Fleet) {
+  claim every sighting in seen { logbook.saw(minute, sighting) }
+  claim logbook.sailings() == old logbook.sailings()
+  claim identical(logbook.tracks, old logbook.tracks)
+
+  for done, sighting in seen {
+    invariant every i in 0..done { logbook.saw(minute, seen[i]) }
+    invariant logbook.sailings() == old logbook.sailings()
+
+    logbook.note(minute, :sighting(sighting))
+    if ends_tow(sighting.change) and fleet.orders.has(sighting.berg.id) {
+      logbook.note(minute, :tow_lost(sighting.berg.id))
+    }
+  }
 }
 
 // A berg that's aground when it first appears is never seen to stop, so it's logged here.
@@ -293,19 +313,31 @@ fn note_new_groundings(edit logbook: Logbook, minute: Int, bergs: [Berg], first_
   }
 }
 
-// Logs what was seen, casts off the tows that it has ended, and brings the tracks up to date.
-fn report(
+// The sightings give the last place of each berg that has gone, which is no longer in `ice`.
+fn extend_tracks(
   edit logbook: Logbook,
-  edit fleet: Fleet,
   minute: Int,
-  ice: Ice,
   seen: [Sighting],
+  ice: Ice,
   pulls: Map<Int, Point>,
 ) {
-  claim every sighting in seen { logbook.saw(minute, sighting) }
-  claim logbook.sailings() == old logbook.sailings()
+  claim logbook.entries == old logbook.entries
   claim keeps_tracks(old logbook.tracks, logbook.tracks)
   claim every berg in ice.bergs { logbook.has_fix(minute, berg) }
+
+  for sighting in seen {
+    // Each fix keeps the tracks, and the lemma below joins those steps up.
+    invariant keeps_tracks(old logbook.tracks, logbook.tracks)
+
+    spec tracks = logbook.tracks
+    logbook.follow(minute, sighting.berg, pulls.has(sighting.berg.id))
+    proof tracks_stay_kept(old logbook.tracks, tracks, logbook.tracks)
+  }
+
+  for berg in ice.bergs { logbook.follow(minute, berg, pulls.has(berg.id)) }
+}
+
+fn cast_off_lost_tows(edit fleet: Fleet, seen: [Sighting], ice: Ice) {
   claim every id, _ in fleet.orders { (old fleet.orders).has(id) }
   claim fleet.depot == old fleet.depot
   claim every sighting in seen {
@@ -317,24 +349,8 @@ fn report(
       not (seen[i].is_last() and fleet.orders.has(seen[i].berg.id))
     }
 
-    invariant every i in 0..done { logbook.saw(minute, seen[i]) }
-    invariant logbook.sailings() == old logbook.sailings()
-
-    // Each fix keeps the tracks, and the lemma below joins those steps up.
-    invariant keeps_tracks(old logbook.tracks, logbook.tracks)
-
-    id = sighting.berg.id
-    spec tracks = logbook.tracks
-    logbook.follow(minute, sighting.berg, pulls.has(id))
-    proof tracks_stay_kept(old logbook.tracks, tracks, logbook.tracks)
-    logbook.note(minute, :sighting(sighting))
-    if ends_tow(sighting.change) {
-      if fleet.orders.has(id) { logbook.note(minute, :tow_lost(id)) }
-      fleet.cast_off(id, ice)
-    }
+    if ends_tow(sighting.change) { fleet.cast_off(sighting.berg.id, ice) }
   }
-
-  for berg in ice.bergs { logbook.follow(minute, berg, pulls.has(berg.id)) }
 }
 
 // A berg that splits or rolls throws off its rope, and needs a fresh look.
