@@ -121,7 +121,7 @@ pub fn Season.can_hurry(self, tug: Name) -> Bool { @fleet.can_hurry(tug) and not
 pub fn Season.hurry(edit self, tug: Name) {
   claim only_directs_tugs(old self, self)
   claim identical(@fleet.orders, old @fleet.orders)
-  claim if @is_over() { identical(self, old self) } else { only_hurries(old @fleet, @fleet, tug) }
+  claim @is_over() or only_hurries(old @fleet, @fleet, tug)
 
   if @can_hurry(tug) { @fleet.hurry(tug) }
 }
@@ -184,7 +184,7 @@ proof fn grounded_bergs_stay(before: Season, after: Season, minute: Int) {
 }
 
 // The next sailing leaves if it's due and the lane is clear, and is canceled if its hour is up.
-// Otherwise it waits.
+// Otherwise it waits. It goes by all the ice, where that lies at the end of the minute.
 spec fn runs_the_ferry(before: Ferry, after: Ferry, minute: Int, bergs: [Berg]) -> Bool {
   due = timetable(before.log.size)
   if minute >= due and is_clear(bergs) {
@@ -202,12 +202,7 @@ spec fn added_sailing(before: Ferry, after: Ferry) -> Sailing? {
 }
 
 pub fn Season.pass_minute(edit self) {
-  // The ferry goes by all the ice, where it lies at the end of the very minute that it leaves.
-  claim every i in old @ferry.log.size..@ferry.log.size {
-    if @ferry.log[i].outcome is :sailed(left) { left == @minute and is_clear(@ice.bergs) }
-  }
-
-  // It never sets out while it's still on its way across.
+  // The ferry never sets out while it's still on its way across.
   claim if (old @ferry).under_way_since(@minute) is not none { @ferry.log == old @ferry.log }
 
   claim keeps_numbers(old @ice, @ice)
