@@ -1,12 +1,13 @@
 // The fjord from above.
 import browser
 import ./game
-import ./helm { Pointer }
+import ./helm
 import ./paint/labels { AimTag, Labels }
 import ./paint/plans
 import ./paint/scene
 import ./paint/scenery
 import ./paint/surface { Surface, is_tall }
+import ./picking { Pointer }
 import ./rules/berg { Berg }
 import ./rules/fjord
 import ./rules/point { Point, centimeters }
