@@ -3,6 +3,7 @@ import browser
 import ./game
 import ./helm
 import ./paint/labels { AimTag, Labels }
+import ./paint/lettering
 import ./paint/plans
 import ./paint/scene
 import ./paint/scenery
@@ -72,7 +73,8 @@ fn paint_frame(surface: Surface, size: (Size, Size)) {
     }
   }
 
-  Labels(size, game.season, game.lookout, helm.chosen?.id, game.now, aim: aim_tag).paint(surface)
+  labels = Labels(size, game.season, game.lookout, helm.chosen?.id, game.now, aim: aim_tag)
+  lettering.paint(surface, labels)
 }
 
 fn pointer_of(event: PointerEvent) -> Pointer {

@@ -54,7 +54,7 @@ pub fn splashes(entries: [Entry], now: F64) -> List<Splash> {
     if age >= 1.0 { break }
     :sighting(sighting) = entry.event else continue
     word = splash_word(sighting.change) else continue
-    (center, radius) = (on_map(sighting.berg.place), F64(sighting.berg.radius()) / 100.0)
+    (center, radius) = (on_map(sighting.berg.place), sighting.berg.radius_in_meters())
     is_violent = sighting.change is not :grounded and sighting.change is not :refloated
     found.push(Splash { word, center, radius, age, is_violent })
   }

@@ -22,7 +22,7 @@ pub const aground_color = "#f3dfa8"
 
 // `center` is where it has got to between one minute and the next.
 pub fn paint(surface: Surface, berg: Berg, center: Spot) {
-  radius = F64(berg.radius()) / 100.0
+  radius = berg.radius_in_meters()
 
   // It turns as it travels, so a grounded one is still.
   turn = (center.x + center.y) * (scatter(berg.id, 0) - 0.5) / 160.0
@@ -76,7 +76,7 @@ fn paint_facets(surface: Surface, berg: Berg, center: Spot, corners: [Spot]) {
 
 // Draws a chevron for each meter a minute that it drifts. A grounded berg gets a dotted ring.
 pub fn paint_marks(surface: Surface, berg: Berg, center: Spot, velocity: Point) {
-  edge = F64(berg.radius()) / 100.0 + 3.0 * surface.pixel
+  edge = berg.radius_in_meters() + 3.0 * surface.pixel
   if berg.is_aground() {
     return surface.ring(center, edge, aground_color, width: 1.8, dash: 0.5)
   }

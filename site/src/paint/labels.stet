@@ -1,5 +1,6 @@
 // The map's numbers, tags, drafts, gauges and other words, laid out together so that none covers
 // another. Places here are in pixels from the map's top left corner, whichever way it stands.
+// lettering.stet paints them.
 import ../rules/berg { Berg }
 import ../rules/calendar { time_of_day }
 import ../rules/ferry { blocks_lane }
@@ -12,9 +13,9 @@ import ./bergs { reach_of }
 import ./boats
 import ./layout { Box, Layout }
 import ./scene { alarm_color, center_of, center_of_tug }
-import ./surface { Spot, Surface, dark_ink, is_tall, on_map, polar }
+import ./surface { Spot, is_tall, on_map }
 
-const pill_height = 16
+pub const pill_height = 16
 const caption_height = 12
 const aim_mark_width = 10
 const gauge_width = 30
@@ -27,11 +28,11 @@ const tug_radius = 44.0
 const pause_notice = Box { left: 10, top: 10, width: 240, height: 26 }
 
 // What a label is about.
-data Circle { center: Spot, radius: F64 }
+pub data Circle { center: Spot, radius: F64 }
 
 // A pill has a berg's number, words or both, and a stem to its subject. A note is a further line
 // under one. A caption is bare words. A gauge shows the share of a tug's tank that's full.
-type Look =
+pub type Look =
   | pill(number: Text, subject: Circle)
   | note
   | caption(opacity: F64)
@@ -73,7 +74,7 @@ pub fn Labels.new(
 
 // Its lines share one place, so that they stay together.
 fn Labels.add_aim(edit self, tag: AimTag) {
-  circle = @circle_at(on_map(tag.berg.place), F64(tag.berg.radius()) / 100.0)
+  circle = @circle_at(on_map(tag.berg.place), tag.berg.radius_in_meters())
   @layout.keep_clear(box_at(circle.center, aim_mark_width, aim_mark_width))
 
   // It stands further off than a berg's tag does, so that a finger doesn't hide it.
@@ -99,7 +100,8 @@ fn Labels.add_numbers(edit self, season: Season, lookout: Lookout, chosen: Int?,
         or berg.id == chosen
     })
 
-  // No label may hide a berg that has a number, or the tug that's roping it.
+  // The labels from here on keep off each berg that has a number, and the tug that's roping it. An
+  // aim's lines already have their place, and may hide one.
   for (berg, _) in numbered {
     circle = @circle_of(berg, season, now)
     across = Size((2.0 * circle.radius).to_int_clamped())
@@ -205,7 +207,7 @@ fn Labels.circle_at(self, center: Spot, radius: F64) -> Circle {
 }
 
 fn Labels.circle_of(self, berg: Berg, season: Season, now: F64) -> Circle {
-  @circle_at(center_of(berg, season, now), F64(berg.radius()) / 100.0)
+  @circle_at(center_of(berg, season, now), berg.radius_in_meters())
 }
 
 fn box_at(center: Spot, width: Size, height: Size) -> Box {
@@ -223,67 +225,7 @@ fn text_width(text: Str) -> Size {
   text.bytes.sum(letter => if " .:filrt".has(letter) { 4 } else if letter == 'm' { 10 } else { 7 })
 }
 
-fn part_width(text: Str) -> Size {
+// How wide a pill's number or its words are, with their margins.
+pub fn part_width(text: Str) -> Size {
   if text.is_empty() { 0 } else { text_width(text) + 6 }
-}
-
-fn middle_of(box: Box) -> Spot {
-  Spot(F64(box.left) + F64(box.width) / 2.0, F64(box.top) + F64(box.height) / 2.0)
-}
-
-pub fn Labels.paint(self, surface: Surface) {
-  surface.in_pixels(screen => {
-    for label in @all {
-      if label.look is :pill(_, subject) | :gauge(_, subject) { paint_stem(screen, label, subject) }
-    }
-
-    for label in @all {
-      match label.look {
-        :pill(number, _) => paint_pill(screen, label, number)
-        :note => paint_pill(screen, label, "")
-        :gauge(share, _) => paint_gauge(screen, label, share)
-        :caption(opacity) => screen.faded(opacity, () => paint_caption(screen, label))
-      }
-    }
-  })
-}
-
-fn paint_caption(screen: Surface, label: Label) {
-  screen.caption(label.words, middle_of(label.box), label.color, most: F64(label.box.width - 2))
-}
-
-// It has a rim of its tug's color, so that it still shows when it's empty.
-fn paint_gauge(screen: Surface, label: Label, share: F64) {
-  (left, top) = (F64(label.box.left), F64(label.box.top))
-  (width, height) = (F64(label.box.width), F64(label.box.height))
-  screen.box(left, top, width, height, label.color)
-  screen.box(left + 1.0, top + 1.0, width - 2.0, height - 2.0, dark_ink)
-  screen.box(left + 2.0, top + 2.0, (width - 4.0) * share, height - 4.0, label.color)
-}
-
-fn paint_stem(screen: Surface, label: Label, subject: Circle) {
-  toward = middle_of(label.box) - subject.center
-  foot = subject.center + polar(toward.y.atan2(toward.x), subject.radius)
-  screen.line([foot, middle_of(label.box)], label.color, width: 1.5)
-}
-
-// The number is light on dark, so that it isn't read as part of the time.
-fn paint_pill(screen: Surface, label: Label, number: Str) {
-  (left, middle) = (F64(label.box.left), middle_of(label.box).y + 0.5)
-  (number_width, words_width) = (F64(part_width(number)), F64(part_width(label.words)))
-  screen.pill(middle_of(label.box), F64(label.box.width), F64(pill_height), label.color)
-  screen.label(
-    label.words,
-    Spot(left + number_width + words_width / 2.0 - 1.0, middle),
-    dark_ink,
-    most: words_width - 4.0,
-  )
-  if number.is_empty() { return }
-  screen.pill(
-    Spot(left + number_width / 2.0, middle - 0.5),
-    number_width - 2.0,
-    F64(pill_height - 2),
-    dark_ink,
-  )
-  screen.label(number, Spot(left + number_width / 2.0, middle), "#ffffff", most: number_width - 4.0)
 }

@@ -39,7 +39,7 @@ pub fn paint_orders(surface: Surface, season: Season, lookout: Lookout) {
 fn paint_tow(surface: Surface, berg: Berg, outlook: Outlook, color: Str) {
   end = outlook.tow.last() else return
   surface.line(outlook.tow.map(on_map), color, width: 2.0, dash: 6.0)
-  surface.disc(on_map(end), F64(berg.radius()) / 100.0, "{color}33")
+  surface.disc(on_map(end), berg.radius_in_meters(), "{color}33")
   surface.outline(color, width: 1.5)
 }
 
@@ -55,7 +55,7 @@ pub fn paint_drift(surface: Surface, berg: Berg, outlook: Outlook) {
 }
 
 pub fn paint_choice(surface: Surface, berg: Berg) {
-  edge = F64(berg.radius()) / 100.0 + 6.0 * surface.pixel
+  edge = berg.radius_in_meters() + 6.0 * surface.pixel
   surface.ring(on_map(berg.place), edge, "#ffffff", width: 2.0, dash: 9.0)
 }
 

@@ -33,7 +33,7 @@ pub fn paint(surface: Surface, season: Season, lookout: Lookout, now: F64) {
     }
 
     if alarm_color(berg, lookout.threat(season, berg)) is some(color) {
-      surface.ring(centers[i], F64(berg.radius()) / 100.0 + 2.0 * surface.pixel, color, width: 2.0)
+      surface.ring(centers[i], berg.radius_in_meters() + 2.0 * surface.pixel, color, width: 2.0)
     }
   }
 }
@@ -78,7 +78,7 @@ pub fn center_of_tug(tug: Tug, season: Season, now: F64) -> Spot {
 fn paint_tug(surface: Surface, tug: Tug, season: Season, now: F64) {
   (step, center) = (step_of(tug), center_of_tug(tug, season, now))
   if tug.is_alongside() and tug.berg is some(id) and season.ice.find(id) is some(berg) {
-    rope = rope_round(center_of(berg, season, now), F64(berg.radius()) / 100.0, center)
+    rope = rope_round(center_of(berg, season, now), berg.radius_in_meters(), center)
     surface.line(rope, boats.color_of(tug.name), width: 1.6)
   }
 

@@ -116,7 +116,7 @@ fn paint_legend(surface: Surface) {
 }
 
 fn paint_berg(surface: Surface, berg: Berg) {
-  (x, radius, draft) = (on_map(berg.place).x, F64(berg.radius()) / 100.0, F64(berg.draft()))
+  (x, radius, draft) = (on_map(berg.place).x, berg.radius_in_meters(), F64(berg.draft()))
 
   // These are shares of its radius and of its draft.
   lean = scatter(berg.id, Int(berg.posture)) * 0.3

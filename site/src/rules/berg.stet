@@ -54,6 +54,8 @@ proof fn longer_sides_hold_more(short: Side, long: Side) {
 // In centimeters, like a place.
 pub fn Berg.radius(self) -> Int { @side() * meter * @posture.radius_percent / 100 }
 
+pub fn Berg.radius_in_meters(self) -> F64 { F64(@radius()) / F64(meter) }
+
 pub fn Berg.is_aground(self) -> Bool { depth_at(@place) < @draft() }
 
 // Returns how far the currents carry it in this minute.
