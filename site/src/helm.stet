@@ -3,6 +3,7 @@ import ./game
 import ./picking { Pointer, Round }
 import ./rules/berg { Berg }
 import ./rules/fjord
+import ./rules/plan { Plan }
 import ./rules/point { Point }
 
 // What a press will do as it's let up: choose a berg or none, or order a tow to where it's aimed.
@@ -27,9 +28,7 @@ pub live hovered: Berg? = if @hover is some(pointer) {
 }
 
 pub live in_focus: Berg? = if @chosen is none { @hovered } else { @chosen }
-
-// What would become of the ice, if the tow that's being aimed for the chosen berg were ordered.
-pub live plan = @chosen.map(berg => game.lookout.supposing(game.season, berg, @aim))
+pub live plan: Plan? = @chosen.map(berg => Plan(game.season, game.lookout, berg, @aim))
 
 fn find(id: Int?) -> Berg? { game.season.ice.find(try id) }
 

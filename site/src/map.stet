@@ -2,19 +2,21 @@
 import browser
 import ./game
 import ./helm
-import ./paint/labels { AimTag, Labels }
+import ./paint/aim_tag { AimTag }
+import ./paint/labels { Labels }
 import ./paint/lettering
 import ./paint/plans
 import ./paint/scene
 import ./paint/scenery
 import ./paint/surface { Surface, is_tall }
 import ./picking { Pointer }
-import ./rules/berg { Berg }
 import ./rules/fjord
 import ./rules/point { Point, centimeters }
 
 // Worked out as the page opens, since it would be a large constant to download.
 pub live ledges = scenery.ledge_outlines()
+
+live tag_at_aim: AimTag? = if helm.plan is some(plan) { AimTag.of(plan) } else { none }
 
 // Whether the map was last drawn on end, with the glacier at the top.
 var is_turned = false
@@ -44,12 +46,7 @@ fn animate(canvas: HTMLCanvasElement) {
 }
 
 fn paint_frame(surface: Surface, size: (Size, Size)) {
-  if helm.chosen is some(berg) and helm.plan is some(plan) and plan.on(berg.id) is some(outlook) {
-    plans.paint_shallows(surface, @ledges, berg)
-    plans.paint_drift(surface, berg, outlook)
-    plans.paint_choice(surface, berg)
-  }
-
+  if helm.plan is some(plan) { plans.paint_chosen(surface, @ledges, plan) }
   if helm.hovered is some(berg)
       and berg != helm.chosen
       and game.lookout.on(berg.id) is some(outlook) {
@@ -58,22 +55,8 @@ fn paint_frame(surface: Surface, size: (Size, Size)) {
 
   plans.paint_orders(surface, game.season, game.lookout)
   scene.paint(surface, game.season, game.lookout, game.now)
-  var aim_tag: AimTag? = none
-  if helm.chosen is some(berg)
-      and helm.aim is some(aim)
-      and helm.plan is some(plan)
-      and plan.on(berg.id) is some(outlook) {
-    plans.paint_aim(surface, berg, aim, outlook)
-    (words, color) = plans.aim_tag(game.season, berg, plan)
-    aim_tag = AimTag {
-      words,
-      color,
-      notes: plans.fuel_notes(outlook.cost),
-      berg: Berg { ..berg, place: aim },
-    }
-  }
-
-  labels = Labels(size, game.season, game.lookout, helm.chosen?.id, game.now, aim: aim_tag)
+  if helm.plan is some(plan) { plans.paint_aim(surface, plan) }
+  labels = Labels(size, game.season, game.lookout, helm.chosen?.id, game.now, aim: @tag_at_aim)
   lettering.paint(surface, labels)
 }
 

@@ -76,7 +76,7 @@ test "the tag on an aim tells a tow that blocks a sailing from one that grounds 
   ] {
     point_at(tab, place_at(x, y))
     expect tag_color(tab, x, y - 64.0, 22.0 + 17.0) == color
-    expect tag_color(tab, x, y - 64.0, 22.0) == plans.burn_color
+    expect tag_color(tab, x, y - 64.0, 22.0) == aim_tag.burn_color
   }
 }
 
@@ -85,7 +85,7 @@ test "an aim that would wait for fuel has a line that warns of it" {
   click_at(tab, deep_berg)
   point_at(tab, anvil)
   expect [2.0, 1.0, 0.0].map(line => tag_color(tab, 2950.0, 1340.0 - 64.0, 22.0 + 17.0 * line))
-    == [scene.warning_color, plans.burn_color, plans.shortage_color]
+    == [scene.warning_color, aim_tag.burn_color, aim_tag.shortage_color]
 }
 
 test "a berg that's holding the ferry keeps its tag, and no aim for it says that it misses" {

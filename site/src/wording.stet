@@ -1,10 +1,12 @@
-// What the page says about the ferry, a tug, a berg or an event.
+// What the page says about the ferry, a tug, a berg, an aim or an event.
 import ./rules/berg { Berg }
 import ./rules/calendar { day_number, time_of_day }
 import ./rules/ferry { Sailing, blocks_lane, patience }
 import ./rules/fleet { Fleet }
+import ./rules/forecast { Cost }
 import ./rules/ice { Sighting }
 import ./rules/logbook { Event }
+import ./rules/plan { Aim, Effect }
 import ./rules/season { Season }
 import ./rules/supply { Level }
 import ./rules/tug { News, Tug }
@@ -62,6 +64,29 @@ pub fn course(berg: Berg, season: Season) -> Text {
   meters_an_hour = berg.velocity(season.minute).x * 60 / 100
   if meters_an_hour.abs() < 10 { return "barely drifting" }
   "{meters_an_hour.abs()} m an hour {if meters_an_hour > 0 { "seaward" } else { "inland" }}"
+}
+
+pub fn effects(aim: Aim) -> Text {
+  if aim.effects.is_empty() { "Misses the ferry" } else { aim.effects.map(effect_words).join(". ") }
+}
+
+fn effect_words(effect: Effect) -> Text {
+  match effect {
+    :delays(due) => "Delays the {time_of_day(due)}"
+    :blocks(due) => "Blocks the {time_of_day(due)}"
+    :runs_aground => "Runs aground"
+    :stays_stuck => "Stuck that way"
+  }
+}
+
+// It's to the nearest 10 liters.
+pub fn burn(cost: Cost) -> Text { "Burns {liters((cost.liters + 5) / 10 * 10)}" }
+
+pub fn fuel_warnings(cost: Cost) -> List<Text> {
+  var warnings = List<Text>()
+  if cost.is_broken_off { warnings.push("Would be broken off") }
+  if cost.waits_for_fuel { warnings.push("Would wait for fuel") }
+  warnings
 }
 
 // Returns none for an event that isn't worth a call on the radio.

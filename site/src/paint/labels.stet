@@ -8,6 +8,7 @@ import ../rules/fjord
 import ../rules/forecast { Lookout }
 import ../rules/fuel { tank_size }
 import ../rules/season { Season }
+import ./aim_tag { AimTag, Line }
 import ./atmosphere
 import ./bergs { reach_of }
 import ./boats
@@ -39,9 +40,6 @@ pub type Look =
   | gauge(share: F64, subject: Circle)
 
 pub data Label { look: Look, words: Text, color: Text, box: Box }
-
-// The words at an aim, and the words and color of each note. `berg` is as it would lie there.
-pub data AimTag { words: Text, color: Text, notes: List<(Text, Text)>, berg: Berg }
 
 pub type Labels { layout: Layout, pub readonly all: List<Label> = [] }
 
@@ -79,10 +77,11 @@ fn Labels.add_aim(edit self, tag: AimTag) {
 
   // It stands further off than a berg's tag does, so that a finger doesn't hide it.
   subject = Circle { ..circle, radius: circle.radius + 10.0 }
-  lines = [(tag.words, tag.color)] + tag.notes
-  widest = lines.map(line => part_width(line.0)).max() else 0
+  lines = [tag.heading] + tag.notes
+  widest = lines.map(line => part_width(line.words)).max() else 0
   block = @place_near(subject, widest, lines.size * (pill_height + 1) - 1)
-  for i, (words, color) in lines {
+  for i, line in lines {
+    Line { words, color } = line
     width = part_width(words)
     (left, top) = (block.left + (widest - width) / 2, block.top + i * (pill_height + 1))
     look: Look = if i == 0 { :pill("", subject) } else { :note }

@@ -1,7 +1,7 @@
 import ../rules/calendar { day, hour }
 import ../rules/forecast { Cost }
 import ../rules/season_helpers { anvil, place_at, run_to, season_at }
-import ./plans { fuel_notes }
+import ./aim_tag { fuel_notes }
 
 const laptop: (Size, Size) = (964, 482)
 
@@ -59,8 +59,7 @@ test "in any crowd, on any map, every tag is shown, and no pixel belongs to two 
 
     // The longest words that an aim can have, right on top of another berg.
     aim = AimTag {
-      words: "Delays the 11:00. Blocks the 16:00",
-      color: "",
+      heading: Line { words: "Delays the 11:00. Blocks the 16:00", color: "" },
       notes: fuel_notes(Cost { liters: 2160, is_broken_off: true, waits_for_fuel: true }),
       berg: season.ice.bergs[0],
     }
@@ -73,7 +72,7 @@ test "in any crowd, on any map, every tag is shown, and no pixel belongs to two 
       tags_seen += tags.size
       for size in sizes {
         labels = Labels(size, shown, lookout, none, F64(minute), aim: aim)
-        expect labels.pills().filter(it => it.has(':')) == [aim.words] + tags
+        expect labels.pills().filter(it => it.has(':')) == [aim.heading.words] + tags
         expect labels.pills().size > shown.fleet.orders.size
         expect labels.all.count(label => label.look is :gauge(_, _)) == 2
         pixels = labels.all.flat_map(label => pixels_of(label.box))

@@ -1,12 +1,20 @@
 import ../rules/calendar { day, hour }
+import ../rules/forecast { Lookout }
+import ../rules/point { Point }
+import ../rules/season { Season }
 import ../rules/season_helpers {
   anvil, at, berg_in, cod_ledge, long_tows, mid_channel, place_at, run_until, seal_bank, season_at,
   thaw_with,
 }
 
-fn words_at(season: Season, id: Int, goal: Point) -> Text {
-  berg = berg_in(season, id)
-  aim_tag(season, berg, Lookout(season).supposing(season, berg, goal)).0
+fn tag_at(season: Season, id: Int, goal: Point) -> AimTag {
+  AimTag.of(Plan(season, Lookout(season), berg_in(season, id), goal)) else panic("it's aimed")
+}
+
+fn words_at(season: Season, id: Int, goal: Point) -> Text { tag_at(season, id, goal).heading.words }
+
+fn notes_at(season: Season, id: Int, goal: Point) -> List<Text> {
+  tag_at(season, id, goal).notes.map(note => note.words)
 }
 
 test "the same aim blocks a sailing that another berg will hold, and misses one that leaves" {
@@ -24,12 +32,6 @@ test "an aim for a berg that's holding the ferry says so first, and then what el
   expect words_at(season, 1, place_at(1500.0, 500.0)) == "Delays the 11:00. Runs aground"
   expect words_at(season, 1, place_at(2000.0, 1000.0)) == "Delays the 11:00. Blocks the 16:00"
   expect words_at(season, 2, place_at(3000.0, 1000.0)) == "Blocks the 11:00"
-}
-
-fn notes_at(season: Season, id: Int, goal: Point) -> List<Text> {
-  berg = berg_in(season, id)
-  plan = Lookout(season).supposing(season, berg, goal)
-  fuel_notes(plan.on(id)?.cost else panic("it has no outlook")).map(note => note.0)
 }
 
 test "an aim says what a short tow burns, and warns that a long one would be broken off" {
@@ -71,6 +73,6 @@ test "an aim allows for a Hurry, and leaves what that burns out of its own figur
 }
 
 test "a burn is given to the nearest 10 liters" {
-  expect [4, 5, 194, 1195].map(liters => fuel_notes(Cost { liters })[0].0)
+  expect [4, 5, 194, 1195].map(liters => fuel_notes(Cost { liters })[0].words)
     == ["Burns 0 liters", "Burns 10 liters", "Burns 190 liters", "Burns 1,200 liters"]
 }
