@@ -1,8 +1,35 @@
 import test_tabs { css, wait }
-import ./helpers { clock, color_on, duties, hex, shallow_berg, start_season, tap_at }
-import ./rules/season_helpers { seal_bank }
+import ./helpers {
+  blank_tab, clock, color_on, drag, duties, hex, pause_after, point_at, shallow_berg, start_season,
+  tap_at,
+}
+import ./rules/season_helpers { anvil, at, berg_in, seal_bank, season_at }
 
 with test_tabs
+
+test "README.md's first morning goes as it says, even for a player who's slow to pause" {
+  set_time_limit(120s)
+  minutes_lost = each(0, 90)
+  tab = blank_tab()
+  tab.visit("/?season=thaw&ice=1")
+  tab.click("Start Spring thaw")
+  pause_after(tab, minutes_lost)
+  model = season_at(:thaw, 1, at(2, minutes_lost))
+  for (id, shoal) in [(1, seal_bank), (2, anvil)] {
+    place = berg_in(model, id).place
+    point_at(tab, place)
+    expect tab.texts(css(".berg p")) == ["On course to block the 11:00"]
+    drag(tab, place, shoal)
+    point_at(tab, place)
+    expect tab.texts(css(".berg p")) == ["On course to miss the ferry."]
+  }
+
+  expect duties(tab) == ["Fetching berg 1", "Fetching berg 2"]
+  tab.press("p")
+  wait(30s)
+  expect tab.is_visible("Berg 1 ran aground.") and tab.is_visible("Berg 2 ran aground.")
+  expect tab.is_visible("The 11:00 left on time.")
+}
 
 test "an hour takes three seconds, or one at speed, and none passes in a pause" {
   tab = start_season()
