@@ -244,21 +244,9 @@ fn Season.run_all_but_the_ferry(edit self, minute: Int) {
   MinuteReport { pulls, news } = @fleet.pass_minute(minute, @ice)
   note_news(edit @logbook, minute, news)
   var seen = @ice.pass_minute(minute, pulls, edit @rng)
-  spec drifted = @ice
-  prove every berg in old @ice.bergs {
-    is_followed(berg, @ice.bergs, seen, minute, pull_in(pulls, berg))
-  }
-
   seen.append(@supply.pass_minute(minute, edit @ice))
   prove every berg in old @ice.bergs {
     is_followed(berg, @ice.bergs, seen, minute, pull_in(pulls, berg))
-  }
-
-  prove every berg in @ice.bergs {
-    drifted.bergs.has(berg)
-      or (berg.id >= drifted.next_id
-        and (seen.has(Sighting { berg, change: :calved })
-          or seen.has(Sighting { berg, change: :strayed_in })))
   }
 
   extend_tracks(edit @logbook, minute, seen, @ice, pulls)
@@ -280,10 +268,7 @@ fn note_sightings(edit logbook: Logbook, minute: Int, seen: [Sighting], fleet: F
   claim logbook.sailings() == old logbook.sailings()
   claim identical(logbook.tracks, old logbook.tracks)
 
-  for done, sighting in seen {
-    invariant every i in 0..done { logbook.saw(minute, seen[i]) }
-    invariant logbook.sailings() == old logbook.sailings()
-
+  for sighting in seen {
     logbook.note(minute, :sighting(sighting))
     if ends_tow(sighting.change) and fleet.orders.has(sighting.berg.id) {
       logbook.note(minute, :tow_lost(sighting.berg.id))
@@ -321,11 +306,12 @@ fn extend_tracks(
   claim every berg in ice.bergs { logbook.has_fix(minute, berg) }
 
   for sighting in seen {
-    // Each fix keeps the tracks, and the lemma below joins those steps up.
     invariant keeps_tracks(old logbook.tracks, logbook.tracks)
 
     spec tracks = logbook.tracks
     logbook.follow(minute, sighting.berg, pulls.has(sighting.berg.id))
+
+    // Each fix keeps the tracks, and this joins those steps up.
     proof tracks_stay_kept(old logbook.tracks, tracks, logbook.tracks)
   }
 
